@@ -4,6 +4,7 @@
 import cli
 import io
 import system
+import ./legs
 import ./log { BadRow }
 
 // Joins a phone system's legs into whole calls, and tells what each caller experienced.
@@ -26,11 +27,11 @@ fn main() -> u8 {
   options = cli.read<Options>("legs") catch e { return cli.report(e) }
   input = read_input(options.file) catch e { return report_error(2, "{e}") }
   text = input.utf8() else return report_error(1, "the log isn't UTF-8 text")
-  rows = log.read_rows(text) catch BadRow { line, message } {
+  records = legs.read(text) catch BadRow { line, message } {
     return report_error(1, "line {line}: {message}")
   }
 
-  io.with_stdout(add => add("{rows.size.with_noun("row")}\n")) catch e {
+  io.with_stdout(add => add("{records.legs.size.with_noun("leg")}\n")) catch e {
     return report_error(3, "the output is incomplete: {e}")
   }
 

@@ -1,0 +1,170 @@
+// Gathers the log's rows into legs, and works out where each leg was at each second.
+import ./log { BadRow, Event, Row }
+import ./spans { Second, Span }
+
+pub type LegId = index of Records.legs
+
+pub type Origin =
+  | incoming     // someone called in from outside
+  | dialed       // a member of staff placed a call
+  | rung(LegId)  // a phone was rung for this other leg
+  | before_the_log
+
+// A leg is in at most one place at a time. That's what keeps a caller who's on hold out of the
+// conversation, whoever else is in it.
+pub type Place = conversation(Text) | hold | menu(Text) | queue(Text) | voicemail(Text)
+
+pub data Stay { span: Span, place: Place }
+
+// A transfer, as the leg that made it logged it.
+pub data TransferRow { at: Second, moved: LegId, target: Text }
+
+pub data Leg {
+  name: Text,
+  phone: Text,
+  origin: Origin,
+  written_start: Text,
+  span: Span,  // Without a hangup, this runs to the end of the log.
+  has_hung_up: Bool,
+  picked_up: Second?,  // when it was first answered or put in a place
+  stays: List<Stay>,   // in order, and never empty of time
+  transfers: List<TransferRow>,
+}
+
+pub data Records { legs: List<Leg> }
+
+pub fn Leg.is_caller(self) -> Bool { @origin is :incoming }
+
+// Follows one leg from place to place.
+type Walk {
+  since: Second,
+  place: Place? = none,  // where the leg is, or where it goes back to after a hold
+  is_held: Bool = false,
+  stays: List<Stay> = [],
+}
+
+fn Walk.advance_to(edit self, now: Second) {
+  current: Place? = if @is_held { :hold } else { @place }
+  if current is some(place) and @since < now {
+    @stays.push(Stay { span: Span { start: @since, end: now }, place })
+  }
+
+  @since = now
+}
+
+fn Walk.enter(edit self, take place: Place) {
+  @place = place
+  @is_held = false
+}
+
+// A system that joins the next conversation before it leaves the last one names the one it leaves.
+fn Walk.leave(edit self, name: Str) {
+  is_elsewhere = match @place {
+    some(:conversation(here) | :menu(here) | :queue(here) | :voicemail(here)) => here != name
+    else => false
+  }
+
+  if name.is_empty() or not is_elsewhere { @place = none }
+}
+
+fn Walk.apply(edit self, row: Row) {
+  @advance_to(second_of(row))
+  match row.event {
+    :join => @enter(:conversation(row.name))
+    :menu => @enter(:menu(row.name))
+    :queue => @enter(:queue(row.name))
+    :voicemail => @enter(:voicemail(row.name))
+    :leave => @leave(row.name)
+    :transfer => @place = none
+    :hold => @is_held = true
+    :resume => @is_held = false
+    :incoming | :dial | :ring | :answer | :hangup => {}
+  }
+}
+
+// Times are cut to whole seconds, and lengths never are, so that a call's parts add up exactly.
+fn second_of(row: Row) -> Second { row.at.seconds() }
+
+fn starts_a_leg(event: Event) -> Bool { event is :incoming | :dial | :ring }
+
+fn shows_pickup(event: Event) -> Bool { event is :answer | :join | :menu | :queue | :voicemail }
+
+// Orders the rows of one leg that have the same time.
+fn rank(event: Event) -> Int {
+  if starts_a_leg(event) { 0 } else if event is :hangup { 2 } else { 1 }
+}
+
+fn check_order(rows: [Row]) {
+  for at in 1..rows.size {
+    before = rows[at - 1]
+    row = rows[at]
+    if before.event is :hangup {
+      fail BadRow { line: row.line, message: "leg {row.leg} already hung up on line {before.line}" }
+    }
+
+    if starts_a_leg(row.event) {
+      fail BadRow { line: row.line, message: "leg {row.leg} already began on line {rows[0].line}" }
+    }
+  }
+}
+
+fn other_leg(row: Row, ids: Map<Text, LegId>) -> LegId {
+  ids.get(row.other_leg)
+    else fail BadRow { line: row.line, message: "the log has no leg {row.other_leg}" }
+}
+
+// `rows` are all of one leg's, in order of time.
+fn build_leg(rows: [Row], ids: Map<Text, LegId>, log_end: Second) -> Leg {
+  check_order(rows)
+  first = rows[0]
+  last = rows[rows.size - 1]
+  origin: Origin = match first.event {
+    :incoming => :incoming
+    :dial => :dialed
+    :ring => :rung(other_leg(first, ids))
+    else => :before_the_log
+  }
+
+  phone = if origin is :before_the_log {
+    "leg {first.leg}"
+  } else if first.name.is_empty() {
+    "unknown"
+  } else {
+    first.name
+  }
+
+  has_hung_up = last.event is :hangup
+  span = Span { start: second_of(first), end: if has_hung_up { second_of(last) } else { log_end } }
+
+  var walk = Walk { since: span.start }
+  for row in rows { walk.apply(row) }
+  walk.advance_to(span.end)
+
+  Leg {
+    name: first.leg,
+    phone,
+    origin,
+    written_start: first.written_time,
+    span,
+    has_hung_up,
+    picked_up: rows.first_where(row => shows_pickup(row.event)).map(row => second_of(row)),
+    stays: take walk.stays,
+    transfers: rows
+      .filter(row => row.event is :transfer)
+      .map(row => TransferRow { at: second_of(row), moved: other_leg(row, ids), target: row.name }),
+  }
+}
+
+// Returns the legs in the order in which they began. The rows may come in any order, except that
+// one leg's rows with the same time are taken as they come.
+pub fn gather(take rows: List<Row>) -> Records {
+  log_end = rows.map(row => second_of(row)).max() else return Records { legs: [] }
+  rows.sort_by(row => (row.leg[..], row.at, rank(row.event)))
+  var rows_by_leg = rows.chunks_by(row => row.leg[..])
+  rows_by_leg.sort_by(own => own[0].at)
+
+  ids = Map.of_pairs(List.filled_by(rows_by_leg.size, at => (rows_by_leg[at][0].leg, LegId(at))))
+  Records { legs: rows_by_leg.map(own => build_leg(own, ids, log_end)) }
+}
+
+pub fn read(text: Str) -> Records { gather(log.read_rows(text)) }
