@@ -9,3 +9,49 @@ pub data Span { start: Second, end: Second } where start <= end
 pub fn Span.seconds(self) -> Int { @end - @start }
 
 pub fn Span.has(self, second: Int) -> Bool { @start <= second < @end }
+
+// Whether they have a second in common. An empty span has none.
+pub fn Span.overlaps(self, other: Span) -> Bool { max(@start, other.start) < min(@end, other.end) }
+
+pub data Timed<T> { span: Span, value: T }
+
+// Finds what overlaps a span without reading the rest, since a system may reuse one conversation's
+// name for months. The entries are sorted by start, and the middle of each range is the root of a
+// search tree over that range.
+pub type Index<T: Copy + Owned> {
+  entries: List<Timed<T>>,
+  latest_end: List<Second>,  // for each root, the latest end in its range
+}
+
+pub fn index<T: Copy + Owned>(take entries: List<Timed<T>>) -> Index<T> {
+  entries.sort_by(entry => entry.span.start)
+  var latest_end: List<Second> = entries.map(entry => entry.span.end)
+  _ = raise_roots(edit latest_end[..])
+  Index { entries, latest_end }
+}
+
+// Replaces each root's end with the latest in its range, and returns the latest of all.
+fn raise_roots(edit ends: [Second]) -> Second? {
+  if ends.is_empty() { return none }
+  root = ends.size / 2
+  if raise_roots(edit ends[..root]) is some(end) { ends[root] = max(ends[root], end) }
+  if raise_roots(edit ends[root + 1..]) is some(end) { ends[root] = max(ends[root], end) }
+  ends[root]
+}
+
+fn Index.collect(self, low: Size, high: Size, span: Span, edit found: List<Timed<T>>) {
+  if low >= high { return }
+  root = low + (high - low) / 2
+  if @latest_end[root] <= span.start or @entries[low].span.start >= span.end { return }
+
+  @collect(low, root, span, edit found)
+  if @entries[root].span.overlaps(span) { found.push(@entries[root]) }
+  @collect(root + 1, high, span, edit found)
+}
+
+// Returns the entries that overlap `span`, in order of their start.
+pub fn Index.during(self, span: Span) -> List<Timed<T>> {
+  var found = List<Timed<T>>()
+  @collect(0, @entries.size, span, edit found)
+  found
+}
