@@ -13,6 +13,13 @@ pub fn Span.has(self, second: Int) -> Bool { @start <= second < @end }
 // Whether they have a second in common. An empty span has none.
 pub fn Span.overlaps(self, other: Span) -> Bool { max(@start, other.start) < min(@end, other.end) }
 
+// Returns the part of this span that's inside `other`.
+pub fn Span.within(self, other: Span) -> Span {
+  require @overlaps(other)
+
+  Span { start: max(@start, other.start), end: min(@end, other.end) }
+}
+
 pub data Timed<T> { span: Span, value: T }
 
 // Finds what overlaps a span without reading the rest, since a system may reuse one conversation's

@@ -1,0 +1,62 @@
+// Links the legs to each other: who shared a conversation, and which phones rang for whom.
+import ./legs { Leg, LegId, Records }
+import ./spans { Index, Span, Timed }
+import ./timeline { Scene, Visit }
+
+pub type Switchboard {
+  pub readonly records: Records,
+  visitors: Map<Text, Index<LegId>>,  // by conversation
+  rings: Map<LegId, Index<LegId>>,    // by the leg that they rang for
+}
+
+// Lists of legs and their times, on their way to becoming indexes.
+type Filing<K: Key + Copy + Owned> { lists: Map<K, List<Timed<LegId>>> = Map() }
+
+fn Filing.add(edit self, key: K, span: Span, leg: LegId) {
+  @lists.get_or_insert(key, []).push(Timed { span, value: leg })
+}
+
+fn Filing.indexes(self) -> Map<K, Index<LegId>> {
+  Map.of_pairs(@lists.map((key, list) => (key, spans.index(list))))
+}
+
+fn look_up<K: Key>(indexes: Map<K, Index<LegId>>, key: K, span: Span) -> List<Timed<LegId>> {
+  if indexes.get(key) is some(index) { index.during(span) } else { [] }
+}
+
+pub fn Switchboard.new(take records: Records) -> Switchboard {
+  var visitors = Filing<Text> {}, rings = Filing<LegId> {}
+  for id: LegId, leg in records.legs {
+    for stay in leg.stays {
+      if stay.place is :conversation(name) { visitors.add(name, stay.span, id) }
+    }
+
+    if leg.origin is :rung(waiter) {
+      rings.add(waiter, Span { start: leg.span.start, end: leg.picked_up else leg.span.end }, id)
+    }
+  }
+
+  Switchboard { records, visitors: visitors.indexes(), rings: rings.indexes() }
+}
+
+pub fn Switchboard.leg(self, id: LegId) -> read Leg { @records.legs[id] }
+
+// Returns what went on around a leg during `span`.
+pub fn Switchboard.scene(self, id: LegId, span: Span) -> Scene {
+  stays = @leg(id).stays.filter(stay => stay.span.overlaps(span))
+  var visits = List<Visit>()
+  for stay in stays {
+    :conversation(name) = stay.place else continue
+    for visitor in look_up(@visitors, name, stay.span.within(span)) {
+      if visitor.value == id { continue }
+      visits.push(Visit {
+        span: visitor.span.within(stay.span),
+        conversation: name,
+        leg: visitor.value,
+        is_caller: @leg(visitor.value).is_caller(),
+      })
+    }
+  }
+
+  Scene { stays, picked_up: @leg(id).picked_up, visits, rings: look_up(@rings, id, span) }
+}

@@ -1,0 +1,60 @@
+import ./scripts { log_of }
+
+// Returns what the first leg heard, as in "0-5 ringing; 5-9 talk 201".
+fn heard(script: Str) -> Text {
+  board = Switchboard(legs.read(log_of(script)))
+  span = board.leg(LegId(0)).span
+  board.scene(LegId(0), span)
+    .timeline(span).stretches
+    .map(stretch => {
+      what = match stretch.activity {
+        :talk(company) => {
+          others = if company.has_other_callers { "+" } else { "" }
+          "talk {company.staff.map(id => board.leg(id).phone).join(",")}{others}"
+        }
+        else => "{stretch.activity}"
+      }
+
+      "{stretch.span.start}-{stretch.span.end} {what}"
+    })
+    .join("; ")
+}
+
+test "a caller hears one ringing while phones ring in turn" {
+  expect heard("""
+    0 a incoming; 1 b ring 201 a; 5 b hangup; 6 c ring 202 a
+    9 c answer; 9 c join x; 9 a join x; 20 c hangup; 22 a hangup
+    """)
+    == "0-9 ringing; 9-20 talk 202; 20-22 silence"
+}
+
+test "ringing ends a menu, but not a queue's music" {
+  expect heard("0 a incoming; 2 a menu main; 7 b ring 201 a; 9 b hangup; 9 a hangup")
+    == `0-2 ringing; 2-7 menu("main"); 7-9 ringing`
+  expect heard("0 a incoming; 0 a queue sales; 7 b ring 201 a; 9 b hangup; 12 a hangup")
+    == `0-12 queue("sales")`
+}
+
+test "staff who consult in the caller's own conversation aren't heard on hold" {
+  expect heard("""
+    0 a incoming; 0 a join x; 0 b ring 201 a; 0 b join x; 5 a hold
+    6 c ring 305 b; 8 c join x; 20 a resume; 25 b hangup; 30 c hangup; 30 a hangup
+    """)
+    == "0-5 talk 201; 5-20 held; 20-25 talk 201,305; 25-30 talk 305"
+}
+
+test "staff who step out to consult leave the caller in silence" {
+  expect heard("""
+    0 a incoming; 0 a join x; 0 b ring 201 a; 0 b join x
+    5 b join y; 5 c ring 305 b; 8 c join y; 20 c hangup; 20 b join x; 30 b hangup; 30 a hangup
+    """)
+    == "0-5 talk 201; 5-20 silence; 20-30 talk 201"
+}
+
+test "nobody talks with a leg that's on hold, or that used the room at another time" {
+  expect heard("""
+    0 a incoming; 5 a join x; 30 a hangup; 1 b dial 201; 1 b join x; 5 b hangup
+    2 c incoming; 10 c join x; 15 c hold; 30 c hangup
+    """)
+    == "0-5 ringing; 5-10 silence; 10-15 talk +; 15-30 silence"
+}
