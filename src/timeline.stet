@@ -40,6 +40,13 @@ pub data Stretch { span: Span, activity: Activity }
 pub fn Stretch.is_talk(self) -> Bool { @activity is :talk(_) }
 
 pub type Timeline { pub readonly span: Span, pub readonly stretches: List<Stretch> }
+  // The stretches fill the span, one after another, and each takes time.
+  claim @stretches.sum(stretch => stretch.span.seconds()) == @span.seconds()
+  claim every stretch in @stretches {
+    @span.start <= stretch.span.start < stretch.span.end <= @span.end
+  }
+  claim every at in 1..@stretches.size { @stretches[at - 1].span.end == @stretches[at].span.start }
+  claim if @stretches.last() is some(last) { last.span.end == @span.end }
 
 pub fn Timeline.seconds(self, kind: Kind) -> Int {
   @stretches.sum(stretch => if kind_of(stretch.activity) == kind {
@@ -47,6 +54,15 @@ pub fn Timeline.seconds(self, kind: Kind) -> Int {
   } else {
     0
   })
+}
+
+// Ringing, menu, hold and talk seconds add up to the whole.
+pub proof fn parts_add_up(timeline: Timeline) {
+  claim timeline.seconds(:ringing)
+      + timeline.seconds(:menu)
+      + timeline.seconds(:hold)
+      + timeline.seconds(:talk)
+    == timeline.span.end - timeline.span.start
 }
 
 fn Timeline.extend_to(edit self, end: Second, take activity: Activity) {
@@ -66,17 +82,31 @@ fn Scene.place_at(self, now: Second) -> Place? {
 }
 
 fn Scene.company_at(self, conversation: Str, now: Second) -> Company? {
-  var company = Company { staff: [], has_other_callers: false }
-  for visit in @visits {
-    if not visit.span.has(now) or visit.conversation != conversation { continue }
-    if visit.is_caller { company.has_other_callers = true } else { company.staff.push(visit.leg) }
-  }
+  claim (result is not none)
+    == @visits.any(visit => visit.conversation == conversation and visit.span.has(now))
 
-  company.staff.sort()
-  if company.has_other_callers or not company.staff.is_empty() { company } else { none }
+  present = @visits.filter(visit => visit.span.has(now) and visit.conversation == conversation)
+  if present.is_empty() { return none }
+
+  Company {
+    staff: present.filter(visit => not visit.is_caller).map(visit => visit.leg).sorted(),
+    has_other_callers: present.any(visit => visit.is_caller),
+  }
+}
+
+// The leg is in a conversation at that second, and so not on hold, and another leg is in the same
+// one.
+spec fn Scene.is_with_someone(self, second: Int) -> Bool {
+  @stays.first_where(stay => stay.span.start <= second < stay.span.end) is some(stay)
+    and stay.place is :conversation(name)
+    and any visit in @visits {
+      visit.conversation == name and visit.span.start <= second < visit.span.end
+    }
 }
 
 fn Scene.activity_at(self, now: Second) -> Activity {
+  claim (result is :talk(_)) == @is_with_someone(now)
+
   place = @place_at(now)
   if place is some(:conversation(name)) and @company_at(name, now) is some(company) {
     return :talk(company)
@@ -94,6 +124,10 @@ fn Scene.activity_at(self, now: Second) -> Activity {
   }
 }
 
+spec fn has_no_edge(span: Span, after: Int, before: Int) -> Bool {
+  not after < span.start < before and not after < span.end < before
+}
+
 // Returns the span's first edge after `now`, if that's before `limit`.
 fn next_edge(span: Span, now: Second, limit: Second) -> Second {
   if now < span.start {
@@ -107,15 +141,39 @@ fn next_edge(span: Span, now: Second, limit: Second) -> Second {
 
 // Returns the next second at which anything in the scene starts or ends, or else `limit`.
 fn Scene.next_change(self, now: Second, limit: Second) -> Second {
+  require now < limit
+  claim now < result <= limit
+  claim every second in now..result { @is_with_someone(second) == @is_with_someone(now) }
+
   var next = limit
   if @picked_up is some(pickup) and now < pickup { next = min(next, pickup) }
-  for stay in @stays { next = next_edge(stay.span, now, next) }
-  for visit in @visits { next = next_edge(visit.span, now, next) }
   for ring in @rings { next = next_edge(ring.span, now, next) }
+  for at, stay in @stays {
+    invariant every done in @stays[..at] { has_no_edge(done.span, now, next) }
+
+    next = next_edge(stay.span, now, next)
+  }
+
+  for at, visit in @visits {
+    invariant every stay in @stays { has_no_edge(stay.span, now, next) }
+    invariant every done in @visits[..at] { has_no_edge(done.span, now, next) }
+
+    next = next_edge(visit.span, now, next)
+  }
+
   next
 }
 
 pub fn Scene.timeline(self, span: Span) -> Timeline {
+  claim result.span == span
+
+  // Each second counts as talk if the leg was with someone, and only then.
+  claim every stretch in result.stretches {
+    every second in stretch.span.start..stretch.span.end {
+      stretch.is_talk() == @is_with_someone(second)
+    }
+  }
+
   var timeline = Timeline { span: Span { start: span.start, end: span.start }, stretches: [] }
   while timeline.span.end < span.end {
     now = timeline.span.end
