@@ -4,8 +4,10 @@
 import cli
 import io
 import system
+import ./calls
 import ./legs
 import ./log { BadRow }
+import ./switchboard { Switchboard }
 
 // Joins a phone system's legs into whole calls, and tells what each caller experienced.
 data Options {
@@ -31,7 +33,8 @@ fn main() -> u8 {
     return report_error(1, "line {line}: {message}")
   }
 
-  io.with_stdout(add => add("{records.legs.size.with_noun("leg")}\n")) catch e {
+  found = calls.follow(Switchboard(records))
+  io.with_stdout(add => add("{found.size.with_noun("call")}\n")) catch e {
     return report_error(3, "the output is incomplete: {e}")
   }
 

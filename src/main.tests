@@ -14,7 +14,7 @@ fn with_tool(scene: fn()) {
 test "the log comes from a file or from standard input" with scenarios {
   with_tool(() => {
     from_file = run_command("one.csv")
-    expect from_file == CommandResult { stdout: "1 leg\n" }
+    expect from_file == CommandResult { stdout: "1 call\n" }
     expect run_command("", input: one_call) == from_file
     expect run_command("-", input: one_call) == from_file
   })

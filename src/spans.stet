@@ -26,7 +26,7 @@ pub data Timed<T> { span: Span, value: T }
 // name for months. The entries are sorted by start, and the middle of each range is the root of a
 // search tree over that range.
 pub type Index<T: Copy + Owned> {
-  entries: List<Timed<T>>,
+  pub readonly entries: List<Timed<T>>,
   latest_end: List<Second>,  // for each root, the latest end in its range
 }
 

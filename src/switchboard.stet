@@ -41,6 +41,11 @@ pub fn Switchboard.new(take records: Records) -> Switchboard {
 
 pub fn Switchboard.leg(self, id: LegId) -> read Leg { @records.legs[id] }
 
+// Returns every leg that was rung for this one, even a busy phone's that ended at once.
+pub fn Switchboard.rung_for(self, id: LegId) -> List<LegId> {
+  if @rings.get(id) is some(index) { index.entries.map(ring => ring.value) } else { [] }
+}
+
 // Returns what went on around a leg during `span`.
 pub fn Switchboard.scene(self, id: LegId, span: Span) -> Scene {
   stays = @leg(id).stays.filter(stay => stay.span.overlaps(span))

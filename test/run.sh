@@ -20,7 +20,7 @@ expect_text() {
 
 echo 'time,leg,event,name,other_leg' > empty.csv
 expect_exit 0 "$PROGRAM" empty.csv
-expect_text out '0 legs'
+expect_text out '0 calls'
 
 expect_exit 2 "$PROGRAM" missing
 expect_text err 'no such file or folder'

@@ -1,0 +1,66 @@
+// Joins legs into calls: one for each caller, however many phones took part.
+import ./legs { LegId }
+import ./spans { Timed }
+import ./switchboard { Switchboard }
+import ./timeline { Timeline }
+
+pub type Outcome = answered | voicemail | missed | unfinished
+
+pub data Call {
+  caller: LegId,
+  timeline: Timeline,
+  is_over: Bool,  // false if the log has no hangup for the caller
+  rings: List<Timed<LegId>>,
+  legs: List<LegId>,  // every leg that took part, in the order in which they began
+}
+
+pub fn Call.outcome(self) -> Outcome {
+  claim (result == :answered) == (@timeline.seconds(:talk) > 0)
+
+  if @timeline.stretches.any(stretch => stretch.is_talk()) { return :answered }
+  if not @is_over { return :unfinished }
+  if @timeline.stretches.any(stretch => stretch.activity is :voicemail(_)) {
+    :voicemail
+  } else {
+    :missed
+  }
+}
+
+fn follow_caller(board: Switchboard, caller: LegId) -> Call {
+  claim result.caller == caller
+  claim result.timeline.span == board.records.legs[caller].span
+
+  leg = board.leg(caller)
+  scene = board.scene(caller, leg.span)
+  var members = [caller]
+    + board.rung_for(caller)
+    + scene.visits.filter(visit => not visit.is_caller).map(visit => visit.leg)
+  members.sort()
+  members.dedup()
+
+  Call {
+    caller,
+    timeline: scene.timeline(leg.span),
+    is_over: leg.has_hung_up,
+    rings: scene.rings,
+    legs: members,
+  }
+}
+
+// Returns the calls in the order in which they began.
+pub fn follow(board: Switchboard) -> List<Call> {
+  // Each incoming leg makes one call, and no other leg makes any.
+  claim result.size == board.records.legs.count(leg => leg.origin is :incoming)
+  claim every call in result { board.records.legs[call.caller].origin is :incoming }
+  claim every at in 1..result.size { result[at - 1].caller < result[at].caller }
+
+  // A call lasts as long as its caller was on the line.
+  claim every call in result { call.timeline.span == board.records.legs[call.caller].span }
+
+  var calls = List<Call>()
+  for id: LegId, leg in board.records.legs {
+    if leg.is_caller() { calls.push(follow_caller(board, id)) }
+  }
+
+  calls
+}

@@ -1,0 +1,40 @@
+import ./legs
+import ./scripts { log_of }
+import ./timeline { Kind }
+
+fn calls_in(script: Str) -> List<Call> { follow(Switchboard(legs.read(log_of(script)))) }
+
+fn outcomes(script: Str) -> List<Outcome> { calls_in(script).map(call => call.outcome()) }
+
+test "a call that rings five phones and is answered on one counts once, as answered" {
+  [call] = calls_in("""
+    0 a incoming; 0 b ring 201 a; 0 c ring 202 a; 0 d ring 203 a; 0 e ring 204 a; 0 f ring 205 a
+    0 f hangup; 6 d answer; 6 d join x; 6 a join x; 6 b hangup; 6 c hangup; 6 e hangup
+    60 a hangup; 60 d hangup
+    """)
+    else panic("one call")
+  expect call.outcome() == :answered and call.legs.size == 6
+  expect Kind.all.map(kind => call.timeline.seconds(kind)) == [6, 0, 0, 54]
+}
+
+test "a menu, a queue or a mailbox doesn't answer a call" {
+  expect outcomes("0 a incoming; 1 a menu main; 5 a queue sales; 90 a hangup") == [:missed]
+  expect outcomes("0 a incoming; 1 a voicemail 201; 9 a hangup") == [:voicemail]
+}
+
+test "nor does a phone that's picked up but never put through" {
+  expect outcomes("0 a incoming; 0 b ring 201 a; 4 b answer; 9 b hangup; 9 a hangup") == [:missed]
+}
+
+test "a call that takes no time is missed" {
+  expect outcomes("5 a incoming; 5 a hangup") == [:missed]
+}
+
+test "a caller who's still waiting when the log ends isn't missed" {
+  expect outcomes("0 a incoming; 0 b ring 201 a; 4 c dial 202") == [:unfinished]
+}
+
+test "a call between staff has no caller" {
+  expect outcomes("0 a dial 201; 0 b ring 202 a; 2 a join x; 2 b join x; 9 a hangup; 9 b hangup")
+    == []
+}
