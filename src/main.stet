@@ -1,12 +1,13 @@
 // legs [FILE]
 //
-// Reads a phone system's log of legs, and reports on it.
+// Reads a phone system's log of legs, and prints what each caller experienced.
 import cli
 import io
 import system
 import ./calls
 import ./legs
 import ./log { BadRow }
+import ./report
 import ./switchboard { Switchboard }
 
 // Joins a phone system's legs into whole calls, and tells what each caller experienced.
@@ -21,6 +22,14 @@ fn read_input(file: cli.FileOrDash?) -> List<u8> {
   io.reader_or_stdin(path).read_all()
 }
 
+fn print_report(board: Switchboard) {
+  all = calls.follow(board)
+  io.with_stdout(add => {
+    add(report.summary(board.records, all))
+    for call in all { add("\n{report.story(board.records, call)}") }
+  })
+}
+
 fn report_error(exit_code: u8, message: Str) -> u8 {
   io.report(exit_code, "legs: {system.unquoted_line(message)}")
 }
@@ -33,8 +42,7 @@ fn main() -> u8 {
     return report_error(1, "line {line}: {message}")
   }
 
-  found = calls.follow(Switchboard(records))
-  io.with_stdout(add => add("{found.size.with_noun("call")}\n")) catch e {
+  print_report(Switchboard(records)) catch e {
     return report_error(3, "the output is incomplete: {e}")
   }
 

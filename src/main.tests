@@ -7,6 +7,17 @@ const one_call = """
   2027-01-05T09:00:20+01:00,a,hangup,,
   """
 
+const one_report = """
+  1 call in 1 leg: 0 answered, 0 voicemail, 1 missed
+  Legs that rang unanswered: 0, of which 0 in answered calls
+  Callers' time: 20s = ringing 20s + menu 0s + hold 0s + talk 0s
+
+  Call a from 555-0100 at 2027-01-05T09:00:00+01:00: missed
+    0:00  ringing  20s
+    Time: 20s = ringing 20s + menu 0s + hold 0s + talk 0s
+    Legs: a
+  """
+
 fn with_tool(scene: fn()) {
   scenarios.run(main, autostart: false, files: [("one.csv", one_call)], scene)
 }
@@ -14,7 +25,7 @@ fn with_tool(scene: fn()) {
 test "the log comes from a file or from standard input" with scenarios {
   with_tool(() => {
     from_file = run_command("one.csv")
-    expect from_file == CommandResult { stdout: "1 call\n" }
+    expect from_file == CommandResult { stdout: one_report + "\n" }
     expect run_command("", input: one_call) == from_file
     expect run_command("-", input: one_call) == from_file
   })

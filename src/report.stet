@@ -1,0 +1,104 @@
+// Writes the report that people read: a summary, and then each call from the caller's side.
+import printf
+import unicode
+import ./calls { Call, Outcome }
+import ./legs { Leg, Records }
+import ./timeline { Stretch }
+import ./wording
+
+// Names come from the log, and a caller chooses their own, so nothing in one may drive the
+// terminal.
+fn page(lines: [Text]) -> Text {
+  lines.map(line => "{printf.replace_control_chars(line)}\n").join("")
+}
+
+fn rang_unanswered(leg: Leg) -> Bool {
+  leg.origin is :rung(_) and leg.has_hung_up and leg.picked_up is none
+}
+
+fn outcomes_line(records: Records, all: [Call]) -> Text {
+  var counts = List<Text>()
+  for outcome in Outcome.all {
+    count = all.count(call => call.outcome() == outcome)
+    if count > 0 or outcome != :unfinished { counts.push("{count.with_commas()} {outcome.name}") }
+  }
+
+  "{all.size.with_noun("call")} in {records.legs.size.with_noun("leg")}: {counts.join(", ")}"
+}
+
+// Explains the gap between this report and one that counts each leg as a call.
+fn unanswered_line(records: Records, all: [Call]) -> Text {
+  total = records.legs.count(leg => rang_unanswered(leg))
+  in_answered = Set.of(all.filter(call => call.outcome() == :answered).flat_map(call => call.legs))
+    .count(id => rang_unanswered(records.legs[id]))
+  "Legs that rang unanswered: {total.with_commas()}, of which {in_answered.with_commas()} in answered calls"
+}
+
+// A lost hangup would add the rest of the log to one call, so only calls that ended are added up.
+fn time_line(all: [Call]) -> Text {
+  total = all.sum(call => if call.is_over { call.timeline.span.seconds() } else { 0 })
+  parts = wording.sum(total, kind => all.sum(call => if call.is_over {
+    call.timeline.seconds(kind)
+  } else {
+    0
+  }))
+
+  "Callers' time: {parts}"
+}
+
+fn warnings(records: Records) -> List<Text> {
+  var lines = List<Text>()
+  unstarted = records.legs.count(leg => leg.origin is :before_the_log)
+  if unstarted > 0 {
+    lines.push(
+      "Note: {unstarted.with_noun("leg has", "legs have")} no start, so any caller there isn't counted"
+    )
+  }
+
+  unended = records.legs.count(leg => not leg.has_hung_up)
+  if unended > 0 {
+    lines.push(
+      "Note: {unended.with_noun("leg has", "legs have")} no hangup, so any caller there isn't in the callers' time"
+    )
+  }
+
+  lines
+}
+
+pub fn summary(records: Records, all: [Call]) -> Text {
+  page(
+    [outcomes_line(records, all), unanswered_line(records, all), time_line(all)] + warnings(records)
+  )
+}
+
+fn stretch_detail(records: Records, call: Call, stretch: Stretch) -> Text {
+  rung = call.rings.filter(ring => ring.span.overlaps(stretch.span)).map(ring => ring.value)
+  phones = wording.phones(records, rung)
+  if stretch.activity is :ringing { return phones }
+
+  place = wording.whereabouts(records, stretch.activity)
+  if rung.is_empty() or stretch.is_talk() { place } else { "{place}, while {phones} rang" }
+}
+
+fn timeline_lines(records: Records, call: Call) -> List<Text> {
+  rows: List<List<Text>> = call.timeline.stretches.map(stretch => [
+    wording.elapsed(stretch.span.start - call.timeline.span.start),
+    timeline.kind_of(stretch.activity).name,
+    wording.seconds(stretch.span.seconds()),
+    stretch_detail(records, call, stretch),
+  ])
+  unicode.format_table(rows, [:right, :left, :right]).lines().map(line => "  {line.trim_end()}")
+}
+
+pub fn story(records: Records, call: Call) -> Text {
+  caller = records.legs[call.caller]
+  ending = if call.is_over { "" } else { " (no hangup in the log)" }
+  total = wording.sum(call.timeline.span.seconds(), kind => call.timeline.seconds(kind))
+  page(
+    [
+      "Call {caller.name} from {caller.phone} at {caller.written_start}: {call.outcome().name}{ending}",
+    ]
+      + timeline_lines(records, call)
+      + ["  Time: {total}", "  Legs: {call.legs.map(id => records.legs[id].name).join(", ")}"]
+  )
+}

@@ -1,0 +1,57 @@
+import ./legs
+import ./scripts { log_of }
+import ./switchboard { Switchboard }
+
+fn summary_of(script: Str) -> List<Text> {
+  board = Switchboard(legs.read(log_of(script)))
+  summary(board.records, calls.follow(board)).lines().map(line => "{line}")
+}
+
+// Returns the first call's story, without the last line break.
+fn story_of(script: Str) -> Text {
+  board = Switchboard(legs.read(log_of(script)))
+  story(board.records, calls.follow(board)[0]).trim_end()
+}
+
+const group_call = """
+  0 a incoming 555-0100; 2 a menu main; 10 a queue sales; 12 b ring 201 a; 12 c ring 202 a
+  70 b hangup; 70 c join x; 70 a join x; 80 a hold; 85 a resume; 200 c hangup; 201 a hangup
+  """
+
+test "a call is told from the caller's side" {
+  expect story_of(group_call) == """
+    Call a from 555-0100 at 1970-01-01T00:00:00.000Z: answered
+      0:00  ringing    2s
+      0:02  menu       8s  in menu main
+      0:10  hold      60s  in queue sales, while 201, 202 rang
+      1:10  talk      10s  with 202
+      1:20  hold       5s  on hold
+      1:25  talk     115s  with 202
+      3:20  hold       1s  in silence
+      Time: 201s = ringing 2s + menu 8s + hold 66s + talk 125s
+      Legs: a, b, c
+    """
+}
+
+test "the summary counts calls, and says where the unanswered legs went" {
+  expect summary_of(group_call + "; 300 d incoming; 300 e ring 201 d; 309 e hangup; 309 d hangup")
+    == [
+      "2 calls in 5 legs: 1 answered, 0 voicemail, 1 missed",
+      "Legs that rang unanswered: 2, of which 1 in answered calls",
+      "Callers' time: 210s = ringing 11s + menu 8s + hold 66s + talk 125s",
+    ]
+}
+
+test "the summary owns up to a log that's cut at either end" {
+  expect summary_of("0 a incoming; 0 b ring 201 a; 9 c hangup") == [
+    "1 call in 3 legs: 0 answered, 0 voicemail, 0 missed, 1 unfinished",
+    "Legs that rang unanswered: 0, of which 0 in answered calls",
+    "Callers' time: 0s = ringing 0s + menu 0s + hold 0s + talk 0s",
+    "Note: 1 leg has no start, so any caller there isn't counted",
+    "Note: 2 legs have no hangup, so any caller there isn't in the callers' time",
+  ]
+}
+
+test "a caller's name can't drive the terminal" {
+  expect story_of("0 a incoming \u{1b}[2J; 0 a hangup").starts_with("Call a from \u{fffd}[2J at")
+}
