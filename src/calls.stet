@@ -1,4 +1,5 @@
 // Joins legs into calls: one for each caller, however many phones took part.
+import ./consultations { Consultation }
 import ./legs { LegId }
 import ./spans { Timed }
 import ./switchboard { Switchboard }
@@ -11,6 +12,7 @@ pub data Call {
   timeline: Timeline,
   is_over: Bool,  // false if the log has no hangup for the caller
   rings: List<Timed<LegId>>,
+  consultations: List<Consultation>,
   legs: List<LegId>,  // every leg that took part, in the order in which they began
 }
 
@@ -32,17 +34,22 @@ fn follow_caller(board: Switchboard, caller: LegId) -> Call {
 
   leg = board.leg(caller)
   scene = board.scene(caller, leg.span)
+  heard = scene.timeline(leg.span)
+  asides = consultations.find(board, caller, heard)
+
   var members = [caller]
     + board.rung_for(caller)
     + scene.visits.filter(visit => not visit.is_caller).map(visit => visit.leg)
+  for aside in asides { members += [aside.by] + aside.colleagues }
   members.sort()
   members.dedup()
 
   Call {
     caller,
-    timeline: scene.timeline(leg.span),
+    timeline: heard,
     is_over: leg.has_hung_up,
     rings: scene.rings,
+    consultations: asides,
     legs: members,
   }
 }

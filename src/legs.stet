@@ -16,8 +16,8 @@ pub type Place = conversation(Text) | hold | menu(Text) | queue(Text) | voicemai
 
 pub data Stay { span: Span, place: Place }
 
-// A transfer, as the leg that made it logged it.
-pub data TransferRow { at: Second, moved: LegId, target: Text }
+// A transfer, as it was logged.
+pub data TransferRow { at: Second, by: LegId, moved: LegId, target: Text }
 
 pub data Leg {
   name: Text,
@@ -114,7 +114,7 @@ fn other_leg(row: Row, ids: Map<Text, LegId>) -> LegId {
 }
 
 // `rows` are all of one leg's, in order of time.
-fn build_leg(rows: [Row], ids: Map<Text, LegId>, log_end: Second) -> Leg {
+fn build_leg(id: LegId, rows: [Row], ids: Map<Text, LegId>, log_end: Second) -> Leg {
   check_order(rows)
   first = rows[0]
   last = rows[rows.size - 1]
@@ -149,9 +149,12 @@ fn build_leg(rows: [Row], ids: Map<Text, LegId>, log_end: Second) -> Leg {
     has_hung_up,
     picked_up: rows.first_where(row => shows_pickup(row.event)).map(row => second_of(row)),
     stays: take walk.stays,
-    transfers: rows
-      .filter(row => row.event is :transfer)
-      .map(row => TransferRow { at: second_of(row), moved: other_leg(row, ids), target: row.name }),
+    transfers: rows.filter(row => row.event is :transfer).map(row => TransferRow {
+      at: second_of(row),
+      by: id,
+      moved: other_leg(row, ids),
+      target: row.name,
+    }),
   }
 }
 
@@ -164,7 +167,12 @@ pub fn gather(take rows: List<Row>) -> Records {
   rows_by_leg.sort_by(own => own[0].at)
 
   ids = Map.of_pairs(List.filled_by(rows_by_leg.size, at => (rows_by_leg[at][0].leg, LegId(at))))
-  Records { legs: rows_by_leg.map(own => build_leg(own, ids, log_end)) }
+  Records {
+    legs: List.filled_by(
+      rows_by_leg.size,
+      at => build_leg(LegId(at), rows_by_leg[at], ids, log_end),
+    ),
+  }
 }
 
 pub fn read(text: Str) -> Records { gather(log.read_rows(text)) }

@@ -2,7 +2,9 @@
 import printf
 import unicode
 import ./calls { Call, Outcome }
+import ./consultations { Consultation }
 import ./legs { Leg, Records }
+import ./spans { Second }
 import ./timeline { Stretch }
 import ./wording
 
@@ -80,12 +82,35 @@ fn stretch_detail(records: Records, call: Call, stretch: Stretch) -> Text {
   if rung.is_empty() or stretch.is_talk() { place } else { "{place}, while {phones} rang" }
 }
 
+fn consultation_note(records: Records, made: Consultation) -> Text {
+  verb = if made.did_speak { "spoke privately with" } else { "rang" }
+  colleagues = wording.phones(records, made.colleagues)
+  "({records.legs[made.by].phone} {verb} {colleagues} for {wording.seconds(made.span.seconds())})"
+}
+
+// A row of a call's table. Only the caller's own time has a kind and a length, so that the lengths
+// add up.
+data Entry { at: Second, kind: Text = "", length: Text = "", detail: Text }
+
 fn timeline_lines(records: Records, call: Call) -> List<Text> {
-  rows: List<List<Text>> = call.timeline.stretches.map(stretch => [
-    wording.elapsed(stretch.span.start - call.timeline.span.start),
-    timeline.kind_of(stretch.activity).name,
-    wording.seconds(stretch.span.seconds()),
-    stretch_detail(records, call, stretch),
+  var entries = call.timeline.stretches.map(stretch => Entry {
+    at: stretch.span.start,
+    kind: timeline.kind_of(stretch.activity).name,
+    length: wording.seconds(stretch.span.seconds()),
+    detail: stretch_detail(records, call, stretch),
+  })
+
+  for made in call.consultations {
+    entries.push(Entry { at: made.span.start, detail: consultation_note(records, made) })
+  }
+
+  entries.sort_by(entry => entry.at)
+
+  rows: List<List<Text>> = entries.map(entry => [
+    wording.elapsed(entry.at - call.timeline.span.start),
+    entry.kind,
+    entry.length,
+    entry.detail,
   ])
   unicode.format_table(rows, [:right, :left, :right]).lines().map(line => "  {line.trim_end()}")
 }

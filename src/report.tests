@@ -33,6 +33,24 @@ test "a call is told from the caller's side" {
     """
 }
 
+test "a consultation is shown beside the hold, and adds no time" {
+  expect story_of("""
+    0 a incoming 555-0100; 0 b ring 201 a; 2 a join x; 2 b join x; 10 a hold
+    12 c ring 305 b; 15 c join x; 30 c hangup; 31 a resume; 40 a hangup; 40 b hangup
+    """)
+    == """
+      Call a from 555-0100 at 1970-01-01T00:00:00.000Z: answered
+        0:00  ringing   2s  201
+        0:02  talk      8s  with 201
+        0:10  hold     21s  on hold
+        0:12                (201 rang 305 for 3s)
+        0:15                (201 spoke privately with 305 for 15s)
+        0:31  talk      9s  with 201
+        Time: 40s = ringing 2s + menu 0s + hold 21s + talk 17s
+        Legs: a, b, c
+      """
+}
+
 test "the summary counts calls, and says where the unanswered legs went" {
   expect summary_of(group_call + "; 300 d incoming; 300 e ring 201 d; 309 e hangup; 309 d hangup")
     == [

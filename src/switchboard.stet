@@ -1,12 +1,14 @@
 // Links the legs to each other: who shared a conversation, and which phones rang for whom.
-import ./legs { Leg, LegId, Records }
+import ./legs { Leg, LegId, Records, TransferRow }
 import ./spans { Index, Span, Timed }
 import ./timeline { Scene, Visit }
 
 pub type Switchboard {
   pub readonly records: Records,
-  visitors: Map<Text, Index<LegId>>,  // by conversation
-  rings: Map<LegId, Index<LegId>>,    // by the leg that they rang for
+  visitors: Map<Text, Index<LegId>>,         // by conversation
+  rings: Map<LegId, Index<LegId>>,           // by the leg that they rang for
+  lines: Map<Text, Index<LegId>>,            // staff's legs, by phone
+  transfers: Map<LegId, List<TransferRow>>,  // by the leg that they moved
 }
 
 // Lists of legs and their times, on their way to becoming indexes.
@@ -25,8 +27,9 @@ fn look_up<K: Key>(indexes: Map<K, Index<LegId>>, key: K, span: Span) -> List<Ti
 }
 
 pub fn Switchboard.new(take records: Records) -> Switchboard {
-  var visitors = Filing<Text> {}, rings = Filing<LegId> {}
+  var visitors = Filing<Text> {}, rings = Filing<LegId> {}, lines = Filing<Text> {}
   for id: LegId, leg in records.legs {
+    if not leg.is_caller() { lines.add(leg.phone, leg.span, id) }
     for stay in leg.stays {
       if stay.place is :conversation(name) { visitors.add(name, stay.span, id) }
     }
@@ -36,7 +39,15 @@ pub fn Switchboard.new(take records: Records) -> Switchboard {
     }
   }
 
-  Switchboard { records, visitors: visitors.indexes(), rings: rings.indexes() }
+  transfers =
+    records.legs.flat_map(leg => leg.transfers).sorted_by(row => row.at).group_by(row => row.moved)
+  Switchboard {
+    records,
+    visitors: visitors.indexes(),
+    rings: rings.indexes(),
+    lines: lines.indexes(),
+    transfers,
+  }
 }
 
 pub fn Switchboard.leg(self, id: LegId) -> read Leg { @records.legs[id] }
@@ -44,6 +55,16 @@ pub fn Switchboard.leg(self, id: LegId) -> read Leg { @records.legs[id] }
 // Returns every leg that was rung for this one, even a busy phone's that ended at once.
 pub fn Switchboard.rung_for(self, id: LegId) -> List<LegId> {
   if @rings.get(id) is some(index) { index.entries.map(ring => ring.value) } else { [] }
+}
+
+// Returns the legs that a member of staff's phone had during `span`.
+pub fn Switchboard.legs_of(self, phone: Str, span: Span) -> List<LegId> {
+  look_up(@lines, phone, span).map(line => line.value)
+}
+
+// Returns the transfers that moved this leg, in order of time.
+pub fn Switchboard.transfers_of(self, id: LegId) -> [TransferRow] {
+  if @transfers.get(id) is some(rows) { rows } else { [] }
 }
 
 // Returns what went on around a leg during `span`.

@@ -56,6 +56,22 @@ pub fn Timeline.seconds(self, kind: Kind) -> Int {
   })
 }
 
+// The time from the end of one talk to the next talk, or to the end. It's empty where only the
+// company changed.
+pub data Wait { span: Span, staff: List<LegId> }  // `staff` were in the talk before it.
+
+pub fn Timeline.waits(self) -> List<Wait> {
+  var waits = List<Wait>()
+  for at, stretch in @stretches {
+    :talk(company) = stretch.activity else continue
+    next = @stretches[at + 1..].first_where(later => later.is_talk())
+    span = Span { start: stretch.span.end, end: next?.span.start else @span.end }
+    waits.push(Wait { span, staff: company.staff })
+  }
+
+  waits
+}
+
 // Ringing, menu, hold and talk seconds add up to the whole.
 pub proof fn parts_add_up(timeline: Timeline) {
   claim timeline.seconds(:ringing)
