@@ -4,6 +4,7 @@ import ./legs { LegId }
 import ./spans { Timed }
 import ./switchboard { Switchboard }
 import ./timeline { Timeline }
+import ./transfers { Transfer }
 
 pub type Outcome = answered | voicemail | missed | unfinished
 
@@ -13,6 +14,7 @@ pub data Call {
   is_over: Bool,  // false if the log has no hangup for the caller
   rings: List<Timed<LegId>>,
   consultations: List<Consultation>,
+  transfers: List<Transfer>,
   legs: List<LegId>,  // every leg that took part, in the order in which they began
 }
 
@@ -36,11 +38,13 @@ fn follow_caller(board: Switchboard, caller: LegId) -> Call {
   scene = board.scene(caller, leg.span)
   heard = scene.timeline(leg.span)
   asides = consultations.find(board, caller, heard)
+  handoffs = transfers.handoffs(board, caller, heard)
 
   var members = [caller]
     + board.rung_for(caller)
     + scene.visits.filter(visit => not visit.is_caller).map(visit => visit.leg)
   for aside in asides { members += [aside.by] + aside.colleagues }
+  members += handoffs.map(handoff => handoff.by)
   members.sort()
   members.dedup()
 
@@ -50,6 +54,7 @@ fn follow_caller(board: Switchboard, caller: LegId) -> Call {
     is_over: leg.has_hung_up,
     rings: scene.rings,
     consultations: asides,
+    transfers: transfers.judge(board, heard, leg.has_hung_up, handoffs, asides),
     legs: members,
   }
 }

@@ -67,6 +67,14 @@ pub fn Switchboard.transfers_of(self, id: LegId) -> [TransferRow] {
   if @transfers.get(id) is some(rows) { rows } else { [] }
 }
 
+// Someone who transfers a caller while their consultation is still ringing passes that ringing on.
+fn Switchboard.inherited_rings(self, row: TransferRow) -> List<Timed<LegId>> {
+  // The sender's legs may well end in the second of the transfer.
+  @legs_of(@leg(row.by).phone, Span { start: row.at - 1, end: row.at + 1 })
+    .flat_map(line => look_up(@rings, line, Span { start: row.at, end: row.at + 1 }))
+    .map(ring => Timed { span: Span { start: row.at, end: ring.span.end }, value: ring.value })
+}
+
 // Returns what went on around a leg during `span`.
 pub fn Switchboard.scene(self, id: LegId, span: Span) -> Scene {
   stays = @leg(id).stays.filter(stay => stay.span.overlaps(span))
@@ -84,5 +92,7 @@ pub fn Switchboard.scene(self, id: LegId, span: Span) -> Scene {
     }
   }
 
-  Scene { stays, picked_up: @leg(id).picked_up, visits, rings: look_up(@rings, id, span) }
+  inherited = @transfers_of(id).flat_map(row => @inherited_rings(row))
+  rings = look_up(@rings, id, span) + inherited.filter(ring => ring.span.overlaps(span))
+  Scene { stays, picked_up: @leg(id).picked_up, visits, rings }
 }

@@ -56,15 +56,20 @@ pub fn Timeline.seconds(self, kind: Kind) -> Int {
   })
 }
 
+// Returns the first talk that goes on past `second`.
+pub fn Timeline.talk_after(self, second: Second) -> read Stretch? {
+  @stretches.first_where(stretch => stretch.is_talk() and stretch.span.end > second)
+}
+
 // The time from the end of one talk to the next talk, or to the end. It's empty where only the
 // company changed.
 pub data Wait { span: Span, staff: List<LegId> }  // `staff` were in the talk before it.
 
 pub fn Timeline.waits(self) -> List<Wait> {
   var waits = List<Wait>()
-  for at, stretch in @stretches {
+  for stretch in @stretches {
     :talk(company) = stretch.activity else continue
-    next = @stretches[at + 1..].first_where(later => later.is_talk())
+    next = @talk_after(stretch.span.end)
     span = Span { start: stretch.span.end, end: next?.span.start else @span.end }
     waits.push(Wait { span, staff: company.staff })
   }

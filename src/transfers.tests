@@ -1,0 +1,79 @@
+import ./calls { Call }
+import ./legs
+import ./scripts { log_of }
+import ./wording
+
+// The caller, a, talks with 201 from the start.
+const answered = "0 a incoming; 0 b ring 201 a; 0 a join x; 0 b join x\n"
+
+fn follow(script: Str) -> (Switchboard, Call) {
+  board = Switchboard(legs.read(log_of(answered + script)))
+  call = calls.follow(board)[0]
+  (board, call)
+}
+
+// Returns the call's transfers, as in "10 by 201 after 305: 305 at 14".
+fn transfers_in(script: Str) -> List<Text> {
+  (board, call) = follow(script)
+  call.transfers.map(made => {
+    after = if made.consulted.is_empty() {
+      ""
+    } else {
+      " after {wording.phones(board.records, made.consulted)}"
+    }
+
+    fate = match made.fate {
+      :reached(at, company) => "{wording.company(board.records, company)} at {at}"
+      else => "{made.fate}"
+    }
+
+    "{made.handoff.at} by {board.leg(made.handoff.by).phone}{after}: {fate}"
+  })
+}
+
+const blind = "10 b transfer 305 a; 10 b hangup; 10 c ring 305 a\n"
+
+test "a blind transfer strands the caller unless someone picks up" {
+  expect transfers_in(blind + "14 c join x; 30 a hangup") == ["10 by 201: 305 at 14"]
+  expect transfers_in(blind + "30 a hangup") == ["10 by 201: stranded"]
+  expect transfers_in(blind + "20 c hangup; 20 a voicemail; 30 a hangup") == ["10 by 201: stranded"]
+  expect transfers_in(blind + "20 c hangup") == ["10 by 201: undecided"]
+}
+
+test "a caller who's cut off by a transfer is stranded, and one who had left isn't" {
+  expect transfers_in("10 b transfer 999 a; 11 b hangup; 10 a hangup") == ["10 by 201: stranded"]
+  expect transfers_in("10 b transfer 305 a; 11 b hangup; 9 a hangup") == []
+}
+
+test "a caller who rings back to the sender isn't stranded" {
+  expect transfers_in(blind + "20 c hangup; 20 d ring 201 a; 23 d join x; 30 a hangup")
+    == ["10 by 201: 201 at 23"]
+}
+
+test "only the last of several transfers strands the caller" {
+  expect transfers_in(blind + "14 c join x; 20 c transfer 400 a; 30 a hangup")
+    == ["10 by 201: 305 at 14", "20 by 305: stranded"]
+  expect transfers_in(blind + "14 c transfer 400 a; 30 a hangup")
+    == ["10 by 201: passed_on", "14 by 305: stranded"]
+}
+
+const consulting = "10 a hold; 12 c dial 201; 12 d ring 305 c\n"
+
+test "a consultation that went well doesn't save a caller who never gets through" {
+  agreed = consulting + "15 c join y; 15 d join y; 25 b transfer 305 a; 25 b hangup; 25 c hangup\n"
+  expect transfers_in(agreed + "25 a join y; 40 a hangup") == ["25 by 201 after 305: 305 at 25"]
+  expect transfers_in(agreed + "40 a hangup; 50 d hangup") == ["25 by 201 after 305: stranded"]
+}
+
+test "a consultation that's still ringing at the transfer rings on for the caller" {
+  script = consulting + "15 b transfer 305 a; 15 b hangup; 15 c hangup; 15 a resume; 40 a hangup"
+  expect transfers_in(script) == ["15 by 201: stranded"]
+
+  (_, call) = follow(script)
+  expect call.timeline.seconds(:hold) == 5 and call.timeline.seconds(:ringing) == 25
+}
+
+test "a sender who drops out of a conference leaves the caller with the others" {
+  expect transfers_in("5 c ring 305 b; 8 c join x; 20 b transfer 305 a; 21 b hangup; 40 a hangup")
+    == ["20 by 201: 305 at 20"]
+}
