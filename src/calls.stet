@@ -30,6 +30,11 @@ pub fn Call.outcome(self) -> Outcome {
   }
 }
 
+// Returns the transfer that left the caller stranded, if one did.
+pub fn Call.stranding(self) -> read Transfer? {
+  @transfers.first_where(transfer => transfer.fate is :stranded)
+}
+
 fn follow_caller(board: Switchboard, caller: LegId) -> Call {
   claim result.caller == caller
   claim result.timeline.span == board.records.legs[caller].span

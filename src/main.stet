@@ -26,6 +26,7 @@ fn print_report(board: Switchboard) {
   all = calls.follow(board)
   io.with_stdout(add => {
     add(report.summary(board.records, all))
+    add(report.strandings(board.records, all))
     for call in all { add("\n{report.story(board.records, call)}") }
   })
 }

@@ -11,6 +11,7 @@ const one_report = """
   1 call in 1 leg: 0 answered, 0 voicemail, 1 missed
   Legs that rang unanswered: 0, of which 0 in answered calls
   Callers' time: 20s = ringing 20s + menu 0s + hold 0s + talk 0s
+  Transfers: 0, of which 0 stranded the caller
 
   Call a from 555-0100 at 2027-01-05T09:00:00+01:00: missed
     0:00  ringing  20s

@@ -48,6 +48,30 @@ fn time_line(all: [Call]) -> Text {
   "Callers' time: {parts}"
 }
 
+fn transfers_line(all: [Call]) -> Text {
+  total = all.sum(call => call.transfers.size)
+  stranded = all.count(call => call.stranding() is not none)
+  "Transfers: {total.with_commas()}, of which {stranded.with_commas()} stranded the caller"
+}
+
+fn heading(caller: Leg) -> Text {
+  "Call {caller.name} from {caller.phone} at {caller.written_start}"
+}
+
+// Lists the transfers that stranded someone, or returns nothing if none did.
+pub fn strandings(records: Records, all: [Call]) -> Text {
+  var lines = List<Text>()
+  for call in all {
+    transfer = call.stranding() else continue
+    lines.push("  {heading(records.legs[call.caller])}")
+    lines.push(
+      "    {wording.handoff(records, transfer)}: {wording.ordeal(records, call.timeline, transfer.handoff.at)}"
+    )
+  }
+
+  if lines.is_empty() { "" } else { page(["", "Stranded callers"] + lines) }
+}
+
 fn warnings(records: Records) -> List<Text> {
   var lines = List<Text>()
   unstarted = records.legs.count(leg => leg.origin is :before_the_log)
@@ -69,7 +93,12 @@ fn warnings(records: Records) -> List<Text> {
 
 pub fn summary(records: Records, all: [Call]) -> Text {
   page(
-    [outcomes_line(records, all), unanswered_line(records, all), time_line(all)] + warnings(records)
+    [
+      outcomes_line(records, all),
+      unanswered_line(records, all),
+      time_line(all),
+      transfers_line(all),
+    ] + warnings(records)
   )
 }
 
@@ -93,7 +122,13 @@ fn consultation_note(records: Records, made: Consultation) -> Text {
 data Entry { at: Second, kind: Text = "", length: Text = "", detail: Text }
 
 fn timeline_lines(records: Records, call: Call) -> List<Text> {
-  var entries = call.timeline.stretches.map(stretch => Entry {
+  // A transfer comes before the stretch that it brings about, and a consultation after its own.
+  var entries = call.transfers.map(transfer => Entry {
+    at: transfer.handoff.at,
+    detail: "> {wording.handoff(records, transfer)}: {wording.fate(records, transfer)}",
+  })
+
+  entries += call.timeline.stretches.map(stretch => Entry {
     at: stretch.span.start,
     kind: timeline.kind_of(stretch.activity).name,
     length: wording.seconds(stretch.span.seconds()),
@@ -117,12 +152,17 @@ fn timeline_lines(records: Records, call: Call) -> List<Text> {
 
 pub fn story(records: Records, call: Call) -> Text {
   caller = records.legs[call.caller]
-  ending = if call.is_over { "" } else { " (no hangup in the log)" }
+  ending = if not call.is_over {
+    " (no hangup in the log)"
+  } else if call.stranding() is not none {
+    ", then stranded"
+  } else {
+    ""
+  }
+
   total = wording.sum(call.timeline.span.seconds(), kind => call.timeline.seconds(kind))
   page(
-    [
-      "Call {caller.name} from {caller.phone} at {caller.written_start}: {call.outcome().name}{ending}",
-    ]
+    ["{heading(caller)}: {call.outcome().name}{ending}"]
       + timeline_lines(records, call)
       + ["  Time: {total}", "  Legs: {call.legs.map(id => records.legs[id].name).join(", ")}"]
   )

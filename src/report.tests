@@ -57,6 +57,7 @@ test "the summary counts calls, and says where the unanswered legs went" {
       "2 calls in 5 legs: 1 answered, 0 voicemail, 1 missed",
       "Legs that rang unanswered: 2, of which 1 in answered calls",
       "Callers' time: 210s = ringing 11s + menu 8s + hold 66s + talk 125s",
+      "Transfers: 0, of which 0 stranded the caller",
     ]
 }
 
@@ -65,6 +66,7 @@ test "the summary owns up to a log that's cut at either end" {
     "1 call in 3 legs: 0 answered, 0 voicemail, 0 missed, 1 unfinished",
     "Legs that rang unanswered: 0, of which 0 in answered calls",
     "Callers' time: 0s = ringing 0s + menu 0s + hold 0s + talk 0s",
+    "Transfers: 0, of which 0 stranded the caller",
     "Note: 1 leg has no start, so any caller there isn't counted",
     "Note: 2 legs have no hangup, so any caller there isn't in the callers' time",
   ]
@@ -72,4 +74,44 @@ test "the summary owns up to a log that's cut at either end" {
 
 test "a caller's name can't drive the terminal" {
   expect story_of("0 a incoming \u{1b}[2J; 0 a hangup").starts_with("Call a from \u{fffd}[2J at")
+}
+
+const twice_transferred = """
+  0 a incoming 555-0100; 0 b ring 201 a; 0 a join x; 0 b join x; 10 a hold
+  10 c ring 305 b; 12 c join x; 20 b transfer 305 a; 20 a resume; 20 b hangup
+  30 c transfer 400 a; 30 c hangup; 30 d ring 400 a; 50 d hangup; 50 a voicemail 400; 59 a hangup
+  """
+
+test "transfers are shown where they happened" {
+  expect story_of(twice_transferred) == """
+    Call a from 555-0100 at 1970-01-01T00:00:00.000Z: answered, then stranded
+      0:00  talk     10s  with 201
+      0:10  hold     10s  on hold
+      0:10                (201 rang 305 for 2s)
+      0:12                (201 spoke privately with 305 for 8s)
+      0:20                > 201 transferred to 305 after consulting 305: reached 305 at once
+      0:20  talk     10s  with 305
+      0:30                > 305 transferred to 400 without consulting: STRANDED
+      0:30  ringing  20s  400
+      0:50  menu      9s  in voicemail 400
+      Time: 59s = ringing 20s + menu 9s + hold 10s + talk 20s
+      Legs: a, b, c, d
+    """
+}
+
+test "the list of stranded callers names the transfer, and what they went through" {
+  board = Switchboard(legs.read(log_of(twice_transferred)))
+  expect strandings(board.records, calls.follow(board)).lines() == [
+    "",
+    "Stranded callers",
+    "  Call a from 555-0100 at 1970-01-01T00:00:00.000Z",
+    "    305 transferred to 400 without consulting: 20s ringing, 9s in voicemail 400, then the call ended",
+  ]
+  expect summary_of(twice_transferred)[3] == "Transfers: 2, of which 1 stranded the caller"
+}
+
+test "a transfer that rings back says so" {
+  expect story_of(
+    "0 a incoming; 0 a join x; 0 b dial 201; 0 b join x; 5 b transfer 9 a; 8 b join x; 9 a hangup"
+  ).contains("> 201 transferred to 9 without consulting: back with 201 after 3s")
 }

@@ -1,6 +1,8 @@
 // Puts the parts of a call into words.
 import ./legs { LegId, Records }
-import ./timeline { Activity, Company, Kind }
+import ./spans { Second }
+import ./timeline { Activity, Company, Kind, Timeline }
+import ./transfers { Transfer }
 
 pub fn seconds(count: Int) -> Text { "{count.with_commas()}s" }
 
@@ -28,15 +30,69 @@ fn named(unnamed: Str, noun: Str, name: Str) -> Text {
   if name.is_empty() { unnamed } else { "{noun} {name}" }
 }
 
-// Says where a caller was, in words that can follow "was" or "ended".
+// Says where a caller was, in words that can follow a length of time.
 pub fn whereabouts(records: Records, activity: Activity) -> Text {
   match activity {
-    :ringing => "while ringing"
+    :ringing => "ringing"
     :menu(name) => named("in a menu", "in menu", name)
     :voicemail(name) => named("in voicemail", "in voicemail", name)
     :held => "on hold"
     :queue(name) => named("in a queue", "in queue", name)
     :silence => "in silence"
     :talk(present) => "with {company(records, present)}"
+  }
+}
+
+// Says what someone did, as in "201 transferred to 305 without consulting".
+pub fn handoff(records: Records, transfer: Transfer) -> Text {
+  sender = records.legs[transfer.handoff.by].phone
+  target = if transfer.handoff.target.is_empty() { "" } else { " to {transfer.handoff.target}" }
+  manner = if transfer.consulted.is_empty() {
+    "without consulting"
+  } else {
+    "after consulting {phones(records, transfer.consulted)}"
+  }
+
+  "{sender} transferred{target} {manner}"
+}
+
+// Says how a caller spent the rest of the call, as in "20s ringing, 9s in voicemail".
+pub fn ordeal(records: Records, heard: Timeline, since: Second) -> Text {
+  steps = heard.stretches.filter(stretch => stretch.span.end > since).map(stretch => {
+    length = stretch.span.end - max(stretch.span.start, since)
+    "{seconds(length)} {whereabouts(records, stretch.activity)}"
+  })
+
+  if steps.is_empty() {
+    "the call ended at once"
+  } else {
+    "{steps.join(", ")}, then the call ended"
+  }
+}
+
+pub fn fate(records: Records, transfer: Transfer) -> Text {
+  match transfer.fate {
+    :reached(at, present) => {
+      sender = records.legs[transfer.handoff.by].phone
+      others = Company {
+        ..present,
+        staff: present.staff.filter(id => records.legs[id].phone != sender),
+      }
+
+      wait = if at == transfer.handoff.at {
+        "at once"
+      } else {
+        "after {seconds(at - transfer.handoff.at)}"
+      }
+
+      if others.staff.is_empty() and not others.has_other_callers {
+        "back with {sender} {wait}"
+      } else {
+        "reached {company(records, others)} {wait}"
+      }
+    }
+    :passed_on => "passed on again"
+    :stranded => "STRANDED"
+    :undecided => "still waiting when the log ends"
   }
 }
