@@ -115,3 +115,9 @@ test "a transfer that rings back says so" {
     "0 a incoming; 0 a join x; 0 b dial 201; 0 b join x; 5 b transfer 9 a; 8 b join x; 9 a hangup"
   ).contains("> 201 transferred to 9 without consulting: back with 201 after 3s")
 }
+
+test "a transfer that the log doesn't have says so" {
+  expect story_of(
+    "0 a incoming; 0 a join x; 0 b dial 201; 0 b join x; 5 a hold; 8 b hangup; 9 a hangup"
+  ).contains("> 201 let go of the caller without consulting (no transfer was logged): STRANDED")
+}

@@ -3,10 +3,11 @@ import ./consultations { Consultation }
 import ./legs { LegId }
 import ./spans { Second }
 import ./switchboard { Switchboard }
-import ./timeline { Company, Timeline }
+import ./timeline { Company, Stretch, Timeline, Wait }
 
-// Someone let go of the caller, and meant another to take over.
-pub data Handoff { at: Second, by: LegId, target: Text }
+// Someone let go of the caller, for another to take over. `target` is none if the log has no
+// transfer for it.
+pub data Handoff { at: Second, by: LegId, target: Text? }
 
 pub type Fate =
   | reached(at: Second, company: Company)
@@ -47,11 +48,56 @@ fn consulted_before(
     .flat_map(parties => parties.filter(id => board.leg(id).phone != sender))
 }
 
+// Returns when a wait shows that the caller had been let go: they were sent somewhere else, or were
+// still on hold when everyone they'd talked with had hung up, at `gone`. Silence and a menu don't
+// show it, since an ordinary call ends that way, or with a survey.
+fn let_go_at(heard: Timeline, wait: Wait, gone: Second) -> Second? {
+  for stretch in heard.stretches {
+    if not stretch.span.overlaps(wait.span) { continue }
+    match stretch.activity {
+      :ringing | :queue(_) | :voicemail(_) => return stretch.span.start
+      :held => if gone < stretch.span.end { return max(gone, stretch.span.start) }
+      :silence | :menu(_) | :talk(_) => {}
+    }
+  }
+
+  none
+}
+
+fn is_change_of_hands(board: Switchboard, before: [LegId], after: Stretch) -> Bool {
+  after.activity is :talk(company)
+    and not company.staff.is_empty()
+    and not company.staff.any(
+      id => before.any(other => board.leg(other).phone == board.leg(id).phone)
+    )
+}
+
+// Parking a call, or hanging up on a held one, hands a caller off with no transfer in the log.
+fn unlogged_handoff(
+  board: Switchboard,
+  heard: Timeline,
+  wait: Wait,
+  logged: [Handoff],
+) -> Handoff? {
+  // A transfer's row may come a little after the talk that it led to has begun.
+  next = heard.talk_after(wait.span.start)
+  covered_until = if next is some(talk) { talk.span.end - 1 } else { heard.span.end }
+  if logged.any(handoff => wait.span.start <= handoff.at <= covered_until) { return none }
+
+  by = try wait.staff.max_by(id => board.leg(id).span.end)
+  at = let_go_at(heard, wait, board.leg(by).span.end)
+  if at is none and not is_change_of_hands(board, wait.staff, try next) { return none }
+
+  Handoff { at: at else wait.span.end, by, target: none }
+}
+
 // Returns a caller's handoffs, in order of time. One that came after the caller had gone isn't one.
 pub fn handoffs(board: Switchboard, caller: LegId, heard: Timeline) -> List<Handoff> {
-  board.transfers_of(caller)
+  logged = board.transfers_of(caller)
     .filter(row => heard.span.start <= row.at <= heard.span.end)
     .map(row => Handoff { at: row.at, by: row.by, target: row.target })
+  unlogged = heard.waits().filter_map(wait => unlogged_handoff(board, heard, wait, logged))
+  (logged + unlogged).sorted_by(handoff => handoff.at)
 }
 
 pub fn judge(

@@ -77,3 +77,31 @@ test "a sender who drops out of a conference leaves the caller with the others" 
   expect transfers_in("5 c ring 305 b; 8 c join x; 20 b transfer 305 a; 21 b hangup; 40 a hangup")
     == ["20 by 201: 305 at 20"]
 }
+
+test "hanging up on a held caller strands them, unless someone picks them up" {
+  expect transfers_in("10 a hold; 25 b hangup; 90 a hangup") == ["25 by 201: stranded"]
+  expect transfers_in(
+    "10 a hold; 10 b hangup; 20 c dial 305; 22 c join y; 22 a join y; 90 a hangup"
+  ) == ["10 by 201: 305 at 22"]
+}
+
+test "sending a caller elsewhere is a transfer, even if the log has no row for it" {
+  expect transfers_in("10 b leave; 11 c ring 305 a; 30 a hangup") == ["11 by 201: stranded"]
+  expect transfers_in("10 a queue sales; 30 a hangup") == ["10 by 201: stranded"]
+  expect transfers_in(
+    consulting + "15 c join y; 15 d join y; 25 c hangup; 25 a join y; 40 a hangup"
+  ) == ["25 by 201 after 305: 305 at 25"]
+}
+
+test "a transfer that's logged a second late counts once" {
+  expect transfers_in(consulting + "15 d join y; 25 a join y; 26 b transfer 305 a; 40 a hangup")
+    == ["26 by 201: 305 at 26"]
+}
+
+test "an ordinary ending, a survey, a hold and a conference aren't transfers" {
+  expect transfers_in("10 b hangup; 13 a hangup") == []
+  expect transfers_in("10 b hangup; 10 a menu survey; 50 a hangup") == []
+  expect transfers_in("10 a hold; 20 a resume; 50 a hangup") == []
+  expect transfers_in("10 a hold; 50 a hangup; 50 b hangup") == []
+  expect transfers_in("5 c ring 305 b; 8 c join x; 20 b hangup; 40 a hangup") == []
+}

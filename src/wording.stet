@@ -46,14 +46,17 @@ pub fn whereabouts(records: Records, activity: Activity) -> Text {
 // Says what someone did, as in "201 transferred to 305 without consulting".
 pub fn handoff(records: Records, transfer: Transfer) -> Text {
   sender = records.legs[transfer.handoff.by].phone
-  target = if transfer.handoff.target.is_empty() { "" } else { " to {transfer.handoff.target}" }
   manner = if transfer.consulted.is_empty() {
     "without consulting"
   } else {
     "after consulting {phones(records, transfer.consulted)}"
   }
 
-  "{sender} transferred{target} {manner}"
+  match transfer.handoff.target {
+    none => "{sender} let go of the caller {manner} (no transfer was logged)"
+    some("") => "{sender} transferred {manner}"
+    some(target) => "{sender} transferred to {target} {manner}"
+  }
 }
 
 // Says how a caller spent the rest of the call, as in "20s ringing, 9s in voicemail".
