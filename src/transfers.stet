@@ -1,6 +1,6 @@
 // Decides what each transfer came to for the caller.
 import ./consultations { Consultation }
-import ./legs { LegId }
+import ./legs { LegId, TransferRow }
 import ./spans { Second }
 import ./switchboard { Switchboard }
 import ./timeline { Company, Stretch, Timeline, Wait }
@@ -91,11 +91,24 @@ fn unlogged_handoff(
   Handoff { at: at else wait.span.end, by, target: none }
 }
 
+// A system takes a moment to clear a sender's other line, and the caller may be put with it
+// meanwhile.
+const clearing_seconds = 2
+
+// Returns when a transfer took effect, so that such a moment doesn't pass for getting through.
+fn effective_at(board: Switchboard, heard: Timeline, row: TransferRow) -> Second {
+  talk = heard.talk_after(row.at) else return row.at
+  is_only_sender = talk.activity is :talk(company)
+    and not company.has_other_callers
+    and company.staff.all(id => board.leg(id).phone == board.leg(row.by).phone)
+  if is_only_sender and talk.span.end <= row.at + clearing_seconds { talk.span.end } else { row.at }
+}
+
 // Returns a caller's handoffs, in order of time. One that came after the caller had gone isn't one.
 pub fn handoffs(board: Switchboard, caller: LegId, heard: Timeline) -> List<Handoff> {
   logged = board.transfers_of(caller)
     .filter(row => heard.span.start <= row.at <= heard.span.end)
-    .map(row => Handoff { at: row.at, by: row.by, target: row.target })
+    .map(row => Handoff { at: effective_at(board, heard, row), by: row.by, target: row.target })
   unlogged = heard.waits().filter_map(wait => unlogged_handoff(board, heard, wait, logged))
   (logged + unlogged).sorted_by(handoff => handoff.at)
 }

@@ -105,3 +105,11 @@ test "an ordinary ending, a survey, a hold and a conference aren't transfers" {
   expect transfers_in("10 a hold; 50 a hangup; 50 b hangup") == []
   expect transfers_in("5 c ring 305 b; 8 c join x; 20 b hangup; 40 a hangup") == []
 }
+
+test "a moment with the sender's other line doesn't hide a stranding" {
+  // 305 has hung up just before the transfer.
+  too_late =
+    consulting + "15 c join y; 15 d join y; 24 d hangup; 25 b transfer 305 a; 25 a join y\n"
+  expect transfers_in(too_late + "26 c hangup; 90 a hangup") == ["26 by 201 after 305: stranded"]
+  expect transfers_in(too_late + "89 c hangup; 90 a hangup") == ["25 by 201 after 305: 201 at 25"]
+}
