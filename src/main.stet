@@ -1,33 +1,57 @@
-// legs [FILE]
+// legs [FILE] [--only WHICH] [--format FORMAT]
 //
 // Reads a phone system's log of legs, and prints what each caller experienced.
 import cli
 import io
 import system
-import ./calls
+import ./calls { Call }
 import ./legs
 import ./log { BadRow }
 import ./report
+import ./sheet
 import ./switchboard { Switchboard }
+
+type Only = missed | voicemail | stranded
+type Format = full | summary | csv
 
 // Joins a phone system's legs into whole calls, and tells what each caller experienced.
 data Options {
-  file: cli.FileOrDash?,  // the log, as CSV (standard input if there's none)
+  file: cli.FileOrDash?,   // the log, as CSV (standard input if there's none)
+  only: Only?,             // list just these calls
+  format: Format = :full,  // what to print
 }
 
-Options is cli.Cli { file as "FILE" }
+Options is cli.Cli { file as "FILE", only as "--only", format as "--format" }
 
 fn read_input(file: cli.FileOrDash?) -> List<u8> {
   path = if file is some(named) { named.path() } else { none }
   io.reader_or_stdin(path).read_all()
 }
 
-fn print_report(board: Switchboard) {
-  all = calls.follow(board)
+fn is_shown(call: Call, only: Only?) -> Bool {
+  match only {
+    none => true
+    some(:missed) => call.outcome() == :missed
+    some(:voicemail) => call.outcome() == :voicemail
+    some(:stranded) => call.stranding() is not none
+  }
+}
+
+fn print_report(board: Switchboard, options: Options) {
+  var found = calls.follow(board)
   io.with_stdout(add => {
-    add(report.summary(board.records, all))
-    add(report.strandings(board.records, all))
-    for call in all { add("\n{report.story(board.records, call)}") }
+    // The summary is of the whole log, whichever calls are listed.
+    if options.format != :csv {
+      add(report.summary(board.records, found))
+      add(report.strandings(board.records, found))
+    }
+
+    found.retain(call => is_shown(call, options.only))
+    match options.format {
+      :summary => {}
+      :full => for call in found { add("\n{report.story(board.records, call)}") }
+      :csv => add(sheet.write(board.records, found))
+    }
   })
 }
 
@@ -43,7 +67,7 @@ fn main() -> u8 {
     return report_error(1, "line {line}: {message}")
   }
 
-  print_report(Switchboard(records)) catch e {
+  print_report(Switchboard(records), options) catch e {
     return report_error(3, "the output is incomplete: {e}")
   }
 

@@ -19,6 +19,8 @@ const one_report = """
     Legs: a
   """
 
+const morning: [u8] = embed "../examples/morning.csv"
+
 fn with_tool(scene: fn()) {
   scenarios.run(main, autostart: false, files: [("one.csv", one_call)], scene)
 }
@@ -29,6 +31,36 @@ test "the log comes from a file or from standard input" with scenarios {
     expect from_file == CommandResult { stdout: one_report + "\n" }
     expect run_command("", input: one_call) == from_file
     expect run_command("-", input: one_call) == from_file
+  })
+}
+
+test "--only picks the calls to list, and leaves the summary whole" with scenarios {
+  with_tool(() => {
+    write_file("morning.csv", morning)
+    summary = run_command("morning.csv --format summary").stdout
+    expect summary.starts_with("6 calls in 41 legs: 5 answered, 0 voicemail, 1 missed\n")
+    expect run_command("morning.csv --only voicemail").stdout == summary
+
+    for (only, expected) in [("missed", "L22"), ("stranded", "L15 L35")] {
+      printed = run_command("morning.csv --only {only}").stdout
+      listed = printed.lines().filter_map(line => (try line.strip_prefix("Call ")).cut(' ').0)
+      expect printed.starts_with(summary) and listed.join(" ") == expected
+    }
+
+    expect run_command("morning.csv --only lost").exit_code == 2
+  })
+}
+
+test "--format csv gives a row for each call" with scenarios {
+  with_tool(() => {
+    write_file("morning.csv", morning)
+    expect run_command("morning.csv --format csv --only stranded").stdout.lines() == [
+      "call,from,start,outcome,is_over,seconds,ringing,menu,hold,talk,legs,transfers,stranded_by",
+      "L15,555-0103,2027-01-05T09:12:00+01:00,answered,true,67,37,6,0,24,7,1,202",
+      "L35,555-0106,2027-01-05T09:44:00+01:00,answered,true,290,5,0,270,15,7,1,201",
+    ]
+    expect run_command("--format csv", input: one_call.replace("555-0100", "=A1")).stdout
+      .contains("'=A1")
   })
 }
 
