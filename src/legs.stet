@@ -164,7 +164,9 @@ pub fn gather(take rows: List<Row>) -> Records {
   log_end = rows.map(row => second_of(row)).max() else return Records { legs: [] }
   rows.sort_by(row => (row.leg[..], row.at, rank(row.event)))
   var rows_by_leg = rows.chunks_by(row => row.leg[..])
-  rows_by_leg.sort_by(own => own[0].at)
+
+  // Of legs that began together, shorter names come first, so that L9 is before L10.
+  rows_by_leg.sort_by(own => (own[0].at, own[0].leg.size))
 
   ids = Map.of_pairs(List.filled_by(rows_by_leg.size, at => (rows_by_leg[at][0].leg, LegId(at))))
   Records {

@@ -38,6 +38,10 @@ test "rows are put in order of time, with a leg's start first and its hangup las
   expect records.legs[1].picked_up == 7
 }
 
+test "legs that began together are in the order of their numbers" {
+  expect read(log_of("0 L10 dial 201; 0 L9 dial 202")).legs.map(leg => leg.name) == ["L9", "L10"]
+}
+
 test "a leg may begin before the log, or outlast it" {
   leg = first_leg("3 a join c; 50 b dial 201")
   expect leg.origin is :before_the_log and leg.phone == "leg a" and not leg.has_hung_up
