@@ -1,0 +1,97 @@
+#!/usr/bin/env python3
+"""Runs large and awkward logs through the built program, $PROGRAM, and checks their summaries."""
+import os
+import subprocess
+import time
+
+
+def check(title, rows, expected):
+    """Each row is (second, leg, event), and then any name and other leg."""
+    with open("log.csv", "w") as log:
+        log.write("time,leg,event,name,other_leg\n")
+        for second, *cells in rows:
+            stamp = time.strftime("%Y-%m-%dT%H:%M:%SZ", time.gmtime(1_800_000_000 + second))
+            log.write(",".join([stamp] + (cells + ["", ""])[:4]) + "\n")
+
+    started = time.monotonic()
+    run = subprocess.run(
+        [os.environ["PROGRAM"], "log.csv"], stdout=subprocess.PIPE, check=True, timeout=120
+    )
+    print(f"{title}: {time.monotonic() - started:.1f}s")
+    summary = run.stdout[:1000].decode().splitlines()[:4]
+    for line in expected:
+        assert line in summary, f"{title}: expected {line!r} in {summary}"
+
+
+def busy_year(calls):
+    """Every call rings five phones and is transferred, and the same two conversations are reused."""
+    for call in range(calls):
+        at, caller = call * 600, f"{call}"
+        yield at, caller, "incoming", "555-0100"
+        for phone in range(5):
+            yield at, f"{call}.{phone}", "ring", f"20{phone}", caller
+            yield at + (30 if phone == 0 else 5), f"{call}.{phone}", "hangup"
+        yield at + 5, caller, "join", "front"
+        yield at + 5, f"{call}.0", "join", "front"
+        yield at + 15, caller, "hold"
+        yield at + 16, f"{call}.b", "ring", "305", f"{call}.0"
+        yield at + 20, f"{call}.b", "join", "front"
+        yield at + 30, f"{call}.0", "transfer", "305", caller
+        yield at + 30, caller, "join", "back"
+        if call % 10:
+            yield at + 30, f"{call}.b", "join", "back"
+        yield at + 90, f"{call}.b", "hangup"
+        yield at + 90, caller, "hangup"
+
+
+def one_agent(calls):
+    """One leg stays on the line for the whole log, and consults a colleague during each call."""
+    yield 0, "agent", "dial", "201"
+    for call in range(calls):
+        at, caller = call * 60, f"{call}"
+        yield at, caller, "incoming", "555-0100"
+        yield at, caller, "join", f"room{call}"
+        yield at, "agent", "join", f"room{call}"
+        yield at + 10, caller, "hold"
+        yield at + 10, f"{call}.b", "ring", "305", "agent"
+        yield at + 20, f"{call}.b", "hangup"
+        yield at + 30, caller, "resume"
+        yield at + 50, caller, "hangup"
+    yield calls * 60, "agent", "hangup"
+
+
+def conference(callers):
+    yield 0, "host", "dial", "201"
+    yield 0, "host", "join", "hall"
+    for caller in range(callers):
+        yield caller, f"{caller}", "incoming", "555-0100"
+        yield caller, f"{caller}", "join", "hall"
+        yield caller + 3600, f"{caller}", "hangup"
+    yield callers + 3600, "host", "hangup"
+
+
+def long_queue(rings):
+    yield 0, "caller", "incoming", "555-0100"
+    yield 0, "caller", "queue", "sales"
+    for ring in range(rings):
+        yield ring * 2, f"{ring}", "ring", f"20{ring % 5}", "caller"
+        yield ring * 2 + 1, f"{ring}", "hangup"
+    yield rings * 2, "caller", "hangup"
+
+
+check("a million rows", busy_year(50_000), [
+    "50,000 calls in 350,000 legs: 50,000 answered, 0 voicemail, 0 missed",
+    "Legs that rang unanswered: 200,000, of which 200,000 in answered calls",
+    "Callers' time: 4,500,000s = ringing 250,000s + menu 0s + hold 1,050,000s + talk 3,200,000s",
+    "Transfers: 50,000, of which 5,000 stranded the caller",
+])
+check("one agent", one_agent(20_000), [
+    "Callers' time: 1,000,000s = ringing 0s + menu 0s + hold 400,000s + talk 600,000s",
+    "Transfers: 0, of which 0 stranded the caller",
+])
+check("a conference", conference(500), [
+    "Callers' time: 1,800,000s = ringing 0s + menu 0s + hold 0s + talk 1,800,000s",
+])
+check("a long queue", long_queue(10_000), [
+    "1 call in 10,001 legs: 0 answered, 0 voicemail, 1 missed",
+])
