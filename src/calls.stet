@@ -45,9 +45,7 @@ fn follow_caller(board: Switchboard, caller: LegId) -> Call {
   asides = consultations.find(board, caller, heard)
   handoffs = transfers.handoffs(board, caller, heard)
 
-  var members = [caller]
-    + board.rung_for(caller)
-    + scene.visits.filter(visit => not visit.is_caller).map(visit => visit.leg)
+  var members = [caller] + board.rung_for(caller) + scene.visits.filter_map(visit => visit.staff)
   for aside in asides { members += [aside.by] + aside.colleagues }
   members += handoffs.map(handoff => handoff.by)
   members.sort()

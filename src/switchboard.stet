@@ -75,21 +75,31 @@ fn Switchboard.inherited_rings(self, row: TransferRow) -> List<Timed<LegId>> {
     .map(ring => Timed { span: Span { start: row.at, end: ring.span.end }, value: ring.value })
 }
 
+// Returns who was in a conversation during `span`, besides `listener`. Callers whose times touch
+// make one visit, which keeps a large conference quick.
+fn Switchboard.visits_to(self, conversation: Str, span: Span, listener: LegId) -> List<Visit> {
+  var staff = List<Visit>(), callers = List<Visit>()
+  for visitor in look_up(@visitors, conversation, span) {
+    if visitor.value == listener { continue }
+    shared = visitor.span.within(span)
+    if not @leg(visitor.value).is_caller() {
+      staff.push(Visit { span: shared, conversation, staff: visitor.value })
+    } else if edit callers.last() is some(last) and shared.start <= last.span.end {
+      last.span.end = max(last.span.end, shared.end)
+    } else {
+      callers.push(Visit { span: shared, conversation, staff: none })
+    }
+  }
+
+  staff + callers
+}
+
 // Returns what went on around a leg during `span`.
 pub fn Switchboard.scene(self, id: LegId, span: Span) -> Scene {
   stays = @leg(id).stays.filter(stay => stay.span.overlaps(span))
   var visits = List<Visit>()
   for stay in stays {
-    :conversation(name) = stay.place else continue
-    for visitor in look_up(@visitors, name, stay.span.within(span)) {
-      if visitor.value == id { continue }
-      visits.push(Visit {
-        span: visitor.span.within(stay.span),
-        conversation: name,
-        leg: visitor.value,
-        is_caller: @leg(visitor.value).is_caller(),
-      })
-    }
+    if stay.place is :conversation(name) { visits += @visits_to(name, stay.span.within(span), id) }
   }
 
   inherited = @transfers_of(id).flat_map(row => @inherited_rings(row))

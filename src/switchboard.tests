@@ -58,3 +58,9 @@ test "nobody talks with a leg that's on hold, or that used the room at another t
     """)
     == "0-5 ringing; 5-10 silence; 10-15 talk +; 15-30 silence"
 }
+
+test "a stretch runs on across hours, and across centuries in which nothing happens" {
+  expect heard(
+    "0 a incoming; 0 a join x; 3000 b dial 201; 3000 b join x; 9000 b hangup; 200000000000 a hangup"
+  ) == "0-3000 silence; 3000-9000 talk 201; 9000-200000000000 silence"
+}

@@ -2,8 +2,9 @@
 import ./legs { LegId, Place, Stay }
 import ./spans { Second, Span, Timed }
 
-// Another leg's time in a conversation.
-pub data Visit { span: Span, conversation: Text, leg: LegId, is_caller: Bool }
+// A time that someone else spent in a conversation: a member of staff, or if `staff` is none, one
+// or more other callers.
+pub data Visit { span: Span, conversation: Text, staff: LegId? }
 
 // All that decides what a leg hears.
 pub data Scene {
@@ -63,15 +64,26 @@ pub fn Timeline.talk_after(self, second: Second) -> read Stretch? {
 
 // The time from the end of one talk to the next talk, or to the end. It's empty where only the
 // company changed.
-pub data Wait { span: Span, staff: List<LegId> }  // `staff` were in the talk before it.
+pub data Wait {
+  span: Span,
+  staff: List<LegId>,  // who was in the talk before it
+  stretches: List<Stretch>,
+  next_talk: Stretch?,
+}
 
 pub fn Timeline.waits(self) -> List<Wait> {
   var waits = List<Wait>()
-  for stretch in @stretches {
+  for at, stretch in @stretches {
     :talk(company) = stretch.activity else continue
-    next = @talk_after(stretch.span.end)
-    span = Span { start: stretch.span.end, end: next?.span.start else @span.end }
-    waits.push(Wait { span, staff: company.staff })
+    rest = @stretches[at + 1..]
+    length = rest.find_where(later => later.is_talk()) else rest.size
+    next_talk: read Stretch? = rest.get(length)
+    waits.push(Wait {
+      span: Span { start: stretch.span.end, end: next_talk?.span.start else @span.end },
+      staff: company.staff,
+      stretches: rest[..length],
+      next_talk,
+    })
   }
 
   waits
@@ -110,8 +122,8 @@ fn Scene.company_at(self, conversation: Str, now: Second) -> Company? {
   if present.is_empty() { return none }
 
   Company {
-    staff: present.filter(visit => not visit.is_caller).map(visit => visit.leg).sorted(),
-    has_other_callers: present.any(visit => visit.is_caller),
+    staff: present.filter_map(visit => visit.staff).sorted(),
+    has_other_callers: present.any(visit => visit.staff is none),
   }
 }
 
@@ -185,20 +197,50 @@ fn Scene.next_change(self, now: Second, limit: Second) -> Second {
   next
 }
 
-pub fn Scene.timeline(self, span: Span) -> Timeline {
-  claim result.span == span
+// Leaves out the visits and rings that have no bearing on `span`.
+fn Scene.narrowed(self, span: Span) -> Scene {
+  claim every second in span.start..span.end {
+    result.is_with_someone(second) == @is_with_someone(second)
+  }
 
-  // Each second counts as talk if the leg was with someone, and only then.
-  claim every stretch in result.stretches {
+  Scene {
+    stays: @stays,
+    picked_up: @picked_up,
+    visits: @visits.filter(visit => visit.span.overlaps(span)),
+    rings: @rings.filter(ring => ring.span.overlaps(span)),
+  }
+}
+
+// Each second counts as talk if the leg was with someone, and only then.
+spec fn Scene.agrees_with(self, timeline: Timeline) -> Bool {
+  every stretch in timeline.stretches {
     every second in stretch.span.start..stretch.span.end {
-      stretch.is_talk() == @is_with_someone(second)
+      (stretch.activity is :talk(_)) == @is_with_someone(second)
     }
   }
+}
+
+// A caller whose hangup was lost stays in the log for months, and may meet thousands of legs. So a
+// timeline is worked out a window at a time, and each step reads only what's in its window.
+const window_seconds = 3600
+
+pub fn Scene.timeline(self, span: Span) -> Timeline {
+  claim result.span == span
+  claim @agrees_with(result)
 
   var timeline = Timeline { span: Span { start: span.start, end: span.start }, stretches: [] }
   while timeline.span.end < span.end {
-    now = timeline.span.end
-    timeline.extend_to(@next_change(now, span.end), @activity_at(now))
+    invariant @agrees_with(timeline)
+
+    start = timeline.span.end
+    end = min(max(start + window_seconds, @next_change(start, span.end)), span.end)
+    near = @narrowed(Span { start, end })
+    while timeline.span.end < end {
+      invariant @agrees_with(timeline) and start <= timeline.span.end
+
+      now = timeline.span.end
+      timeline.extend_to(near.next_change(now, end), near.activity_at(now))
+    }
   }
 
   timeline

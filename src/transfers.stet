@@ -51,9 +51,8 @@ fn consulted_before(
 // Returns when a wait shows that the caller had been let go: they were sent somewhere else, or were
 // still on hold when everyone they'd talked with had hung up, at `gone`. Silence and a menu don't
 // show it, since an ordinary call ends that way, or with a survey.
-fn let_go_at(heard: Timeline, wait: Wait, gone: Second) -> Second? {
-  for stretch in heard.stretches {
-    if not stretch.span.overlaps(wait.span) { continue }
+fn let_go_at(wait: Wait, gone: Second) -> Second? {
+  for stretch in wait.stretches {
     match stretch.activity {
       :ringing | :queue(_) | :voicemail(_) => return stretch.span.start
       :held => if gone < stretch.span.end { return max(gone, stretch.span.start) }
@@ -73,20 +72,14 @@ fn is_change_of_hands(board: Switchboard, before: [LegId], after: Stretch) -> Bo
 }
 
 // Parking a call, or hanging up on a held one, hands a caller off with no transfer in the log.
-fn unlogged_handoff(
-  board: Switchboard,
-  heard: Timeline,
-  wait: Wait,
-  logged: [Handoff],
-) -> Handoff? {
+fn unlogged_handoff(board: Switchboard, wait: Wait, logged: [Handoff]) -> Handoff? {
   // A transfer's row may come a little after the talk that it led to has begun.
-  next = heard.talk_after(wait.span.start)
-  covered_until = if next is some(talk) { talk.span.end - 1 } else { heard.span.end }
+  covered_until = if wait.next_talk is some(talk) { talk.span.end - 1 } else { wait.span.end }
   if logged.any(handoff => wait.span.start <= handoff.at <= covered_until) { return none }
 
   by = try wait.staff.max_by(id => board.leg(id).span.end)
-  at = let_go_at(heard, wait, board.leg(by).span.end)
-  if at is none and not is_change_of_hands(board, wait.staff, try next) { return none }
+  at = let_go_at(wait, board.leg(by).span.end)
+  if at is none and not is_change_of_hands(board, wait.staff, try wait.next_talk) { return none }
 
   Handoff { at: at else wait.span.end, by, target: none }
 }
@@ -109,7 +102,7 @@ pub fn handoffs(board: Switchboard, caller: LegId, heard: Timeline) -> List<Hand
   logged = board.transfers_of(caller)
     .filter(row => heard.span.start <= row.at <= heard.span.end)
     .map(row => Handoff { at: effective_at(board, heard, row), by: row.by, target: row.target })
-  unlogged = heard.waits().filter_map(wait => unlogged_handoff(board, heard, wait, logged))
+  unlogged = heard.waits().filter_map(wait => unlogged_handoff(board, wait, logged))
   (logged + unlogged).sorted_by(handoff => handoff.at)
 }
 

@@ -85,12 +85,15 @@ check("a million rows", busy_year(50_000), [
     "Callers' time: 4,500,000s = ringing 250,000s + menu 0s + hold 1,050,000s + talk 3,200,000s",
     "Transfers: 50,000, of which 5,000 stranded the caller",
 ])
+check("a lost hangup", (row for row in busy_year(50_000) if row[1:] != ("1", "hangup")), [
+    "50,000 calls in 350,000 legs: 50,000 answered, 0 voicemail, 0 missed",
+])
 check("one agent", one_agent(20_000), [
     "Callers' time: 1,000,000s = ringing 0s + menu 0s + hold 400,000s + talk 600,000s",
     "Transfers: 0, of which 0 stranded the caller",
 ])
-check("a conference", conference(500), [
-    "Callers' time: 1,800,000s = ringing 0s + menu 0s + hold 0s + talk 1,800,000s",
+check("a conference", conference(2000), [
+    "Callers' time: 7,200,000s = ringing 0s + menu 0s + hold 0s + talk 7,200,000s",
 ])
 check("a long queue", long_queue(10_000), [
     "1 call in 10,001 legs: 0 answered, 0 voicemail, 1 missed",
