@@ -4,7 +4,7 @@ import ./legs { LegId }
 import ./spans { Timed }
 import ./switchboard { Switchboard }
 import ./timeline { Timeline }
-import ./transfers { Transfer }
+import ./transfers { Transfer, talks_after }
 
 pub type Outcome = answered | voicemail | missed | unfinished
 
@@ -35,7 +35,16 @@ pub fn Call.stranding(self) -> read Transfer? {
   @transfers.first_where(transfer => transfer.fate is :stranded)
 }
 
+// A stranding is reported if the call ended with no talk after its last transfer, and only then.
+spec fn is_stranding_right(call: Call) -> Bool {
+  (call.stranding() is not none)
+    == (call.is_over
+      and call.transfers.last() is some(last)
+      and not talks_after(call.timeline, last.handoff.at))
+}
+
 fn follow_caller(board: Switchboard, caller: LegId) -> Call {
+  claim is_stranding_right(result)
   claim result.caller == caller
   claim result.timeline.span == board.records.legs[caller].span
 
@@ -71,6 +80,7 @@ pub fn follow(board: Switchboard) -> List<Call> {
 
   // A call lasts as long as its caller was on the line.
   claim every call in result { call.timeline.span == board.records.legs[call.caller].span }
+  claim every call in result { is_stranding_right(call) }
 
   var calls = List<Call>()
   for id: LegId, leg in board.records.legs {

@@ -17,7 +17,7 @@ pub type Fate =
 
 pub data Transfer { handoff: Handoff, consulted: List<LegId>, fate: Fate }
 
-spec fn talks_after(heard: Timeline, second: Int) -> Bool {
+pub spec fn talks_after(heard: Timeline, second: Int) -> Bool {
   any stretch in heard.stretches { stretch.activity is :talk(_) and stretch.span.end > second }
 }
 
