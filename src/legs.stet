@@ -177,4 +177,4 @@ pub fn gather(take rows: List<Row>) -> Records {
   }
 }
 
-pub fn read(text: Str) -> Records { gather(log.read_rows(text)) }
+pub fn read(input: [u8]) -> Records { gather(log.read_rows(input)) }

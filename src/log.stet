@@ -69,8 +69,17 @@ fn read_row(reader: csv.Reader) -> Row {
   Row { line, at, written_time, leg, event, name, other_leg }
 }
 
+fn decode(input: [u8]) -> Str {
+  input.utf8() else {
+    at = input.split('\n').list().find_where(line => line.utf8() is none)
+      else panic("some line isn't UTF-8")
+    fail BadRow { line: at + 1, message: "the text isn't UTF-8" }
+  }
+}
+
 // Returns the rows in the file's order.
-pub fn read_rows(text: Str) -> List<Row> {
+pub fn read_rows(input: [u8]) -> List<Row> {
+  text = decode(input)
   var rows = List<Row>()
   {
     var reader = csv.named_reader(text, ',')

@@ -62,8 +62,7 @@ fn report_error(exit_code: u8, message: Str) -> u8 {
 fn main() -> u8 {
   options = cli.read<Options>("legs") catch e { return cli.report(e) }
   input = read_input(options.file) catch e { return report_error(2, "{e}") }
-  text = input.utf8() else return report_error(1, "the log isn't UTF-8 text")
-  records = legs.read(text) catch BadRow { line, message } {
+  records = legs.read(input) catch BadRow { line, message } {
     return report_error(1, "line {line}: {message}")
   }
 

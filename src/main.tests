@@ -69,11 +69,28 @@ test "a bad log exits with 1, and a missing one with 2" with scenarios {
     expect run_command("", input: one_call.replace("a,hangup", ",hangup"))
       == CommandResult { exit_code: 1, stderr: "legs: line 3: the leg is empty\n" }
 
-    write_file("latin.csv", [u8(0xe9)])
+    write_file("latin.csv", concat([one_call, [u8(0xe9)]]))
     expect run_command("latin.csv")
-      == CommandResult { exit_code: 1, stderr: "legs: the log isn't UTF-8 text\n" }
+      == CommandResult { exit_code: 1, stderr: "legs: line 3: the text isn't UTF-8\n" }
     expect run_command("x")
       == CommandResult { exit_code: 2, stderr: "legs: \"x\": no such file or folder\n" }
+  })
+}
+
+test "a damaged log is refused with a line, or reported in full" (position: u16, new_byte: u8?)
+    with scenarios {
+  var input = copy morning
+  at = Int(position) % input.size
+  if new_byte is some(byte) { input[at] = byte } else { input.truncate(at) }
+
+  with_tool(() => {
+    write_file("damaged.csv", input)
+    run = run_command("damaged.csv")
+    if run.exit_code == 0 {
+      expect run.stderr == "" and run.stdout.contains("Callers' time")
+    } else {
+      expect run.exit_code == 1 and run.stdout == "" and run.stderr.starts_with("legs: line ")
+    }
   })
 }
 
