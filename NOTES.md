@@ -8,6 +8,8 @@
 - **Is a transfer that ends in voicemail or a menu a stranding?** It is counted as one, because the
   caller never reached a person again. The report says where they ended up, so a deliberate
   transfer to a mailbox or a survey can be told apart by eye.
+- **Is talking with another outside caller talk?** It is, as in a dial-in conference. So two callers
+  who are put together by mistake count as answered, and the report shows "with another caller".
 
 ## Rules that must always hold
 1. Each caller counts once. A call that rings five phones and is answered on one is one answered
@@ -18,3 +20,23 @@
 5. A caller who is transferred and never talks with anyone again is reported as stranded, and a
    caller who did reach someone never is.
 6. A log that makes no sense is refused with the line at fault. It never yields a report.
+
+## Other rules that a user would notice
+- Times are cut to whole seconds, and what begins and ends within one second didn't happen. A phone
+  that's picked up and dropped in the same second doesn't answer the call.
+- A caller who hangs up on hold while the staff are still on the line isn't stranded. Nor is one who
+  is left in silence or a menu with no transfer row, since an ordinary call or a survey looks the same.
+- A transfer that rings back and is picked up by its sender doesn't strand the caller.
+- A transfer that's logged after the caller hung up is ignored. One in the same second strands them.
+- If the caller is with only the sender for up to two seconds after a transfer, the transfer is
+  dated from when that ends.
+- Phones that are still ringing for the sender at a transfer ring on for the caller.
+- A consultation is what the phone that had the caller does with colleagues until it hangs up on the
+  caller, transfers them or talks with another caller. So with two callers on hold, it belongs to
+  the one who was spoken to last.
+- A leg with no first row is taken to be staff, and is shown as "leg NAME". A leg with no hangup
+  lasts to the end of the log, and such a call is left out of the summary's seconds. The summary
+  counts both kinds in a note.
+- A log is refused if a leg begins twice, has a row before its start or after its hangup, or names
+  another leg that isn't there.
+- The log doesn't say who ended a call, so the report doesn't either.

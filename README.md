@@ -1,4 +1,108 @@
 # One Call, Many Legs
 
-`legs` joins a phone system's separate connection records into whole calls. SPEC.md says what it's
-for.
+A phone system logs each *leg*, meaning one connection to one phone, as if it were a call, so a call
+that rings five phones looks like four missed ones. `legs` joins the legs into whole calls. It
+follows each caller through menus, group ringing, holds, consultations, transfers and conferences,
+prints what they experienced, and lists the transfers that left someone stranded.
+
+## Running it
+Build it with `stet release -o out/legs`. Then:
+
+    $ out/legs examples/morning.csv --format summary
+    6 calls in 41 legs: 5 answered, 0 voicemail, 1 missed
+    Legs that rang unanswered: 27, of which 22 in answered calls
+    Callers' time: 954s = ringing 57s + menu 14s + hold 364s + talk 519s
+    Transfers: 3, of which 2 stranded the caller
+
+    Stranded callers
+      Call L15 from 555-0103 at 2027-01-05T09:12:00+01:00
+        202 transferred to 410 without consulting: 30s ringing, 6s in voicemail 410, then the call ended
+      Call L35 from 555-0106 at 2027-01-05T09:44:00+01:00
+        201 let go of the caller without consulting (no transfer was logged): 245s on hold, then the call ended
+
+Without `--format summary`, each call follows, like this one:
+
+    Call L7 from 555-0102 at 2027-01-05T09:05:00+01:00: answered
+      0:00  ringing    4s  201, 202, 203, 204, 205
+      0:04  talk      21s  with 201
+      0:25  hold      30s  on hold
+      0:28                 (201 rang 305 for 5s)
+      0:33                 (201 spoke privately with 305 for 22s)
+      0:55                 > 201 transferred to 305 after consulting 305: reached 305 at once
+      0:55  talk     185s  with 305
+      Time: 240s = ringing 4s + menu 0s + hold 30s + talk 206s
+      Legs: L7, L8, L9, L10, L11, L12, L13, L14
+
+- `--only missed`, `--only voicemail` or `--only stranded` lists just those calls. The summary is
+  still of the whole log.
+- `--format csv` prints a row for each call instead, for a spreadsheet.
+- With no file, or `-`, it reads standard input.
+- It exits with 1 for a bad log, naming the line, and with 2 for a wrong option or an unreadable file.
+
+A log of a million rows takes a second or two, and about 400 MB.
+
+## The log
+The log is a CSV file with these five columns, in any order. Other columns are ignored.
+
+    time,leg,event,name,other_leg
+    2027-01-05T09:00:00+01:00,L1,incoming,555-0101,
+    2027-01-05T09:00:00+01:00,L2,ring,201,L1
+    2027-01-05T09:00:06+01:00,L1,join,C1,
+    2027-01-05T09:00:06+01:00,L2,join,C1,
+    2027-01-05T09:01:50+01:00,L1,hangup,,
+    2027-01-05T09:01:50+01:00,L2,hangup,,
+
+Times are RFC 3339, with an offset or Z. Each leg has a name of its own, though conversations may
+reuse theirs. Rows can come in any order, except that one leg's rows with the same time are taken
+as they come. A name in brackets below may be left empty.
+
+| event | What the leg does | name | other_leg |
+|-|-|-|-|
+| incoming | begins, as someone calls in from outside | (their number) | |
+| dial | begins, as a member of staff places a call | the phone | |
+| ring | begins, as a phone rings | the phone | the leg that it rings for |
+| answer | stops ringing. A join does that too | | |
+| join | enters a conversation, where it can hear and be heard | the conversation | |
+| menu, queue, voicemail | enters a menu, a queue or a mailbox | (which one) | |
+| leave | leaves where it is. With a name, only if it's still there | (the place) | |
+| hold | is put on hold, until it resumes or enters somewhere | | |
+| resume | comes off hold, to where it was | | |
+| transfer | hands another leg over, and leaves its own conversation | (the target) | the leg that's handed over |
+| hangup | ends | | |
+
+## What the report means
+Each second of a caller's time is the first of these that fits.
+
+| The caller is | It counts as |
+|-|-|
+| on hold, or in a queue | hold |
+| in voicemail | menu |
+| in a conversation with someone who isn't on hold | talk |
+| not yet picked up by the system, or a phone is ringing for them | ringing |
+| in a menu | menu |
+| anywhere else, hearing silence | hold |
+
+A call is **answered** if it has any talk. Otherwise it's **unfinished** if the log has no hangup
+for it, **voicemail** if it reached a mailbox, and **missed** if not.
+
+A caller is **stranded** if the call ends with no talk after their last transfer. The log needn't
+have a row for a transfer. It also counts as one when, after a talk, the caller is sent to other
+phones, a queue or voicemail, is still on hold once the staff have hung up, or next talks with
+different people altogether.
+
+## What's proved, and what's tested
+Proved, for any legs:
+- Each incoming leg makes exactly one call, which lasts as long as that leg, and no other leg makes
+  any.
+- Ringing, menu, hold and talk seconds add up to the call's length.
+- A call is answered exactly when it has talk time.
+- A second is talk exactly when the caller is in a conversation, and not on hold, and someone else
+  was found in the same one at that second. So a consultation that the caller isn't in is never talk.
+  Working out from the rows where each leg was, and finding who else was there, are only tested.
+- A caller is marked stranded exactly when the call ended with no talk after the last transfer that
+  was found. Finding the transfers is only tested.
+
+Also only tested: reading and refusing logs, telling ringing, menu and hold apart, the names of who
+talked, consultations, and the printed report with its totals. Besides examples, the tests compare
+generated logs with a separate second-by-second model, and run a million rows through the built
+program. They use no real phone system's records.
