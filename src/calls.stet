@@ -45,7 +45,7 @@ spec fn is_stranding_right(call: Call) -> Bool {
 
 fn follow_caller(board: Switchboard, caller: LegId) -> Call {
   claim is_stranding_right(result)
-  claim result.caller == caller
+  claim result.caller == caller and result.is_over == board.records.legs[caller].has_hung_up
   claim result.timeline.span == board.records.legs[caller].span
 
   leg = board.leg(caller)
@@ -80,6 +80,8 @@ pub fn follow(board: Switchboard) -> List<Call> {
 
   // A call lasts as long as its caller was on the line.
   claim every call in result { call.timeline.span == board.records.legs[call.caller].span }
+  claim every call in result { call.is_over == board.records.legs[call.caller].has_hung_up }
+
   claim every call in result { is_stranding_right(call) }
 
   var calls = List<Call>()
