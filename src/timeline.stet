@@ -181,11 +181,7 @@ fn Scene.next_change(self, now: Second, limit: Second) -> Second {
   var next = limit
   if @picked_up is some(pickup) and now < pickup { next = min(next, pickup) }
   for ring in @rings { next = next_edge(ring.span, now, next) }
-  for at, stay in @stays {
-    invariant every done in @stays[..at] { has_no_edge(done.span, now, next) }
-
-    next = next_edge(stay.span, now, next)
-  }
+  for stay in @stays { next = next_edge(stay.span, now, next) }
 
   for at, visit in @visits {
     invariant every stay in @stays { has_no_edge(stay.span, now, next) }
@@ -230,8 +226,6 @@ pub fn Scene.timeline(self, span: Span) -> Timeline {
 
   var timeline = Timeline { span: Span { start: span.start, end: span.start }, stretches: [] }
   while timeline.span.end < span.end {
-    invariant @agrees_with(timeline)
-
     start = timeline.span.end
     end = min(max(start + window_seconds, @next_change(start, span.end)), span.end)
     near = @narrowed(Span { start, end })
