@@ -1,0 +1,244 @@
+// Generates logs by playing steps, and keeps what every leg was doing in each second, so that tests
+// know the truth behind a log. It calls none of the program's code.
+import random
+
+// With so few phones and rooms, they often meet.
+type Who = Int where 0 <= it <= 5
+type Room = x | y
+
+type Move =
+  | join(Room)
+  | meet(Who, Room)  // both join, which makes talk commoner
+  | ring(Who)
+  | ring_again(Who, Who)  // as ring, but on a phone that already has a leg
+  | dial                  // opens another line on the same phone
+  | transfer(Who)
+  | answer
+  | leave
+  | hold
+  | resume
+  | menu
+  | queue
+  | voicemail
+  | hangup
+
+type Pause = Int where 0 <= it <= 2
+pub data Step { pause: Pause, who: Who, move: Move }
+
+// `stays_on` is for each caller, whose hangup is then left out of the log.
+pub data Plan { steps: List<Step>, stays_on: [Bool; 2] }
+
+// Legs 0 and 1 are callers, and a leg's number is its name in the log.
+pub data Line {
+  phone: Text,
+  began: Int = 0,
+  rung_for: Int? = none,
+  is_up: Bool = true,
+  place: Text = "",
+  is_held: Bool = false,
+  picked_up: Int? = none,
+}
+
+pub data Handover { at: Int, by: Int, caller: Int }
+
+pub data World {
+  lines: List<Line>,       // as they are now
+  past: List<List<Line>>,  // for each second
+  transfers: List<Handover>,
+  script: Text,
+}
+
+fn World.write(edit self, who: Int, rest: Str) { @script += "{@past.size} {who} {rest}\n" }
+
+fn World.pick_up(edit self, who: Int, row: Str) {
+  @lines[who].picked_up = @lines[who].picked_up else @past.size
+  @write(who, row)
+}
+
+fn World.enter(edit self, who: Int, place: Str, row: Str) {
+  if not @lines[who].is_up { return }
+  @lines[who] = Line { ..@lines[who], place, is_held: false }
+  @pick_up(who, row)
+}
+
+fn World.open_line(edit self, take phone: Text, rung_for: Int?) {
+  row = if rung_for is some(waiter) { "ring {phone} {waiter}" } else { "dial {phone}" }
+  @write(@lines.size, row)
+  @lines.push(Line { phone, began: @past.size, rung_for })
+}
+
+// 4 and 5 mean the two newest legs, so that phones that are rung get picked up.
+fn World.leg(self, who: Who) -> Int {
+  if who >= 4 { @lines.size + 3 - who } else { who }
+}
+
+fn World.play(edit self, step: Step) {
+  for _ in 0..step.pause { @past.push(@lines) }
+  who = @leg(step.who)
+  if not @lines[who].is_up { return }
+
+  match step.move {
+    :join(room) => @enter(who, room.name, "join {room.name}")
+    :meet(other, room) => for leg in [who, @leg(other)] {
+      @enter(leg, room.name, "join {room.name}")
+    }
+    :menu => @enter(who, "menu", "menu")
+    :queue => @enter(who, "queue", "queue")
+    :voicemail => @enter(who, "voicemail", "voicemail")
+    :ring(waiter) => @open_line("p{@lines.size}", @leg(waiter))
+    :ring_again(waiter, owner) => @open_line(@lines[max(@leg(owner), 2)].phone, @leg(waiter))
+    :dial => if who >= 2 { @open_line(@lines[who].phone, none) }
+    :transfer(moved) => if who >= 2 {
+      @lines[who].place = ""
+      @transfers.push(Handover { at: @past.size, by: who, caller: moved % 2 })
+      @write(who, "transfer 9 {moved % 2}")
+    }
+    :answer => @pick_up(who, "answer")
+    :leave => {
+      @lines[who].place = ""
+      @write(who, "leave")
+    }
+    :hold => {
+      @lines[who].is_held = true
+      @write(who, "hold")
+    }
+    :resume => {
+      @lines[who].is_held = false
+      @write(who, "resume")
+    }
+    :hangup => {
+      @lines[who].is_up = false
+      @write(who, "hangup")
+    }
+  }
+}
+
+pub fn played(plan: Plan) -> World {
+  var world = World {
+    lines: List.filled_by(4, leg => Line { phone: "p{leg}" }),
+    past: [],
+    transfers: [],
+    script: "0 0 incoming p0\n0 1 incoming p1\n0 2 dial p2\n0 3 dial p3\n",
+  }
+
+  for step in plan.steps { world.play(step) }
+  for caller in 0..2 {
+    world.past.push(world.lines)
+    if not plan.stays_on[caller] { world.play(Step { pause: 0, who: caller, move: :hangup }) }
+  }
+
+  // The log ends with its last row, so there has to be one now.
+  world.open_line("last", none)
+  world
+}
+
+fn draw_step(edit rng: random.Rng) -> Step {
+  anyone: Who = rng.below(6)
+  other: Who = rng.below(6)
+  caller: Who = rng.below(3) / 2
+  staff: Who = 2 + rng.below(4)
+  room = Room.all[rng.below(2)]
+  (who, move): (Who, Move) = match rng.below(28) {
+    0..=4 => (staff, :meet(caller, room))
+    5 | 6 => (staff, :meet(other, room))
+    7 | 8 => (anyone, :join(room))
+    9..=11 => (caller, :ring(other))
+    12 => (caller, :ring_again(other, staff))
+    13 | 14 => (staff, :dial)
+    15 | 16 => (staff, :transfer(caller))
+    17 => (anyone, :answer)
+    18 => (anyone, :leave)
+    19 | 20 => (caller, :hold)
+    21 => (anyone, if other < 2 { :hold } else { :resume })
+    22 => (anyone, if other < 2 { :menu } else if other < 4 { :queue } else { :voicemail })
+    23 => (anyone, :hangup)
+    else => (staff, :hangup)
+  }
+
+  Step { pause: rng.below(3), who, move }
+}
+
+// Generated plans shrink well, but few of them get as far as a talk and what follows it. These are
+// drawn to do that, and are the same in every run.
+pub fn busy_worlds(count: Size) -> List<World> {
+  var rng = random.new(1), worlds = List<World>()
+  for _ in 0..count {
+    var steps = List<Step>()
+    for _ in 0..4 + rng.below(24) { steps.push(draw_step(edit rng)) }
+    worlds.push(played(Plan { steps, stays_on: [rng.below(6) == 0, rng.below(6) == 0] }))
+  }
+
+  worlds
+}
+
+// Returns a leg as it was in a second, unless it hadn't begun or had hung up.
+pub fn World.line_at(self, leg: Int, second: Int) -> read Line? {
+  line = try (try @past.get(second)).get(leg)
+  if line.is_up { line } else { none }
+}
+
+// How many seconds a caller was on the line.
+pub fn World.length(self, caller: Int) -> Int { @past.count(lines => lines[caller].is_up) }
+
+// Returns the conversation in which a leg could hear and be heard.
+pub fn World.room_at(self, leg: Int, second: Int) -> Str? {
+  line = try @line_at(leg, second)
+  if not line.is_held and (line.place == "x" or line.place == "y") { line.place } else { none }
+}
+
+pub fn World.legs(self) -> List<Int> { List.filled_by(@lines.size, leg => leg) }
+
+// Returns the legs that could hear this one.
+pub fn World.company(self, leg: Int, second: Int) -> List<Int> {
+  room = @room_at(leg, second) else return []
+  @legs().filter(other => other != leg and @room_at(other, second) == room)
+}
+
+pub fn World.is_ringing(self, leg: Int, second: Int) -> Bool {
+  @line_at(leg, second) is some(line) and line.rung_for is not none and line.picked_up is none
+}
+
+// Returns the second from which a leg rang for a caller: from its start, or from a transfer at
+// which it was ringing for one of the sender's lines.
+pub fn World.rings_for_from(self, leg: Int, caller: Int) -> Int? {
+  waiter = try @lines[leg].rung_for
+  if waiter == caller { return @lines[leg].began }
+
+  @transfers.first_where(
+    row => row.caller == caller
+      and @is_ringing(leg, row.at)
+      and @lines[waiter].phone == @lines[row.by].phone
+      and (@line_at(waiter, row.at - 1) is not none or @line_at(waiter, row.at) is not none)
+  )?.at
+}
+
+pub fn World.ringing_for(self, caller: Int, second: Int) -> List<Int> {
+  @legs().filter(
+    leg => @is_ringing(leg, second)
+      and @rings_for_from(leg, caller) is some(from)
+      and from <= second
+  )
+}
+
+// README.md's table of what a second counts as.
+pub fn World.kind_at(self, caller: Int, second: Int) -> Str {
+  me = @past[second][caller]
+  if me.is_held or me.place == "queue" { return "hold" }
+  if me.place == "voicemail" { return "menu" }
+  if not @company(caller, second).is_empty() { return "talk" }
+  if me.picked_up is none or not @ringing_for(caller, second).is_empty() { return "ringing" }
+  if me.place == "menu" { "menu" } else { "hold" }
+}
+
+pub fn World.kinds(self, caller: Int) -> List<Str> {
+  List.filled_by(@length(caller), second => @kind_at(caller, second))
+}
+
+pub fn World.outcome(self, caller: Int) -> Str {
+  if @kinds(caller).has("talk") { return "answered" }
+  if @lines[caller].is_up { return "unfinished" }
+  in_mailbox = @past[..@length(caller)].any(
+    lines => lines[caller].place == "voicemail" and not lines[caller].is_held
+  )
+  if in_mailbox { "voicemail" } else { "missed" }
+}
