@@ -88,13 +88,37 @@ fn unlogged_handoff(board: Switchboard, wait: Wait, logged: [Handoff]) -> Handof
 // meanwhile.
 const clearing_seconds = 2
 
-// Returns when a transfer took effect, so that such a moment doesn't pass for getting through.
+type Audience = nobody | only_sender | someone_else
+
+// Returns who the caller was talking with in one second.
+fn audience_at(board: Switchboard, heard: Timeline, sender: LegId, second: Second) -> Audience {
+  if heard.talk_after(second) is some(talk)
+      and talk.span.has(second)
+      and talk.activity is :talk(company) {
+    is_only_sender = not company.has_other_callers
+      and company.staff.all(id => board.leg(id).phone == board.leg(sender).phone)
+    if is_only_sender { :only_sender } else { :someone_else }
+  } else {
+    :nobody
+  }
+}
+
+// Returns when a transfer took effect, so that such a moment doesn't pass for getting through. It
+// goes by seconds and not by stretches, since each of the sender's lines that clears ends a
+// stretch.
 fn effective_at(board: Switchboard, heard: Timeline, row: TransferRow) -> Second {
-  talk = heard.talk_after(row.at) else return row.at
-  is_only_sender = talk.activity is :talk(company)
-    and not company.has_other_callers
-    and company.staff.all(id => board.leg(id).phone == board.leg(row.by).phone)
-  if is_only_sender and talk.span.end <= row.at + clearing_seconds { talk.span.end } else { row.at }
+  var at = row.at
+  for second in row.at..row.at + clearing_seconds {
+    match audience_at(board, heard, row.by, second) {
+      :nobody => {}
+      :only_sender => if audience_at(board, heard, row.by, second + 1) != :only_sender {
+        at = second + 1
+      }
+      :someone_else => break
+    }
+  }
+
+  at
 }
 
 // Returns a caller's handoffs, in order of time. One that came after the caller had gone isn't one.

@@ -113,3 +113,36 @@ test "a moment with the sender's other line doesn't hide a stranding" {
   expect transfers_in(too_late + "26 c hangup; 90 a hangup") == ["26 by 201 after 305: stranded"]
   expect transfers_in(too_late + "89 c hangup; 90 a hangup") == ["25 by 201 after 305: 201 at 25"]
 }
+
+test "nor does a moment with two of the sender's lines, which clear one after the other" {
+  expect transfers_in("""
+    10 a hold; 12 c dial 201; 12 c join y; 13 d dial 201; 13 d join y
+    25 b transfer 305 a; 25 a join y; 26 c hangup; 27 d hangup; 90 a hangup
+    """)
+    == ["27 by 201: stranded"]
+}
+
+// Who may be with the caller: two other lines of the sender's, a colleague and another caller.
+const bystanders: List<(Text, Text)> = [
+  ("c", "dial 201"),
+  ("d", "dial 201"),
+  ("e", "dial 305"),
+  ("f", "incoming"),
+]
+
+const companies: List<Text> = ["", "c", "d", "cd", "e", "ce", "f", "cf"]
+
+test "whoever comes and goes after a transfer, only two seconds with the sender don't count" {
+  seconds = [each(companies), each(companies), each(companies)]
+  var script = "10 b transfer 305 a; 13 a hangup\n"
+  for (leg, start) in bystanders {
+    script += "1 {leg} {start}\n"
+    for after, company in seconds {
+      script += "{10 + after} {leg} {if company.contains(leg) { "join x" } else { "leave" }}\n"
+    }
+  }
+
+  reached_another = seconds.any(company => company.contains("e") or company.contains("f"))
+  (_, call) = follow(script)
+  expect (call.stranding() is none) == (reached_another or seconds[2] != "")
+}
