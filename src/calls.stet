@@ -52,7 +52,7 @@ fn follow_caller(board: Switchboard, caller: LegId) -> Call {
   scene = board.scene(caller, leg.span)
   heard = scene.timeline(leg.span)
   asides = consultations.find(board, caller, heard)
-  handoffs = transfers.handoffs(board, caller, heard)
+  handoffs = transfers.handoffs(board, caller, heard, scene.rings)
 
   var members = [caller] + board.rung_for(caller) + scene.visits.filter_map(visit => visit.staff)
   for aside in asides { members += [aside.by] + aside.colleagues }

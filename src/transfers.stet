@@ -1,7 +1,7 @@
 // Decides what each transfer came to for the caller.
 import ./consultations { Consultation }
 import ./legs { LegId, TransferRow }
-import ./spans { Second }
+import ./spans { Second, Timed }
 import ./switchboard { Switchboard }
 import ./timeline { Company, Stretch, Timeline, Wait }
 
@@ -51,10 +51,20 @@ fn consulted_before(
 // Returns when a wait shows that the caller had been let go: they were sent somewhere else, or were
 // still on hold when everyone they'd talked with had hung up, at `gone`. Silence and a menu don't
 // show it, since an ordinary call ends that way, or with a survey.
-fn let_go_at(wait: Wait, gone: Second) -> Second? {
+//
+// Only phones that were rung after `picked_up` show it. An earlier one belongs to the group that
+// has been answered already, and rings on because its hangup was late or lost.
+fn let_go_at(wait: Wait, rings: [Timed<LegId>], picked_up: Second, gone: Second) -> Second? {
   for stretch in wait.stretches {
     match stretch.activity {
-      :ringing | :queue(_) | :voicemail(_) => return stretch.span.start
+      :ringing => {
+        fresh =
+          rings.filter(ring => ring.span.start > picked_up and ring.span.overlaps(stretch.span))
+        if fresh.map(ring => ring.span.start).min() is some(start) {
+          return max(start, stretch.span.start)
+        }
+      }
+      :queue(_) | :voicemail(_) => return stretch.span.start
       :held => if gone < stretch.span.end { return max(gone, stretch.span.start) }
       :silence | :menu(_) | :talk(_) => {}
     }
@@ -72,13 +82,20 @@ fn is_change_of_hands(board: Switchboard, before: [LegId], after: Stretch) -> Bo
 }
 
 // Parking a call, or hanging up on a held one, hands a caller off with no transfer in the log.
-fn unlogged_handoff(board: Switchboard, wait: Wait, logged: [Handoff]) -> Handoff? {
+fn unlogged_handoff(
+  board: Switchboard,
+  wait: Wait,
+  rings: [Timed<LegId>],
+  logged: [Handoff],
+) -> Handoff? {
   // A transfer's row may come a little after the talk that it led to has begun.
   covered_until = if wait.next_talk is some(talk) { talk.span.end - 1 } else { wait.span.end }
   if logged.any(handoff => wait.span.start <= handoff.at <= covered_until) { return none }
 
   by = try wait.staff.max_by(id => board.leg(id).span.end)
-  at = let_go_at(wait, board.leg(by).span.end)
+  picked_up = wait.staff.filter_map(id => board.leg(id).picked_up).max()
+    else panic("a leg that talks has been picked up")
+  at = let_go_at(wait, rings, picked_up, board.leg(by).span.end)
   if at is none and not is_change_of_hands(board, wait.staff, try wait.next_talk) { return none }
 
   Handoff { at: at else wait.span.end, by, target: none }
@@ -122,11 +139,16 @@ fn effective_at(board: Switchboard, heard: Timeline, row: TransferRow) -> Second
 }
 
 // Returns a caller's handoffs, in order of time. One that came after the caller had gone isn't one.
-pub fn handoffs(board: Switchboard, caller: LegId, heard: Timeline) -> List<Handoff> {
+pub fn handoffs(
+  board: Switchboard,
+  caller: LegId,
+  heard: Timeline,
+  rings: [Timed<LegId>],
+) -> List<Handoff> {
   logged = board.transfers_of(caller)
     .filter(row => heard.span.start <= row.at <= heard.span.end)
     .map(row => Handoff { at: effective_at(board, heard, row), by: row.by, target: row.target })
-  unlogged = heard.waits().filter_map(wait => unlogged_handoff(board, wait, logged))
+  unlogged = heard.waits().filter_map(wait => unlogged_handoff(board, wait, rings, logged))
   (logged + unlogged).sorted_by(handoff => handoff.at)
 }
 

@@ -146,3 +146,49 @@ test "whoever comes and goes after a transfer, only two seconds with the sender 
   (_, call) = follow(script)
   expect (call.stranding() is none) == (reached_another or seconds[2] != "")
 }
+
+test "a phone of the group that rings on after the call was answered isn't a transfer" {
+  // The hangup of 202 was lost.
+  expect transfers_in("0 c ring 202 a; 60 b hangup; 62 a hangup") == []
+  expect transfers_in("0 c ring 202 a; 60 b hangup; 65 d ring 305 a; 90 a hangup")
+    == ["65 by 201: stranded"]
+  expect transfers_in("59 c ring 305 a; 60 b hangup; 90 a hangup") == ["60 by 201: stranded"]
+}
+
+// What may go on in a call that stays with 201. Each begins and ends with the two talking.
+type Episode = talk | hold | step_out | consult | consult_nobody | conference
+
+type Ending = together | caller_first | staff_first | survey | gives_up_on_hold | cut_short
+
+test "a caller who's never handed off has no transfer, and isn't stranded" (
+  episodes: List<Episode>,
+  ending: Ending,
+  is_hangup_lost: Bool,
+) {
+  var script = "0 g ring 202 a" + if is_hangup_lost { "\n" } else { "; 0 g hangup\n" }
+  for n, episode in episodes {
+    (first, then, last) = (10 * n + 2, 10 * n + 4, 10 * n + 8)
+    dialing = "{first} a hold; {first} c{n} dial 201; {first} d{n} ring 305 c{n}"
+    back = "{last} c{n} hangup; {last} d{n} hangup; {last} a resume"
+    script += match episode {
+      :talk => ""
+      :hold => "{first} a hold; {last} a resume\n"
+      :step_out => "{first} b leave; {last} b join x\n"
+      :consult => "{dialing}; {then} c{n} join y; {then} d{n} join y; {back}\n"
+      :consult_nobody => "{dialing}; {back}\n"
+      :conference => "{first} d{n} ring 305 b; {then} d{n} join x; {last} d{n} hangup\n"
+    }
+  }
+
+  end = 10 * episodes.size + 5
+  script += match ending {
+    :together => "{end} a hangup; {end} b hangup"
+    :caller_first => "{end} a hangup; {end + 3} b hangup"
+    :staff_first => "{end} b hangup; {end + 3} a hangup"
+    :survey => "{end} b hangup; {end} a menu survey; {end + 30} a hangup"
+    :gives_up_on_hold => "{end} a hold; {end + 30} a hangup; {end + 31} b hangup"
+    :cut_short => "{end} a hold; {end + 30} z dial 400"
+  }
+
+  expect transfers_in(script) == []
+}
