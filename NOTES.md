@@ -32,6 +32,11 @@
 - A transfer that's logged after the caller hung up is ignored. One in the same second strands them.
 - If the caller is with only the sender for up to two seconds after a transfer, the transfer is
   dated from when that ends.
+- Of two transfers in one second, the one by the newer leg is taken to be the last.
+- A transfer row during a wait, or during the talk that ends it, stands for that wait's handoff, so
+  no second one is listed.
+- Only staff can let go of a caller with no transfer row. Nothing is inferred from what follows a
+  talk with other callers alone.
 - Phones that are still ringing for the sender at a transfer ring on for the caller.
 - A consultation is what the phone that had the caller does with colleagues until it hangs up on the
   caller, transfers them or talks with another caller. So with two callers on hold, it belongs to

@@ -198,26 +198,25 @@ pub fn World.is_ringing(self, leg: Int, second: Int) -> Bool {
   @line_at(leg, second) is some(line) and line.rung_for is not none and line.picked_up is none
 }
 
-// Returns the second from which a leg rang for a caller: from its start, or from a transfer at
+// Returns the seconds at which a leg was set ringing for a caller: its start, or each transfer at
 // which it was ringing for one of the sender's lines.
-pub fn World.rings_for_from(self, leg: Int, caller: Int) -> Int? {
-  waiter = try @lines[leg].rung_for
-  if waiter == caller { return @lines[leg].began }
+pub fn World.rung_for_at(self, leg: Int, caller: Int) -> List<Int> {
+  waiter = @lines[leg].rung_for else return []
+  if waiter == caller { return [@lines[leg].began] }
 
-  @transfers.first_where(
-    row => row.caller == caller
-      and @is_ringing(leg, row.at)
-      and @lines[waiter].phone == @lines[row.by].phone
-      and (@line_at(waiter, row.at - 1) is not none or @line_at(waiter, row.at) is not none)
-  )?.at
+  @transfers
+    .filter(
+      row => row.caller == caller
+        and @is_ringing(leg, row.at)
+        and @lines[waiter].phone == @lines[row.by].phone
+        and (@line_at(waiter, row.at - 1) is not none or @line_at(waiter, row.at) is not none)
+    )
+    .map(row => row.at)
 }
 
 pub fn World.ringing_for(self, caller: Int, second: Int) -> List<Int> {
-  @legs().filter(
-    leg => @is_ringing(leg, second)
-      and @rings_for_from(leg, caller) is some(from)
-      and from <= second
-  )
+  @legs()
+    .filter(leg => @is_ringing(leg, second) and @rung_for_at(leg, caller).any(at => at <= second))
 }
 
 // README.md's table of what a second counts as.

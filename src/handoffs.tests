@@ -1,0 +1,145 @@
+// Works out each caller's transfers a second at a time, as README.md and NOTES.md describe them,
+// and compares them with the program's. The model calls none of the program's code.
+import ./calls
+import ./legs
+import ./scripts { log_of }
+import ./switchboard { Switchboard }
+import ./worlds { Plan, World, busy_worlds, played }
+
+// `senders` are those who could be blamed for it. There are several if they hung up together.
+pub data Expected { at: Int, senders: List<Int>, sign: Text }
+
+fn talks_with_other_phone(world: World, caller: Int, second: Int, phone: Str) -> Bool {
+  world.company(caller, second).any(leg => world.lines[leg].phone != phone)
+}
+
+fn logged(world: World, caller: Int) -> List<Expected> {
+  world.transfers
+    .sorted_by(row => (row.at, row.by))
+    .filter(row => row.caller == caller and row.at <= world.length(caller))
+    .map(row => {
+      phone = world.lines[row.by].phone
+      alone_with_sender = List.filled_by(
+        3,
+        after => not world.company(caller, row.at + after).is_empty()
+          and not talks_with_other_phone(world, caller, row.at + after, phone),
+      )
+      delay = match alone_with_sender {
+        _ if talks_with_other_phone(world, caller, row.at, phone) => 0
+        [_, true, false] => 2
+        [true, false, _] => 1
+        else => 0
+      }
+
+      Expected { at: row.at + delay, senders: [row.by], sign: "row" }
+    })
+}
+
+// Returns the first second at which a leg had hung up, or else the end of the log.
+fn end_of(world: World, leg: Int) -> Int {
+  world.past.find_where(lines => leg < lines.size and not lines[leg].is_up) else world.past.size
+}
+
+// Returns what shows, in a second with no talk, that `staff` have let go of the caller.
+fn sign_at(world: World, caller: Int, staff: [Int], second: Int) -> Text? {
+  me = world.past[second][caller]
+  if me.is_held {
+    return if staff.all(leg => world.line_at(leg, second) is none) { "held" } else { none }
+  }
+
+  if me.place == "queue" or me.place == "voicemail" { return me.place }
+
+  picked_up = staff.filter_map(leg => world.lines[leg].picked_up).max() else panic("they talked")
+  is_sent = world.ringing_for(caller, second)
+    .any(leg => world.rung_for_at(leg, caller).any(at => picked_up < at <= second))
+  if is_sent { "ringing" } else { none }
+}
+
+// `start` is the first second after a talk, or after a change of company.
+fn unlogged(world: World, caller: Int, start: Int, rows: [Expected]) -> Expected? {
+  length = world.length(caller)
+  var next_talk = start
+  while next_talk < length and world.company(caller, next_talk).is_empty() { next_talk += 1 }
+
+  next_company = world.company(caller, next_talk)
+  var last = next_talk
+  while last < length and world.company(caller, last + 1) == next_company { last += 1 }
+  if rows.any(row => start <= row.at <= last) { return none }
+
+  staff = world.company(caller, start - 1).filter(leg => leg >= 2)
+  last_to_go = try staff.map(leg => end_of(world, leg)).max()
+  senders = staff.filter(leg => end_of(world, leg) == last_to_go)
+  for at in start..next_talk {
+    if sign_at(world, caller, staff, at) is some(sign) { return Expected { at, senders, sign } }
+  }
+
+  phones = staff.map(leg => world.lines[leg].phone)
+  if next_company.all(leg => leg < 2)
+      or next_company.any(leg => phones.has(world.lines[leg].phone)) {
+    return none
+  }
+
+  Expected { at: next_talk, senders, sign: "other people" }
+}
+
+// Returns a caller's handoffs, in order of time.
+pub fn expected_handoffs(world: World, caller: Int) -> List<Expected> {
+  rows = logged(world, caller)
+  var all = copy rows
+  for start in 1..=world.length(caller) {
+    before = world.company(caller, start - 1)
+    if before.is_empty() or before == world.company(caller, start) { continue }
+    if unlogged(world, caller, start, rows) is some(handoff) { all.push(handoff) }
+  }
+
+  all.sorted_by(handoff => handoff.at)
+}
+
+pub fn expected_fate(world: World, caller: Int, at: Int, next: Int?) -> Text {
+  for second in at..(next else world.length(caller)) {
+    if not world.company(caller, second).is_empty() { return "reached at {second}" }
+  }
+
+  if next is not none { return "passed_on" }
+  if world.lines[caller].is_up { "undecided" } else { "stranded" }
+}
+
+// Returns the sign and the fate of each handoff that it checked, as in "held stranded".
+fn check_transfers(world: World) -> List<Text> {
+  log = world.script
+  board = Switchboard(legs.read(log_of(log)))
+  var seen = List<Text>()
+  for caller, call in calls.follow(board) {
+    expected = expected_handoffs(world, caller)
+    expect (call.transfers.map(made => Int(made.handoff.at)), log)
+      == (expected.map(handoff => handoff.at), log)
+
+    for at, made in call.transfers {
+      handoff = expected[at]
+      expect handoff.senders.any(leg => "{leg}" == board.leg(made.handoff.by).name)
+      expect (made.handoff.target is not none) == (handoff.sign == "row")
+
+      fate = if made.fate is :reached(second, _) { "reached at {second}" } else { "{made.fate}" }
+      expect (fate, log)
+        == (expected_fate(world, caller, handoff.at, expected.get(at + 1)?.at), log)
+      seen.push("{handoff.sign} {fate.cut(' ').0}")
+    }
+  }
+
+  seen
+}
+
+test "the transfers are those that the model finds, and no others" (plan: Plan) {
+  _ = check_transfers(played(plan))
+}
+
+test "so are those of busy logs, which have every kind" {
+  set_time_limit(120s)
+  var seen = Set<Text>()
+  for world in busy_worlds(2000) { seen.extend(check_transfers(world)) }
+
+  expect seen.has("row passed_on") and seen.has("other people reached")
+  for sign in ["row", "held", "queue", "voicemail", "ringing"] {
+    for fate in ["reached", "stranded", "undecided"] { expect seen.has("{sign} {fate}") }
+  }
+}
