@@ -1,6 +1,6 @@
 // Finds what staff did about a caller while that caller couldn't hear them.
 import ./legs { LegId }
-import ./spans { Span }
+import ./spans { Second, Span, Timed }
 import ./switchboard { Switchboard }
 import ./timeline { Timeline }
 
@@ -11,34 +11,47 @@ pub data Consultation {
   did_speak: Bool,  // false while the colleagues' phones only rang
 }
 
+// One of a phone's legs, during a caller's wait.
+data Line { id: LegId, heard: Timeline, rings: List<Timed<LegId>> }
+
+fn Line.first_talk_with_caller(self) -> Second? {
+  @heard.stretches.first_where(
+    stretch => stretch.activity is :talk(company) and company.has_other_callers
+  )?.span.start
+}
+
 // Returns what `phone` did with colleagues in `span`. Once it talks with another caller, whatever
 // follows is taken to be about that caller.
 fn made_by(board: Switchboard, phone: Str, span: Span) -> List<Consultation> {
-  var found = List<Consultation>(), moved_on = span.end
-  for by in board.legs_of(phone, span) {
-    scene = board.scene(by, span)
-    if scene.rings.first() is some(first) {
-      end = scene.rings.map(ring => ring.span.end).max() else panic("there's a ring")
+  lines = board.legs_of(phone, span).map(id => {
+    scene = board.scene(id, span)
+    Line { id, heard: scene.timeline(span), rings: scene.rings }
+  })
+
+  moved_on = lines.filter_map(line => line.first_talk_with_caller()).min() else span.end
+  var found = List<Consultation>()
+  for line in lines {
+    rings = line.rings.filter(ring => max(ring.span.start, span.start) < moved_on)
+    if rings.first() is some(first) {
+      end = rings.map(ring => ring.span.end).max() else panic("there's a ring")
       found.push(Consultation {
         span: Span { start: first.span.start, end }.within(span),
-        by,
-        colleagues: scene.rings.map(ring => ring.value),
+        by: line.id,
+        colleagues: rings.map(ring => ring.value),
         did_speak: false,
       })
     }
 
-    for stretch in scene.timeline(span).stretches {
+    for stretch in line.heard.stretches {
       :talk(company) = stretch.activity else continue
       colleagues = company.staff.filter(id => board.leg(id).phone != phone)
-      if company.has_other_callers {
-        moved_on = min(moved_on, stretch.span.start)
-      } else if not colleagues.is_empty() {
-        found.push(Consultation { span: stretch.span, by, colleagues, did_speak: true })
+      if stretch.span.start < moved_on and not colleagues.is_empty() {
+        found.push(Consultation { span: stretch.span, by: line.id, colleagues, did_speak: true })
       }
     }
   }
 
-  found.filter(consultation => consultation.span.start < moved_on)
+  found
 }
 
 // Returns the consultations in a caller's waits, in order of their start.

@@ -54,3 +54,12 @@ test "two members of a conference who confer are listed once" {
   expect consultations_in(held + "5 d ring 305 b; 6 d join x; 30 d hangup; 60 b hangup")
     == ["10-30 201 spoke 305"]
 }
+
+test "a line that goes from caller to caller rings each colleague for one of them" {
+  expect consultations_in(
+    held + """
+      12 c ring 305 b; 15 c hangup; 11 e incoming; 20 e join x; 25 e hold; 60 e hangup
+      30 d ring 306 b; 35 d hangup; 60 b hangup
+      """
+  ) == ["12-15 201 rang 305", "30-35 201 rang 306"]
+}
