@@ -54,7 +54,9 @@ fn follow_caller(board: Switchboard, caller: LegId) -> Call {
   asides = consultations.find(board, caller, heard)
   handoffs = transfers.handoffs(board, caller, heard, scene.rings)
 
-  var members = [caller] + board.rung_for(caller) + scene.visits.filter_map(visit => visit.staff)
+  rung = board.rung_for(caller)
+    + asides.filter(aside => not aside.did_speak).flat_map(aside => aside.colleagues)
+  var members = [caller] + board.with_forwards(rung) + scene.visits.filter_map(visit => visit.staff)
   for aside in asides { members += [aside.by] + aside.colleagues }
   members += handoffs.map(handoff => handoff.by)
   members.sort()

@@ -38,3 +38,29 @@ test "a call between staff has no caller" {
   expect outcomes("0 a dial 201; 0 b ring 202 a; 2 a join x; 2 b join x; 9 a hangup; 9 b hangup")
     == []
 }
+
+// Returns each call's legs, as in "a b c".
+fn legs_in(script: Str) -> List<Text> {
+  board = Switchboard(legs.read(log_of(script)))
+  follow(board).map(call => call.legs.map(id => board.leg(id).name).join(" "))
+}
+
+test "phones that ring for a leg that is itself ringing belong to its call" {
+  expect legs_in("""
+    0 a incoming; 0 b ring sales a; 1 c ring 201 b; 1 d ring 202 b; 2 e ring mobile d
+    6 c join x; 6 a join x; 6 b hangup; 6 d hangup; 6 e hangup; 60 a hangup; 60 c hangup
+    """)
+    == ["a b c d e"]
+}
+
+test "a busy phone that forwards a second caller isn't consulting about the first" {
+  expect legs_in("""
+    0 a incoming; 0 b ring 201 a; 2 a join x; 2 b join x; 10 a hold; 60 a hangup; 60 b hangup
+    20 c incoming; 20 d ring 201 c; 25 e ring 305 d; 30 c hangup; 30 d hangup; 30 e hangup
+    """)
+    == ["a b", "c d e"]
+}
+
+test "legs that only ring for each other belong to no call" {
+  expect legs_in("0 a incoming; 1 b ring 201 c; 1 c ring 202 b; 9 a hangup") == ["a"]
+}

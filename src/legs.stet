@@ -35,6 +35,15 @@ pub data Records { legs: List<Leg> }
 
 pub fn Leg.is_caller(self) -> Bool { @origin is :incoming }
 
+// Whether a phone that's rung for this leg at `second` is really rung for whoever this one rings
+// for. A group's number or a forwarded phone rings others without ever having been in a
+// conversation.
+pub fn Leg.forwards_at(self, second: Second) -> Bool {
+  @origin is :rung(_)
+    and not (@stays.first_where(stay => stay.place is :conversation(_)) is some(first)
+      and first.span.start <= second)
+}
+
 // Follows one leg from place to place.
 type Walk {
   since: Second,

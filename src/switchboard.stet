@@ -5,9 +5,10 @@ import ./timeline { Scene, Visit }
 
 pub type Switchboard {
   pub readonly records: Records,
-  visitors: Map<Text, Index<LegId>>,         // by conversation
-  rings: Map<LegId, Index<LegId>>,           // by the leg that they rang for
-  lines: Map<Text, Index<LegId>>,            // staff's legs, by phone
+  visitors: Map<Text, Index<LegId>>,  // by conversation
+  rings: Map<LegId, Index<LegId>>,  // by the leg that they rang for
+  forwards: Map<LegId, List<LegId>>,  // the rings that aren't in `rings`, by the leg that forwarded
+  lines: Map<Text, Index<LegId>>,  // staff's legs, by phone
   transfers: Map<LegId, List<TransferRow>>,  // by the leg that they moved
 }
 
@@ -28,13 +29,17 @@ fn look_up<K: Key>(indexes: Map<K, Index<LegId>>, key: K, span: Span) -> List<Ti
 
 pub fn Switchboard.new(take records: Records) -> Switchboard {
   var visitors = Filing<Text> {}, rings = Filing<LegId> {}, lines = Filing<Text> {}
+  var forwards = Map<LegId, List<LegId>>()
   for id: LegId, leg in records.legs {
     if not leg.is_caller() { lines.add(leg.phone, leg.span, id) }
     for stay in leg.stays {
       if stay.place is :conversation(name) { visitors.add(name, stay.span, id) }
     }
 
-    if leg.origin is :rung(waiter) {
+    :rung(waiter) = leg.origin else continue
+    if records.legs[waiter].forwards_at(leg.span.start) {
+      forwards.get_or_insert(waiter, []).push(id)
+    } else {
       rings.add(waiter, Span { start: leg.span.start, end: leg.picked_up else leg.span.end }, id)
     }
   }
@@ -45,6 +50,7 @@ pub fn Switchboard.new(take records: Records) -> Switchboard {
     records,
     visitors: visitors.indexes(),
     rings: rings.indexes(),
+    forwards,
     lines: lines.indexes(),
     transfers,
   }
@@ -55,6 +61,18 @@ pub fn Switchboard.leg(self, id: LegId) -> read Leg { @records.legs[id] }
 // Returns every leg that was rung for this one, even a busy phone's that ended at once.
 pub fn Switchboard.rung_for(self, id: LegId) -> List<LegId> {
   if @rings.get(id) is some(index) { index.entries.map(ring => ring.value) } else { [] }
+}
+
+// Returns these legs of `rings`, and those that they forwarded to, however many times over. Each
+// leg is filed once, so legs that forward to each other in a circle are never reached.
+pub fn Switchboard.with_forwards(self, take rung: List<LegId>) -> List<LegId> {
+  var at = 0
+  while at < rung.size {
+    if @forwards.get(rung[at]) is some(next) { rung.extend(next) }
+    at += 1
+  }
+
+  rung
 }
 
 // Returns the legs that a member of staff's phone had during `span`.

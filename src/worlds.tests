@@ -198,11 +198,22 @@ pub fn World.is_ringing(self, leg: Int, second: Int) -> Bool {
   @line_at(leg, second) is some(line) and line.rung_for is not none and line.picked_up is none
 }
 
+// Whether a leg was rung for one that had been rung itself, and hadn't been in a conversation yet.
+pub fn World.is_forwarded(self, leg: Int) -> Bool {
+  waiter = @lines[leg].rung_for else return false
+  for second in 0..=@lines[leg].began {
+    if @room_at(waiter, second) is not none { return false }
+  }
+
+  @lines[waiter].rung_for is not none
+}
+
 // Returns the seconds at which a leg was set ringing for a caller: its start, or each transfer at
 // which it was ringing for one of the sender's lines.
 pub fn World.rung_for_at(self, leg: Int, caller: Int) -> List<Int> {
   waiter = @lines[leg].rung_for else return []
   if waiter == caller { return [@lines[leg].began] }
+  if @is_forwarded(leg) { return [] }
 
   @transfers
     .filter(
