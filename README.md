@@ -90,6 +90,12 @@ have a row for a transfer. It also counts as one when, after a talk, the caller 
 phones, a queue or voicemail, is still on hold once the staff have hung up, or next talks with
 different people altogether.
 
+A call's **legs** are the caller's own, those of the staff who talked with the caller, transferred
+them or consulted about them, and every leg that was rung on their account: for the caller, by a phone
+that had them on the line or waiting, or onward from such a leg, as a group's number rings its phones.
+The summary's second line counts the rung legs that hung up without being picked up, and how many of
+those belong to an answered call.
+
 ## What's proved, and what's tested
 Proved, for any legs:
 - Each incoming leg makes exactly one call, which lasts as long as that leg, and no other leg makes

@@ -1,10 +1,10 @@
 // Joins legs into calls: one for each caller, however many phones took part.
-import ./consultations { Consultation }
+import ./consultations { Asides, Consultation }
 import ./legs { LegId }
 import ./spans { Timed }
 import ./switchboard { Switchboard }
-import ./timeline { Timeline }
-import ./transfers { Transfer, talks_after }
+import ./timeline { Scene, Timeline }
+import ./transfers { Handoff, Transfer, talks_after }
 
 pub type Outcome = answered | voicemail | missed | unfinished
 
@@ -43,6 +43,33 @@ spec fn is_stranding_right(call: Call) -> Bool {
       and not talks_after(call.timeline, last.handoff.at))
 }
 
+// Returns the caller, those who talked with them, about them or handed them on, and every leg that
+// was rung on their account, with the line that it was rung from.
+fn members(
+  board: Switchboard,
+  caller: LegId,
+  scene: Scene,
+  asides: Asides,
+  handoffs: [Handoff],
+) -> List<LegId> {
+  var found = [caller] + asides.speakers + handoffs.map(handoff => handoff.by)
+  var rung = board.rung_for(caller) + scene.rings.map(ring => ring.value) + asides.rung
+  for visit in scene.visits {
+    talker = visit.staff else continue
+    found.push(talker)
+    rung += board.rung_by(board.leg(talker).phone, visit.span)
+  }
+
+  for id in board.with_forwards(rung) {
+    found.push(id)
+    if board.leg(id).origin is :rung(waiter) { found.push(waiter) }
+  }
+
+  found.sort()
+  found.dedup()
+  found
+}
+
 fn follow_caller(board: Switchboard, caller: LegId) -> Call {
   claim is_stranding_right(result)
   claim result.caller == caller and result.is_over == board.records.legs[caller].has_hung_up
@@ -54,22 +81,14 @@ fn follow_caller(board: Switchboard, caller: LegId) -> Call {
   asides = consultations.find(board, caller, heard)
   handoffs = transfers.handoffs(board, caller, heard, scene.rings)
 
-  rung = board.rung_for(caller)
-    + asides.filter(aside => not aside.did_speak).flat_map(aside => aside.colleagues)
-  var members = [caller] + board.with_forwards(rung) + scene.visits.filter_map(visit => visit.staff)
-  for aside in asides { members += [aside.by] + aside.colleagues }
-  members += handoffs.map(handoff => handoff.by)
-  members.sort()
-  members.dedup()
-
   Call {
     caller,
     timeline: heard,
     is_over: leg.has_hung_up,
     rings: scene.rings,
-    consultations: asides,
-    transfers: transfers.judge(board, heard, leg.has_hung_up, handoffs, asides),
-    legs: members,
+    consultations: asides.consultations,
+    transfers: transfers.judge(board, heard, leg.has_hung_up, handoffs, asides.consultations),
+    legs: members(board, caller, scene, asides, handoffs),
   }
 }
 

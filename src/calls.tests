@@ -64,3 +64,17 @@ test "a busy phone that forwards a second caller isn't consulting about the firs
 test "legs that only ring for each other belong to no call" {
   expect legs_in("0 a incoming; 1 b ring 201 c; 1 c ring 202 b; 9 a hangup") == ["a"]
 }
+
+const talking = "0 a incoming; 0 b ring 201 a; 2 a join x; 2 b join x; 60 a hangup; 90 b hangup\n"
+
+test "a colleague who's rung while the caller is talking belongs to the call" {
+  expect legs_in(talking + "10 c ring 305 b; 20 c hangup") == ["a b c"]
+  expect legs_in(talking + "10 c dial 201; 10 d ring 305 c; 20 c hangup; 20 d hangup")
+    == ["a b c d"]
+  expect legs_in(talking + "60 c ring 305 b; 70 c hangup") == ["a b"]
+}
+
+test "so does a colleague who's busy, though that makes no consultation" {
+  expect legs_in(talking + "10 a hold; 12 c dial 201; 12 d ring 305 c; 12 c hangup; 12 d hangup")
+    == ["a b c d"]
+}

@@ -11,6 +11,13 @@ pub data Consultation {
   did_speak: Bool,  // false while the colleagues' phones only rang
 }
 
+// What staff did in a caller's waits.
+pub data Asides {
+  consultations: List<Consultation> = [],
+  rung: List<LegId> = [],  // every leg that they rang, even one that was busy
+  speakers: List<LegId> = [],
+}
+
 // One of a phone's legs, during a caller's wait.
 data Line { id: LegId, heard: Timeline, rings: List<Timed<LegId>> }
 
@@ -22,19 +29,20 @@ fn Line.first_talk_with_caller(self) -> Second? {
 
 // Returns what `phone` did with colleagues in `span`. Once it talks with another caller, whatever
 // follows is taken to be about that caller.
-fn made_by(board: Switchboard, phone: Str, span: Span) -> List<Consultation> {
+fn made_by(board: Switchboard, phone: Str, span: Span) -> Asides {
   lines = board.legs_of(phone, span).map(id => {
     scene = board.scene(id, span)
     Line { id, heard: scene.timeline(span), rings: scene.rings }
   })
 
   moved_on = lines.filter_map(line => line.first_talk_with_caller()).min() else span.end
-  var found = List<Consultation>()
+  var found = Asides { rung: board.rung_by(phone, Span { start: span.start, end: moved_on }) }
   for line in lines {
     rings = line.rings.filter(ring => max(ring.span.start, span.start) < moved_on)
     if rings.first() is some(first) {
       end = rings.map(ring => ring.span.end).max() else panic("there's a ring")
-      found.push(Consultation {
+      found.rung += rings.map(ring => ring.value)
+      found.consultations.push(Consultation {
         span: Span { start: first.span.start, end }.within(span),
         by: line.id,
         colleagues: rings.map(ring => ring.value),
@@ -46,7 +54,13 @@ fn made_by(board: Switchboard, phone: Str, span: Span) -> List<Consultation> {
       :talk(company) = stretch.activity else continue
       colleagues = company.staff.filter(id => board.leg(id).phone != phone)
       if stretch.span.start < moved_on and not colleagues.is_empty() {
-        found.push(Consultation { span: stretch.span, by: line.id, colleagues, did_speak: true })
+        found.speakers += [line.id] + colleagues
+        found.consultations.push(Consultation {
+          span: stretch.span,
+          by: line.id,
+          colleagues,
+          did_speak: true,
+        })
       }
     }
   }
@@ -54,9 +68,9 @@ fn made_by(board: Switchboard, phone: Str, span: Span) -> List<Consultation> {
   found
 }
 
-// Returns the consultations in a caller's waits, in order of their start.
-pub fn find(board: Switchboard, caller: LegId, heard: Timeline) -> List<Consultation> {
-  var found = List<Consultation>()
+// The consultations are in order of their start.
+pub fn find(board: Switchboard, caller: LegId, heard: Timeline) -> Asides {
+  var found = Asides {}
   for wait in heard.waits() {
     handed_on = board.transfers_of(caller).first_where(row => row.at >= wait.span.start)?.at
     for at, holder in wait.staff {
@@ -64,11 +78,17 @@ pub fn find(board: Switchboard, caller: LegId, heard: Timeline) -> List<Consulta
       end = min(min(wait.span.end, board.leg(holder).span.end), handed_on else wait.span.end)
       if end <= wait.span.start { continue }
 
+      own = made_by(board, board.leg(holder).phone, Span { start: wait.span.start, end })
+      found.rung += own.rung
+      found.speakers += own.speakers
+
       // After a conference, a talk between two of its members is listed from one side only.
-      found += made_by(board, board.leg(holder).phone, Span { start: wait.span.start, end })
-        .filter(made => not made.colleagues.any(id => wait.staff[..at].has(id)))
+      found.consultations += own.consultations.filter(
+        made => not made.colleagues.any(id => wait.staff[..at].has(id))
+      )
     }
   }
 
-  found.sorted_by(consultation => consultation.span.start)
+  found.consultations.sort_by(consultation => consultation.span.start)
+  found
 }

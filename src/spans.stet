@@ -62,3 +62,9 @@ pub fn Index.during(self, span: Span) -> List<Timed<T>> {
   @collect(0, @entries.size, span, edit found)
   found
 }
+
+// Returns the entries that start in `span`, even those that take no time.
+pub fn Index.starting_in(self, span: Span) -> [Timed<T>] {
+  rest = @entries[@entries.partition_point(entry => entry.span.start < span.start)..]
+  rest[..rest.partition_point(entry => entry.span.start < span.end)]
+}

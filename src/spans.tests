@@ -21,6 +21,9 @@ test "an index finds just the entries that share a second with a span" (
   }
 
   expect index(entries).during(wanted).map(entry => entry.value) == expected
+  expect index(entries).starting_in(wanted) == entries
+    .sorted_by(entry => entry.span.start)
+    .filter(entry => start <= entry.span.start < start + length)
 }
 
 test "a long entry is found behind many short ones" {

@@ -8,6 +8,7 @@ pub type Switchboard {
   visitors: Map<Text, Index<LegId>>,  // by conversation
   rings: Map<LegId, Index<LegId>>,  // by the leg that they rang for
   forwards: Map<LegId, List<LegId>>,  // the rings that aren't in `rings`, by the leg that forwarded
+  placed: Map<Text, Index<LegId>>,  // the rings for staff's legs again, by the phone that waited
   lines: Map<Text, Index<LegId>>,  // staff's legs, by phone
   transfers: Map<LegId, List<TransferRow>>,  // by the leg that they moved
 }
@@ -29,18 +30,21 @@ fn look_up<K: Key>(indexes: Map<K, Index<LegId>>, key: K, span: Span) -> List<Ti
 
 pub fn Switchboard.new(take records: Records) -> Switchboard {
   var visitors = Filing<Text> {}, rings = Filing<LegId> {}, lines = Filing<Text> {}
-  var forwards = Map<LegId, List<LegId>>()
+  var placed = Filing<Text> {}, forwards = Map<LegId, List<LegId>>()
   for id: LegId, leg in records.legs {
     if not leg.is_caller() { lines.add(leg.phone, leg.span, id) }
     for stay in leg.stays {
       if stay.place is :conversation(name) { visitors.add(name, stay.span, id) }
     }
 
-    :rung(waiter) = leg.origin else continue
-    if records.legs[waiter].forwards_at(leg.span.start) {
-      forwards.get_or_insert(waiter, []).push(id)
+    :rung(waiter_id) = leg.origin else continue
+    waiter = records.legs[waiter_id]
+    if waiter.forwards_at(leg.span.start) {
+      forwards.get_or_insert(waiter_id, []).push(id)
     } else {
-      rings.add(waiter, Span { start: leg.span.start, end: leg.picked_up else leg.span.end }, id)
+      ringing = Span { start: leg.span.start, end: leg.picked_up else leg.span.end }
+      rings.add(waiter_id, ringing, id)
+      if not waiter.is_caller() { placed.add(waiter.phone, ringing, id) }
     }
   }
 
@@ -51,6 +55,7 @@ pub fn Switchboard.new(take records: Records) -> Switchboard {
     visitors: visitors.indexes(),
     rings: rings.indexes(),
     forwards,
+    placed: placed.indexes(),
     lines: lines.indexes(),
     transfers,
   }
@@ -73,6 +78,15 @@ pub fn Switchboard.with_forwards(self, take rung: List<LegId>) -> List<LegId> {
   }
 
   rung
+}
+
+// Returns the legs that a member of staff's phone began to ring during `span`, even busy ones.
+pub fn Switchboard.rung_by(self, phone: Str, span: Span) -> List<LegId> {
+  if @placed.get(phone) is some(index) {
+    index.starting_in(span).map(ring => ring.value)
+  } else {
+    []
+  }
 }
 
 // Returns the legs that a member of staff's phone had during `span`.
