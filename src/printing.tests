@@ -1,0 +1,161 @@
+// Runs the real main on generated logs, and compares what it prints with the models.
+import server/scenarios { run_command }
+import ./handoffs { expected_fate, expected_handoffs }
+import ./main
+import ./members { expected_legs }
+import ./scripts { log_of }
+import ./worlds { Plan, World, busy_worlds, played }
+
+const callers: List<Int> = [0, 1]
+const kinds: List<Text> = ["ringing", "menu", "hold", "talk"]
+
+fn seconds_of(world: World, caller: Int, kind: Str) -> Int {
+  world.kinds(caller).count(second => second == kind)
+}
+
+// Returns the phones that could be blamed for stranding a caller, or none if they weren't.
+fn stranded_by(world: World, caller: Int) -> List<Text>? {
+  handoffs = expected_handoffs(world, caller)
+  last = try handoffs.last()
+  if expected_fate(world, caller, last.at, none) != "stranded" { return none }
+  last.senders.map(leg => world.lines[leg].phone)
+}
+
+fn time_of(world: World, chosen: [Int]) -> Text {
+  parts = kinds.map(
+    kind => "{kind} {chosen.sum(caller => seconds_of(world, caller, kind)).with_commas()}s"
+  )
+  "{chosen.sum(caller => world.length(caller)).with_commas()}s = {parts.join(" + ")}"
+}
+
+fn expected_summary(world: World) -> List<Text> {
+  outcomes = ["answered", "voicemail", "missed", "unfinished"]
+    .map(outcome => "{callers.count(caller => world.outcome(caller) == outcome)} {outcome}")
+    .filter(part => part != "0 unfinished")
+  unanswered = world.legs().filter(leg => {
+    line = world.lines[leg]
+    line.rung_for is not none and line.picked_up is none and not line.is_up
+  })
+
+  answered = callers
+    .filter(caller => world.outcome(caller) == "answered")
+    .map(caller => expected_legs(world, caller))
+  explained = unanswered.count(leg => answered.any(call => call.has(leg)))
+  transfers = callers.sum(caller => expected_handoffs(world, caller).size)
+  stranded = callers.count(caller => stranded_by(world, caller) is not none)
+  unended = world.lines.count(line => line.is_up)
+  [
+    "2 calls in {world.lines.size} legs: {outcomes.join(", ")}",
+    "Legs that rang unanswered: {unanswered.size}, of which {explained} in answered calls",
+    "Callers' time: {time_of(world, callers.filter(caller => not world.lines[caller].is_up))}",
+    "Transfers: {transfers}, of which {stranded} stranded the caller",
+    "Note: {unended.with_noun("leg has", "legs have")} no hangup, so any caller there isn't in the callers' time",
+  ]
+}
+
+fn printed(world: World, options: Str) -> Text {
+  run = run_command(options, input: log_of(world.script))
+  expect run.exit_code == 0 and run.stderr == ""
+  run.stdout
+}
+
+fn heading(caller: Int) -> Text { "Call {caller} from p{caller} at 1970-01-01T00:00:00.000Z" }
+
+fn check_story(world: World, caller: Int, story: [Str]) {
+  ending = if world.lines[caller].is_up {
+    " (no hangup in the log)"
+  } else if stranded_by(world, caller) is not none {
+    ", then stranded"
+  } else {
+    ""
+  }
+
+  [title, .., time, legs] = story else panic("a story has three lines or more")
+  expect title == "{heading(caller)}: {world.outcome(caller)}{ending}"
+  expect time == "  Time: {time_of(world, [caller])}"
+  expect legs
+    == "  Legs: {expected_legs(world, caller).keys().sorted().map(leg => "{leg}").join(", ")}"
+
+  // The table's rows, such as "0:04  talk  21s  with 201", follow each other and cover every
+  // second.
+  var told = List<Text>()
+  for row in story {
+    [at, kind, length, ..] = row.words().list() else continue
+    if not kinds.has(kind) { continue }
+    expect at == "{told.size / 60}:{(told.size % 60).zero_pad(2)}"
+    told.grow_by(length.trim_suffix("s").to_int() else panic("a length"), "{kind}")
+  }
+
+  expect told.join(" ") == world.kinds(caller).join(" ")
+}
+
+fn check_report(world: World) {
+  report = printed(world, "")
+  paragraphs = report.lines().split_where(line => line.is_empty()).map(lines => copy lines)
+  expect (paragraphs[0].join("\n"), world.script)
+    == (expected_summary(world).join("\n"), world.script)
+
+  stranded = callers.filter(caller => stranded_by(world, caller) is not none)
+  expect paragraphs.size == if stranded.is_empty() { 3 } else { 4 }
+  for at, caller in stranded {
+    expect paragraphs[1].size == 1 + 2 * stranded.size
+    expect paragraphs[1][1 + 2 * at] == "  {heading(caller)}"
+    expect stranded_by(world, caller) is some(phones)
+      and phones.any(phone => paragraphs[1][2 + 2 * at].starts_with("    {phone} "))
+  }
+
+  for caller in callers {
+    check_story(world, caller, paragraphs[paragraphs.size - 2 + caller])
+  }
+}
+
+fn check_sheet(world: World, options: Str, listed: [Int]) {
+  sheet = printed(world, "--format csv{options}")
+  rows = sheet.lines()
+  expect rows.size == 1 + listed.size
+  for at, caller in listed {
+    cells = [
+      "{caller},p{caller},1970-01-01T00:00:00.000Z,{world.outcome(caller)}",
+      "{not world.lines[caller].is_up},{world.length(caller)}",
+      kinds.map(kind => "{seconds_of(world, caller, kind)}").join(","),
+      "{expected_legs(world, caller).size},{expected_handoffs(world, caller).size}",
+    ]
+    (start, some(blamed)) = rows[1 + at].cut_last(',') else panic("a row has commas")
+    expect start == cells.join(",")
+    expect if stranded_by(world, caller) is some(phones) {
+      phones.has(blamed)
+    } else {
+      blamed == ""
+    }
+  }
+}
+
+fn check_output(world: World) {
+  check_report(world)
+  check_sheet(world, "", callers)
+  check_sheet(
+    world,
+    " --only stranded",
+    callers.filter(caller => stranded_by(world, caller) is not none),
+  )
+  for outcome in ["missed", "voicemail"] {
+    check_sheet(
+      world,
+      " --only {outcome}",
+      callers.filter(caller => world.outcome(caller) == outcome),
+    )
+  }
+}
+
+test "the report and the CSV rows say what the models do" (plan: Plan) with scenarios {
+  scenarios.run(main.main, autostart: false, () => check_output(played(plan)))
+}
+
+test "so do those of busy logs" with scenarios {
+  set_time_limit(120s)
+  scenarios.run(
+    main.main,
+    autostart: false,
+    () => for world in busy_worlds(300) { check_output(world) },
+  )
+}
