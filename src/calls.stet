@@ -1,6 +1,6 @@
 // Joins legs into calls: one for each caller, however many phones took part.
 import ./consultations { Asides, Consultation }
-import ./legs { LegId }
+import ./legs { Leg, LegId, Records }
 import ./spans { Timed }
 import ./switchboard { Switchboard }
 import ./timeline { Scene, Timeline }
@@ -43,6 +43,33 @@ spec fn is_stranding_right(call: Call) -> Bool {
       and not talks_after(call.timeline, last.handoff.at))
 }
 
+// Each second of the call is talk if its caller's leg and another were in one conversation, and
+// only then.
+spec fn is_talk_right(records: Records, call: Call) -> Bool {
+  every stretch in call.timeline.stretches {
+    every second in stretch.span.start..stretch.span.end {
+      (stretch.activity is :talk(_)) == records.is_with_someone(call.caller, second)
+    }
+  }
+}
+
+// A call is answered if its caller was ever in a conversation with someone, and only then.
+spec fn is_answer_right(records: Records, call: Call) -> Bool {
+  (call.outcome() == :answered) == any second in call.timeline.span.start..call.timeline.span.end {
+    records.is_with_someone(call.caller, second)
+  }
+}
+
+// Whatever the staff do meanwhile, no time on hold, in a queue, in a menu or in voicemail is talk.
+spec fn is_waiting_never_talk(leg: Leg, call: Call) -> Bool {
+  every stay in leg.stays {
+    stay.place is :conversation(_) or every stretch in call.timeline.stretches {
+      stretch.activity is not :talk(_)
+        or every second in stretch.span.start..stretch.span.end { not stay.span.has(second) }
+    }
+  }
+}
+
 // Returns the caller, those who talked with them, about them or handed them on, and every leg that
 // was rung on their account, with the line that it was rung from.
 fn members(
@@ -71,6 +98,9 @@ fn members(
 }
 
 fn follow_caller(board: Switchboard, caller: LegId) -> Call {
+  claim is_talk_right(board.records, result)
+  claim is_answer_right(board.records, result)
+  claim is_waiting_never_talk(board.records.legs[caller], result)
   claim is_stranding_right(result)
   claim result.caller == caller and result.is_over == board.records.legs[caller].has_hung_up
   claim result.timeline.span == board.records.legs[caller].span
@@ -102,6 +132,10 @@ pub fn follow(board: Switchboard) -> List<Call> {
   // A call lasts as long as its caller was on the line.
   claim every call in result { call.timeline.span == board.records.legs[call.caller].span }
   claim every call in result { call.is_over == board.records.legs[call.caller].has_hung_up }
+
+  claim every call in result { is_talk_right(board.records, call) }
+  claim every call in result { is_answer_right(board.records, call) }
+  claim every call in result { is_waiting_never_talk(board.records.legs[call.caller], call) }
 
   claim every call in result { is_stranding_right(call) }
 

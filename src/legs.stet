@@ -19,21 +19,52 @@ pub data Stay { span: Span, place: Place }
 // A transfer, as it was logged.
 pub data TransferRow { at: Second, by: LegId, moved: LegId, target: Text }
 
-pub data Leg {
-  name: Text,
-  phone: Text,
-  origin: Origin,
-  written_start: Text,
-  span: Span,  // Without a hangup, this runs to the end of the log.
-  has_hung_up: Bool,
-  picked_up: Second?,  // when it was first answered or put in a place
-  stays: List<Stay>,   // in order, and never empty of time
-  transfers: List<TransferRow>,
+pub type Leg {
+  pub readonly name: Text,
+  pub readonly phone: Text,
+  pub readonly origin: Origin,
+  pub readonly written_start: Text,
+  pub readonly span: Span,  // Without a hangup, this runs to the end of the log.
+  pub readonly has_hung_up: Bool,
+  pub readonly picked_up: Second?,  // when it was first answered or put in a place
+  pub readonly stays: List<Stay>,   // in order, and never empty of time
+  pub readonly transfers: List<TransferRow>,
+}
+  claim are_apart(@stays)
+
+// No two stays have a second in common.
+pub spec fn are_apart(stays: [Stay]) -> Bool {
+  every later in 0..stays.size {
+    every earlier in 0..later { stays[earlier].span.end <= stays[later].span.start }
+  }
 }
 
 pub data Records { legs: List<Leg> }
 
 pub fn Leg.is_caller(self) -> Bool { @origin is :incoming }
+
+// The leg is in that conversation at that second, and so not on hold.
+pub spec fn Leg.is_in(self, conversation: Text, second: Int) -> Bool {
+  any stay in @stays {
+    stay.span.start <= second < stay.span.end
+      and stay.place is :conversation(name)
+      and name == conversation
+  }
+}
+
+// A leg other than `listener` is in that conversation at that second.
+pub spec fn Records.has_other_in(self, listener: LegId, conversation: Text, second: Int) -> Bool {
+  any id, leg in @legs { id != Int(listener) and leg.is_in(conversation, second) }
+}
+
+// The leg is in a conversation at that second, and another leg is in the same one.
+pub spec fn Records.is_with_someone(self, id: LegId, second: Int) -> Bool {
+  @legs.get(Int(id)) is some(leg) and any stay in leg.stays {
+    stay.span.start <= second < stay.span.end
+      and stay.place is :conversation(name)
+      and @has_other_in(id, name, second)
+  }
+}
 
 // Whether a phone that's rung for this leg at `second` is really rung for whoever this one rings
 // for. A group's number or a forwarded phone rings others without ever having been in a
@@ -51,8 +82,11 @@ type Walk {
   is_held: Bool = false,
   stays: List<Stay> = [],
 }
+  claim are_apart(@stays) and every stay in @stays { stay.span.end <= @since }
 
 fn Walk.advance_to(edit self, now: Second) {
+  require @since <= now
+
   current: Place? = if @is_held { :hold } else { @place }
   if current is some(place) and @since < now {
     @stays.push(Stay { span: Span { start: @since, end: now }, place })

@@ -1,5 +1,7 @@
 // Links the legs to each other: who shared a conversation, and which phones rang for whom.
-import ./legs { Leg, LegId, Records, TransferRow }
+part visits
+
+import ./legs { Leg, LegId, Records, Stay, TransferRow }
 import ./spans { Index, Span, Timed }
 import ./timeline { Scene, Visit }
 
@@ -12,6 +14,7 @@ pub type Switchboard {
   lines: Map<Text, Index<LegId>>,  // staff's legs, by phone
   transfers: Map<LegId, List<TransferRow>>,  // by the leg that they moved
 }
+  claim lists_every_stay(@records, @visitors) and lists_only_stays(@records, @visitors)
 
 // Lists of legs and their times, on their way to becoming indexes.
 type Filing<K: Key + Copy + Owned> { lists: Map<K, List<Timed<LegId>>> = Map() }
@@ -21,6 +24,12 @@ fn Filing.add(edit self, key: K, span: Span, leg: LegId) {
 }
 
 fn Filing.indexes(self) -> Map<K, Index<LegId>> {
+  claim every key, list in @lists {
+    result.get(key) is some(index) and is_permutation(index.entries, list)
+  }
+
+  claim every key, _ in result { @lists.has(key) }
+
   Map.of_pairs(@lists.map((key, list) => (key, spans.index(list))))
 }
 
@@ -29,13 +38,13 @@ fn look_up<K: Key>(indexes: Map<K, Index<LegId>>, key: K, span: Span) -> List<Ti
 }
 
 pub fn Switchboard.new(take records: Records) -> Switchboard {
-  var visitors = Filing<Text> {}, rings = Filing<LegId> {}, lines = Filing<Text> {}
+  claim identical(result.records, old records)
+
+  visitors = file_visitors(records)
+  var rings = Filing<LegId> {}, lines = Filing<Text> {}
   var placed = Filing<Text> {}, forwards = Map<LegId, List<LegId>>()
   for id: LegId, leg in records.legs {
     if not leg.is_caller() { lines.add(leg.phone, leg.span, id) }
-    for stay in leg.stays {
-      if stay.place is :conversation(name) { visitors.add(name, stay.span, id) }
-    }
 
     :rung(waiter_id) = leg.origin else continue
     waiter = records.legs[waiter_id]
@@ -52,7 +61,7 @@ pub fn Switchboard.new(take records: Records) -> Switchboard {
     records.legs.flat_map(leg => leg.transfers).sorted_by(row => row.at).group_by(row => row.moved)
   Switchboard {
     records,
-    visitors: visitors.indexes(),
+    visitors,
     rings: rings.indexes(),
     forwards,
     placed: placed.indexes(),
@@ -107,33 +116,14 @@ fn Switchboard.inherited_rings(self, row: TransferRow) -> List<Timed<LegId>> {
     .map(ring => Timed { span: Span { start: row.at, end: ring.span.end }, value: ring.value })
 }
 
-// Returns who was in a conversation during `span`, besides `listener`. Callers whose times touch
-// make one visit, which keeps a large conference quick.
-fn Switchboard.visits_to(self, conversation: Str, span: Span, listener: LegId) -> List<Visit> {
-  var staff = List<Visit>(), callers = List<Visit>()
-  for visitor in look_up(@visitors, conversation, span) {
-    if visitor.value == listener { continue }
-    shared = visitor.span.within(span)
-    if not @leg(visitor.value).is_caller() {
-      staff.push(Visit { span: shared, conversation, staff: visitor.value })
-    } else if edit callers.last() is some(last) and shared.start <= last.span.end {
-      last.span.end = max(last.span.end, shared.end)
-    } else {
-      callers.push(Visit { span: shared, conversation, staff: none })
-    }
-  }
-
-  staff + callers
-}
-
 // Returns what went on around a leg during `span`.
 pub fn Switchboard.scene(self, id: LegId, span: Span) -> Scene {
-  stays = @leg(id).stays.filter(stay => stay.span.overlaps(span))
-  var visits = List<Visit>()
-  for stay in stays {
-    if stay.place is :conversation(name) { visits += @visits_to(name, stay.span.within(span), id) }
+  claim every second in span.start..span.end {
+    result.is_with_someone(second) == @records.is_with_someone(id, second)
   }
 
+  stays = @leg(id).stays.filter(stay => stay.span.overlaps(span))
+  visits = @visits_during(stays, span, id)
   inherited = @transfers_of(id).flat_map(row => @inherited_rings(row))
   rings = look_up(@rings, id, span) + inherited.filter(ring => ring.span.overlaps(span))
   Scene { stays, picked_up: @leg(id).picked_up, visits, rings }

@@ -48,6 +48,9 @@ pub type Timeline { pub readonly span: Span, pub readonly stretches: List<Stretc
   }
   claim every at in 1..@stretches.size { @stretches[at - 1].span.end == @stretches[at].span.start }
   claim if @stretches.last() is some(last) { last.span.end == @span.end }
+  claim every second in @span.start..@span.end {
+    any stretch in @stretches { stretch.span.start <= second < stretch.span.end }
+  }
 
 pub fn Timeline.seconds(self, kind: Kind) -> Int {
   @stretches.sum(stretch => if kind_of(stretch.activity) == kind {
@@ -129,7 +132,7 @@ fn Scene.company_at(self, conversation: Str, now: Second) -> Company? {
 
 // The leg is in a conversation at that second, and so not on hold, and another leg is in the same
 // one.
-spec fn Scene.is_with_someone(self, second: Int) -> Bool {
+pub spec fn Scene.is_with_someone(self, second: Int) -> Bool {
   @stays.first_where(stay => stay.span.start <= second < stay.span.end) is some(stay)
     and stay.place is :conversation(name)
     and any visit in @visits {
@@ -208,7 +211,7 @@ fn Scene.narrowed(self, span: Span) -> Scene {
 }
 
 // Each second counts as talk if the leg was with someone, and only then.
-spec fn Scene.agrees_with(self, timeline: Timeline) -> Bool {
+pub spec fn Scene.agrees_with(self, timeline: Timeline) -> Bool {
   every stretch in timeline.stretches {
     every second in stretch.span.start..stretch.span.end {
       (stretch.activity is :talk(_)) == @is_with_someone(second)
