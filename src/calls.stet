@@ -70,6 +70,42 @@ spec fn is_waiting_never_talk(leg: Leg, call: Call) -> Bool {
   }
 }
 
+spec fn is_alone_from(records: Records, call: Call, from: Int) -> Bool {
+  every second in max(from, call.timeline.span.start)..call.timeline.span.end {
+    not records.is_with_someone(call.caller, second)
+  }
+}
+
+// If the log transfers the caller during the call, and they hang up without being with anyone
+// again, they are reported as stranded.
+spec fn is_no_stranding_missed(records: Records, call: Call) -> Bool {
+  every leg in records.legs {
+    every row in leg.transfers {
+      if row.moved == call.caller
+          and call.is_over
+          and call.timeline.span.start <= row.at <= call.timeline.span.end
+          and is_alone_from(records, call, row.at) {
+        call.stranding() is not none
+      }
+    }
+  }
+}
+
+// A caller who's reported as stranded was with nobody from then on. They had been transferred by a
+// row of the log, or else had talked with someone.
+spec fn is_no_stranding_made_up(records: Records, call: Call) -> Bool {
+  if call.stranding() is some(transfer) {
+    is_alone_from(records, call, transfer.handoff.at)
+      and if transfer.handoff.target is none {
+        call.outcome() == :answered
+      } else {
+        any leg in records.legs {
+          any row in leg.transfers { row.moved == call.caller and transfer.handoff.is_from(row) }
+        }
+      }
+  }
+}
+
 // Returns the caller, those who talked with them, about them or handed them on, and every leg that
 // was rung on their account, with the line that it was rung from.
 fn members(
@@ -102,6 +138,8 @@ fn follow_caller(board: Switchboard, caller: LegId) -> Call {
   claim is_answer_right(board.records, result)
   claim is_waiting_never_talk(board.records.legs[caller], result)
   claim is_stranding_right(result)
+  claim is_no_stranding_missed(board.records, result)
+  claim is_no_stranding_made_up(board.records, result)
   claim result.caller == caller and result.is_over == board.records.legs[caller].has_hung_up
   claim result.timeline.span == board.records.legs[caller].span
 
@@ -138,6 +176,8 @@ pub fn follow(board: Switchboard) -> List<Call> {
   claim every call in result { is_waiting_never_talk(board.records.legs[call.caller], call) }
 
   claim every call in result { is_stranding_right(call) }
+  claim every call in result { is_no_stranding_missed(board.records, call) }
+  claim every call in result { is_no_stranding_made_up(board.records, call) }
 
   var calls = List<Call>()
   for id: LegId, leg in board.records.legs {

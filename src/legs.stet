@@ -66,6 +66,11 @@ pub spec fn Records.is_with_someone(self, id: LegId, second: Int) -> Bool {
   }
 }
 
+// The log has this transfer.
+pub spec fn Records.has_transfer(self, row: TransferRow) -> Bool {
+  any leg in @legs { leg.transfers.has(row) }
+}
+
 // Whether a phone that's rung for this leg at `second` is really rung for whoever this one rings
 // for. A group's number or a forwarded phone rings others without ever having been in a
 // conversation.

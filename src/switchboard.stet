@@ -15,6 +15,26 @@ pub type Switchboard {
   transfers: Map<LegId, List<TransferRow>>,  // by the leg that they moved
 }
   claim lists_every_stay(@records, @visitors) and lists_only_stays(@records, @visitors)
+  claim lists_transfers(@records, @transfers)
+
+spec fn lists_transfers(records: Records, transfers: Map<LegId, List<TransferRow>>) -> Bool {
+  (every leg in records.legs {
+    every row in leg.transfers { transfers.get(row.moved) is some(rows) and rows.has(row) }
+  })
+    and every moved, rows in transfers {
+      every row in rows { row.moved == moved and records.has_transfer(row) }
+    }
+}
+
+fn file_transfers(records: Records) -> Map<LegId, List<TransferRow>> {
+  claim lists_transfers(records, result)
+
+  all = records.legs.flat_map(leg => leg.transfers)
+  prove every row in all { records.has_transfer(row) }
+  in_order = all.sorted_by(row => row.at)
+  prove every row in in_order { records.has_transfer(row) }
+  in_order.group_by(row => row.moved)
+}
 
 // Lists of legs and their times, on their way to becoming indexes.
 type Filing<K: Key + Copy + Owned> { lists: Map<K, List<Timed<LegId>>> = Map() }
@@ -57,8 +77,7 @@ pub fn Switchboard.new(take records: Records) -> Switchboard {
     }
   }
 
-  transfers =
-    records.legs.flat_map(leg => leg.transfers).sorted_by(row => row.at).group_by(row => row.moved)
+  transfers = file_transfers(records)
   Switchboard {
     records,
     visitors,
@@ -105,6 +124,11 @@ pub fn Switchboard.legs_of(self, phone: Str, span: Span) -> List<LegId> {
 
 // Returns the transfers that moved this leg, in order of time.
 pub fn Switchboard.transfers_of(self, id: LegId) -> [TransferRow] {
+  claim every row in result { row.moved == id and @records.has_transfer(row) }
+  claim every leg in @records.legs {
+    every row in leg.transfers { row.moved != id or result.has(row) }
+  }
+
   if @transfers.get(id) is some(rows) { rows } else { [] }
 }
 

@@ -75,6 +75,8 @@ pub data Wait {
 }
 
 pub fn Timeline.waits(self) -> List<Wait> {
+  claim result.is_empty() or any stretch in @stretches { stretch.activity is :talk(_) }
+
   var waits = List<Wait>()
   for at, stretch in @stretches {
     :talk(company) = stretch.activity else continue

@@ -88,6 +88,8 @@ fn unlogged_handoff(
   rings: [Timed<LegId>],
   logged: [Handoff],
 ) -> Handoff? {
+  claim if result is some(handoff) { handoff.target is none }
+
   // A transfer's row may come a little after the talk that it led to has begun.
   covered_until = if wait.next_talk is some(talk) { talk.span.end - 1 } else { wait.span.end }
   if logged.any(handoff => wait.span.start <= handoff.at <= covered_until) { return none }
@@ -124,6 +126,8 @@ fn audience_at(board: Switchboard, heard: Timeline, sender: LegId, second: Secon
 // goes by seconds and not by stretches, since each of the sender's lines that clears ends a
 // stretch.
 fn effective_at(board: Switchboard, heard: Timeline, row: TransferRow) -> Second {
+  claim row.at <= result <= row.at + clearing_seconds
+
   var at = row.at
   for second in row.at..row.at + clearing_seconds {
     match audience_at(board, heard, row.by, second) {
@@ -138,6 +142,11 @@ fn effective_at(board: Switchboard, heard: Timeline, row: TransferRow) -> Second
   at
 }
 
+// The handoff is that row's, dated no more than two seconds later.
+pub spec fn Handoff.is_from(self, row: TransferRow) -> Bool {
+  @by == row.by and @target is some(target) and target == row.target and row.at <= @at <= row.at + 2
+}
+
 // Returns a caller's handoffs, in order of time. One that came after the caller had gone isn't one.
 pub fn handoffs(
   board: Switchboard,
@@ -145,6 +154,27 @@ pub fn handoffs(
   heard: Timeline,
   rings: [Timed<LegId>],
 ) -> List<Handoff> {
+  claim every later in 0..result.size {
+    every earlier in 0..later { result[earlier].at <= result[later].at }
+  }
+
+  claim every leg in board.records.legs {
+    every row in leg.transfers {
+      if row.moved == caller and heard.span.start <= row.at <= heard.span.end {
+        any handoff in result { handoff.is_from(row) }
+      }
+    }
+  }
+
+  // A handoff with no row behind it is found only in a call with talk.
+  claim every handoff in result {
+    if handoff.target is none {
+      any stretch in heard.stretches { stretch.activity is :talk(_) }
+    } else {
+      any row in board.transfers_of(caller) { handoff.is_from(row) }
+    }
+  }
+
   logged = board.transfers_of(caller)
     .filter(row => heard.span.start <= row.at <= heard.span.end)
     .map(row => Handoff { at: effective_at(board, heard, row), by: row.by, target: row.target })
