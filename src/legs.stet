@@ -143,6 +143,10 @@ fn rank(event: Event) -> Int {
 }
 
 fn check_order(rows: [Row]) {
+  claim succeeds == every at in 1..rows.size {
+    rows[at - 1].event is not :hangup and rows[at].event is not :incoming | :dial | :ring
+  }
+
   for at in 1..rows.size {
     before = rows[at - 1]
     row = rows[at]
@@ -161,8 +165,16 @@ fn other_leg(row: Row, ids: Map<Text, LegId>) -> LegId {
     else fail BadRow { line: row.line, message: "the log has no leg {row.other_leg}" }
 }
 
+spec fn incoming_rows(rows: [Row]) -> Int {
+  rows.sum(row => if row.event is :incoming { 1 } else { 0 })
+}
+
 // `rows` are all of one leg's, in order of time.
 fn build_leg(id: LegId, rows: [Row], ids: Map<Text, LegId>, log_end: Second) -> Leg {
+  claim if succeeds {
+    incoming_rows(rows) == if result.origin is :incoming { 1 } else { 0 }
+  }
+
   check_order(rows)
   first = rows[0]
   last = rows[rows.size - 1]
@@ -209,20 +221,32 @@ fn build_leg(id: LegId, rows: [Row], ids: Map<Text, LegId>, log_end: Second) -> 
 // Returns the legs in the order in which they began. The rows may come in any order, except that
 // one leg's rows with the same time are taken as they come.
 pub fn gather(take rows: List<Row>) -> Records {
+  // Each incoming row makes one caller's leg, and nothing else makes one.
+  claim if succeeds {
+    result.legs.count(leg => leg.origin is :incoming) == incoming_rows(old rows)
+  }
+
   log_end = rows.map(row => second_of(row)).max() else return Records { legs: [] }
   rows.sort_by(row => (row.leg[..], row.at, rank(row.event)))
   var rows_by_leg = rows.chunks_by(row => row.leg[..])
+  prove rows_by_leg.sum(own => incoming_rows(own)) == incoming_rows(old rows) by {
+    sum_by_pieces(rows, rows_by_leg, row => if row.event is :incoming { 1 } else { 0 })
+  }
 
   // Of legs that began together, shorter names come first, so that L9 is before L10.
   rows_by_leg.sort_by(own => (own[0].at, own[0].leg.size))
 
   ids = Map.of_pairs(List.filled_by(rows_by_leg.size, at => (rows_by_leg[at][0].leg, LegId(at))))
-  Records {
-    legs: List.filled_by(
-      rows_by_leg.size,
-      at => build_leg(LegId(at), rows_by_leg[at], ids, log_end),
-    ),
+  var legs = List<Leg>()
+  legs.reserve(rows_by_leg.size)
+  for at, own in rows_by_leg {
+    invariant legs.count(leg => leg.origin is :incoming)
+      == rows_by_leg[..at].sum(done => incoming_rows(done))
+
+    legs.push(build_leg(LegId(at), own, ids, log_end))
   }
+
+  Records { legs }
 }
 
 pub fn read(input: [u8]) -> Records { gather(log.read_rows(input)) }
