@@ -79,6 +79,17 @@ def long_queue(rings):
     yield rings * 2, "caller", "hangup"
 
 
+def forwarded_in_turn(phones):
+    """Each phone is rung for the one before it, and the last one answers."""
+    yield 0, "0", "incoming", "555-0100"
+    for leg in range(1, phones + 1):
+        yield leg, f"{leg}", "ring", f"20{leg % 5}", f"{leg - 1}"
+        yield leg + 1, f"{leg}", "hangup" if leg < phones else "join", "front"
+    yield phones + 1, "0", "join", "front"
+    yield phones + 60, "0", "hangup"
+    yield phones + 60, f"{phones}", "hangup"
+
+
 check("a million rows", busy_year(50_000), [
     "50,000 calls in 350,000 legs: 50,000 answered, 0 voicemail, 0 missed",
     "Legs that rang unanswered: 200,000, of which 200,000 in answered calls",
@@ -90,6 +101,7 @@ check("a lost hangup", (row for row in busy_year(50_000) if row[1:] != ("1", "ha
 ])
 check("one agent", one_agent(20_000), [
     "Callers' time: 1,000,000s = ringing 0s + menu 0s + hold 400,000s + talk 600,000s",
+    "Legs that rang unanswered: 20,000, of which 20,000 in answered calls",
     "Transfers: 0, of which 0 stranded the caller",
 ])
 check("a conference", conference(2000), [
@@ -97,4 +109,7 @@ check("a conference", conference(2000), [
 ])
 check("a long queue", long_queue(10_000), [
     "1 call in 10,001 legs: 0 answered, 0 voicemail, 1 missed",
+])
+check("a long chain of forwards", forwarded_in_turn(100_000), [
+    "Legs that rang unanswered: 99,999, of which 99,999 in answered calls",
 ])
