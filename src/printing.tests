@@ -102,6 +102,11 @@ fn check_report(world: World) {
     expect paragraphs[1][1 + 2 * at] == "  {heading(caller)}"
     expect stranded_by(world, caller) is some(phones)
       and phones.any(phone => paragraphs[1][2 + 2 * at].starts_with("    {phone} "))
+
+    // What they went through, as in "30s ringing, 6s on hold", fills the rest of the call.
+    ordeal =
+      paragraphs[1][2 + 2 * at].words().filter_map(word => (try word.strip_suffix("s")).to_int())
+    expect expected_handoffs(world, caller).last()?.at == world.length(caller) - ordeal.sum()
   }
 
   for caller in callers {
