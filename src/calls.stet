@@ -149,6 +149,11 @@ fn follow_caller(board: Switchboard, caller: LegId) -> Call {
   asides = consultations.find(board, caller, heard)
   handoffs = transfers.handoffs(board, caller, heard, scene.rings)
 
+  // A talk that goes on past a transfer has a last second, and the caller wasn't alone in it.
+  prove every stretch in heard.stretches {
+    stretch.activity is not :talk(_) or board.records.is_with_someone(caller, stretch.span.end - 1)
+  }
+
   Call {
     caller,
     timeline: heard,

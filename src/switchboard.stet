@@ -29,9 +29,7 @@ spec fn lists_transfers(records: Records, transfers: Map<LegId, List<TransferRow
 fn file_transfers(records: Records) -> Map<LegId, List<TransferRow>> {
   claim lists_transfers(records, result)
 
-  all = records.legs.flat_map(leg => leg.transfers)
-  prove every row in all { records.has_transfer(row) }
-  in_order = all.sorted_by(row => row.at)
+  in_order = records.legs.flat_map(leg => leg.transfers).sorted_by(row => row.at)
   prove every row in in_order { records.has_transfer(row) }
   in_order.group_by(row => row.moved)
 }
