@@ -10,6 +10,9 @@
   transfer to a mailbox or a survey can be told apart by eye.
 - **Is talking with another outside caller talk?** It is, as in a dial-in conference. So two callers
   who are put together by mistake count as answered, and the report shows "with another caller".
+- **Which legs explain the missed calls?** The spec doesn't say which legs belong to a call. README.md
+  does, and counts every phone that was rung on the caller's account. So a colleague who's rung during
+  a talk counts, even if it was about something else.
 
 ## Rules that must always hold
 1. Each caller counts once. A call that rings five phones and is answered on one is one answered
@@ -30,8 +33,8 @@
   they were sent elsewhere, since its hangup may just be late or lost.
 - A transfer that rings back and is picked up by its sender doesn't strand the caller.
 - A transfer that's logged after the caller hung up is ignored. One in the same second strands them.
-- If the caller is with only the sender for up to two seconds after a transfer, the transfer is
-  dated from when that ends.
+- If the caller is with only the sender, on any of their lines, for up to two seconds after a
+  transfer, the transfer is dated from when that ends.
 - Of two transfers in one second, the one by the newer leg is taken to be the last.
 - A transfer row during a wait, or during the talk that ends it, stands for that wait's handoff, so
   no second one is listed.

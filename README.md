@@ -97,18 +97,43 @@ The summary's second line counts the rung legs that hung up without being picked
 those belong to an answered call.
 
 ## What's proved, and what's tested
-Proved, for any legs:
-- Each incoming leg makes exactly one call, which lasts as long as that leg, and no other leg makes
-  any.
-- Ringing, menu, hold and talk seconds add up to the call's length.
-- A call is answered exactly when it has talk time.
-- A second is talk exactly when the caller is in a conversation, and not on hold, and someone else
-  was found in the same one at that second. So a consultation that the caller isn't in is never talk.
-  Working out from the rows where each leg was, and finding who else was there, are only tested.
-- A caller is marked stranded exactly when the call ended with no talk after the last transfer that
-  was found. Finding the transfers is only tested.
+The command reads rows, gathers them into legs, joins the legs into calls, and prints those. The
+proofs are mostly of the joining. They hold for any legs, on every run that doesn't panic.
 
-Also only tested: reading and refusing logs, telling ringing, menu and hold apart, the names of who
-talked, consultations, and the printed report with its totals. Besides examples, the tests compare
-generated logs with a separate second-by-second model, and run a million rows through the built
-program. They use no real phone system's records.
+Proved:
+- **Each caller counts once.** A log that's accepted has as many callers' legs as incoming rows. Each
+  of those legs makes exactly one call, which lasts as long as the leg, and no other leg makes any.
+- **The seconds add up.** Every second of a call is ringing, menu, hold or talk, and the four add up
+  to its length. Telling ringing, menu and hold apart is only tested.
+- **Talk is talk with the caller.** A second is talk exactly when the caller's leg and another leg are
+  in the same conversation. No time that the caller spends on hold, in a queue, in a menu or in
+  voicemail is talk, whatever the staff do meanwhile. Working out from its rows where each leg was is
+  only tested, and so are the names of who talked.
+- **A call is answered** exactly when it has such a second.
+- **No logged stranding is missed.** If a leg transfers the caller during the call, and the caller
+  hangs up without being with anyone again, the call is marked stranded. Reading a leg's transfers
+  from its rows is only tested.
+- **Nobody who got through is stranded.** A call is marked stranded exactly when it ended with no talk
+  after the last transfer that was found. If that transfer is shown as logged, a leg did make it, at
+  most two seconds before the time that's given. If it isn't, the call was answered. Which handoffs
+  are found without a row, and when the two seconds are allowed, are only tested.
+
+That a leg's rows are followed in order of time is checked at run time, on every row. The proof that
+a leg is in one place at a time relies on that.
+
+The proofs take the log at its word. A member of staff whose hangup row was lost stays in their
+conversation, and counts as talking with any later caller who's put in one of that name.
+
+Only tested, besides what's named above:
+- Generated logs, with second lines and unfinished calls, are compared with separate second-by-second
+  models of what each caller heard, their transfers, and which legs belong to their call.
+- The summary, the list of stranded callers, each call's table and the CSV rows that the command
+  prints for such logs are compared with the same models.
+- Generated calls that are never handed off have no transfer.
+- A log with one senseless row is refused with that row's line, and a damaged one is refused or
+  reported without a panic.
+- Consultations fall in a wait, between legs that were together. Which of them are listed, who a
+  transfer is said to have consulted, and the rest of the wording have only examples.
+- A million rows, and other large logs, are run through the built program.
+
+The tests use no real phone system's records.
