@@ -4,6 +4,7 @@ import ./legs
 import ./report
 import ./scripts { log_of }
 import ./switchboard { Switchboard }
+import ./worlds { Plan, World, busy_worlds, played }
 
 test "a later caller who seems to talk with a leg that has no hangup is in doubt" {
   board = Switchboard(legs.read(log_of("""
@@ -13,4 +14,30 @@ test "a later caller who seems to talk with a leg that has no hangup is in doubt
   all = calls.follow(board)
   expect report.story(board.records, all[1]).contains("In doubt: the log has no hangup for b")
   expect report.summary(board.records, all).contains("Note: 2 calls are in doubt")
+}
+
+// Loses each hangup row in turn.
+fn check_losses(world: World) {
+  whole = calls.follow(Switchboard(legs.read(log_of(world.script))))
+  rows = world.script.lines()
+  for lost in rows.filter(row => row.ends_with("hangup")) {
+    log = rows.filter(row => row != lost).join("\n")
+    board = Switchboard(legs.read(log_of(log)))
+    for at, call in calls.follow(board) {
+      is_same = call.timeline.stretches == whole[at].timeline.stretches
+        and call.transfers.map(made => (made.handoff, made.fate))
+          == whole[at].transfers.map(made => (made.handoff, made.fate))
+      is_marked = report.story(board.records, call).contains("no hangup")
+      expect (is_same or is_marked, log) == (true, log)
+    }
+  }
+}
+
+test "a lost hangup never changes a caller's time or transfers without a warning" (plan: Plan) {
+  check_losses(played(plan))
+}
+
+test "nor does a lost hangup in a busy log" {
+  set_time_limit(120s)
+  for world in busy_worlds(1000) { check_losses(world) }
 }
