@@ -96,6 +96,12 @@ that had them on the line or waiting, or onward from such a leg, as a group's nu
 The summary's second line counts the rung legs that hung up without being picked up, and how many of
 those belong to an answered call.
 
+A call that ended is **in doubt** if one of its legs, or another caller in it, has no hangup and no
+row from the call's end on. The report takes that leg to be still on the line. If its hangup was
+lost instead, it seems to ring on, or to talk with later callers in a conversation of the same name,
+which can hide a missed or stranded caller. The summary counts these calls, the CSV marks them in
+`in_doubt`, and the full report names the legs, so that you can add their hangups and run it again.
+
 ## What's proved, and what's tested
 The command reads rows, gathers them into legs, joins the legs into calls, and prints those. The
 proofs are mostly of the joining. They hold for any legs, on every run that doesn't panic.

@@ -15,7 +15,8 @@ pub data Call {
   rings: List<Timed<LegId>>,
   consultations: List<Consultation>,
   transfers: List<Transfer>,
-  legs: List<LegId>,  // every leg that took part, in the order in which they began
+  legs: List<LegId>,    // every leg that took part, in the order in which they began
+  doubts: List<LegId>,  // legs that it counts on, but that may have gone already
 }
 
 pub fn Call.outcome(self) -> Outcome {
@@ -133,6 +134,21 @@ fn members(
   found
 }
 
+// Returns the legs of a finished call, and the other callers in it, that have no hangup and no row
+// to show that they lasted until its end. Whether they're still on the line or their hangups were
+// lost, the log looks the same.
+fn doubts(board: Switchboard, caller: LegId, took_part: [LegId]) -> List<LegId> {
+  if not board.leg(caller).has_hung_up { return [] }
+
+  end = board.leg(caller).span.end
+  var found = board.met_by(caller)
+  found.extend(took_part)
+  var unsure = found.filter(id => not board.leg(id).has_hung_up and board.leg(id).last_seen < end)
+  unsure.sort()
+  unsure.dedup()
+  unsure
+}
+
 fn follow_caller(board: Switchboard, caller: LegId) -> Call {
   claim is_talk_right(board.records, result)
   claim is_answer_right(board.records, result)
@@ -148,6 +164,7 @@ fn follow_caller(board: Switchboard, caller: LegId) -> Call {
   heard = scene.timeline(leg.span)
   asides = consultations.find(board, caller, heard)
   handoffs = transfers.handoffs(board, caller, heard, scene.rings)
+  took_part = members(board, caller, scene, asides, handoffs)
 
   // A talk that goes on past a transfer has a last second, and the caller wasn't alone in it.
   prove every stretch in heard.stretches {
@@ -161,7 +178,8 @@ fn follow_caller(board: Switchboard, caller: LegId) -> Call {
     rings: scene.rings,
     consultations: asides.consultations,
     transfers: transfers.judge(board, heard, leg.has_hung_up, handoffs, asides.consultations),
-    legs: members(board, caller, scene, asides, handoffs),
+    doubts: doubts(board, caller, took_part),
+    legs: took_part,
   }
 }
 

@@ -26,6 +26,7 @@ pub type Leg {
   pub readonly written_start: Text,
   pub readonly span: Span,  // Without a hangup, this runs to the end of the log.
   pub readonly has_hung_up: Bool,
+  pub readonly last_seen: Second,   // the time of its last row
   pub readonly picked_up: Second?,  // when it was first answered or put in a place
   pub readonly stays: List<Stay>,   // in order, and never empty of time
   pub readonly transfers: List<TransferRow>,
@@ -207,6 +208,7 @@ fn build_leg(id: LegId, rows: [Row], ids: Map<Text, LegId>, log_end: Second) -> 
     written_start: first.written_time,
     span,
     has_hung_up,
+    last_seen: second_of(last),
     picked_up: rows.first_where(row => shows_pickup(row.event)).map(row => second_of(row)),
     stays: take walk.stays,
     transfers: rows.filter(row => row.event is :transfer).map(row => TransferRow {

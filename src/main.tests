@@ -55,9 +55,9 @@ test "--format csv gives a row for each call" with scenarios {
   with_tool(() => {
     write_file("morning.csv", morning)
     expect run_command("morning.csv --format csv --only stranded").stdout.lines() == [
-      "call,from,start,outcome,is_over,seconds,ringing,menu,hold,talk,legs,transfers,stranded_by",
-      "L15,555-0103,2027-01-05T09:12:00+01:00,answered,true,67,37,6,0,24,7,1,202",
-      "L35,555-0106,2027-01-05T09:44:00+01:00,answered,true,290,5,0,270,15,7,1,201",
+      "call,from,start,outcome,is_over,seconds,ringing,menu,hold,talk,legs,transfers,stranded_by,in_doubt",
+      "L15,555-0103,2027-01-05T09:12:00+01:00,answered,true,67,37,6,0,24,7,1,202,false",
+      "L35,555-0106,2027-01-05T09:44:00+01:00,answered,true,290,5,0,270,15,7,1,201,false",
     ]
     expect run_command("--format csv", input: one_call.replace("555-0100", "=A1")).stdout
       .contains("'=A1")

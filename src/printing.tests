@@ -21,6 +21,20 @@ fn stranded_by(world: World, caller: Int) -> List<Text>? {
   last.senders.map(leg => world.lines[leg].phone)
 }
 
+// Returns the legs of a finished call that never hang up, and have no row from its end on.
+fn doubts_of(world: World, caller: Int) -> List<Int> {
+  if world.lines[caller].is_up { return [] }
+
+  var involved = expected_legs(world, caller), seen_after = Set<Text>()
+  for second in 0..world.length(caller) { involved.extend(world.company(caller, second)) }
+  for row in world.script.lines() {
+    [at, leg, ..] = row.words().list() else panic("a row has a second and a leg")
+    if at.to_int() is some(second) and second >= world.length(caller) { seen_after.add(leg) }
+  }
+
+  involved.keys().sorted().filter(leg => world.lines[leg].is_up and not seen_after.has("{leg}"))
+}
+
 fn time_of(world: World, chosen: [Int]) -> Text {
   parts = kinds.map(
     kind => "{kind} {chosen.sum(caller => seconds_of(world, caller, kind)).with_commas()}s"
@@ -44,13 +58,22 @@ fn expected_summary(world: World) -> List<Text> {
   transfers = callers.sum(caller => expected_handoffs(world, caller).size)
   stranded = callers.count(caller => stranded_by(world, caller) is not none)
   unended = world.lines.count(line => line.is_up)
-  [
+  var lines: List<Text> = [
     "2 calls in {world.lines.size} legs: {outcomes.join(", ")}",
     "Legs that rang unanswered: {unanswered.size}, of which {explained} in answered calls",
     "Callers' time: {time_of(world, callers.filter(caller => not world.lines[caller].is_up))}",
     "Transfers: {transfers}, of which {stranded} stranded the caller",
     "Note: {unended.with_noun("leg has", "legs have")} no hangup, so any caller there isn't in the callers' time",
   ]
+
+  doubtful = callers.count(caller => not doubts_of(world, caller).is_empty())
+  if doubtful > 0 {
+    lines.push(
+      "Note: {doubtful.with_noun("call is", "calls are")} in doubt, since a lost hangup can hide a missed or stranded caller"
+    )
+  }
+
+  lines
 }
 
 fn printed(world: World, options: Str) -> Text {
@@ -75,6 +98,9 @@ fn check_story(world: World, caller: Int, story: [Str]) {
   expect time == "  Time: {time_of(world, [caller])}"
   expect legs
     == "  Legs: {expected_legs(world, caller).keys().sorted().map(leg => "{leg}").join(", ")}"
+
+  doubts = story.filter_map(row => row.strip_prefix("  In doubt: the log has no hangup for "))
+  expect doubts.join("; ") == doubts_of(world, caller).map(leg => "{leg}").join(", ")
 
   // The table's rows, such as "0:04  talk  21s  with 201", follow each other and cover every
   // second.
@@ -125,7 +151,9 @@ fn check_sheet(world: World, options: Str, listed: [Int]) {
       kinds.map(kind => "{seconds_of(world, caller, kind)}").join(","),
       "{expected_legs(world, caller).size},{expected_handoffs(world, caller).size}",
     ]
-    (start, some(blamed)) = rows[1 + at].cut_last(',') else panic("a row has commas")
+    (rest, some(in_doubt)) = rows[1 + at].cut_last(',') else panic("a row has commas")
+    expect in_doubt == "{not doubts_of(world, caller).is_empty()}"
+    (start, some(blamed)) = rest.cut_last(',') else panic("a row has commas")
     expect start == cells.join(",")
     expect if stranded_by(world, caller) is some(phones) {
       phones.has(blamed)

@@ -3,7 +3,7 @@ import printf
 import unicode
 import ./calls { Call, Outcome }
 import ./consultations { Consultation }
-import ./legs { Leg, Records }
+import ./legs { Leg, LegId, Records }
 import ./spans { Second }
 import ./timeline { Stretch }
 import ./wording
@@ -72,7 +72,7 @@ pub fn strandings(records: Records, all: [Call]) -> Text {
   if lines.is_empty() { "" } else { page(["", "Stranded callers"] + lines) }
 }
 
-fn warnings(records: Records) -> List<Text> {
+fn warnings(records: Records, all: [Call]) -> List<Text> {
   var lines = List<Text>()
   unstarted = records.legs.count(leg => leg.origin is :before_the_log)
   if unstarted > 0 {
@@ -88,6 +88,13 @@ fn warnings(records: Records) -> List<Text> {
     )
   }
 
+  doubtful = all.count(call => not call.doubts.is_empty())
+  if doubtful > 0 {
+    lines.push(
+      "Note: {doubtful.with_noun("call is", "calls are")} in doubt, since a lost hangup can hide a missed or stranded caller"
+    )
+  }
+
   lines
 }
 
@@ -98,7 +105,7 @@ pub fn summary(records: Records, all: [Call]) -> Text {
       unanswered_line(records, all),
       time_line(all),
       transfers_line(all),
-    ] + warnings(records)
+    ] + warnings(records, all)
   )
 }
 
@@ -150,6 +157,10 @@ fn timeline_lines(records: Records, call: Call) -> List<Text> {
   unicode.format_table(rows, [:right, :left, :right]).lines().map(line => "  {line.trim_end()}")
 }
 
+fn leg_names(records: Records, ids: [LegId]) -> Text {
+  ids.map(id => records.legs[id].name).join(", ")
+}
+
 pub fn story(records: Records, call: Call) -> Text {
   caller = records.legs[call.caller]
   ending = if not call.is_over {
@@ -161,9 +172,11 @@ pub fn story(records: Records, call: Call) -> Text {
   }
 
   total = wording.sum(call.timeline.span.seconds(), kind => call.timeline.seconds(kind))
-  page(
-    ["{heading(caller)}: {call.outcome().name}{ending}"]
-      + timeline_lines(records, call)
-      + ["  Time: {total}", "  Legs: {call.legs.map(id => records.legs[id].name).join(", ")}"]
-  )
+  var lines: List<Text> = ["{heading(caller)}: {call.outcome().name}{ending}"]
+  if not call.doubts.is_empty() {
+    lines.push("  In doubt: the log has no hangup for {leg_names(records, call.doubts)}")
+  }
+
+  lines += timeline_lines(records, call)
+  page(lines + ["  Time: {total}", "  Legs: {leg_names(records, call.legs)}"])
 }

@@ -10,7 +10,7 @@ pub fn write(records: Records, shown: [Call]) -> Text {
   var sheet = csv.Writer.for_people(',', line_ending: :lf)
   for name in ["call", "from", "start", "outcome", "is_over", "seconds"] { sheet.write_cell(name) }
   for kind in Kind.all { sheet.write_cell(kind.name) }
-  for name in ["legs", "transfers", "stranded_by"] { sheet.write_cell(name) }
+  for name in ["legs", "transfers", "stranded_by", "in_doubt"] { sheet.write_cell(name) }
   sheet.end_row()
 
   for call in shown {
@@ -29,6 +29,7 @@ pub fn write(records: Records, shown: [Call]) -> Text {
     cells.push(
       if call.stranding() is some(last) { records.legs[last.handoff.by].phone } else { "" }
     )
+    cells.push("{not call.doubts.is_empty()}")
     sheet.write_row(cells.map(cell => printf.replace_control_chars(cell)))
   }
 

@@ -76,6 +76,19 @@ fn Switchboard.visitors_of(self, conversation: Str, span: Span) -> List<Timed<Le
   look_up(@visitors, conversation, span)
 }
 
+// Returns the legs that were ever in a conversation with this one, some of them more than once.
+pub fn Switchboard.met_by(self, id: LegId) -> List<LegId> {
+  var met = List<LegId>()
+  for stay in @leg(id).stays {
+    :conversation(name) = stay.place else continue
+    for visitor in @visitors_of(name, stay.span) {
+      if visitor.value != id { met.push(visitor.value) }
+    }
+  }
+
+  met
+}
+
 spec fn covers(visits: [Visit], second: Int) -> Bool {
   any visit in visits { visit.span.start <= second < visit.span.end }
 }
