@@ -41,3 +41,14 @@ test "nor does a lost hangup in a busy log" {
   set_time_limit(120s)
   for world in busy_worlds(1000) { check_losses(world) }
 }
+
+test "a phone whose hangup was lost doesn't answer a caller a week later" {
+  board = Switchboard(legs.read(log_of("""
+    0 a incoming; 0 b ring 201 a; 2 a join x; 2 b join x; 60 a hangup
+    604800 c incoming; 604800 c join x; 604830 c hangup
+    """)))
+  all = calls.follow(board)
+  expect all[1].outcome() == :missed
+  expect report.summary(board.records, all)
+    .contains("Note: 1 leg with no hangup is taken to have ended after a day with no row")
+}

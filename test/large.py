@@ -1,6 +1,7 @@
 #!/usr/bin/env python3
 """Runs large and awkward logs through the built program, $PROGRAM, and checks their summaries."""
 import os
+import random
 import subprocess
 import time
 
@@ -42,6 +43,11 @@ def busy_year(calls):
             yield at + 30, f"{call}.b", "join", "back"
         yield at + 90, f"{call}.b", "hangup"
         yield at + 90, caller, "hangup"
+
+
+def with_lost_hangups(rows, share):
+    draw = random.Random(1)
+    return (row for row in rows if row[2] != "hangup" or draw.random() > share)
 
 
 def one_agent(calls):
@@ -97,6 +103,9 @@ check("a million rows", busy_year(50_000), [
     "Transfers: 50,000, of which 5,000 stranded the caller",
 ])
 check("a lost hangup", (row for row in busy_year(50_000) if row[1:] != ("1", "hangup")), [
+    "50,000 calls in 350,000 legs: 50,000 answered, 0 voicemail, 0 missed",
+])
+check("many lost hangups", with_lost_hangups(busy_year(50_000), 0.01), [
     "50,000 calls in 350,000 legs: 50,000 answered, 0 voicemail, 0 missed",
 ])
 check("one agent", one_agent(20_000), [
