@@ -52,3 +52,22 @@ test "a phone whose hangup was lost doesn't answer a caller a week later" {
   expect report.summary(board.records, all)
     .contains("Note: 1 leg with no hangup is taken to have ended after a day with no row")
 }
+
+// Returns the story of the log's last call.
+fn last_story(script: Str) -> Text {
+  board = Switchboard(legs.read(log_of(script)))
+  all = calls.follow(board)
+  report.story(board.records, all[all.size - 1])
+}
+
+test "whatever a leg was doing, its lost hangup changes no call that begins a day later" {
+  start = each("incoming", "dial 201", "dial 305", "ring 305 agent", "answer")
+  last = each("", "5 g answer", "5 g join x", "5 g join y", "5 g hold", "5 g queue")
+  ending = each("a hold", "agent join y", "agent transfer 400 a", "a voicemail")
+  script = """
+    0 agent dial 201; 5 g {start}; {last}
+    86405 a incoming; 86405 a join x; 86410 agent join x; 86420 {ending}; 86450 a hangup
+    90000 agent hangup
+    """
+  expect last_story(script) == last_story(script + "; 9 g hangup")
+}
