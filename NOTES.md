@@ -48,8 +48,8 @@
   caller, transfers them or talks with another caller. So with two callers on hold, it belongs to
   the one who was spoken to last.
 - A leg with no first row is taken to be staff, and is shown as "leg NAME". A leg with no hangup
-  lasts to the end of the log, and such a call is left out of the summary's seconds. The summary
-  counts both kinds in a note.
+  lasts to the end of the log, but no more than a day past its last row, and such a caller is left out
+  of the summary's seconds. The summary counts each kind in a note.
 - A log is refused if a leg begins twice, has a row before its start or after its hangup, or names
   another leg that isn't there.
 - The log doesn't say who ended a call, so the report doesn't either.

@@ -19,12 +19,16 @@ pub data Stay { span: Span, place: Place }
 // A transfer, as it was logged.
 pub data TransferRow { at: Second, by: LegId, moved: LegId, target: Text }
 
+// A leg with no hangup lasts to the end of the log, but no more than this many seconds past its
+// last row. That's longer than an agent's shift, and keeps a lost hangup out of other days' calls.
+const longest_quiet = 24 * 3600
+
 pub type Leg {
   pub readonly name: Text,
   pub readonly phone: Text,
   pub readonly origin: Origin,
   pub readonly written_start: Text,
-  pub readonly span: Span,  // Without a hangup, this runs to the end of the log.
+  pub readonly span: Span,  // Without a hangup, this ends as `longest_quiet` says.
   pub readonly has_hung_up: Bool,
   pub readonly last_seen: Second,   // the time of its last row
   pub readonly picked_up: Second?,  // when it was first answered or put in a place
@@ -43,6 +47,9 @@ pub spec fn are_apart(stays: [Stay]) -> Bool {
 pub data Records { legs: List<Leg> }
 
 pub fn Leg.is_caller(self) -> Bool { @origin is :incoming }
+
+// Whether the leg was taken to have ended because the log went on for so long without it.
+pub fn Leg.has_expired(self) -> Bool { @span.end == @last_seen + longest_quiet }
 
 // The leg is in that conversation at that second, and so not on hold.
 pub spec fn Leg.is_in(self, conversation: Text, second: Int) -> Bool {
@@ -195,7 +202,9 @@ fn build_leg(id: LegId, rows: [Row], ids: Map<Text, LegId>, log_end: Second) -> 
   }
 
   has_hung_up = last.event is :hangup
-  span = Span { start: second_of(first), end: if has_hung_up { second_of(last) } else { log_end } }
+  last_seen = second_of(last)
+  end = if has_hung_up { last_seen } else { min(log_end, last_seen + longest_quiet) }
+  span = Span { start: second_of(first), end }
 
   var walk = Walk { since: span.start }
   for row in rows { walk.apply(row) }
@@ -208,7 +217,7 @@ fn build_leg(id: LegId, rows: [Row], ids: Map<Text, LegId>, log_end: Second) -> 
     written_start: first.written_time,
     span,
     has_hung_up,
-    last_seen: second_of(last),
+    last_seen,
     picked_up: rows.first_where(row => shows_pickup(row.event)).map(row => second_of(row)),
     stays: take walk.stays,
     transfers: rows.filter(row => row.event is :transfer).map(row => TransferRow {

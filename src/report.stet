@@ -88,6 +88,12 @@ fn warnings(records: Records, all: [Call]) -> List<Text> {
     )
   }
 
+  expired = records.legs.count(leg => leg.has_expired())
+  if expired > 0 {
+    subject = expired.with_noun("leg with no hangup is", "legs with no hangup are")
+    lines.push("Note: {subject} taken to have ended after a day with no row")
+  }
+
   doubtful = all.count(call => not call.doubts.is_empty())
   if doubtful > 0 {
     lines.push(

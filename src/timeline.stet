@@ -221,7 +221,7 @@ pub spec fn Scene.agrees_with(self, timeline: Timeline) -> Bool {
   }
 }
 
-// A caller whose hangup was lost stays in the log for months, and may meet thousands of legs. So a
+// A caller whose hangup was lost stays in the log for a day, and may meet thousands of legs. So a
 // timeline is worked out a window at a time, and each step reads only what's in its window.
 const window_seconds = 3600
 
