@@ -64,3 +64,11 @@ test "a stretch runs on across hours, and across centuries in which nothing happ
     "0 a incoming; 0 a join x; 3000 b dial 201; 3000 b join x; 9000 b hangup; 200000000000 a hangup"
   ) == "0-3000 silence; 3000-9000 talk 201; 9000-200000000000 silence"
 }
+
+test "a caller hears the phones that a group's number rings, after its own leg has gone" {
+  expect heard("""
+    0 a incoming; 0 a menu main; 5 g ring sales a; 6 c ring 201 g; 6 g hangup
+    36 c join x; 36 a join x; 60 a hangup; 60 c hangup
+    """)
+    == `0-5 menu("main"); 5-36 ringing; 36-60 talk 201`
+}

@@ -73,6 +73,16 @@ test "a consultation that's still ringing at the transfer rings on for the calle
   expect call.timeline.seconds(:hold) == 5 and call.timeline.seconds(:ringing) == 25
 }
 
+test "and so does a phone that it then forwards to" {
+  (_, call) = follow(
+    consulting + """
+      15 b transfer 305 a; 15 b hangup; 15 c hangup; 15 a resume
+      20 e ring mobile d; 20 d hangup; 40 a hangup
+      """
+  )
+  expect call.timeline.seconds(:hold) == 5 and call.timeline.seconds(:ringing) == 25
+}
+
 test "a sender who drops out of a conference leaves the caller with the others" {
   expect transfers_in("5 c ring 305 b; 8 c join x; 20 b transfer 305 a; 21 b hangup; 40 a hangup")
     == ["20 by 201: 305 at 20"]
@@ -91,6 +101,11 @@ test "sending a caller elsewhere is a transfer, even if the log has no row for i
   expect transfers_in(
     consulting + "15 c join y; 15 d join y; 25 c hangup; 25 a join y; 40 a hangup"
   ) == ["25 by 201 after 305: 305 at 25"]
+}
+
+test "so is sending them to a phone that forwards at once" {
+  expect transfers_in("20 b hangup; 20 c ring 305 a; 20 d ring mobile c; 20 c hangup; 60 a hangup")
+    == ["20 by 201: stranded"]
 }
 
 test "a transfer that's logged a second late counts once" {
