@@ -45,10 +45,11 @@ pub fn expected_legs(world: World, caller: Int) -> Set<Int> {
         if is_waiting and not colleagues.is_empty() { found.extend([line] + colleagues) }
 
         for leg, callee in world.lines {
-          if callee.rung_for != line or world.is_forwarded(leg) { continue }
+          if world.lines[world.first_rung(leg)].rung_for != line { continue }
           is_consulting =
             is_waiting and world.is_ringing(leg, second) and world.line_at(line, second) is not none
-          if callee.began == second or is_consulting { rung.add(leg) }
+          is_placed = callee.began == second and not world.is_forwarded(leg)
+          if is_placed or is_consulting { rung.add(leg) }
         }
       }
     }

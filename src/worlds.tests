@@ -208,21 +208,38 @@ pub fn World.is_forwarded(self, leg: Int) -> Bool {
   @lines[waiter].rung_for is not none
 }
 
+// Returns the leg that a chain of forwards began with, which is this one if it wasn't forwarded to.
+pub fn World.first_rung(self, leg: Int) -> Int {
+  if @lines[leg].rung_for is some(waiter) and @is_forwarded(leg) {
+    @first_rung(waiter)
+  } else {
+    leg
+  }
+}
+
+// Whether a leg had been rung by that second, and it or one of its forwards had ringing left to do.
+fn World.is_being_tried(self, first: Int, second: Int) -> Bool {
+  @lines[first].began <= second
+    and @legs().any(
+      leg => @first_rung(leg) == first and (@is_ringing(leg, second) or @lines[leg].began > second)
+    )
+}
+
 // Returns the seconds at which a leg was set ringing for a caller: its start, or each transfer at
-// which it was ringing for one of the sender's lines.
+// which it was being tried for one of the sender's lines, if that's later.
 pub fn World.rung_for_at(self, leg: Int, caller: Int) -> List<Int> {
-  waiter = @lines[leg].rung_for else return []
+  first = @first_rung(leg)
+  waiter = @lines[first].rung_for else return []
   if waiter == caller { return [@lines[leg].began] }
-  if @is_forwarded(leg) { return [] }
 
   @transfers
     .filter(
       row => row.caller == caller
-        and @is_ringing(leg, row.at)
         and @lines[waiter].phone == @lines[row.by].phone
         and (@line_at(waiter, row.at - 1) is not none or @line_at(waiter, row.at) is not none)
+        and @is_being_tried(first, row.at)
     )
-    .map(row => row.at)
+    .map(row => max(row.at, @lines[leg].began))
 }
 
 pub fn World.ringing_for(self, caller: Int, second: Int) -> List<Int> {
