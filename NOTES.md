@@ -42,8 +42,7 @@
   talk with other callers alone.
 - Phones that are still ringing for the sender at a transfer ring on for the caller.
 - A phone that's rung for a leg which was itself rung, and hasn't been in a conversation yet, was
-  forwarded to. It belongs to that leg's call and is no consultation, but the caller's timeline shows
-  only the phones that were rung for them directly.
+  forwarded to. It rings for whoever that leg was rung for, and belongs to their call.
 - A consultation is what the phone that had the caller does with colleagues until it hangs up on the
   caller, transfers them or talks with another caller. So with two callers on hold, it belongs to
   the one who was spoken to last.

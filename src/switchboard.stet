@@ -8,7 +8,7 @@ import ./timeline { Scene, Visit }
 pub type Switchboard {
   pub readonly records: Records,
   visitors: Map<Text, Index<LegId>>,  // by conversation
-  rings: Map<LegId, Index<LegId>>,  // by the leg that they rang for
+  rings: Map<LegId, Index<LegId>>,  // by the leg that they rang for, until their forwards stop
   forwards: Map<LegId, List<LegId>>,  // the rings that aren't in `rings`, by the leg that forwarded
   placed: Map<Text, Index<LegId>>,  // the rings for staff's legs again, by the phone that waited
   lines: Map<Text, Index<LegId>>,  // staff's legs, by phone
@@ -55,24 +55,48 @@ fn look_up<K: Key>(indexes: Map<K, Index<LegId>>, key: K, span: Span) -> List<Ti
   if indexes.get(key) is some(index) { index.during(span) } else { [] }
 }
 
+fn ringing(leg: Leg) -> Span {
+  Span { start: leg.span.start, end: leg.picked_up else leg.span.end }
+}
+
+// Returns these legs and those that they forwarded to, however many times over, each once.
+fn follow_forwards(forwards: Map<LegId, List<LegId>>, take rung: List<LegId>) -> List<LegId> {
+  var found = Set<LegId>()
+  while rung.pop() is some(id) {
+    if found.has(id) { continue }
+    found.add(id)
+    if forwards.get(id) is some(next) { rung.extend(next) }
+  }
+
+  found.keys()
+}
+
 pub fn Switchboard.new(take records: Records) -> Switchboard {
   claim identical(result.records, old records)
 
   visitors = file_visitors(records)
-  var rings = Filing<LegId> {}, lines = Filing<Text> {}
-  var placed = Filing<Text> {}, forwards = Map<LegId, List<LegId>>()
+  var lines = Filing<Text> {}, forwards = Map<LegId, List<LegId>>()
+  var direct = List<(LegId, LegId)>()
   for id: LegId, leg in records.legs {
     if not leg.is_caller() { lines.add(leg.phone, leg.span, id) }
 
     :rung(waiter_id) = leg.origin else continue
-    waiter = records.legs[waiter_id]
-    if waiter.forwards_at(leg.span.start) {
+    if records.legs[waiter_id].forwards_at(leg.span.start) {
       forwards.get_or_insert(waiter_id, []).push(id)
     } else {
-      ringing = Span { start: leg.span.start, end: leg.picked_up else leg.span.end }
-      rings.add(waiter_id, ringing, id)
-      if not waiter.is_caller() { placed.add(waiter.phone, ringing, id) }
+      direct.push((waiter_id, id))
     }
+  }
+
+  var rings = Filing<LegId> {}, placed = Filing<Text> {}
+  for (waiter_id, id) in direct {
+    own = ringing(records.legs[id])
+    end = follow_forwards(forwards, [id]).map(rung => ringing(records.legs[rung]).end).max()
+      else panic("the leg itself is among them")
+    rings.add(waiter_id, Span { start: own.start, end }, id)
+
+    waiter = records.legs[waiter_id]
+    if not waiter.is_caller() { placed.add(waiter.phone, own, id) }
   }
 
   transfers = file_transfers(records)
@@ -94,16 +118,17 @@ pub fn Switchboard.rung_for(self, id: LegId) -> List<LegId> {
   if @rings.get(id) is some(index) { index.entries.map(ring => ring.value) } else { [] }
 }
 
-// Returns these legs of `rings`, and those that they forwarded to, however many times over. Each
-// leg is filed once, so legs that forward to each other in a circle are never reached.
+// Returns these legs, and all that they forwarded to.
 pub fn Switchboard.with_forwards(self, take rung: List<LegId>) -> List<LegId> {
-  var at = 0
-  while at < rung.size {
-    if @forwards.get(rung[at]) is some(next) { rung.extend(next) }
-    at += 1
-  }
+  follow_forwards(@forwards, rung)
+}
 
-  rung
+// Returns the phones that were being tried for a leg during `span`, and all that they forwarded to,
+// even before or after it. They're in the order in which they began.
+fn Switchboard.tried_for(self, id: LegId, span: Span) -> List<Timed<LegId>> {
+  @with_forwards(look_up(@rings, id, span).map(ring => ring.value))
+    .sorted()
+    .map(rung => Timed { span: ringing(@leg(rung)), value: rung })
 }
 
 // Returns the legs that a member of staff's phone began to ring during `span`, even busy ones.
@@ -134,8 +159,12 @@ pub fn Switchboard.transfers_of(self, id: LegId) -> [TransferRow] {
 fn Switchboard.inherited_rings(self, row: TransferRow) -> List<Timed<LegId>> {
   // The sender's legs may well end in the second of the transfer.
   @legs_of(@leg(row.by).phone, Span { start: row.at - 1, end: row.at + 1 })
-    .flat_map(line => look_up(@rings, line, Span { start: row.at, end: row.at + 1 }))
-    .map(ring => Timed { span: Span { start: row.at, end: ring.span.end }, value: ring.value })
+    .flat_map(line => @tried_for(line, Span { start: row.at, end: row.at + 1 }))
+    .filter(ring => ring.span.end > row.at)
+    .map(ring => Timed {
+      span: Span { start: max(ring.span.start, row.at), end: ring.span.end },
+      value: ring.value,
+    })
 }
 
 // Returns what went on around a leg during `span`.
@@ -147,6 +176,6 @@ pub fn Switchboard.scene(self, id: LegId, span: Span) -> Scene {
   stays = @leg(id).stays.filter(stay => stay.span.overlaps(span))
   visits = @visits_during(stays, span, id)
   inherited = @transfers_of(id).flat_map(row => @inherited_rings(row))
-  rings = look_up(@rings, id, span) + inherited.filter(ring => ring.span.overlaps(span))
+  rings = (@tried_for(id, span) + inherited).filter(ring => ring.span.overlaps(span))
   Scene { stays, picked_up: @leg(id).picked_up, visits, rings }
 }
