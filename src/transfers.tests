@@ -6,15 +6,15 @@ import ./wording
 // The caller, a, talks with 201 from the start.
 const answered = "0 a incoming; 0 b ring 201 a; 0 a join x; 0 b join x\n"
 
-fn follow(script: Str) -> (Switchboard, Call) {
-  board = Switchboard(legs.read(log_of(answered + script)))
+fn follow(script: Str, opening: Str = answered) -> (Switchboard, Call) {
+  board = Switchboard(legs.read(log_of(opening + script)))
   call = calls.follow(board)[0]
   (board, call)
 }
 
 // Returns the call's transfers, as in "10 by 201 after 305: 305 at 14".
-fn transfers_in(script: Str) -> List<Text> {
-  (board, call) = follow(script)
+fn transfers_in(script: Str, opening: Str = answered) -> List<Text> {
+  (board, call) = follow(script, opening)
   call.transfers.map(made => {
     after = if made.consulted.is_empty() {
       ""
@@ -168,6 +168,11 @@ test "a phone of the group that rings on after the call was answered isn't a tra
   expect transfers_in("0 c ring 202 a; 60 b hangup; 65 d ring 305 a; 90 a hangup")
     == ["65 by 201: stranded"]
   expect transfers_in("59 c ring 305 a; 60 b hangup; 90 a hangup") == ["60 by 201: stranded"]
+}
+
+test "nor is it when an agent who's on the line all day took the call" {
+  opening = "0 b dial 201; 0 b join x; 100 a incoming; 105 a join x\n"
+  expect transfers_in("100 c ring 202 a; 160 b leave; 162 a hangup; 900 b hangup", opening) == []
 }
 
 // What may go on in a call that stays with 201. Each begins and ends with the two talking.
