@@ -173,19 +173,37 @@ test "a phone of the group that rings on after the call was answered isn't a tra
 test "nor is it when an agent who's on the line all day took the call" {
   opening = "0 b dial 201; 0 b join x; 100 a incoming; 105 a join x\n"
   expect transfers_in("100 c ring 202 a; 160 b leave; 162 a hangup; 900 b hangup", opening) == []
+
+  // The same leg takes the caller again, after sending them back to the group.
+  expect transfers_in("10 b transfer sales a; 11 c ring 202 a; 15 b join x; 60 b leave; 62 a hangup")
+    == ["10 by 201: 201 at 15"]
 }
 
 // What may go on in a call that stays with 201. Each begins and ends with the two talking.
 type Episode = talk | hold | step_out | consult | consult_nobody | conference
 
+// How 201 came to be talking with the caller at second 0.
+table Opening         | script: Str {
+  rung                | "-5 b ring 201 a; 0 b join x"
+  answered_early      | "-9 b ring 201 a; -8 b answer; 0 b join x"
+  picked_up           | "0 b dial 201; 0 b join x"
+  in_the_room_all_day | "-900 b dial 201; -900 b join x"
+  from_another_call   | "-900 b dial 201; -900 b join w; 0 b join x"
+}
+
 type Ending = together | caller_first | staff_first | survey | gives_up_on_hold | cut_short
 
+// When another phone of the group began to ring.
+type RungAt = Int where -9 <= it <= 0
+
 test "a caller who's never handed off has no transfer, and isn't stranded" (
+  opening: Opening,
   episodes: List<Episode>,
   ending: Ending,
+  rung_at: RungAt,
   is_hangup_lost: Bool,
 ) {
-  var script = "0 g ring 202 a" + if is_hangup_lost { "\n" } else { "; 0 g hangup\n" }
+  var script = "{rung_at} g ring 202 a" + if is_hangup_lost { "\n" } else { "; 0 g hangup\n" }
   for n, episode in episodes {
     (first, then, last) = (10 * n + 2, 10 * n + 4, 10 * n + 8)
     dialing = "{first} a hold; {first} c{n} dial 201; {first} d{n} ring 305 c{n}"
@@ -210,5 +228,5 @@ test "a caller who's never handed off has no transfer, and isn't stranded" (
     :cut_short => "{end} a hold; {end + 30} z dial 400"
   }
 
-  expect transfers_in(script) == []
+  expect transfers_in(script, "-9 a incoming; 0 a join x; {opening.script}\n") == []
 }
