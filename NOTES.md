@@ -29,8 +29,9 @@
   that's picked up and dropped in the same second doesn't answer the call.
 - A caller who hangs up on hold while the staff are still on the line isn't stranded. Nor is one who
   is left in silence or a menu with no transfer row, since an ordinary call or a survey looks the same.
-- A phone that has been ringing for the caller since before the staff picked up doesn't show that
-  they were sent elsewhere, since its hangup may just be late or lost.
+- A phone that has been ringing for the caller since before staff last came on the line doesn't show
+  that they were sent elsewhere, since its hangup may just be late or lost. Coming back from a hold
+  isn't coming on the line.
 - A transfer that rings back and is picked up by its sender doesn't strand the caller.
 - A transfer that's logged after the caller hung up is ignored. One in the same second strands them.
 - If the caller is with only the sender, on any of their lines, for up to two seconds after a

@@ -40,6 +40,18 @@ fn end_of(world: World, leg: Int) -> Int {
   world.past.find_where(lines => leg < lines.size and not lines[leg].is_up) else world.past.size
 }
 
+// Returns the last second before `end` in which the caller was with a member of staff who wasn't
+// there the second before. Seconds on hold are skipped.
+fn last_pickup(world: World, caller: Int, end: Int) -> Int {
+  for second in reverse 0..end {
+    before = world.past[..second].find_last_where(lines => not lines[caller].is_held) else -1
+    known = world.company(caller, before)
+    if world.company(caller, second).any(leg => leg >= 2 and not known.has(leg)) { return second }
+  }
+
+  panic("they talked")
+}
+
 // Returns what shows, in a second with no talk, that `staff` have let go of the caller.
 fn sign_at(world: World, caller: Int, staff: [Int], second: Int) -> Text? {
   me = world.past[second][caller]
@@ -49,7 +61,7 @@ fn sign_at(world: World, caller: Int, staff: [Int], second: Int) -> Text? {
 
   if me.place == "queue" or me.place == "voicemail" { return me.place }
 
-  picked_up = staff.filter_map(leg => world.lines[leg].picked_up).max() else panic("they talked")
+  picked_up = last_pickup(world, caller, second)
   is_sent = world.ringing_for(caller, second)
     .any(leg => world.rung_for_at(leg, caller).any(at => picked_up < at <= second))
   if is_sent { "ringing" } else { none }

@@ -70,6 +70,7 @@ pub fn Timeline.talk_after(self, second: Second) -> read Stretch? {
 pub data Wait {
   span: Span,
   staff: List<LegId>,  // who was in the talk before it
+  picked_up: Second,   // when staff last came on the line, other than back from a hold
   stretches: List<Stretch>,
   next_talk: Stretch?,
 }
@@ -77,15 +78,24 @@ pub data Wait {
 pub fn Timeline.waits(self) -> List<Wait> {
   claim result.is_empty() or any stretch in @stretches { stretch.activity is :talk(_) }
 
-  var waits = List<Wait>()
+  var waits = List<Wait>(), on_the_line = Set<LegId>()
+  var picked_up = @span.start
   for at, stretch in @stretches {
-    :talk(company) = stretch.activity else continue
+    :talk(company) = stretch.activity else {
+      if stretch.activity is not :held { on_the_line = Set() }
+      continue
+    }
+
+    if company.staff.any(id => not on_the_line.has(id)) { picked_up = stretch.span.start }
+    on_the_line = Set.of(company.staff)
+
     rest = @stretches[at + 1..]
     length = rest.find_where(later => later.is_talk()) else rest.size
     next_talk: read Stretch? = rest.get(length)
     waits.push(Wait {
       span: Span { start: stretch.span.end, end: next_talk?.span.start else @span.end },
       staff: company.staff,
+      picked_up,
       stretches: rest[..length],
       next_talk,
     })

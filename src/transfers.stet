@@ -52,14 +52,15 @@ fn consulted_before(
 // still on hold when everyone they'd talked with had hung up, at `gone`. Silence and a menu don't
 // show it, since an ordinary call ends that way, or with a survey.
 //
-// Only phones that were rung after `picked_up` show it. An earlier one belongs to the group that
-// has been answered already, and rings on because its hangup was late or lost.
-fn let_go_at(wait: Wait, rings: [Timed<LegId>], picked_up: Second, gone: Second) -> Second? {
+// Only phones that were rung after the staff picked up show it. An earlier one belongs to the group
+// that has been answered already, and rings on because its hangup was late or lost.
+fn let_go_at(wait: Wait, rings: [Timed<LegId>], gone: Second) -> Second? {
   for stretch in wait.stretches {
     match stretch.activity {
       :ringing => {
-        fresh =
-          rings.filter(ring => ring.span.start > picked_up and ring.span.overlaps(stretch.span))
+        fresh = rings.filter(
+          ring => ring.span.start > wait.picked_up and ring.span.overlaps(stretch.span)
+        )
         if fresh.map(ring => ring.span.start).min() is some(start) {
           return max(start, stretch.span.start)
         }
@@ -95,9 +96,7 @@ fn unlogged_handoff(
   if logged.any(handoff => wait.span.start <= handoff.at <= covered_until) { return none }
 
   by = try wait.staff.max_by(id => board.leg(id).span.end)
-  picked_up = wait.staff.filter_map(id => board.leg(id).picked_up).max()
-    else panic("a leg that talks has been picked up")
-  at = let_go_at(wait, rings, picked_up, board.leg(by).span.end)
+  at = let_go_at(wait, rings, board.leg(by).span.end)
   if at is none and not is_change_of_hands(board, wait.staff, try wait.next_talk) { return none }
 
   Handoff { at: at else wait.span.end, by, target: none }

@@ -175,8 +175,9 @@ test "nor is it when an agent who's on the line all day took the call" {
   expect transfers_in("100 c ring 202 a; 160 b leave; 162 a hangup; 900 b hangup", opening) == []
 
   // The same leg takes the caller again, after sending them back to the group.
-  expect transfers_in("10 b transfer sales a; 11 c ring 202 a; 15 b join x; 60 b leave; 62 a hangup")
-    == ["10 by 201: 201 at 15"]
+  expect transfers_in(
+    "10 b transfer sales a; 11 c ring 202 a; 15 b join x; 60 b leave; 62 a hangup"
+  ) == ["10 by 201: 201 at 15"]
 }
 
 // What may go on in a call that stays with 201. Each begins and ends with the two talking.
