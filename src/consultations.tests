@@ -63,3 +63,9 @@ test "a line that goes from caller to caller rings each colleague for one of the
       """
   ) == ["12-15 201 rang 305", "30-35 201 rang 306"]
 }
+
+test "the time between ringing one colleague and the next isn't ringing" {
+  expect consultations_in(
+    held + "12 c ring 305 b; 15 c join x; 40 c hangup; 50 d ring 306 b; 54 d hangup; 60 b hangup"
+  ) == ["12-15 201 rang 305; 15-40 201 spoke 305; 50-54 201 rang 306"]
+}
