@@ -56,12 +56,14 @@ fn check_calls(world: World) {
 
     if call.stranding() is some(transfer) { expect last_talk < transfer.handoff.at }
 
-    // A consultation falls in a wait, and its parties really were together if it says so.
+    // A consultation falls in a wait, and all through it the parties were together, or one rang.
     for made in call.consultations {
       for second in made.span.start..made.span.end {
         expect not heard[second].starts_with("talk")
         company = world.company(number(board, made.by), second)
         expect not made.did_speak or made.colleagues.all(id => company.has(number(board, id)))
+        expect made.did_speak
+          or made.colleagues.any(id => world.is_ringing(number(board, id), second))
       }
     }
   }
