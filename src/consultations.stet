@@ -27,6 +27,22 @@ fn Line.first_talk_with_caller(self) -> Second? {
   )?.span.start
 }
 
+// Returns each unbroken spell of ringing, with the phones that rang in it.
+fn spells(rings: [Timed<LegId>]) -> List<Timed<List<LegId>>> {
+  var found = List<Timed<List<LegId>>>()
+  in_order = rings.sorted_by(ring => ring.span.start)
+  for ring in in_order {
+    if edit found.last() is some(last) and ring.span.start <= last.span.end {
+      last.span.end = max(last.span.end, ring.span.end)
+      last.value.push(ring.value)
+    } else {
+      found.push(Timed { span: ring.span, value: [ring.value] })
+    }
+  }
+
+  found
+}
+
 // Returns what `phone` did with colleagues in `span`. Once it talks with another caller, whatever
 // follows is taken to be about that caller.
 fn made_by(board: Switchboard, phone: Str, span: Span) -> Asides {
@@ -39,13 +55,12 @@ fn made_by(board: Switchboard, phone: Str, span: Span) -> Asides {
   var found = Asides { rung: board.rung_by(phone, Span { start: span.start, end: moved_on }) }
   for line in lines {
     rings = line.rings.filter(ring => max(ring.span.start, span.start) < moved_on)
-    if rings.first() is some(first) {
-      end = rings.map(ring => ring.span.end).max() else panic("there's a ring")
-      found.rung += rings.map(ring => ring.value)
+    for spell in spells(rings) {
+      found.rung += spell.value
       found.consultations.push(Consultation {
-        span: Span { start: first.span.start, end }.within(span),
+        span: spell.span.within(span),
         by: line.id,
-        colleagues: rings.map(ring => ring.value),
+        colleagues: spell.value,
         did_speak: false,
       })
     }
