@@ -55,6 +55,15 @@ test "two members of a conference who confer are listed once" {
     == ["10-30 201 spoke 305"]
 }
 
+test "so are two who confer on their second lines" {
+  expect consultations_in(
+    held + """
+      3 c ring 305 b; 5 c join x; 10 b hold; 10 c hold; 20 b hangup; 60 c hangup
+      11 d dial 201; 11 e ring 305 d; 13 d join y; 13 e join y; 30 d hangup; 30 e hangup
+      """
+  ) == ["11-13 201 rang 305; 13-30 305 spoke 201"]
+}
+
 test "a line that goes from caller to caller rings each colleague for one of them" {
   expect consultations_in(
     held + """
