@@ -5,7 +5,7 @@ import ./report
 import ./scripts { log_of }
 import ./switchboard { Switchboard }
 import ./timeline
-import ./worlds { Plan, World, busy_worlds, played }
+import ./worlds { Plan, Step, World, busy_worlds, played }
 
 // Returns a leg's number in the world.
 fn number(board: Switchboard, id: LegId) -> Int {
@@ -57,6 +57,8 @@ fn check_calls(world: World) {
     if call.stranding() is some(transfer) { expect last_talk < transfer.handoff.at }
 
     // A consultation falls in a wait, and all through it the parties were together, or one rang.
+    // Nothing is listed twice.
+    var listed = List<Text>()
     for made in call.consultations {
       for second in made.span.start..made.span.end {
         expect not heard[second].starts_with("talk")
@@ -64,8 +66,19 @@ fn check_calls(world: World) {
         expect not made.did_speak or made.colleagues.all(id => company.has(number(board, id)))
         expect made.did_speak
           or made.colleagues.any(id => world.is_ringing(number(board, id), second))
+
+        by = number(board, made.by)
+        subject = if made.did_speak {
+          "{world.room_at(by, second) else panic("they spoke")}"
+        } else {
+          "{by}"
+        }
+
+        listed.push("{subject} at {second}")
       }
     }
+
+    expect (Set.of(listed).keys(), log) == (listed, log)
   }
 }
 
@@ -74,6 +87,22 @@ test "each call is what the model says" (plan: Plan) { check_calls(played(plan))
 test "each call in a busy log is what the model says" {
   set_time_limit(120s)
   for world in busy_worlds(2000) { check_calls(world) }
+}
+
+test "so is a conference whose members confer, on any of their lines" {
+  var steps: List<Step> = [
+    Step { pause: 0, who: 2, move: :meet(0, :x) },
+    Step { pause: 0, who: 3, move: :join(:x) },
+    Step { pause: 0, who: 2, move: :dial },
+    Step { pause: 0, who: 3, move: :dial },
+    Step { pause: 1, who: 0, move: :hold },
+  ]
+  for who in 2..=5 {
+    steps.push(Step { pause: 1, who, move: each(:join(:x), :join(:y), :hold) })
+  }
+
+  steps.push(Step { pause: 1, who: each(2..6), move: :hangup })
+  check_calls(played(Plan { steps, stays_on: [false, false] }))
 }
 
 fn full_report(script: Str) -> Text {

@@ -4,9 +4,9 @@ import random
 
 // With so few phones and rooms, they often meet.
 type Who = Int where 0 <= it <= 5
-type Room = x | y
+pub type Room = x | y
 
-type Move =
+pub type Move =
   | join(Room)
   | meet(Who, Room)  // both join, which makes talk commoner
   | ring(Who)
