@@ -8,7 +8,8 @@ pub data Consultation {
   span: Span,
   by: LegId,  // a leg of the phone that had the caller, which may be its second line
   colleagues: List<LegId>,
-  did_speak: Bool,  // false while the colleagues' phones only rang
+  did_speak: Bool,     // false while the colleagues' phones only rang
+  first_party: LegId,  // the oldest leg in a talk, which is the same from every side, or else `by`
 }
 
 // What staff did in a caller's waits.
@@ -62,6 +63,7 @@ fn made_by(board: Switchboard, phone: Str, span: Span) -> Asides {
         by: line.id,
         colleagues: spell.value,
         did_speak: false,
+        first_party: line.id,
       })
     }
 
@@ -75,6 +77,7 @@ fn made_by(board: Switchboard, phone: Str, span: Span) -> Asides {
           by: line.id,
           colleagues,
           did_speak: true,
+          first_party: min(line.id, company.staff[0]),
         })
       }
     }
@@ -88,7 +91,8 @@ pub fn find(board: Switchboard, caller: LegId, heard: Timeline) -> Asides {
   var found = Asides {}
   for wait in heard.waits() {
     handed_on = board.transfers_of(caller).first_where(row => row.at >= wait.span.start)?.at
-    for at, holder in wait.staff {
+    var listed = Map<(Second, Bool, LegId), Consultation>()
+    for holder in wait.staff {
       // The caller is no longer this phone's business once it hangs up or transfers them.
       end = min(min(wait.span.end, board.leg(holder).span.end), handed_on else wait.span.end)
       if end <= wait.span.start { continue }
@@ -97,11 +101,15 @@ pub fn find(board: Switchboard, caller: LegId, heard: Timeline) -> Asides {
       found.rung += own.rung
       found.speakers += own.speakers
 
-      // After a conference, a talk between two of its members is listed from one side only.
-      found.consultations += own.consultations.filter(
-        made => not made.colleagues.any(id => wait.staff[..at].has(id))
-      )
+      // After a conference, a talk between two of its members is listed from one side only: the one
+      // that had the caller for longest.
+      for made in own.consultations {
+        edit kept = listed.get_or_insert((made.span.start, made.did_speak, made.first_party), made)
+        if made.span.end > kept.span.end { kept = made }
+      }
     }
+
+    found.consultations += listed.values()
   }
 
   found.consultations.sort_by(consultation => consultation.span.start)
