@@ -6,7 +6,7 @@ import subprocess
 import time
 
 
-def check(title, rows, expected):
+def check(title, rows, expected, timeout=120):
     """Each row is (second, leg, event), and then any name and other leg."""
     with open("log.csv", "w") as log:
         log.write("time,leg,event,name,other_leg\n")
@@ -16,7 +16,7 @@ def check(title, rows, expected):
 
     started = time.monotonic()
     run = subprocess.run(
-        [os.environ["PROGRAM"], "log.csv"], stdout=subprocess.PIPE, check=True, timeout=120
+        [os.environ["PROGRAM"], "log.csv"], stdout=subprocess.PIPE, check=True, timeout=timeout
     )
     print(f"{title}: {time.monotonic() - started:.1f}s")
     summary = run.stdout[:1000].decode().splitlines()[:4]
@@ -113,6 +113,9 @@ check("one agent", one_agent(20_000), [
     "Legs that rang unanswered: 20,000, of which 20,000 in answered calls",
     "Transfers: 0, of which 0 stranded the caller",
 ])
+check("one agent, for a million rows", one_agent(125_000), [
+    "Callers' time: 6,250,000s = ringing 0s + menu 0s + hold 2,500,000s + talk 3,750,000s",
+], timeout=30)
 check("a conference", conference(2000), [
     "Callers' time: 7,200,000s = ringing 0s + menu 0s + hold 0s + talk 7,200,000s",
 ])
