@@ -48,6 +48,17 @@ pub data Records { legs: List<Leg> }
 
 pub fn Leg.is_caller(self) -> Bool { @origin is :incoming }
 
+// Returns the stays that overlap `span`. It searches for them, since an agent's leg may have one
+// for each call in the log.
+pub fn Leg.stays_during(self, span: Span) -> List<Stay> {
+  claim identical(result, @stays.filter(stay => stay.span.overlaps(span)))
+
+  rest = @stays[@stays.partition_point(stay => stay.span.end <= span.start)..]
+  rest[..rest.partition_point(stay => stay.span.start < span.end)].filter(
+    stay => stay.span.overlaps(span)
+  )
+}
+
 // Whether the leg was taken to have ended because the log went on for so long without it.
 pub fn Leg.has_expired(self) -> Bool { @span.end == @last_seen + longest_quiet }
 

@@ -173,7 +173,7 @@ pub fn Switchboard.scene(self, id: LegId, span: Span) -> Scene {
     result.is_with_someone(second) == @records.is_with_someone(id, second)
   }
 
-  stays = @leg(id).stays.filter(stay => stay.span.overlaps(span))
+  stays = @leg(id).stays_during(span)
   visits = @visits_during(stays, span, id)
   inherited = @transfers_of(id).flat_map(row => @inherited_rings(row))
   rings = (@tried_for(id, span) + inherited).filter(ring => ring.span.overlaps(span))
