@@ -3,6 +3,18 @@
 ## Open questions about the spec
 - **Which phone system?** The spec names none, so the command reads a plain CSV of leg events that
   README.md describes. A real system's export has to be converted to it first.
+- **When does a leg with no hangup end?** A lost hangup looks just like an agent who's still on the
+  line when the log is exported. The leg is given a day past its last row, and the calls that it meets
+  are marked as in doubt. So where conversation names are reused, one lost row can still hide that
+  day's missed and stranded callers. Ending the leg sooner would report such an agent's calls as missed.
+- **Is a caller stranded if staff walk away with no transfer row?** Not if they're left in silence, or
+  on hold while the staff's leg stays up. That's so even if other phones ring for them on hold, or an
+  all-day agent goes on to other callers. A limit on the wait could catch these, but the spec has none.
+- **How long may the sender's other line take to clear?** Two seconds. If it takes three, the caller
+  is "back with" the sender, and isn't stranded by the silence that follows.
+- **What counts as consulting?** Only what a phone does while a caller it has talked with is waiting.
+  A transfer is "without consulting" if the sender took another caller before they consulted, stepped
+  out of a conference to do it, or held the caller in the second that they picked up.
 - **Who is a caller?** Only someone who calls in from outside. Calls that staff place themselves
   are followed when they are consultations, and otherwise aren't reported.
 - **Is a transfer that ends in voicemail or a menu a stranding?** It is counted as one, because the
@@ -41,7 +53,8 @@
   no second one is listed.
 - Only staff can let go of a caller with no transfer row. Nothing is inferred from what follows a
   talk with other callers alone.
-- Phones that are still ringing for the sender at a transfer ring on for the caller.
+- Phones that are still ringing for the sender at a transfer ring on for the caller, unless the line
+  that rang them hung up in an earlier second.
 - A phone that's rung for a leg which was itself rung, and hasn't been in a conversation yet, was
   forwarded to. It rings for whoever that leg was rung for, and belongs to their call.
 - A consultation is what the phone that had the caller does with colleagues until it hangs up on the
@@ -52,4 +65,8 @@
   of the summary's seconds. The summary counts each kind in a note.
 - A log is refused if a leg begins twice, has a row before its start or after its hangup, or names
   another leg that isn't there.
+- A header is refused if two columns have the same name, even columns that are otherwise ignored.
+- Rows are ordered to the microsecond. Anything finer is dropped.
+- A `leave` row goes by name alone. So a late one for the queue "sales" also takes a caller out of a
+  mailbox or a conversation called "sales".
 - The log doesn't say who ended a call, so the report doesn't either.
