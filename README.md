@@ -37,7 +37,8 @@ Without `--format summary`, each call follows, like this one:
   still of the whole log.
 - `--format csv` prints a row for each call instead, for a spreadsheet.
 - With no file, or `-`, it reads standard input.
-- It exits with 1 for a bad log, naming the line, and with 2 for a wrong option or an unreadable file.
+- It exits with 1 for a bad log, naming the line, with 2 for a wrong option or an unreadable file,
+  and with 3 if the report couldn't all be written.
 
 A log of a million rows takes a second or two, and about 400 MB.
 
@@ -104,7 +105,9 @@ which can hide a missed or stranded caller. The summary counts these calls, the 
 
 ## What's proved, and what's tested
 The command reads rows, gathers them into legs, joins the legs into calls, and prints those. The
-proofs are mostly of the joining. They hold for any legs, on every run that doesn't panic.
+proofs are mostly of the joining. They hold for any legs, on every run that doesn't panic. Reading
+the rows, and working out from them when each leg began and ended, where it was and whom it
+transferred, are only tested.
 
 Proved:
 - **Each caller counts once.** A log that's accepted has as many callers' legs as incoming rows. Each
@@ -113,33 +116,37 @@ Proved:
   to its length. Telling ringing, menu and hold apart is only tested.
 - **Talk is talk with the caller.** A second is talk exactly when the caller's leg and another leg are
   in the same conversation. No time that the caller spends on hold, in a queue, in a menu or in
-  voicemail is talk, whatever the staff do meanwhile. Working out from its rows where each leg was is
-  only tested, and so are the names of who talked.
-- **A call is answered** exactly when it has such a second.
+  voicemail is talk, whatever the staff do meanwhile. The names of who talked are only tested.
+- **A call is answered** exactly when it has such a second. Telling missed, voicemail and unfinished
+  calls apart is only tested.
 - **No logged stranding is missed.** If a leg transfers the caller during the call, and the caller
-  hangs up without being with anyone again, the call is marked stranded. Reading a leg's transfers
-  from its rows is only tested.
+  hangs up without being with anyone again, the call is marked stranded. Here "anyone" includes
+  another caller, and the sender's own other line.
 - **Nobody who got through is stranded.** A call is marked stranded exactly when it ended with no talk
   after the last transfer that was found. If that transfer is shown as logged, a leg did make it, at
   most two seconds before the time that's given. If it isn't, the call was answered. Which handoffs
-  are found without a row, and when the two seconds are allowed, are only tested.
+  are found without a row, who is named for them, and when the two seconds are allowed, are only
+  tested.
 
 That a leg's rows are followed in order of time is checked at run time, on every row. The proof that
 a leg is in one place at a time relies on that.
 
-The proofs take the log at its word. A member of staff whose hangup row was lost stays in their
-conversation, and counts as talking with any later caller who's put in one of that name.
+The proofs take the log at its word. So a call that's in doubt can meet every one of them and still
+be wrong.
 
 Only tested, besides what's named above:
 - Generated logs, with second lines and unfinished calls, are compared with separate second-by-second
   models of what each caller heard, their transfers, and which legs belong to their call.
 - The summary, the list of stranded callers, each call's table and the CSV rows that the command
   prints for such logs are compared with the same models.
+- Losing any one hangup from a generated log changes no caller's time or transfers without a warning
+  on that call. A leg with no hangup changes no call that begins a day after its last row.
 - Generated calls that are never handed off have no transfer.
 - A log with one senseless row is refused with that row's line, and a damaged one is refused or
   reported without a panic.
-- Consultations fall in a wait, between legs that were together. Which of them are listed, who a
-  transfer is said to have consulted, and the rest of the wording have only examples.
+- Consultations fall in a wait, between legs that were together or ringing throughout, and none is
+  listed twice. Which of them are listed, who a transfer is said to have consulted, and the rest of
+  the wording have only examples.
 - A million rows, and other large logs, are run through the built program.
 
 The tests use no real phone system's records.
