@@ -108,6 +108,13 @@ test "so is sending them to a phone that forwards at once" {
     == ["20 by 201: stranded"]
 }
 
+test "who is named for a handoff doesn't depend on what happens after the call" {
+  later = each("20 c hangup", "500 c hangup", "500 z dial 400")
+  expect transfers_in(
+    "0 c dial 305; 0 c join x; 10 a queue; 20 a hangup; 20 c join x; 20 b hangup; {later}"
+  ) == ["10 by 201: stranded"]
+}
+
 test "a transfer that's logged a second late counts once" {
   expect transfers_in(consulting + "15 d join y; 25 a join y; 26 b transfer 305 a; 40 a hangup")
     == ["26 by 201: 305 at 26"]
