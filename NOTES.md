@@ -53,6 +53,8 @@
   no second one is listed.
 - Only staff can let go of a caller with no transfer row. Nothing is inferred from what follows a
   talk with other callers alone.
+- If several staff let go of a caller with no transfer row, the last to hang up is named. Of those
+  who stayed until the call ended, it's the one whose leg began first.
 - Phones that are still ringing for the sender at a transfer ring on for the caller, unless the line
   that rang them hung up in an earlier second.
 - A phone that's rung for a leg which was itself rung, and hasn't been in a conversation yet, was

@@ -80,7 +80,11 @@ fn unlogged(world: World, caller: Int, start: Int, rows: [Expected]) -> Expected
 
   staff = world.company(caller, start - 1).filter(leg => leg >= 2)
   last_to_go = try staff.map(leg => end_of(world, leg)).max()
-  senders = staff.filter(leg => end_of(world, leg) == last_to_go)
+  senders: List<Int> = match staff.first_where(leg => end_of(world, leg) >= length) {
+    some(oldest_still_on) => [oldest_still_on]
+    none => staff.filter(leg => end_of(world, leg) == last_to_go)
+  }
+
   for at in start..next_talk {
     if sign_at(world, caller, staff, at) is some(sign) { return Expected { at, senders, sign } }
   }

@@ -88,6 +88,7 @@ fn unlogged_handoff(
   wait: Wait,
   rings: [Timed<LegId>],
   logged: [Handoff],
+  call_end: Second,
 ) -> Handoff? {
   claim if result is some(handoff) { handoff.target is none }
 
@@ -95,7 +96,7 @@ fn unlogged_handoff(
   covered_until = if wait.next_talk is some(talk) { talk.span.end - 1 } else { wait.span.end }
   if logged.any(handoff => wait.span.start <= handoff.at <= covered_until) { return none }
 
-  by = try wait.staff.max_by(id => board.leg(id).span.end)
+  by = try wait.staff.max_by(id => min(board.leg(id).span.end, call_end))
   at = let_go_at(wait, rings, board.leg(by).span.end)
   if at is none and not is_change_of_hands(board, wait.staff, try wait.next_talk) { return none }
 
@@ -177,7 +178,8 @@ pub fn handoffs(
   logged = board.transfers_of(caller)
     .filter(row => heard.span.start <= row.at <= heard.span.end)
     .map(row => Handoff { at: effective_at(board, heard, row), by: row.by, target: row.target })
-  unlogged = heard.waits().filter_map(wait => unlogged_handoff(board, wait, rings, logged))
+  unlogged =
+    heard.waits().filter_map(wait => unlogged_handoff(board, wait, rings, logged, heard.span.end))
   (logged + unlogged).sorted_by(handoff => handoff.at)
 }
 
