@@ -71,3 +71,19 @@ test "whatever a leg was doing, its lost hangup changes no call that begins a da
     """
   expect last_story(script) == last_story(script + "; 9 g hangup")
 }
+
+test "whether a leg forwards doesn't depend on its hangup" {
+  script = """
+    0 a incoming; 0 a menu; 0 b dial 201; 0 c ring 305 b; 0 c join y; 0 d ring 306 c
+    1 b transfer 305 a; 1 b hangup; 9 a hangup; 9 d hangup
+    """
+  expect last_story(script) == last_story(script + "; 0 c hangup")
+}
+
+test "a call is in doubt if a phone that forwards was rung from a line with no hangup" {
+  expect last_story("""
+    0 c dial 201; 0 d ring 305 c; 1 e ring mobile d; 1 d hangup; 30 e hangup
+    5 a incoming; 5 a menu; 5 b dial 201; 9 b transfer 400 a; 9 b hangup; 30 a hangup
+    """)
+    .contains("In doubt: the log has no hangup for c")
+}
