@@ -57,7 +57,7 @@
   who stayed until the call ended, it's the one whose leg began first.
 - Phones that are still ringing for the sender at a transfer ring on for the caller, unless the line
   that rang them hung up in an earlier second.
-- A phone that's rung for a leg which was itself rung, and hasn't been in a conversation yet, was
+- A phone that's rung for a leg which was itself rung, and has had no join row yet, was
   forwarded to. It rings for whoever that leg was rung for, and belongs to their call.
 - A consultation is what the phone that had the caller does with colleagues until it hangs up on the
   caller, transfers them or talks with another caller. So with two callers on hold, it belongs to

@@ -124,9 +124,15 @@ fn members(
     rung += board.rung_by(board.leg(talker).phone, visit.span)
   }
 
-  for id in board.with_forwards(rung) {
-    found.push(id)
-    if board.leg(id).origin is :rung(waiter) { found.push(waiter) }
+  // A phone that was forwarded to is traced back to the line that began the ringing.
+  var to_trace = board.with_forwards(rung), traced = Set<LegId>()
+  while to_trace.pop() is some(id) {
+    if traced.has(id) { continue }
+    traced.add(id)
+
+    :rung(waiter) = board.leg(id).origin else panic("only rung legs are traced")
+    found.extend([id, waiter])
+    if board.leg(waiter).forwards_at(board.leg(id).span.start) { to_trace.push(waiter) }
   }
 
   found.sort()

@@ -32,6 +32,7 @@ pub type Leg {
   pub readonly has_hung_up: Bool,
   pub readonly last_seen: Second,   // the time of its last row
   pub readonly picked_up: Second?,  // when it was first answered or put in a place
+  first_joined: Second?,            // when it first joined a conversation, however briefly
   pub readonly stays: List<Stay>,   // in order, and never empty of time
   pub readonly transfers: List<TransferRow>,
 }
@@ -91,12 +92,10 @@ pub spec fn Records.has_transfer(self, row: TransferRow) -> Bool {
 }
 
 // Whether a phone that's rung for this leg at `second` is really rung for whoever this one rings
-// for. A group's number or a forwarded phone rings others without ever having been in a
+// for. A group's number or a forwarded phone rings others without ever having joined a
 // conversation.
 pub fn Leg.forwards_at(self, second: Second) -> Bool {
-  @origin is :rung(_)
-    and not (@stays.first_where(stay => stay.place is :conversation(_)) is some(first)
-      and first.span.start <= second)
+  @origin is :rung(_) and not (@first_joined is some(joined) and joined <= second)
 }
 
 // Follows one leg from place to place.
@@ -230,6 +229,7 @@ fn build_leg(id: LegId, rows: [Row], ids: Map<Text, LegId>, log_end: Second) -> 
     has_hung_up,
     last_seen,
     picked_up: rows.first_where(row => shows_pickup(row.event)).map(row => second_of(row)),
+    first_joined: rows.first_where(row => row.event is :join).map(row => second_of(row)),
     stays: take walk.stays,
     transfers: rows.filter(row => row.event is :transfer).map(row => TransferRow {
       at: second_of(row),

@@ -59,7 +59,13 @@ pub fn expected_legs(world: World, caller: Int) -> Set<Int> {
   for leg, line in world.lines {
     waiter = line.rung_for else continue
     if world.is_forwarded(leg) and rung.has(waiter) { rung.add(leg) }
-    if rung.has(leg) { found.extend([leg, waiter]) }
+  }
+
+  for leg, line in reverse world.lines {
+    waiter = line.rung_for else continue
+    if not rung.has(leg) { continue }
+    found.extend([leg, waiter])
+    if world.is_forwarded(leg) { rung.add(waiter) }
   }
 
   found

@@ -37,6 +37,7 @@ pub data Line {
   place: Text = "",
   is_held: Bool = false,
   picked_up: Int? = none,
+  joined: Int? = none,
 }
 
 pub data Handover { at: Int, by: Int, caller: Int }
@@ -58,6 +59,7 @@ fn World.pick_up(edit self, who: Int, row: Str) {
 fn World.enter(edit self, who: Int, place: Str, row: Str) {
   if not @lines[who].is_up { return }
   @lines[who] = Line { ..@lines[who], place, is_held: false }
+  if row.starts_with("join") { @lines[who].joined = @lines[who].joined else @past.size }
   @pick_up(who, row)
 }
 
@@ -198,13 +200,10 @@ pub fn World.is_ringing(self, leg: Int, second: Int) -> Bool {
   @line_at(leg, second) is some(line) and line.rung_for is not none and line.picked_up is none
 }
 
-// Whether a leg was rung for one that had been rung itself, and hadn't been in a conversation yet.
+// Whether a leg was rung for one that had been rung itself, and hadn't joined a conversation yet.
 pub fn World.is_forwarded(self, leg: Int) -> Bool {
   waiter = @lines[leg].rung_for else return false
-  for second in 0..=@lines[leg].began {
-    if @room_at(waiter, second) is not none { return false }
-  }
-
+  if @lines[waiter].joined is some(second) and second <= @lines[leg].began { return false }
   @lines[waiter].rung_for is not none
 }
 
