@@ -69,6 +69,6 @@
   another leg that isn't there.
 - A header is refused if two columns have the same name, even columns that are otherwise ignored.
 - Rows are ordered to the microsecond. Anything finer is dropped.
-- A `leave` row goes by name alone. So a late one for the queue "sales" also takes a caller out of a
-  mailbox or a conversation called "sales".
+- A leg that's on hold in one place and then enters another has gone straight there, so a late `leave`
+  is allowed for. It hasn't if it left the first place, or made a transfer, in between.
 - The log doesn't say who ended a call, so the report doesn't either.

@@ -71,6 +71,10 @@ as they come. A name in brackets below may be left empty.
 | transfer | hands another leg over, and leaves its own conversation | (the target) | the leg that's handed over |
 | hangup | ends | | |
 
+A leg may go straight from one place to another kind of place with the same name, such as from the
+queue "sales" to the mailbox "sales". If the first `leave` of that name then comes within two seconds,
+it's for the old place. A second one, a later one, or one with no name is for where the leg is now.
+
 ## What the report means
 Each second of a caller's time is the first of these that fits.
 
@@ -137,6 +141,7 @@ be wrong.
 Only tested, besides what's named above:
 - Generated logs, with second lines and unfinished calls, are compared with separate second-by-second
   models of what each caller heard, their transfers, and which legs belong to their call.
+- Where a leg is in each second is compared with a model too, among places that share their names.
 - The summary, the list of stranded callers, each call's table and the CSV rows that the command
   prints for such logs are compared with the same models.
 - Losing any one hangup from a generated log changes no caller's time or transfers without a warning

@@ -14,6 +14,13 @@ pub type Origin =
 // conversation, whoever else is in it.
 pub type Place = conversation(Text) | hold | menu(Text) | queue(Text) | voicemail(Text)
 
+fn Place.label(self) -> Str? {
+  match self {
+    :conversation(name) | :menu(name) | :queue(name) | :voicemail(name) => name
+    :hold => none
+  }
+}
+
 pub data Stay { span: Span, place: Place }
 
 // A transfer, as it was logged.
@@ -98,12 +105,16 @@ pub fn Leg.forwards_at(self, second: Second) -> Bool {
   @origin is :rung(_) and not (@first_joined is some(joined) and joined <= second)
 }
 
+// How late the `leave` for one place may be, when the leg has gone on to another of the same name.
+const late_leave_seconds = 2
+
 // Follows one leg from place to place.
 type Walk {
   since: Second,
   place: Place? = none,  // where the leg is, or where it goes back to after a hold
   is_held: Bool = false,
   stays: List<Stay> = [],
+  leaves_due: Map<Text, Second> = Map(),  // by name, when it went from a place to its namesake
 }
   claim are_apart(@stays) and every stay in @stays { stay.span.end <= @since }
 
@@ -119,18 +130,22 @@ fn Walk.advance_to(edit self, now: Second) {
 }
 
 fn Walk.enter(edit self, take place: Place) {
+  if @place is some(last)
+      and last != place
+      and place.label() is some(name)
+      and last.label() == name {
+    @leaves_due[name] = @since
+  }
+
   @place = place
   @is_held = false
 }
 
 // A system that joins the next conversation before it leaves the last one names the one it leaves.
 fn Walk.leave(edit self, name: Str) {
-  is_elsewhere = match @place {
-    some(:conversation(here) | :menu(here) | :queue(here) | :voicemail(here)) => here != name
-    else => false
-  }
-
-  if name.is_empty() or not is_elsewhere { @place = none }
+  is_late = @leaves_due.swap_remove(name) is some(moved) and @since - moved <= late_leave_seconds
+  is_here = @place is some(here) and here.label() == name
+  if name.is_empty() or (is_here and not is_late) { @place = none }
 }
 
 fn Walk.apply(edit self, row: Row) {
