@@ -35,11 +35,6 @@ fn logged(world: World, caller: Int) -> List<Expected> {
     })
 }
 
-// Returns the first second at which a leg had hung up, or else the end of the log.
-fn end_of(world: World, leg: Int) -> Int {
-  world.past.find_where(lines => leg < lines.size and not lines[leg].is_up) else world.past.size
-}
-
 // Returns the last second before `end` in which the caller was with a member of staff who wasn't
 // there the second before. Seconds on hold are skipped.
 fn last_pickup(world: World, caller: Int, end: Int) -> Int {
@@ -79,10 +74,10 @@ fn unlogged(world: World, caller: Int, start: Int, rows: [Expected]) -> Expected
   if rows.any(row => start <= row.at <= last) { return none }
 
   staff = world.company(caller, start - 1).filter(leg => leg >= 2)
-  last_to_go = try staff.map(leg => end_of(world, leg)).max()
-  senders: List<Int> = match staff.first_where(leg => end_of(world, leg) >= length) {
+  last_to_go = try staff.map(leg => world.end_of(leg)).max()
+  senders: List<Int> = match staff.first_where(leg => world.end_of(leg) >= length) {
     some(oldest_still_on) => [oldest_still_on]
-    none => staff.filter(leg => end_of(world, leg) == last_to_go)
+    none => staff.filter(leg => world.end_of(leg) == last_to_go)
   }
 
   for at in start..next_talk {

@@ -83,6 +83,18 @@ test "and so does a phone that it then forwards to" {
   expect call.timeline.seconds(:hold) == 5 and call.timeline.seconds(:ringing) == 25
 }
 
+test "whichever line rang, and however briefly, it may hang up two seconds before the transfer" {
+  gap = each(-2..6)
+  rung_at = 20 - max(gap, 0) - each(0, 1, 4)
+  hung_up = 20 - gap
+  ringing = each("{rung_at} d ring 305 c", "{rung_at} g ring sales c; {rung_at} d ring 305 g")
+  (_, call) = follow("""
+    5 a hold; {rung_at} c dial 201; {ringing}; {hung_up} c hangup
+    20 b transfer 305 a; 20 b hangup; 20 a resume; 50 a hangup; 50 d hangup
+    """)
+  expect call.timeline.seconds(:ringing) == if gap <= 2 { 30 } else { 0 }
+}
+
 test "a sender who drops out of a conference leaves the caller with the others" {
   expect transfers_in("5 c ring 305 b; 8 c join x; 20 b transfer 305 a; 21 b hangup; 40 a hangup")
     == ["20 by 201: 305 at 20"]

@@ -179,6 +179,11 @@ pub fn World.line_at(self, leg: Int, second: Int) -> read Line? {
   if line.is_up { line } else { none }
 }
 
+// Returns the first second at which a leg had hung up, or else the end of the log.
+pub fn World.end_of(self, leg: Int) -> Int {
+  @past.find_where(lines => leg < lines.size and not lines[leg].is_up) else @past.size
+}
+
 // How many seconds a caller was on the line.
 pub fn World.length(self, caller: Int) -> Int { @past.count(lines => lines[caller].is_up) }
 
@@ -225,7 +230,8 @@ fn World.is_being_tried(self, first: Int, second: Int) -> Bool {
 }
 
 // Returns the seconds at which a leg was set ringing for a caller: its start, or each transfer at
-// which it was being tried for one of the sender's lines, if that's later.
+// which it was being tried for one of the sender's lines, if that's later. That line may have hung
+// up two seconds before.
 pub fn World.rung_for_at(self, leg: Int, caller: Int) -> List<Int> {
   first = @first_rung(leg)
   waiter = @lines[first].rung_for else return []
@@ -235,7 +241,7 @@ pub fn World.rung_for_at(self, leg: Int, caller: Int) -> List<Int> {
     .filter(
       row => row.caller == caller
         and @lines[waiter].phone == @lines[row.by].phone
-        and (@line_at(waiter, row.at - 1) is not none or @line_at(waiter, row.at) is not none)
+        and @lines[waiter].began <= row.at <= @end_of(waiter) + 2
         and @is_being_tried(first, row.at)
     )
     .map(row => max(row.at, @lines[leg].began))
