@@ -55,8 +55,7 @@
   talk with other callers alone.
 - If several staff let go of a caller with no transfer row, the last to hang up is named. Of those
   who stayed until the call ended, it's the one whose leg began first.
-- Phones that are still ringing for the sender at a transfer ring on for the caller, unless the line
-  that rang them hung up in an earlier second.
+- Ringing is passed on at a transfer even from a line that began and hung up within one second.
 - A phone that's rung for a leg which was itself rung, and has had no join row yet, was
   forwarded to. It rings for whoever that leg was rung for, and belongs to their call.
 - A consultation is what the phone that had the caller does with colleagues until it hangs up on the

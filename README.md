@@ -87,6 +87,9 @@ Each second of a caller's time is the first of these that fits.
 | in a menu | menu |
 | anywhere else, hearing silence | hold |
 
+Phones that the sender is still ringing at a transfer ring on for the caller, unless the line that
+rang them hung up more than two seconds before the transfer.
+
 A call is **answered** if it has any talk. Otherwise it's **unfinished** if the log has no hangup
 for it, **voicemail** if it reached a mailbox, and **missed** if not.
 

@@ -155,11 +155,18 @@ pub fn Switchboard.transfers_of(self, id: LegId) -> [TransferRow] {
   if @transfers.get(id) is some(rows) { rows } else { [] }
 }
 
+// How long before a transfer the line that rang a colleague may have hung up.
+const early_hangup_seconds = 2
+
 // Someone who transfers a caller while their consultation is still ringing passes that ringing on.
 fn Switchboard.inherited_rings(self, row: TransferRow) -> List<Timed<LegId>> {
-  // The sender's legs may well end in the second of the transfer.
-  @legs_of(@leg(row.by).phone, Span { start: row.at - 1, end: row.at + 1 })
-    .flat_map(line => @tried_for(line, Span { start: row.at, end: row.at + 1 }))
+  lines = @lines.get(@leg(row.by).phone) else return []
+  since = row.at - early_hangup_seconds
+
+  // Newer lines are found by their start, since one may ring and hang up within a second.
+  older = lines.during(Span { start: since - 1, end: since })
+  (older + lines.starting_in(Span { start: since, end: row.at + 1 }))
+    .flat_map(line => @tried_for(line.value, Span { start: row.at, end: row.at + 1 }))
     .filter(ring => ring.span.end > row.at)
     .map(ring => Timed {
       span: Span { start: max(ring.span.start, row.at), end: ring.span.end },
