@@ -4,7 +4,7 @@ import ./calls
 import ./legs
 import ./scripts { log_of }
 import ./switchboard { Switchboard }
-import ./worlds { Plan, World, busy_worlds, played }
+import ./worlds { Plan, World, busy_worlds, consulting_worlds, played }
 
 // `senders` are those who could be blamed for it. There are several if they hung up together.
 pub data Expected { at: Int, senders: List<Int>, sign: Text }
@@ -147,7 +147,7 @@ test "the transfers are those that the model finds, and no others" (plan: Plan) 
 test "so are those of busy logs, which have every kind" {
   set_time_limit(120s)
   var seen = Set<Text>()
-  for world in busy_worlds(2000) { seen.extend(check_transfers(world)) }
+  for world in busy_worlds(2000) + consulting_worlds(1000) { seen.extend(check_transfers(world)) }
 
   expect seen.has("row passed_on") and seen.has("other people reached")
   for sign in ["row", "held", "queue", "voicemail", "ringing"] {

@@ -5,31 +5,7 @@ import ./handoffs { expected_handoffs }
 import ./legs
 import ./scripts { log_of }
 import ./switchboard { Switchboard }
-import ./worlds { Plan, World, busy_worlds, played }
-
-fn lines_of(world: World, phone: Str) -> List<Int> {
-  world.legs().filter(leg => world.lines[leg].phone == phone)
-}
-
-// Returns the phones that had the caller in a second: those of the staff who were talking with
-// them, or who last did and have neither hung up, seen them transferred nor talked with another
-// caller.
-fn phones_with(world: World, caller: Int, second: Int) -> List<Text> {
-  var last_talk = second
-  while last_talk >= 0 and world.company(caller, last_talk).is_empty() { last_talk -= 1 }
-
-  var staff = world.company(caller, last_talk).filter(leg => leg >= 2)
-  for later in last_talk + 1..=second {
-    if world.transfers.any(row => row.caller == caller and row.at == later) { return [] }
-    staff.retain(
-      leg => world.line_at(leg, later) is not none
-        and not lines_of(world, world.lines[leg].phone)
-          .any(line => world.company(line, later).has(1 - caller))
-    )
-  }
-
-  staff.map(leg => world.lines[leg].phone)
-}
+import ./worlds { Plan, World, busy_worlds, consulting_worlds, played }
 
 pub fn expected_legs(world: World, caller: Int) -> Set<Int> {
   var found = Set.of([caller])
@@ -39,8 +15,8 @@ pub fn expected_legs(world: World, caller: Int) -> Set<Int> {
     found.extend(world.company(caller, second).filter(leg => leg >= 2))
     rung.extend(world.ringing_for(caller, second))
 
-    for phone in phones_with(world, caller, second) {
-      for line in lines_of(world, phone) {
+    for phone in world.phones_with(caller, second) {
+      for line in world.lines_of(phone) {
         colleagues = world.company(line, second).filter(leg => world.lines[leg].phone != phone)
         if is_waiting and not colleagues.is_empty() { found.extend([line] + colleagues) }
 
@@ -84,5 +60,5 @@ test "a call's legs are those that the model finds" (plan: Plan) { check_legs(pl
 
 test "so are those of busy logs" {
   set_time_limit(120s)
-  for world in busy_worlds(2000) { check_legs(world) }
+  for world in busy_worlds(2000) + consulting_worlds(1000) { check_legs(world) }
 }

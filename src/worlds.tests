@@ -4,7 +4,7 @@ import random
 
 // With so few phones and rooms, they often meet.
 type Who = Int where 0 <= it <= 5
-pub type Room = x | y
+pub type Room = x | y | z
 
 pub type Move =
   | join(Room)
@@ -13,6 +13,7 @@ pub type Move =
   | ring_again(Who, Who)  // as ring, but on a phone that already has a leg
   | dial                  // opens another line on the same phone
   | transfer(Who)
+  | hand_to(Who, Who)  // as transfer, but the row names that leg's phone
   | answer
   | leave
   | hold
@@ -40,12 +41,21 @@ pub data Line {
   joined: Int? = none,
 }
 
-pub data Handover { at: Int, by: Int, caller: Int }
+// Returns the conversation in which it can hear and be heard.
+fn Line.room(self) -> Str? {
+  if not @is_held and Room.from_name(@place) is not none { @place } else { none }
+}
+
+pub data Handover { at: Int, by: Int, caller: Int, target: Text }
+
+// A leg was put on hold from a conversation.
+pub data Hold { at: Int, leg: Int, room: Text }
 
 pub data World {
   lines: List<Line>,       // as they are now
   past: List<List<Line>>,  // for each second
   transfers: List<Handover>,
+  holds: List<Hold>,
   script: Text,
 }
 
@@ -74,12 +84,26 @@ fn World.leg(self, who: Who) -> Int {
   if who >= 4 { @lines.size + 3 - who } else { who }
 }
 
+fn World.transfer(edit self, who: Int, caller: Int, take target: Text) {
+  if who < 2 or not @lines[who].is_up { return }
+  @lines[who].place = ""
+  @write(who, "transfer {target} {caller}")
+  @transfers.push(Handover { at: @past.size, by: who, caller, target })
+}
+
+fn World.wait(edit self, seconds: Int) {
+  for _ in 0..seconds { @past.push(@lines) }
+}
+
 fn World.play(edit self, step: Step) {
-  for _ in 0..step.pause { @past.push(@lines) }
-  who = @leg(step.who)
+  @wait(step.pause)
+  @act(@leg(step.who), step.move)
+}
+
+fn World.act(edit self, who: Int, move: Move) {
   if not @lines[who].is_up { return }
 
-  match step.move {
+  match move {
     :join(room) => @enter(who, room.name, "join {room.name}")
     :meet(other, room) => for leg in [who, @leg(other)] {
       @enter(leg, room.name, "join {room.name}")
@@ -90,17 +114,16 @@ fn World.play(edit self, step: Step) {
     :ring(waiter) => @open_line("p{@lines.size}", @leg(waiter))
     :ring_again(waiter, owner) => @open_line(@lines[max(@leg(owner), 2)].phone, @leg(waiter))
     :dial => if who >= 2 { @open_line(@lines[who].phone, none) }
-    :transfer(moved) => if who >= 2 {
-      @lines[who].place = ""
-      @transfers.push(Handover { at: @past.size, by: who, caller: moved % 2 })
-      @write(who, "transfer 9 {moved % 2}")
-    }
+    :transfer(moved) => @transfer(who, moved % 2, "9")
+    :hand_to(moved, target) => @transfer(who, moved % 2, @lines[@leg(target)].phone)
     :answer => @pick_up(who, "answer")
     :leave => {
       @lines[who].place = ""
       @write(who, "leave")
     }
     :hold => {
+      if @lines[who].room() is some(room) { @holds.push(Hold { at: @past.size, leg: who, room }) }
+
       @lines[who].is_held = true
       @write(who, "hold")
     }
@@ -115,22 +138,30 @@ fn World.play(edit self, step: Step) {
   }
 }
 
-pub fn played(plan: Plan) -> World {
-  var world = World {
+fn opened() -> World {
+  World {
     lines: List.filled_by(4, leg => Line { phone: "p{leg}" }),
     past: [],
     transfers: [],
+    holds: [],
     script: "0 0 incoming p0\n0 1 incoming p1\n0 2 dial p2\n0 3 dial p3\n",
   }
+}
 
-  for step in plan.steps { world.play(step) }
+fn World.close(edit self, stays_on: [Bool; 2]) {
   for caller in 0..2 {
-    world.past.push(world.lines)
-    if not plan.stays_on[caller] { world.play(Step { pause: 0, who: caller, move: :hangup }) }
+    @wait(1)
+    if not stays_on[caller] { @act(caller, :hangup) }
   }
 
   // The log ends with its last row, so there has to be one now.
-  world.open_line("last", none)
+  @open_line("last", none)
+}
+
+pub fn played(plan: Plan) -> World {
+  var world = opened()
+  for step in plan.steps { world.play(step) }
+  world.close(plan.stays_on)
   world
 }
 
@@ -173,6 +204,96 @@ pub fn busy_worlds(count: Size) -> List<World> {
   worlds
 }
 
+// Returns one of the phone's lines that's up, or else opens another.
+fn World.draw_line(edit self, edit rng: random.Rng, phone: Str, rung_for: Int?) -> Int {
+  up = @lines_of(phone).filter(leg => @lines[leg].is_up)
+  if rng.below(2) == 0 and rng.choice(up) is some(leg) { return leg }
+  @open_line(phone, rung_for)
+  @lines.size - 1
+}
+
+fn World.take_caller(edit self, edit rng: random.Rng, phone: Str, caller: Int) {
+  line = @draw_line(edit rng, phone, if rng.below(3) > 0 { caller } else { none })
+  @wait(rng.below(2))
+  for leg in [line, caller] { @act(leg, :join(Room.all[caller])) }
+  @wait(rng.below(3))
+  match rng.below(6) {
+    0 => {}
+    1 => @act(line, :hold)
+    else => @act(caller, :hold)
+  }
+}
+
+// The colleague may be rung through a group's number, and along with a phone that doesn't answer.
+fn World.consult(edit self, edit rng: random.Rng, phone: Str, colleague: Str) {
+  line = @draw_line(edit rng, phone, none)
+  first = @lines.size
+  var waiter = line
+  if rng.below(4) == 0 {
+    @open_line("group", line)
+    waiter = first
+  }
+
+  if rng.below(3) == 0 {
+    @open_line("p5", waiter)
+    @wait(rng.below(2))
+    if rng.below(2) == 0 { @act(@lines.size - 1, :hangup) }
+    @wait(rng.below(2))
+  }
+
+  @open_line(colleague, waiter)
+  answering = @lines.size - 1
+  @wait(rng.below(3))
+  room = Room.all[min(rng.below(9), 2)]
+  for leg in [line, answering] { @act(leg, :join(room)) }
+  for leg in first..answering { @act(leg, :hangup) }
+  @wait(1 + rng.below(2))
+  if rng.below(2) == 0 {
+    @act(if rng.below(2) == 0 { line } else { answering }, :hangup)
+  }
+}
+
+// It may have no row, or one that names no phone, and the colleague may never get the caller.
+fn World.hand_over(edit self, edit rng: random.Rng, phone: Str, caller: Int, colleague: Str) {
+  line = @draw_line(edit rng, phone, none)
+  if rng.below(6) > 0 {
+    @transfer(line, caller, if rng.below(3) > 0 { colleague } else { "9" })
+  }
+
+  @wait(rng.below(2))
+  for leg in @lines_of(phone) {
+    if rng.below(3) > 0 { @act(leg, :hangup) }
+  }
+
+  if rng.below(3) > 0 { @take_caller(edit rng, colleague, caller) }
+}
+
+// Busy worlds seldom get as far as a transfer after a consultation. In these, two phones take
+// callers, consult and hand them over, in any order. They're the same in every run.
+pub fn consulting_worlds(count: Size) -> List<World> {
+  var rng = random.new(2), worlds = List<World>()
+  for _ in 0..count {
+    var world = opened()
+    for episode in 0..4 + rng.below(6) {
+      (phone, other) = if rng.below(4) > 0 { ("p2", "p3") } else { ("p3", "p2") }
+      colleague = if rng.below(4) > 0 { other } else { "p4" }
+      caller = rng.below(2)
+      world.wait(rng.below(2))
+      match if episode < 2 { 0 } else { rng.below(9) } {
+        0 => world.take_caller(edit rng, phone, caller)
+        1..=3 => world.consult(edit rng, phone, colleague)
+        4..=6 => world.hand_over(edit rng, phone, caller, colleague)
+        else => world.play(draw_step(edit rng))
+      }
+    }
+
+    world.close([false, rng.below(6) == 0])
+    worlds.push(world)
+  }
+
+  worlds
+}
+
 // Returns a leg as it was in a second, unless it hadn't begun or had hung up.
 pub fn World.line_at(self, leg: Int, second: Int) -> read Line? {
   line = try (try @past.get(second)).get(leg)
@@ -188,10 +309,7 @@ pub fn World.end_of(self, leg: Int) -> Int {
 pub fn World.length(self, caller: Int) -> Int { @past.count(lines => lines[caller].is_up) }
 
 // Returns the conversation in which a leg could hear and be heard.
-pub fn World.room_at(self, leg: Int, second: Int) -> Str? {
-  line = try @line_at(leg, second)
-  if not line.is_held and (line.place == "x" or line.place == "y") { line.place } else { none }
-}
+pub fn World.room_at(self, leg: Int, second: Int) -> Str? { (try @line_at(leg, second)).room() }
 
 pub fn World.legs(self) -> List<Int> { List.filled_by(@lines.size, leg => leg) }
 
@@ -199,6 +317,29 @@ pub fn World.legs(self) -> List<Int> { List.filled_by(@lines.size, leg => leg) }
 pub fn World.company(self, leg: Int, second: Int) -> List<Int> {
   room = @room_at(leg, second) else return []
   @legs().filter(other => other != leg and @room_at(other, second) == room)
+}
+
+pub fn World.lines_of(self, phone: Str) -> List<Int> {
+  @legs().filter(leg => @lines[leg].phone == phone)
+}
+
+// Returns the phones that had the caller in a second: those of the staff who were talking with
+// them, or who last did and have neither hung up, seen them transferred nor talked with another
+// caller.
+pub fn World.phones_with(self, caller: Int, second: Int) -> List<Text> {
+  var last_talk = second
+  while last_talk >= 0 and @company(caller, last_talk).is_empty() { last_talk -= 1 }
+
+  var staff = @company(caller, last_talk).filter(leg => leg >= 2)
+  for later in last_talk + 1..=second {
+    if @transfers.any(row => row.caller == caller and row.at == later) { return [] }
+    staff.retain(
+      leg => @line_at(leg, later) is not none
+        and not @lines_of(@lines[leg].phone).any(line => @company(line, later).has(1 - caller))
+    )
+  }
+
+  staff.map(leg => @lines[leg].phone)
 }
 
 pub fn World.is_ringing(self, leg: Int, second: Int) -> Bool {
