@@ -4,10 +4,10 @@ import ./calls
 import ./legs
 import ./scripts { log_of }
 import ./switchboard { Switchboard }
-import ./worlds { Plan, World, busy_worlds, consulting_worlds, played }
+import ./worlds { Handover, Plan, World, busy_worlds, consulting_worlds, played }
 
 // `senders` are those who could be blamed for it. There are several if they hung up together.
-pub data Expected { at: Int, senders: List<Int>, sign: Text }
+pub data Expected { at: Int, senders: List<Int>, sign: Text, row: Handover? = none }
 
 fn talks_with_other_phone(world: World, caller: Int, second: Int, phone: Str) -> Bool {
   world.company(caller, second).any(leg => world.lines[leg].phone != phone)
@@ -31,7 +31,7 @@ fn logged(world: World, caller: Int) -> List<Expected> {
         else => 0
       }
 
-      Expected { at: row.at + delay, senders: [row.by], sign: "row" }
+      Expected { at: row.at + delay, senders: [row.by], sign: "row", row }
     })
 }
 

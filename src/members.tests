@@ -3,6 +3,7 @@
 import ./calls
 import ./handoffs { expected_handoffs }
 import ./legs
+import ./ownership { briefings_in }
 import ./scripts { log_of }
 import ./switchboard { Switchboard }
 import ./worlds { Plan, World, busy_worlds, consulting_worlds, played }
@@ -10,6 +11,15 @@ import ./worlds { Plan, World, busy_worlds, consulting_worlds, played }
 pub fn expected_legs(world: World, caller: Int) -> Set<Int> {
   var found = Set.of([caller])
   var rung = Set.of(world.legs().filter(leg => world.lines[leg].rung_for == caller))
+  var placed = Set<Int>()  // rung by staff, on the caller's account unless another caller has them
+  briefings = briefings_in(world)
+  others = briefings.filter(given => given.caller != caller)
+  taken = others.flat_map(given => given.rung + given.called_back)
+  for given in briefings.filter(given => given.caller == caller) {
+    found.extend(given.parties)
+    placed.extend(given.rung)
+  }
+
   for second in 0..world.length(caller) {
     is_waiting = world.company(caller, second).is_empty()
     found.extend(world.company(caller, second).filter(leg => leg >= 2))
@@ -18,14 +28,18 @@ pub fn expected_legs(world: World, caller: Int) -> Set<Int> {
     for phone in world.phones_with(caller, second) {
       for line in world.lines_of(phone) {
         colleagues = world.company(line, second).filter(leg => world.lines[leg].phone != phone)
-        if is_waiting and not colleagues.is_empty() { found.extend([line] + colleagues) }
+        if is_waiting
+            and not colleagues.is_empty()
+            and not others.any(given => given.has(line, second)) {
+          found.extend([line] + colleagues)
+        }
 
         for leg, callee in world.lines {
           if world.lines[world.first_rung(leg)].rung_for != line { continue }
           is_consulting =
             is_waiting and world.is_ringing(leg, second) and world.line_at(line, second) is not none
           is_placed = callee.began == second and not world.is_forwarded(leg)
-          if is_placed or is_consulting { rung.add(leg) }
+          if is_placed or is_consulting { placed.add(leg) }
         }
       }
     }
@@ -35,7 +49,10 @@ pub fn expected_legs(world: World, caller: Int) -> Set<Int> {
   for leg, line in world.lines {
     waiter = line.rung_for else continue
     if world.is_forwarded(leg) and rung.has(waiter) { rung.add(leg) }
+    if world.is_forwarded(leg) and placed.has(waiter) { placed.add(leg) }
   }
+
+  rung.extend(placed.keys().filter(leg => not taken.has(leg)))
 
   for leg, line in reverse world.lines {
     waiter = line.rung_for else continue

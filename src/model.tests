@@ -1,6 +1,7 @@
 // Compares the calls that the program finds in generated logs with what really went on in them.
 import ./calls { Call }
 import ./legs { LegId }
+import ./ownership { briefings_in }
 import ./report
 import ./scripts { log_of }
 import ./switchboard { Switchboard }
@@ -56,12 +57,24 @@ fn check_calls(world: World) {
 
     if call.stranding() is some(transfer) { expect last_talk < transfer.handoff.at }
 
-    // A consultation falls in a wait, and all through it the parties were together, or one rang.
-    // Nothing is listed twice.
+    // A consultation falls in a wait, unless it's the caller's by their transfer. All through it
+    // the parties were together, or one rang. Nothing is listed twice.
+    own = briefings_in(world).filter(given => given.caller == caller)
     var listed = List<Text>()
     for made in call.consultations {
       for second in made.span.start..made.span.end {
         expect not heard[second].starts_with("talk")
+          or own.any(
+            given => second < given.until
+              and if made.did_speak {
+                given.has(number(board, made.by), second)
+              } else {
+                made.colleagues.any(
+                  id => given.rung.has(number(board, id))
+                    and world.is_ringing(number(board, id), second)
+                )
+              }
+          )
         company = world.company(number(board, made.by), second)
         expect not made.did_speak or made.colleagues.all(id => company.has(number(board, id)))
         expect made.did_speak

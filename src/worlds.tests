@@ -363,7 +363,7 @@ pub fn World.first_rung(self, leg: Int) -> Int {
 }
 
 // Whether a leg had been rung by that second, and it or one of its forwards had ringing left to do.
-fn World.is_being_tried(self, first: Int, second: Int) -> Bool {
+pub fn World.is_being_tried(self, first: Int, second: Int) -> Bool {
   @lines[first].began <= second
     and @legs().any(
       leg => @first_rung(leg) == first and (@is_ringing(leg, second) or @lines[leg].began > second)

@@ -1,0 +1,309 @@
+// Works out a second at a time which caller each private talk belongs to, as README.md describes
+// it, and checks where the program shows it. The model calls none of the program's code.
+import ./calls { Call }
+import ./handoffs { expected_handoffs }
+import ./legs { LegId }
+import ./scripts { log_of }
+import ./switchboard { Switchboard }
+import ./worlds { Plan, World, busy_worlds, consulting_worlds, played }
+
+// A caller's `nth` transfer. `made_at` is the time of any row, and `at` is when it took effect.
+data Sending { caller: Int, nth: Int, by: Int, made_at: Int, at: Int, target: Text?, row: Int }
+
+// A private talk, from `start` up to `end`, that belongs to a caller by their `nth` transfer.
+pub data Given {
+  caller: Int,
+  nth: Int,
+  phone: Text,
+  picked_up: Int,
+  until: Int,
+  start: Int,
+  end: Int,
+  parties: List<Int>,
+  rung: List<Int>,         // by the sender, on the way to it
+  called_back: List<Int>,  // its legs that a colleague rang
+}
+
+pub fn Given.has(self, leg: Int, second: Int) -> Bool {
+  @parties.has(leg) and @start <= second < @end
+}
+
+fn sendings(world: World) -> List<Sending> {
+  var all = List<Sending>()
+  for caller in 0..2 {
+    for nth, handoff in expected_handoffs(world, caller) {
+      all.push(Sending {
+        caller,
+        nth,
+        by: handoff.senders[0],
+        made_at: handoff.row?.at else handoff.at,
+        at: handoff.at,
+        target: handoff.row?.target,
+        row: world.transfers.find_where(row => handoff.row == row) else world.transfers.size,
+      })
+    }
+  }
+
+  all.sorted_by(sent => (sent.made_at, sent.by, sent.row))
+}
+
+fn phones_of(world: World, chosen: [Int]) -> List<Text> {
+  chosen.map(leg => world.lines[leg].phone)
+}
+
+// Returns everyone in the private talk that a leg is in, or nobody if it's in none.
+fn parties_at(world: World, leg: Int, second: Int) -> List<Int> {
+  parties = (world.company(leg, second) + [leg]).sorted()
+  if parties[0] >= 2 and Set.of(phones_of(world, parties)).size > 1 { parties } else { [] }
+}
+
+fn is_with(world: World, caller: Int, phone: Str, second: Int) -> Bool {
+  world.company(caller, second).any(leg => world.lines[leg].phone == phone)
+}
+
+fn was_in(world: World, leg: Int, room: Str, second: Int) -> Bool {
+  world.room_at(leg, second) == room
+    or world.holds.any(hold => hold.at == second and hold.leg == leg and hold.room == room)
+}
+
+fn picks_up(world: World, leg: Int, caller: Int, second: Int) -> Bool {
+  is_rung_for_them = world.lines[world.first_rung(leg)].rung_for == caller
+    or world.ringing_for(caller, second - 1).has(leg)
+  (is_rung_for_them and world.lines[leg].picked_up == second)
+    or ["x", "y", "z"].any(room => [leg, caller].all(either => was_in(world, either, room, second)))
+}
+
+fn pickup(world: World, phone: Str, caller: Int) -> Int? {
+  for second in 0..world.length(caller) {
+    if world.lines_of(phone).any(leg => picks_up(world, leg, caller, second)) { return second }
+  }
+
+  none
+}
+
+fn next_company(world: World, sent: Sending) -> List<Int> {
+  for second in sent.at..world.length(sent.caller) {
+    company = world.company(sent.caller, second)
+    if not company.is_empty() { return company }
+  }
+
+  []
+}
+
+// Returns the leg, those that forwarded to it, and the unanswered ones in its spell of ringing.
+fn spell_of(world: World, leg: Int) -> List<Int> {
+  first = world.first_rung(leg)
+  var chain = [leg].map(same => same)
+  while chain[0] != first {
+    chain.insert(0, world.lines[chain[0]].rung_for else panic("forwarded"))
+  }
+
+  line = world.lines[first].rung_for
+  from_line = world.legs().filter(other => world.lines[world.first_rung(other)].rung_for == line)
+  var start = world.lines[first].began
+  end = max(start + 1, world.lines[leg].picked_up else panic("they spoke"))
+  while from_line.any(other => world.is_being_tried(world.first_rung(other), start - 1)) {
+    start -= 1
+  }
+
+  from_line.filter(
+    other => chain.has(other)
+      or (start <= world.lines[world.first_rung(other)].began < end
+        and world.lines[other].picked_up is none)
+  )
+}
+
+// Returns the talk as that transfer's, if the rule's three conditions hold.
+fn as_given(world: World, sent: Sending, parties: [Int], start: Int, end: Int) -> Given? {
+  phone = world.lines[sent.by].phone
+  picked_up = try pickup(world, phone, sent.caller)
+  if picked_up >= start { return none }
+
+  for second in end..sent.made_at {
+    if is_with(world, 1 - sent.caller, phone, second) { return none }
+  }
+
+  colleagues = parties.filter(leg => world.lines[leg].phone != phone)
+  reached = phones_of(world, next_company(world, sent))
+  if not phones_of(world, colleagues).any(other => sent.target == other or reached.has(other)) {
+    return none
+  }
+
+  var rung = List<Int>(), called_back = List<Int>()
+  for leg in parties {
+    line = world.lines[world.first_rung(leg)].rung_for else continue
+    if List.filled_by(start, second => world.company(leg, second)).any(met => not met.is_empty()) {
+      continue
+    }
+
+    if world.lines[line].phone == phone {
+      rung += spell_of(world, leg)
+    } else if phones_of(world, colleagues).has(world.lines[line].phone) {
+      called_back.push(leg)
+    }
+  }
+
+  Given {
+    caller: sent.caller,
+    nth: sent.nth,
+    phone,
+    picked_up,
+    until: sent.made_at,
+    start,
+    end,
+    parties,
+    rung,
+    called_back,
+  }
+}
+
+// Returns the talks that the rule gives to a caller. The first transfer to meet it takes a talk, or
+// a ring.
+pub fn briefings_in(world: World) -> List<Given> {
+  all = sendings(world)
+  var found = List<Given>()
+  for at, sent in all {
+    phone = world.lines[sent.by].phone
+    since = all[..at].last_where(other => world.lines[other.by].phone == phone)?.made_at else 0
+    for start in since..sent.made_at {
+      for line in world.lines_of(phone) {
+        parties = parties_at(world, line, start)
+        if parties.is_empty() or parties == parties_at(world, line, start - 1) { continue }
+        var end = start
+        while parties_at(world, line, end) == parties { end += 1 }
+
+        var given = as_given(world, sent, parties, start, end) else continue
+        others = found.filter(other => other.caller != sent.caller)
+        if others.any(other => other.has(line, start)) { continue }
+        taken = others.flat_map(other => other.rung + other.called_back)
+        given.rung.retain(leg => not taken.has(leg))
+        given.called_back.retain(leg => not taken.has(leg))
+        found.push(given)
+      }
+    }
+  }
+
+  found
+}
+
+fn numbers(board: Switchboard, ids: [LegId]) -> List<Int> {
+  ids.map(id => board.leg(id).name.to_int() else panic("legs are numbered"))
+}
+
+// Whether the call shows the talk that a leg was in at that second.
+fn shows_talk(world: World, board: Switchboard, call: Call, leg: Int, second: Int) -> Bool {
+  call.consultations.any(
+    made => made.did_speak
+      and made.span.has(second)
+      and parties_at(world, leg, second).has(numbers(board, [made.by])[0])
+  )
+}
+
+fn shows_ring(board: Switchboard, call: Call, leg: Int, second: Int) -> Bool {
+  call.consultations.any(
+    made => not made.did_speak
+      and made.span.has(second)
+      and numbers(board, made.colleagues).has(leg)
+  )
+}
+
+// A talk that's given to a caller is shown in that call alone, and named in that transfer.
+fn check_given(world: World, board: Switchboard, all: [Call], given: Given) {
+  log = world.script
+  (own, other) = (all[given.caller], all[1 - given.caller])
+  named = phones_of(world, numbers(board, own.transfers[given.nth].consulted))
+  for phone in phones_of(world, given.parties) {
+    expect (named.has(phone), log) == (phone != given.phone, log)
+  }
+
+  party = given.parties[0]
+  seconds = List.filled_by(world.past.size, second => second)
+  expect seconds.any(
+    second => given.has(party, second) and shows_talk(world, board, own, party, second)
+  )
+  for second in seconds {
+    is_due = given.picked_up <= second < given.until
+      and not is_with(world, given.caller, given.phone, second)
+    if given.has(party, second) {
+      expect (shows_talk(world, board, own, party, second) or not is_due, log) == (true, log)
+      expect (shows_talk(world, board, other, party, second), log) == (false, log)
+    }
+
+    for leg in given.rung.filter(leg => world.is_ringing(leg, second)) {
+      expect (shows_ring(board, own, leg, second) or not is_due, log) == (true, log)
+    }
+
+    for leg in given.rung + given.called_back {
+      expect (shows_ring(board, other, leg, second), log) == (false, log)
+    }
+  }
+}
+
+// Whatever else a phone does with colleagues while it has a caller waiting is shown in that call.
+fn check_waits(world: World, board: Switchboard, call: Call, caller: Int, others: [Given]) {
+  log = world.script
+  taken = others.flat_map(given => given.rung + given.called_back)
+  for second in 0..world.length(caller) {
+    if not world.company(caller, second).is_empty() { continue }
+    for line in world.phones_with(caller, second).flat_map(phone => world.lines_of(phone)) {
+      if not parties_at(world, line, second).is_empty()
+          and not others.any(given => given.has(line, second)) {
+        expect (shows_talk(world, board, call, line, second), log) == (true, log)
+      }
+
+      for leg in world.legs().filter(leg => world.lines[world.first_rung(leg)].rung_for == line) {
+        if world.line_at(line, second) is not none
+            and world.is_ringing(leg, second)
+            and not taken.has(leg) {
+          expect (shows_ring(board, call, leg, second), log) == (true, log)
+        }
+      }
+    }
+  }
+}
+
+// A transfer names those whom its sender is shown speaking with since the last one, and those that
+// the rule gives it, and nobody else.
+fn check_names(world: World, board: Switchboard, call: Call, own: [Given]) {
+  var since = 0
+  for nth, transfer in call.transfers {
+    sender = board.leg(transfer.handoff.by).phone
+    shown = call.consultations
+      .filter(made => made.did_speak and since <= made.span.start < transfer.handoff.at)
+      .map(made => numbers(board, [made.by] + made.colleagues))
+    expected = (shown + own.filter(given => given.nth == nth).map(given => given.parties))
+      .map(parties => phones_of(world, parties))
+      .filter(phones => phones.has(sender))
+      .flat_map(phones => phones.filter(phone => phone != sender))
+    named = phones_of(world, numbers(board, transfer.consulted))
+    expect (Set.of(named), world.script) == (Set.of(expected), world.script)
+    since = transfer.handoff.at
+  }
+}
+
+// Returns the talks that were given to a caller.
+fn check_owners(world: World) -> List<Given> {
+  board = Switchboard(legs.read(log_of(world.script)))
+  all = calls.follow(board)
+  briefings = briefings_in(world)
+  for given in briefings { check_given(world, board, all, given) }
+  for caller, call in all {
+    check_waits(world, board, call, caller, briefings.filter(given => given.caller != caller))
+    check_names(world, board, call, briefings.filter(given => given.caller == caller))
+  }
+
+  briefings
+}
+
+test "each consultation is shown to the caller that the model gives it to" (plan: Plan) {
+  _ = check_owners(played(plan))
+}
+
+test "so are those of busy logs, which have many" {
+  set_time_limit(120s)
+  given = (busy_worlds(1000) + consulting_worlds(3000)).flat_map(world => check_owners(world))
+  expect given.size > 300
+  expect given.any(talk => talk.end > talk.until)
+  expect given.any(talk => talk.rung.size > 1)
+  expect given.any(talk => not talk.called_back.is_empty())
+}
