@@ -13,10 +13,12 @@ pub data Call {
   timeline: Timeline,
   is_over: Bool,  // false if the log has no hangup for the caller
   rings: List<Timed<LegId>>,
-  consultations: List<Consultation>,
   transfers: List<Transfer>,
-  legs: List<LegId>,    // every leg that took part, in the order in which they began
-  doubts: List<LegId>,  // legs that it counts on, but that may have gone already
+
+  // The staff's side, which is added once every caller's is known.
+  consultations: List<Consultation> = [],
+  legs: List<LegId> = [],    // every leg that took part, in the order in which they began
+  doubts: List<LegId> = [],  // legs that it counts on, but that may have gone already
 }
 
 pub fn Call.outcome(self) -> Outcome {
@@ -109,19 +111,13 @@ spec fn is_no_stranding_made_up(records: Records, call: Call) -> Bool {
 
 // Returns the caller, those who talked with them, about them or handed them on, and every leg that
 // was rung on their account, with the line that it was rung from.
-fn members(
-  board: Switchboard,
-  caller: LegId,
-  scene: Scene,
-  asides: Asides,
-  handoffs: [Handoff],
-) -> List<LegId> {
-  var found = [caller] + asides.speakers + handoffs.map(handoff => handoff.by)
-  var rung = board.rung_for(caller) + scene.rings.map(ring => ring.value) + asides.rung
-  for visit in scene.visits {
-    talker = visit.staff else continue
-    found.push(talker)
-    rung += board.rung_by(board.leg(talker).phone, visit.span)
+fn members(board: Switchboard, call: Call, asides: Asides) -> List<LegId> {
+  var found = [call.caller] + asides.speakers + call.transfers.map(made => made.handoff.by)
+  var rung = board.rung_for(call.caller) + call.rings.map(ring => ring.value) + asides.rung
+  for stretch in call.timeline.stretches {
+    :talk(company) = stretch.activity else continue
+    found += company.staff
+    for talker in company.staff { rung += board.rung_by(board.leg(talker).phone, stretch.span) }
   }
 
   // A phone that was forwarded to is traced back to the line that began the ringing.
@@ -168,9 +164,7 @@ fn follow_caller(board: Switchboard, caller: LegId) -> Call {
   leg = board.leg(caller)
   scene = board.scene(caller, leg.span)
   heard = scene.timeline(leg.span)
-  asides = consultations.find(board, caller, heard)
   handoffs = transfers.handoffs(board, caller, heard, scene.rings)
-  took_part = members(board, caller, scene, asides, handoffs)
 
   // A talk that goes on past a transfer has a last second, and the caller wasn't alone in it.
   prove every stretch in heard.stretches {
@@ -182,11 +176,36 @@ fn follow_caller(board: Switchboard, caller: LegId) -> Call {
     timeline: heard,
     is_over: leg.has_hung_up,
     rings: scene.rings,
-    consultations: asides.consultations,
-    transfers: transfers.judge(board, heard, leg.has_hung_up, handoffs, asides.consultations),
-    doubts: doubts(board, caller, took_part),
-    legs: took_part,
+    transfers: transfers.judge(heard, leg.has_hung_up, handoffs),
   }
+}
+
+// The caller heard the same in every second, and each of their transfers came to the same.
+spec fn is_same_for_caller(one: Call, other: Call) -> Bool {
+  one.caller == other.caller
+    and one.is_over == other.is_over
+    and identical(one.timeline, other.timeline)
+    and one.transfers.size == other.transfers.size
+    and every at, made in one.transfers {
+      identical(made.handoff, other.transfers[at].handoff)
+        and identical(made.fate, other.transfers[at].fate)
+    }
+}
+
+fn Call.add_staff_side(edit self, board: Switchboard) {
+  // Who gets a consultation never changes a caller's seconds, outcome or stranding.
+  claim is_same_for_caller(self, old self)
+
+  asides = consultations.find(board, @caller, @timeline)
+  var since = @timeline.span.start
+  for edit made in @transfers {
+    made.consulted = transfers.consulted_before(board, asides.consultations, since, made.handoff)
+    since = made.handoff.at
+  }
+
+  @legs = members(board, self, asides)
+  @doubts = doubts(board, @caller, @legs)
+  @consultations = asides.consultations
 }
 
 // Returns the calls in the order in which they began.
@@ -213,5 +232,6 @@ pub fn follow(board: Switchboard) -> List<Call> {
     if leg.is_caller() { calls.push(follow_caller(board, id)) }
   }
 
+  for edit call in calls { call.add_staff_side(board) }
   calls
 }

@@ -15,7 +15,7 @@ pub type Fate =
   | stranded
   | undecided  // still waiting when the log ends
 
-pub data Transfer { handoff: Handoff, consulted: List<LegId>, fate: Fate }
+pub data Transfer { handoff: Handoff, fate: Fate, consulted: List<LegId> = [] }
 
 pub spec fn talks_after(heard: Timeline, second: Int) -> Bool {
   any stretch in heard.stretches { stretch.activity is :talk(_) and stretch.span.end > second }
@@ -34,7 +34,7 @@ fn fate_of(heard: Timeline, is_over: Bool, at: Second, next: Second?) -> Fate {
 }
 
 // Returns those that the sender's phone spoke with in private, from `since` until the handoff.
-fn consulted_before(
+pub fn consulted_before(
   board: Switchboard,
   asides: [Consultation],
   since: Second,
@@ -183,13 +183,7 @@ pub fn handoffs(
   (logged + unlogged).sorted_by(handoff => handoff.at)
 }
 
-pub fn judge(
-  board: Switchboard,
-  heard: Timeline,
-  is_over: Bool,
-  made: [Handoff],
-  asides: [Consultation],
-) -> List<Transfer> {
+pub fn judge(heard: Timeline, is_over: Bool, made: [Handoff]) -> List<Transfer> {
   claim result.size == made.size and every at, transfer in result { transfer.handoff == made[at] }
 
   // A caller who never talks again after their last transfer is stranded, and nobody else is.
@@ -200,10 +194,8 @@ pub fn judge(
 
   var transfers = List<Transfer>()
   for at, handoff in made {
-    since = if at == 0 { heard.span.start } else { made[at - 1].at }
     transfers.push(Transfer {
       handoff,
-      consulted: consulted_before(board, asides, since, handoff),
       fate: fate_of(heard, is_over, handoff.at, made.get(at + 1)?.at),
     })
   }
