@@ -1,4 +1,5 @@
 // Joins legs into calls: one for each caller, however many phones took part.
+import ./briefings { Briefings }
 import ./consultations { Asides, Consultation }
 import ./legs { Leg, LegId, Records }
 import ./spans { Timed }
@@ -192,15 +193,26 @@ spec fn is_same_for_caller(one: Call, other: Call) -> Bool {
     }
 }
 
-fn Call.add_staff_side(edit self, board: Switchboard) {
+fn Call.add_staff_side(edit self, board: Switchboard, given: Briefings) {
   // Who gets a consultation never changes a caller's seconds, outcome or stranding.
   claim is_same_for_caller(self, old self)
 
-  asides = consultations.find(board, @caller, @timeline)
+  var asides = consultations.find(board, @caller, @timeline)
+  for briefing in given.of(@caller) {
+    asides.speakers += [briefing.talk.by] + briefing.talk.colleagues
+    asides.rung += briefing.rung
+    for part in briefing.shown { asides.add(part) }
+  }
+
   var since = @timeline.span.start
   for edit made in @transfers {
     made.consulted = transfers.consulted_before(board, asides.consultations, since, made.handoff)
     since = made.handoff.at
+  }
+
+  // A briefing is named even if someone else transferred the caller since it began.
+  for briefing in given.of(@caller) {
+    @transfers[briefing.transfer].consulted += briefing.talk.colleagues
   }
 
   @legs = members(board, self, asides)
@@ -232,6 +244,7 @@ pub fn follow(board: Switchboard) -> List<Call> {
     if leg.is_caller() { calls.push(follow_caller(board, id)) }
   }
 
-  for edit call in calls { call.add_staff_side(board) }
+  given = briefings.find(board, calls)
+  for edit call in calls { call.add_staff_side(board, given) }
   calls
 }

@@ -2,7 +2,7 @@
 import ./legs { LegId }
 import ./spans { Second, Span, Timed }
 import ./switchboard { Switchboard }
-import ./timeline { Timeline }
+import ./timeline { Stretch, Timeline }
 
 pub data Consultation {
   span: Span,
@@ -19,6 +19,38 @@ pub data Asides {
   speakers: List<LegId> = [],
 }
 
+// Whether the two are, for some second, the same talk or the same line's ringing.
+fn Consultation.meets(self, other: Consultation) -> Bool {
+  @did_speak == other.did_speak and @first_party == other.first_party and @span.overlaps(other.span)
+}
+
+// Lists a consultation, as one with any parts of it that are listed already.
+pub fn Asides.add(edit self, take made: Consultation) {
+  at = @consultations.find_where(listed => listed.meets(made)) else {
+    @consultations.insert(
+      @consultations.partition_point(listed => listed.span.start <= made.span.start),
+      made,
+    )
+    return
+  }
+
+  var whole = @consultations[at]
+  for part in @consultations.filter(listed => listed.meets(made)) + [made] {
+    whole.span = Span {
+      start: min(whole.span.start, part.span.start),
+      end: max(whole.span.end, part.span.end),
+    }
+
+    if not whole.did_speak {
+      for id in part.colleagues { whole.colleagues.push_unique(id) }
+    }
+  }
+
+  @consultations.retain(listed => not listed.meets(made))
+  @consultations.insert(at, whole)
+  @consultations.sort_by(listed => listed.span.start)
+}
+
 // One of a phone's legs, during a caller's wait.
 data Line { id: LegId, heard: Timeline, rings: List<Timed<LegId>> }
 
@@ -28,20 +60,41 @@ fn Line.first_talk_with_caller(self) -> Second? {
   )?.span.start
 }
 
-// Returns each unbroken spell of ringing, with the phones that rang in it.
-fn spells(rings: [Timed<LegId>]) -> List<Timed<List<LegId>>> {
-  var found = List<Timed<List<LegId>>>()
+// Returns each unbroken spell of a line's ringing, with the phones that rang in it.
+pub fn ringing_from(line: LegId, rings: [Timed<LegId>]) -> List<Consultation> {
+  var found = List<Consultation>()
   in_order = rings.sorted_by(ring => ring.span.start)
   for ring in in_order {
     if edit found.last() is some(last) and ring.span.start <= last.span.end {
       last.span.end = max(last.span.end, ring.span.end)
-      last.value.push(ring.value)
+      last.colleagues.push(ring.value)
     } else {
-      found.push(Timed { span: ring.span, value: [ring.value] })
+      found.push(Consultation {
+        span: ring.span,
+        by: line,
+        colleagues: [ring.value],
+        did_speak: false,
+        first_party: line,
+      })
     }
   }
 
   found
+}
+
+// Returns a stretch of a line's time as a consultation, if it's with another phone and no caller.
+pub fn private_talk(board: Switchboard, line: LegId, stretch: Stretch) -> Consultation? {
+  :talk(company) = stretch.activity else return none
+  colleagues = company.staff.filter(id => board.leg(id).phone != board.leg(line).phone)
+  if company.has_other_callers or colleagues.is_empty() { return none }
+
+  Consultation {
+    span: stretch.span,
+    by: line,
+    colleagues,
+    did_speak: true,
+    first_party: min(line, company.staff[0]),
+  }
 }
 
 // Returns what `phone` did with colleagues in `span`. Once it talks with another caller, whatever
@@ -56,29 +109,16 @@ fn made_by(board: Switchboard, phone: Str, span: Span) -> Asides {
   var found = Asides { rung: board.rung_by(phone, Span { start: span.start, end: moved_on }) }
   for line in lines {
     rings = line.rings.filter(ring => max(ring.span.start, span.start) < moved_on)
-    for spell in spells(rings) {
-      found.rung += spell.value
-      found.consultations.push(Consultation {
-        span: spell.span.within(span),
-        by: line.id,
-        colleagues: spell.value,
-        did_speak: false,
-        first_party: line.id,
-      })
+    for spell in ringing_from(line.id, rings) {
+      found.rung += spell.colleagues
+      found.consultations.push(Consultation { ..spell, span: spell.span.within(span) })
     }
 
     for stretch in line.heard.stretches {
-      :talk(company) = stretch.activity else continue
-      colleagues = company.staff.filter(id => board.leg(id).phone != phone)
-      if stretch.span.start < moved_on and not colleagues.is_empty() {
-        found.speakers += [line.id] + colleagues
-        found.consultations.push(Consultation {
-          span: stretch.span,
-          by: line.id,
-          colleagues,
-          did_speak: true,
-          first_party: min(line.id, company.staff[0]),
-        })
+      talk = private_talk(board, line.id, stretch) else continue
+      if talk.span.start < moved_on {
+        found.speakers += [line.id] + talk.colleagues
+        found.consultations.push(talk)
       }
     }
   }

@@ -37,10 +37,11 @@ pub type Leg {
   pub readonly written_start: Text,
   pub readonly span: Span,  // Without a hangup, this ends as `longest_quiet` says.
   pub readonly has_hung_up: Bool,
-  pub readonly last_seen: Second,   // the time of its last row
+  pub readonly last_seen: Second,  // the time of its last row
   pub readonly picked_up: Second?,  // when it was first answered or put in a place
-  first_joined: Second?,            // when it first joined a conversation, however briefly
-  pub readonly stays: List<Stay>,   // in order, and never empty of time
+  first_joined: Second?,  // when it first joined a conversation, however briefly
+  pub readonly stays: List<Stay>,  // in order, and never empty of time
+  held_from: List<Stay>,  // each second in which it was put on hold from a conversation, in order
   pub readonly transfers: List<TransferRow>,
 }
   claim are_apart(@stays)
@@ -65,6 +66,20 @@ pub fn Leg.stays_during(self, span: Span) -> List<Stay> {
   rest[..rest.partition_point(stay => stay.span.start < span.end)].filter(
     stay => stay.span.overlaps(span)
   )
+}
+
+// Returns the leg's stays in conversations during `span`. They include the second in which it was
+// put on hold from one, even if it had only just joined.
+pub fn Leg.conversations_during(self, span: Span) -> List<Stay> {
+  rest = @held_from[@held_from.partition_point(held => held.span.start < span.start)..]
+  @stays_during(span).filter(stay => stay.place is :conversation(_))
+    + rest[..rest.partition_point(held => held.span.start < span.end)]
+}
+
+// Returns the transfers that the leg made in one second, in the order of their rows.
+pub fn Leg.transfers_at(self, second: Second) -> [TransferRow] {
+  rest = @transfers[@transfers.partition_point(row => row.at < second)..]
+  rest[..rest.partition_point(row => row.at == second)]
 }
 
 // Whether the leg was taken to have ended because the log went on for so long without it.
@@ -114,6 +129,7 @@ type Walk {
   place: Place? = none,  // where the leg is, or where it goes back to after a hold
   is_held: Bool = false,
   stays: List<Stay> = [],
+  held_from: List<Stay> = [],
   leaves_due: Map<Text, Second> = Map(),  // by name, when it went from a place to its namesake
 }
   claim are_apart(@stays) and every stay in @stays { stay.span.end <= @since }
@@ -148,6 +164,14 @@ fn Walk.leave(edit self, name: Str) {
   if name.is_empty() or (is_here and not is_late) { @place = none }
 }
 
+fn Walk.hold(edit self) {
+  if not @is_held and @place is some(place) and place is :conversation(_) {
+    @held_from.push(Stay { span: Span { start: @since, end: @since + 1 }, place })
+  }
+
+  @is_held = true
+}
+
 fn Walk.apply(edit self, row: Row) {
   @advance_to(second_of(row))
   match row.event {
@@ -157,7 +181,7 @@ fn Walk.apply(edit self, row: Row) {
     :voicemail => @enter(:voicemail(row.name))
     :leave => @leave(row.name)
     :transfer => @place = none
-    :hold => @is_held = true
+    :hold => @hold()
     :resume => @is_held = false
     :incoming | :dial | :ring | :answer | :hangup => {}
   }
@@ -246,6 +270,7 @@ fn build_leg(id: LegId, rows: [Row], ids: Map<Text, LegId>, log_end: Second) -> 
     picked_up: rows.first_where(row => shows_pickup(row.event)).map(row => second_of(row)),
     first_joined: rows.first_where(row => row.event is :join).map(row => second_of(row)),
     stays: take walk.stays,
+    held_from: take walk.held_from,
     transfers: rows.filter(row => row.event is :transfer).map(row => TransferRow {
       at: second_of(row),
       by: id,

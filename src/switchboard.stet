@@ -2,7 +2,7 @@
 part visits
 
 import ./legs { Leg, LegId, Records, Stay, TransferRow }
-import ./spans { Index, Span, Timed }
+import ./spans { Index, Second, Span, Timed }
 import ./timeline { Scene, Visit }
 
 pub type Switchboard {
@@ -145,6 +145,82 @@ pub fn Switchboard.legs_of(self, phone: Str, span: Span) -> List<LegId> {
   look_up(@lines, phone, span).map(line => line.value)
 }
 
+// Returns those, and the legs that hung up in its first second or that took no time.
+fn Switchboard.legs_touching(self, phone: Str, span: Span) -> List<LegId> {
+  lines = @lines.get(phone) else return []
+  older = lines.during(Span { start: span.start - 1, end: span.start })
+  (older + lines.starting_in(span)).map(line => line.value)
+}
+
+// Returns the seconds at which a phone came to be in a conversation with a caller, even if either
+// was put on hold at once.
+pub fn Switchboard.meetings(self, caller: LegId, phone: Str) -> List<Second> {
+  @leg(caller)
+    .conversations_during(@leg(caller).span)
+    .flat_map(
+      own => @legs_touching(phone, own.span)
+        .flat_map(line => @leg(line).conversations_during(own.span))
+        .filter(stay => stay.place == own.place)
+        .map(stay => max(stay.span.start, own.span.start))
+    )
+}
+
+// Returns when a phone last stopped talking with a caller other than this one, during `span`.
+pub fn Switchboard.last_with_other_caller(self, phone: Str, caller: LegId, span: Span) -> Second? {
+  var ends = List<Second>()
+  for stay in @legs_of(phone, span).flat_map(line => @leg(line).stays_during(span)) {
+    :conversation(name) = stay.place else continue
+    shared = stay.span.within(span)
+    for visitor in @visitors_of(name, shared) {
+      if visitor.value != caller and @leg(visitor.value).is_caller() {
+        ends.push(min(visitor.span.end, shared.end))
+      }
+    }
+  }
+
+  ends.max()
+}
+
+// Returns the ringing that led to a leg's talk at the end of `before`, and the line that began it.
+// That's the leg's own ringing, that of those who forwarded to it, and that of the unanswered
+// phones in the same unbroken spell. There's none if it was picked up earlier, or has had a talk
+// since.
+pub fn Switchboard.ringing_behind(self, id: LegId, before: Span) -> (LegId, List<Timed<LegId>>)? {
+  picked_up = try @leg(id).picked_up
+  if picked_up < before.start or not @scene(id, before).visits.is_empty() { return none }
+
+  var chain = Set<LegId>(), first = id
+  :rung(waiter) = @leg(id).origin else return none
+  var line = waiter
+  chain.add(id)
+  while @leg(line).forwards_at(@leg(first).span.start) {
+    // Legs that only ring for each other have no line behind them.
+    if chain.has(line) { return none }
+    chain.add(line)
+    first = line
+    :rung(next) = @leg(first).origin else panic("only a rung leg forwards")
+    line = next
+  }
+
+  placed = @rings.get(line) else panic("the line rang the first leg")
+  var spell = Span {
+    start: @leg(first).span.start,
+    end: max(@leg(first).span.start + 1, picked_up),
+  }
+
+  while placed.during(Span { start: spell.start - 1, end: spell.start })
+        .first_where(ring => ring.span.start >= before.start)
+      is some(earlier) {
+    spell.start = earlier.span.start
+  }
+
+  rings = @with_forwards(placed.starting_in(spell).map(ring => ring.value))
+    .filter(rung => chain.has(rung) or @leg(rung).picked_up is none)
+    .sorted()
+    .map(rung => Timed { span: ringing(@leg(rung)), value: rung })
+  (line, rings)
+}
+
 // Returns the transfers that moved this leg, in order of time.
 pub fn Switchboard.transfers_of(self, id: LegId) -> [TransferRow] {
   claim every row in result { row.moved == id and @records.has_transfer(row) }
@@ -160,13 +236,9 @@ const early_hangup_seconds = 2
 
 // Someone who transfers a caller while their consultation is still ringing passes that ringing on.
 fn Switchboard.inherited_rings(self, row: TransferRow) -> List<Timed<LegId>> {
-  lines = @lines.get(@leg(row.by).phone) else return []
-  since = row.at - early_hangup_seconds
-
-  // Newer lines are found by their start, since one may ring and hang up within a second.
-  older = lines.during(Span { start: since - 1, end: since })
-  (older + lines.starting_in(Span { start: since, end: row.at + 1 }))
-    .flat_map(line => @tried_for(line.value, Span { start: row.at, end: row.at + 1 }))
+  recently = Span { start: row.at - early_hangup_seconds, end: row.at + 1 }
+  @legs_touching(@leg(row.by).phone, recently)
+    .flat_map(line => @tried_for(line, Span { start: row.at, end: row.at + 1 }))
     .filter(ring => ring.span.end > row.at)
     .map(ring => Timed {
       span: Span { start: max(ring.span.start, row.at), end: ring.span.end },

@@ -7,7 +7,12 @@ import ./timeline { Company, Stretch, Timeline, Wait }
 
 // Someone let go of the caller, for another to take over. `target` is none if the log has no
 // transfer for it.
-pub data Handoff { at: Second, by: LegId, target: Text? }
+pub data Handoff {
+  at: Second,       // when it took effect
+  made_at: Second,  // the time of its row, which may be a little earlier, or else `at`
+  by: LegId,
+  target: Text?,
+}
 
 pub type Fate =
   | reached(at: Second, company: Company)
@@ -100,7 +105,8 @@ fn unlogged_handoff(
   at = let_go_at(wait, rings, board.leg(by).span.end)
   if at is none and not is_change_of_hands(board, wait.staff, try wait.next_talk) { return none }
 
-  Handoff { at: at else wait.span.end, by, target: none }
+  made_at = at else wait.span.end
+  Handoff { at: made_at, made_at, by, target: none }
 }
 
 // A system takes a moment to clear a sender's other line, and the caller may be put with it
@@ -177,7 +183,13 @@ pub fn handoffs(
 
   logged = board.transfers_of(caller)
     .filter(row => heard.span.start <= row.at <= heard.span.end)
-    .map(row => Handoff { at: effective_at(board, heard, row), by: row.by, target: row.target })
+    .map(row => Handoff {
+      at: effective_at(board, heard, row),
+      made_at: row.at,
+      by: row.by,
+      target: row.target,
+    })
+
   unlogged =
     heard.waits().filter_map(wait => unlogged_handoff(board, wait, rings, logged, heard.span.end))
   (logged + unlogged).sorted_by(handoff => handoff.at)

@@ -1,0 +1,161 @@
+// Gives a private talk to the caller whom one of its phones goes on to transfer. A log can't say
+// what a talk was about, so this goes by the rule in README.md. Such a talk is a briefing.
+import ./calls { Call }
+import ./consultations { Consultation }
+import ./legs { LegId }
+import ./spans { Second, Span }
+import ./switchboard { Switchboard }
+import ./transfers { Handoff }
+
+pub data Briefing {
+  transfer: Int,  // its place among the caller's transfers
+  talk: Consultation,
+  rung: List<LegId>,          // the legs that the sender rang on the way to it
+  shown: List<Consultation>,  // the talk and that ringing, as the caller's call lists them
+}
+
+pub type Briefings { by_caller: Map<LegId, List<Briefing>> = Map() }
+
+pub fn Briefings.of(self, caller: LegId) -> [Briefing] {
+  if @by_caller.get(caller) is some(found) { found } else { [] }
+}
+
+// Returns when a phone first answered a ring for the caller, or was in a conversation with them.
+fn picked_up_at(board: Switchboard, call: Call, phone: Str) -> Second? {
+  rung = board.with_forwards(board.rung_for(call.caller)) + call.rings.map(ring => ring.value)
+  answered =
+    rung.filter(id => board.leg(id).phone == phone).filter_map(id => board.leg(id).picked_up)
+  (answered + board.meetings(call.caller, phone)).min()
+}
+
+// Returns the private talks that a phone began during `span`, as far as they fall in it.
+fn talks_begun(board: Switchboard, phone: Str, span: Span) -> List<Consultation> {
+  // A second more shows which talks were going on already.
+  wider = Span { start: span.start - 1, end: span.end }
+  board.legs_of(phone, wider)
+    .flat_map(
+      line => board.scene(line, wider)
+        .timeline(wider).stretches
+        .filter_map(stretch => consultations.private_talk(board, line, stretch))
+    )
+    .filter(talk => talk.span.start >= span.start)
+}
+
+// Returns the talks since the sender's last transfer, at `since`, that meet the rule's conditions.
+fn talks_before(
+  board: Switchboard,
+  call: Call,
+  handoff: Handoff,
+  since: Second,
+) -> List<Consultation> {
+  phone = board.leg(handoff.by).phone
+  if since >= handoff.made_at { return [] }
+  span = Span { start: since, end: handoff.made_at }
+
+  reached: List<LegId> = match call.timeline.talk_after(handoff.at)?.activity {
+    some(:talk(company)) => company.staff
+    else => []
+  }
+
+  var talks = talks_begun(board, phone, span).filter(talk => talk.colleagues.any(id => {
+    colleague = board.leg(id).phone
+    handoff.target == colleague or reached.any(other => board.leg(other).phone == colleague)
+  }))
+
+  if not talks.is_empty() and board.last_with_other_caller(phone, call.caller, span) is some(end) {
+    talks.retain(talk => end <= talk.span.end)
+  }
+
+  talks
+}
+
+// Returns the parts of a consultation that the call shows: those in `had`, from pickup to transfer,
+// in which the phone wasn't talking with the caller as well. If there are none, it's shown anyway.
+fn parts_shown(
+  board: Switchboard,
+  call: Call,
+  had: Span,
+  made: Consultation,
+) -> List<Consultation> {
+  phone = board.leg(made.by).phone
+  var parts = List<Span>()
+  for stretch in call.timeline.stretches {
+    if not stretch.span.overlaps(made.span) or not stretch.span.within(made.span).overlaps(had) {
+      continue
+    }
+
+    if stretch.activity is :talk(company)
+        and company.staff.any(id => board.leg(id).phone == phone) {
+      continue
+    }
+
+    part = stretch.span.within(made.span).within(had)
+    if edit parts.last() is some(last) and last.end == part.start {
+      last.end = part.end
+    } else {
+      parts.push(part)
+    }
+  }
+
+  so_far = Span { start: call.timeline.span.start, end: had.end }
+  if parts.is_empty() and made.span.overlaps(so_far) { parts.push(made.span.within(so_far)) }
+  parts.map(span => Consultation { ..made, span })
+}
+
+fn Briefings.give(
+  edit self,
+  board: Switchboard,
+  call: Call,
+  transfer: Int,
+  had: Span,
+  talk: Consultation,
+) {
+  phone = board.leg(talk.by).phone
+  so_far = Span { start: call.timeline.span.start, end: talk.span.start }
+  var rung = List<LegId>(), made = List<Consultation>()
+  for party in [talk.by] + talk.colleagues {
+    (line, rings) = board.ringing_behind(party, so_far) else continue
+    if board.leg(line).is_caller() or board.leg(line).phone != phone { continue }
+
+    rung += rings.map(ring => ring.value)
+    made += consultations.ringing_from(line, rings.filter(ring => ring.span.seconds() > 0))
+  }
+
+  made.push(talk)
+  shown = made.flat_map(whole => parts_shown(board, call, had, whole))
+  @by_caller.get_or_insert(call.caller, []).push(Briefing { transfer, talk, rung, shown })
+}
+
+// Returns the place of each call and of each of its transfers, in the order that they were made.
+fn in_order(board: Switchboard, all: [Call]) -> List<(Int, Int)> {
+  var made = List<(Second, LegId, Int, Int, Int)>()
+  for at, call in all {
+    for nth, transfer in call.transfers {
+      handoff = transfer.handoff
+      rows = board.leg(handoff.by).transfers_at(handoff.made_at)
+      row = rows.find_where(row => row.moved == call.caller) else rows.size
+      made.push((handoff.made_at, handoff.by, row, at, nth))
+    }
+  }
+
+  made.sorted().map(((_, _, _, at, nth)) => (at, nth))
+}
+
+pub fn find(board: Switchboard, all: [Call]) -> Briefings {
+  var found = Briefings {}, last_transfers = Map<Text, Second>()
+  for (at, nth) in in_order(board, all) {
+    call = all[at]
+    handoff = call.transfers[nth].handoff
+    phone = board.leg(handoff.by).phone
+    last: Second? = last_transfers.get(phone)
+    last_transfers[phone] = handoff.made_at
+
+    picked_up = max(picked_up_at(board, call, phone) else continue, call.timeline.span.start)
+    since = if last is some(second) { max(second, picked_up + 1) } else { picked_up + 1 }
+    for talk in talks_before(board, call, handoff, since) {
+      found.give(board, call, nth, Span { start: picked_up, end: handoff.made_at }, talk)
+    }
+  }
+
+  found
+}
