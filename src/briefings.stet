@@ -3,7 +3,7 @@
 import ./calls { Call }
 import ./consultations { Consultation }
 import ./legs { LegId }
-import ./spans { Second, Span }
+import ./spans { Index, Second, Span, Timed }
 import ./switchboard { Switchboard }
 import ./transfers { Handoff }
 
@@ -14,10 +14,25 @@ pub data Briefing {
   shown: List<Consultation>,  // the talk and that ringing, as the caller's call lists them
 }
 
-pub type Briefings { by_caller: Map<LegId, List<Briefing>> = Map() }
+pub type Briefings {
+  by_caller: Map<LegId, List<Briefing>> = Map(),
+  talks: Map<LegId, Index<LegId>> = Map(),  // whose each talk is, by its first party
+  rings: Map<LegId, LegId> = Map(),         // whose each rung leg is
+}
 
 pub fn Briefings.of(self, caller: LegId) -> [Briefing] {
   if @by_caller.get(caller) is some(found) { found } else { [] }
+}
+
+// Whether this is part of a talk that belongs to a different caller.
+pub fn Briefings.is_others_talk(self, caller: LegId, talk: Consultation) -> Bool {
+  @talks.get(talk.first_party) is some(index)
+    and index.during(talk.span).any(owner => owner.value != caller)
+}
+
+// Whether this leg was rung on the way to a talk that belongs to a different caller.
+pub fn Briefings.is_others_ring(self, caller: LegId, rung: LegId) -> Bool {
+  @rings.get(rung) is some(owner) and owner != caller
 }
 
 // Returns when a phone first answered a ring for the caller, or was in a conversation with them.
@@ -39,6 +54,19 @@ fn talks_begun(board: Switchboard, phone: Str, span: Span) -> List<Consultation>
         .filter_map(stretch => consultations.private_talk(board, line, stretch))
     )
     .filter(talk => talk.span.start >= span.start)
+}
+
+// Returns all of a talk's time, since it may go on past the transfer. It looks twice as far each
+// time, as the line may be an agent's that lasts for the whole log.
+fn whole_span(board: Switchboard, talk: Consultation) -> Span {
+  var known = talk.span
+  loop {
+    end = min(known.end + known.seconds(), board.leg(talk.by).span.end)
+    wider = Span { start: known.start, end }
+    found = board.scene(talk.by, wider).timeline(wider).stretches[0].span
+    if found == known { return known }
+    known = found
+  }
 }
 
 // Returns the talks since the sender's last transfer, at `since`, that meet the rule's conditions.
@@ -115,12 +143,20 @@ fn Briefings.give(
   var rung = List<LegId>(), made = List<Consultation>()
   for party in [talk.by] + talk.colleagues {
     (line, rings) = board.ringing_behind(party, so_far) else continue
-    if board.leg(line).is_caller() or board.leg(line).phone != phone { continue }
+    ringer = board.leg(line)
+    if ringer.is_caller() { continue }
 
-    rung += rings.map(ring => ring.value)
-    made += consultations.ringing_from(line, rings.filter(ring => ring.span.seconds() > 0))
+    if ringer.phone == phone {
+      own = rings.filter(ring => not @is_others_ring(call.caller, ring.value))
+      rung += own.map(ring => ring.value)
+      made += consultations.ringing_from(line, own.filter(ring => ring.span.seconds() > 0))
+    } else if talk.colleagues.any(id => board.leg(id).phone == ringer.phone) {
+      // A call from the colleague isn't shown, but nor is it about a caller of theirs.
+      _ = @rings.get_or_insert(party, call.caller)
+    }
   }
 
+  for id in rung { @rings[id] = call.caller }
   made.push(talk)
   shown = made.flat_map(whole => parts_shown(board, call, had, whole))
   @by_caller.get_or_insert(call.caller, []).push(Briefing { transfer, talk, rung, shown })
@@ -143,6 +179,7 @@ fn in_order(board: Switchboard, all: [Call]) -> List<(Int, Int)> {
 
 pub fn find(board: Switchboard, all: [Call]) -> Briefings {
   var found = Briefings {}, last_transfers = Map<Text, Second>()
+  var owners = Map<(LegId, Second), Timed<LegId>>()  // by each talk's first party and start
   for (at, nth) in in_order(board, all) {
     call = all[at]
     handoff = call.transfers[nth].handoff
@@ -153,9 +190,20 @@ pub fn find(board: Switchboard, all: [Call]) -> Briefings {
     picked_up = max(picked_up_at(board, call, phone) else continue, call.timeline.span.start)
     since = if last is some(second) { max(second, picked_up + 1) } else { picked_up + 1 }
     for talk in talks_before(board, call, handoff, since) {
+      // If two of its phones each go on to transfer a caller, the first to do so takes it.
+      owner = owners.get_or_insert_by((talk.first_party, talk.span.start), () => Timed {
+        span: whole_span(board, talk),
+        value: call.caller,
+      })
+
+      if owner.value != call.caller { continue }
+
       found.give(board, call, nth, Span { start: picked_up, end: handoff.made_at }, talk)
     }
   }
 
+  var by_party = Map<LegId, List<Timed<LegId>>>()
+  for (party, _), owner in owners { by_party.get_or_insert(party, []).push(owner) }
+  found.talks = Map.of_pairs(by_party.map((party, talks) => (party, spans.index(talks))))
   found
 }

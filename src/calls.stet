@@ -112,17 +112,23 @@ spec fn is_no_stranding_made_up(records: Records, call: Call) -> Bool {
 
 // Returns the caller, those who talked with them, about them or handed them on, and every leg that
 // was rung on their account, with the line that it was rung from.
-fn members(board: Switchboard, call: Call, asides: Asides) -> List<LegId> {
+fn members(board: Switchboard, given: Briefings, call: Call, asides: Asides) -> List<LegId> {
   var found = [call.caller] + asides.speakers + call.transfers.map(made => made.handoff.by)
-  var rung = board.rung_for(call.caller) + call.rings.map(ring => ring.value) + asides.rung
+  var placed = asides.rung
   for stretch in call.timeline.stretches {
     :talk(company) = stretch.activity else continue
     found += company.staff
-    for talker in company.staff { rung += board.rung_by(board.leg(talker).phone, stretch.span) }
+    for talker in company.staff {
+      placed += board.rung_by(board.leg(talker).phone, stretch.span)
+    }
   }
 
+  // What staff rang may be another caller's, but what rang for this caller is always theirs.
+  rung = board.with_forwards(placed).filter(id => not given.is_others_ring(call.caller, id))
+    + board.with_forwards(board.rung_for(call.caller) + call.rings.map(ring => ring.value))
+
   // A phone that was forwarded to is traced back to the line that began the ringing.
-  var to_trace = board.with_forwards(rung), traced = Set<LegId>()
+  var to_trace = rung, traced = Set<LegId>()
   while to_trace.pop() is some(id) {
     if traced.has(id) { continue }
     traced.add(id)
@@ -197,13 +203,7 @@ fn Call.add_staff_side(edit self, board: Switchboard, given: Briefings) {
   // Who gets a consultation never changes a caller's seconds, outcome or stranding.
   claim is_same_for_caller(self, old self)
 
-  var asides = consultations.find(board, @caller, @timeline)
-  for briefing in given.of(@caller) {
-    asides.speakers += [briefing.talk.by] + briefing.talk.colleagues
-    asides.rung += briefing.rung
-    for part in briefing.shown { asides.add(part) }
-  }
-
+  asides = consultations.find(board, given, @caller, @timeline)
   var since = @timeline.span.start
   for edit made in @transfers {
     made.consulted = transfers.consulted_before(board, asides.consultations, since, made.handoff)
@@ -215,7 +215,7 @@ fn Call.add_staff_side(edit self, board: Switchboard, given: Briefings) {
     @transfers[briefing.transfer].consulted += briefing.talk.colleagues
   }
 
-  @legs = members(board, self, asides)
+  @legs = members(board, given, self, asides)
   @doubts = doubts(board, @caller, @legs)
   @consultations = asides.consultations
 }

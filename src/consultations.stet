@@ -1,4 +1,5 @@
-// Finds what staff did about a caller while that caller couldn't hear them.
+// Finds what staff did about a caller out of that caller's hearing.
+import ./briefings { Briefings }
 import ./legs { LegId }
 import ./spans { Second, Span, Timed }
 import ./switchboard { Switchboard }
@@ -12,7 +13,7 @@ pub data Consultation {
   first_party: LegId,  // the oldest leg in a talk, which is the same from every side, or else `by`
 }
 
-// What staff did in a caller's waits.
+// What staff did about a caller.
 pub data Asides {
   consultations: List<Consultation> = [],
   rung: List<LegId> = [],  // every leg that they rang, even one that was busy
@@ -25,7 +26,7 @@ fn Consultation.meets(self, other: Consultation) -> Bool {
 }
 
 // Lists a consultation, as one with any parts of it that are listed already.
-pub fn Asides.add(edit self, take made: Consultation) {
+fn Asides.add(edit self, take made: Consultation) {
   at = @consultations.find_where(listed => listed.meets(made)) else {
     @consultations.insert(
       @consultations.partition_point(listed => listed.span.start <= made.span.start),
@@ -97,9 +98,9 @@ pub fn private_talk(board: Switchboard, line: LegId, stretch: Stretch) -> Consul
   }
 }
 
-// Returns what `phone` did with colleagues in `span`. Once it talks with another caller, whatever
-// follows is taken to be about that caller.
-fn made_by(board: Switchboard, phone: Str, span: Span) -> Asides {
+// Returns what `phone` did with colleagues in `span`, other than what belongs to another caller's
+// transfer. Once it talks with another caller, whatever follows is taken to be about that caller.
+fn made_by(board: Switchboard, given: Briefings, caller: LegId, phone: Str, span: Span) -> Asides {
   lines = board.legs_of(phone, span).map(id => {
     scene = board.scene(id, span)
     Line { id, heard: scene.timeline(span), rings: scene.rings }
@@ -108,7 +109,10 @@ fn made_by(board: Switchboard, phone: Str, span: Span) -> Asides {
   moved_on = lines.filter_map(line => line.first_talk_with_caller()).min() else span.end
   var found = Asides { rung: board.rung_by(phone, Span { start: span.start, end: moved_on }) }
   for line in lines {
-    rings = line.rings.filter(ring => max(ring.span.start, span.start) < moved_on)
+    rings = line.rings.filter(
+      ring => max(ring.span.start, span.start) < moved_on
+        and not given.is_others_ring(caller, ring.value)
+    )
     for spell in ringing_from(line.id, rings) {
       found.rung += spell.colleagues
       found.consultations.push(Consultation { ..spell, span: spell.span.within(span) })
@@ -116,7 +120,7 @@ fn made_by(board: Switchboard, phone: Str, span: Span) -> Asides {
 
     for stretch in line.heard.stretches {
       talk = private_talk(board, line.id, stretch) else continue
-      if talk.span.start < moved_on {
+      if talk.span.start < moved_on and not given.is_others_talk(caller, talk) {
         found.speakers += [line.id] + talk.colleagues
         found.consultations.push(talk)
       }
@@ -126,8 +130,8 @@ fn made_by(board: Switchboard, phone: Str, span: Span) -> Asides {
   found
 }
 
-// The consultations are in order of their start.
-pub fn find(board: Switchboard, caller: LegId, heard: Timeline) -> Asides {
+// Returns the consultations in a caller's waits, and their briefings, in order of their start.
+pub fn find(board: Switchboard, given: Briefings, caller: LegId, heard: Timeline) -> Asides {
   var found = Asides {}
   for wait in heard.waits() {
     handed_on = board.transfers_of(caller).first_where(row => row.at >= wait.span.start)?.at
@@ -137,7 +141,11 @@ pub fn find(board: Switchboard, caller: LegId, heard: Timeline) -> Asides {
       end = min(min(wait.span.end, board.leg(holder).span.end), handed_on else wait.span.end)
       if end <= wait.span.start { continue }
 
-      own = made_by(board, board.leg(holder).phone, Span { start: wait.span.start, end })
+      own = made_by(board, given, caller, board.leg(holder).phone, Span {
+        start: wait.span.start,
+        end,
+      })
+
       found.rung += own.rung
       found.speakers += own.speakers
 
@@ -153,5 +161,11 @@ pub fn find(board: Switchboard, caller: LegId, heard: Timeline) -> Asides {
   }
 
   found.consultations.sort_by(consultation => consultation.span.start)
+  for briefing in given.of(caller) {
+    found.speakers += [briefing.talk.by] + briefing.talk.colleagues
+    found.rung += briefing.rung
+    for part in briefing.shown { found.add(part) }
+  }
+
   found
 }

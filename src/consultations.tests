@@ -78,3 +78,57 @@ test "the time between ringing one colleague and the next isn't ringing" {
     held + "12 c ring 305 b; 15 c join x; 40 c hangup; 50 d ring 306 b; 54 d hangup; 60 b hangup"
   ) == ["12-15 201 rang 305; 15-40 201 spoke 305; 50-54 201 rang 306"]
 }
+
+// 201 has a on hold, and has spoken with e since.
+const two_held =
+  held + "11 e incoming; 11 f ring 201 e; 12 e join z; 12 f join z; 18 e hold; 60 e hangup\n"
+
+const asks_305 = "20 c dial 201; 20 d ring 305 c; 25 c join y; 25 d join y\n"
+const for_first: List<Text> = ["20-25 201 rang 305; 25-30 201 spoke 305", ""]
+
+test "a talk that goes on past the transfer is still that caller's alone" {
+  expect consultations_in(two_held + asks_305 + "30 b transfer 305 a; 55 c hangup; 55 d hangup")
+    == for_first
+}
+
+test "a handoff with no row takes the talk too, if the caller next talks with that colleague" {
+  expect consultations_in(two_held + asks_305 + "30 b hangup; 30 c hangup; 30 a join y")
+    == for_first
+}
+
+test "only the phone's next transfer can take a talk, and only if it leads to that colleague" {
+  for_second: List<Text> = ["", "20-25 201 rang 305; 25-30 201 spoke 305"]
+  talked = two_held + asks_305 + "30 c hangup; 30 d hangup\n"
+  expect consultations_in(talked + "35 b transfer 400 a") == for_second
+  expect consultations_in(talked + "32 f transfer 400 e; 35 b transfer 305 a") == for_second
+}
+
+test "the colleague's own caller doesn't get the talk, even if they're transferred next" {
+  holding = "1 e incoming; 1 f ring 305 e; 2 e join z; 2 f join z; 18 e hold; 60 e hangup\n"
+  later = each("", "31 f transfer 201 e")
+  expect consultations_in(held + holding + asks_305 + "30 b transfer 305 a; 30 c hangup; {later}")
+    == for_first
+}
+
+test "ringing that began while the phone talked with the caller is shown from the hold" {
+  rest = "15 c join y; 15 d join y; 30 b transfer 305 a; 30 c hangup"
+  expect consultations_in(held + "8 c dial 201; 8 d ring 305 c;" + rest)
+    == ["10-15 201 rang 305; 15-30 201 spoke 305"]
+  expect consultations_in(held + "4 c dial 201; 4 d ring 305 c; 8 d answer;" + rest)
+    == ["4-8 201 rang 305; 15-30 201 spoke 305"]
+}
+
+test "a talk that began by the second of picking up isn't about that caller" {
+  start = each(19, 20, 21)
+  expect consultations_in("""
+    18 a incoming; 18 b ring 201 a; 20 a join x; 20 b join x; 20 a hold; 60 a hangup
+    0 c dial 201; 0 d dial 305; {start} c join y; {start} d join y; 30 b transfer 305 a
+    """)
+    == [if start > 20 { "21-30 201 spoke 305" } else { "" }]
+}
+
+test "legs that only ring for each other have no ringing to show" {
+  expect consultations_in(
+    held + "12 c ring 305 d; 12 d ring 306 c; 15 c join x; 30 b transfer 305 a"
+  ) == ["15-30 201 spoke 305"]
+}

@@ -66,6 +66,28 @@ def one_agent(calls):
     yield calls * 60, "agent", "hangup"
 
 
+def two_at_a_time(pairs):
+    """One leg takes two callers, consults a colleague who's always on, and transfers the first."""
+    yield 0, "agent", "dial", "201"
+    yield 0, "desk", "ring", "305", "agent"
+    yield 1, "desk", "join", "back"
+    for pair in range(pairs):
+        at, first, second = 10 + pair * 60, f"{pair}", f"{pair}.b"
+        for start, caller in (at, first), (at + 10, second):
+            yield start, caller, "incoming", "555-0100"
+            yield start, caller, "join", f"room{caller}"
+            yield start, "agent", "join", f"room{caller}"
+            yield start + 10, caller, "hold"
+        yield at + 20, "agent", "join", "back"
+        yield at + 30, "agent", "transfer", "305", first
+        yield at + 30, "agent", "join", "back"
+        yield at + 40, "agent", "leave"
+        yield at + 50, first, "hangup"
+        yield at + 50, second, "hangup"
+    yield 10 + pairs * 60, "agent", "hangup"
+    yield 10 + pairs * 60, "desk", "hangup"
+
+
 def conference(callers):
     yield 0, "host", "dial", "201"
     yield 0, "host", "join", "hall"
@@ -115,6 +137,9 @@ check("one agent", one_agent(20_000), [
 ])
 check("one agent, for a million rows", one_agent(125_000), [
     "Callers' time: 6,250,000s = ringing 0s + menu 0s + hold 2,500,000s + talk 3,750,000s",
+], timeout=30)
+check("two callers at a time, for a million rows", two_at_a_time(72_000), [
+    "Transfers: 72,000, of which 72,000 stranded the caller",
 ], timeout=30)
 check("a conference", conference(2000), [
     "Callers' time: 7,200,000s = ringing 0s + menu 0s + hold 0s + talk 7,200,000s",
