@@ -144,8 +144,6 @@ fn Briefings.give(
   for party in [talk.by] + talk.colleagues {
     (line, rings) = board.ringing_behind(party, so_far) else continue
     ringer = board.leg(line)
-    if ringer.is_caller() { continue }
-
     if ringer.phone == phone {
       own = rings.filter(ring => not @is_others_ring(call.caller, ring.value))
       rung += own.map(ring => ring.value)

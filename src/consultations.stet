@@ -20,38 +20,6 @@ pub data Asides {
   speakers: List<LegId> = [],
 }
 
-// Whether the two are, for some second, the same talk or the same line's ringing.
-fn Consultation.meets(self, other: Consultation) -> Bool {
-  @did_speak == other.did_speak and @first_party == other.first_party and @span.overlaps(other.span)
-}
-
-// Lists a consultation, as one with any parts of it that are listed already.
-fn Asides.add(edit self, take made: Consultation) {
-  at = @consultations.find_where(listed => listed.meets(made)) else {
-    @consultations.insert(
-      @consultations.partition_point(listed => listed.span.start <= made.span.start),
-      made,
-    )
-    return
-  }
-
-  var whole = @consultations[at]
-  for part in @consultations.filter(listed => listed.meets(made)) + [made] {
-    whole.span = Span {
-      start: min(whole.span.start, part.span.start),
-      end: max(whole.span.end, part.span.end),
-    }
-
-    if not whole.did_speak {
-      for id in part.colleagues { whole.colleagues.push_unique(id) }
-    }
-  }
-
-  @consultations.retain(listed => not listed.meets(made))
-  @consultations.insert(at, whole)
-  @consultations.sort_by(listed => listed.span.start)
-}
-
 // One of a phone's legs, during a caller's wait.
 data Line { id: LegId, heard: Timeline, rings: List<Timed<LegId>> }
 
@@ -130,6 +98,28 @@ fn made_by(board: Switchboard, given: Briefings, caller: LegId, phone: Str, span
   found
 }
 
+// Puts consultations in order of their start, and makes one of any that overlap and are the same
+// talk or the same line's ringing.
+fn merged(take all: List<Consultation>) -> List<Consultation> {
+  var found = List<Consultation>(), latest = Map<(Bool, LegId), Int>()
+  all.sort_by(made => made.span.start)
+  for made in take all {
+    key = (made.did_speak, made.first_party)
+    if latest.get(key) is some(at) and found[at].span.overlaps(made.span) {
+      edit whole = found[at]
+      whole.span.end = max(whole.span.end, made.span.end)
+      if not whole.did_speak {
+        whole.colleagues = Set.of(whole.colleagues + made.colleagues).keys()
+      }
+    } else {
+      latest[key] = found.size
+      found.push(made)
+    }
+  }
+
+  found
+}
+
 // Returns the consultations in a caller's waits, and their briefings, in order of their start.
 pub fn find(board: Switchboard, given: Briefings, caller: LegId, heard: Timeline) -> Asides {
   var found = Asides {}
@@ -160,12 +150,13 @@ pub fn find(board: Switchboard, given: Briefings, caller: LegId, heard: Timeline
     found.consultations += listed.values()
   }
 
-  found.consultations.sort_by(consultation => consultation.span.start)
   for briefing in given.of(caller) {
     found.speakers += [briefing.talk.by] + briefing.talk.colleagues
     found.rung += briefing.rung
-    for part in briefing.shown { found.add(part) }
+    found.consultations += briefing.shown
   }
 
+  // A briefing that falls in a wait has been found both ways.
+  found.consultations = merged(take found.consultations)
   found
 }

@@ -181,44 +181,59 @@ pub fn Switchboard.last_with_other_caller(self, phone: Str, caller: LegId, span:
   ends.max()
 }
 
-// Returns the ringing that led to a leg's talk at the end of `before`, and the line that began it.
-// That's the leg's own ringing, that of those who forwarded to it, and that of the unanswered
-// phones in the same unbroken spell. There's none if it was picked up earlier, or has had a talk
-// since.
+// Whether a leg was with anyone from `start` up to `end`. It looks twice as far each time, so that
+// a leg with many talks is read only as far as its first.
+fn Switchboard.has_talked(self, id: LegId, start: Second, end: Second) -> Bool {
+  var reached = start
+  while reached < end {
+    span = Span { start: reached, end: min(reached + 1 + (reached - start), end) }
+    if not @visits_during(@leg(id).stays_during(span), span, id).is_empty() { return true }
+    reached = span.end
+  }
+
+  false
+}
+
+// Returns the line that began the ringing of a leg, and the legs from that one to this, which each
+// forwarded to the next. There's none for legs that only ring for each other.
+fn Switchboard.chain_to(self, id: LegId) -> (LegId, List<LegId>)? {
+  var chain = Set<LegId>(), rung = id
+  while not chain.has(rung) {
+    chain.add(rung)
+    :rung(waiter) = @leg(rung).origin else return none
+    if not @leg(waiter).forwards_at(@leg(rung).span.start) {
+      return (waiter, chain.keys().reversed())
+    }
+
+    rung = waiter
+  }
+
+  none
+}
+
+// Returns the staff's line and the ringing that led to a leg's talk at the end of `before`: the
+// leg's own, that of those who forwarded to it, and that of the unanswered phones in the same
+// unbroken spell. There's none if it was picked up before that span, or has had a talk since.
 pub fn Switchboard.ringing_behind(self, id: LegId, before: Span) -> (LegId, List<Timed<LegId>>)? {
   picked_up = try @leg(id).picked_up
-  if picked_up < before.start or not @scene(id, before).visits.is_empty() { return none }
+  if picked_up < before.start or @has_talked(id, picked_up, before.end) { return none }
 
-  var chain = Set<LegId>(), first = id
-  :rung(waiter) = @leg(id).origin else return none
-  var line = waiter
-  chain.add(id)
-  while @leg(line).forwards_at(@leg(first).span.start) {
-    // Legs that only ring for each other have no line behind them.
-    if chain.has(line) { return none }
-    chain.add(line)
-    first = line
-    :rung(next) = @leg(first).origin else panic("only a rung leg forwards")
-    line = next
-  }
+  (line, chain) = try @chain_to(id)
+  if @leg(line).is_caller() { return none }
 
-  placed = @rings.get(line) else panic("the line rang the first leg")
-  var spell = Span {
-    start: @leg(first).span.start,
-    end: max(@leg(first).span.start + 1, picked_up),
-  }
-
-  while placed.during(Span { start: spell.start - 1, end: spell.start })
-        .first_where(ring => ring.span.start >= before.start)
-      is some(earlier) {
+  placed = @rings.get(line) else panic("the line rang the chain's first leg")
+  start = @leg(chain[0]).span.start
+  var spell = Span { start, end: max(start + 1, picked_up) }
+  loop {
+    touching = placed.during(Span { start: spell.start - 1, end: spell.start })
+    earlier = touching.first_where(ring => ring.span.start >= before.start) else break
     spell.start = earlier.span.start
   }
 
-  rings = @with_forwards(placed.starting_in(spell).map(ring => ring.value))
-    .filter(rung => chain.has(rung) or @leg(rung).picked_up is none)
-    .sorted()
-    .map(rung => Timed { span: ringing(@leg(rung)), value: rung })
-  (line, rings)
+  unanswered = @with_forwards(placed.starting_in(spell).map(ring => ring.value))
+    .filter(rung => @leg(rung).picked_up is none)
+  all = Set.of(chain + unanswered).keys().sorted()
+  (line, all.map(rung => Timed { span: ringing(@leg(rung)), value: rung }))
 }
 
 // Returns the transfers that moved this leg, in order of time.

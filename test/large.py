@@ -88,6 +88,22 @@ def two_at_a_time(pairs):
     yield 10 + pairs * 60, "desk", "hangup"
 
 
+def many_consultations(talks):
+    """One caller holds through all of them, and is then transferred."""
+    yield 0, "caller", "incoming", "555-0100"
+    yield 0, "agent", "ring", "201", "caller"
+    yield 0, "caller", "join", "front"
+    yield 0, "agent", "join", "front"
+    yield 2, "caller", "hold"
+    for talk in range(talks):
+        yield 10 + talk * 10, f"{talk}", "ring", "305", "agent"
+        yield 12 + talk * 10, f"{talk}", "join", "front"
+        yield 15 + talk * 10, f"{talk}", "hangup"
+    yield 10 + talks * 10, "agent", "transfer", "305", "caller"
+    yield 10 + talks * 10, "agent", "hangup"
+    yield 15 + talks * 10, "caller", "hangup"
+
+
 def conference(callers):
     yield 0, "host", "dial", "201"
     yield 0, "host", "join", "hall"
@@ -140,6 +156,9 @@ check("one agent, for a million rows", one_agent(125_000), [
 ], timeout=30)
 check("two callers at a time, for a million rows", two_at_a_time(72_000), [
     "Transfers: 72,000, of which 72,000 stranded the caller",
+], timeout=30)
+check("many consultations in one call", many_consultations(40_000), [
+    "Transfers: 1, of which 1 stranded the caller",
 ], timeout=30)
 check("a conference", conference(2000), [
     "Callers' time: 7,200,000s = ringing 0s + menu 0s + hold 0s + talk 7,200,000s",
