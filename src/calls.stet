@@ -202,6 +202,8 @@ spec fn is_same_for_caller(one: Call, other: Call) -> Bool {
 fn Call.add_staff_side(edit self, board: Switchboard, given: Briefings) {
   // Who gets a consultation never changes a caller's seconds, outcome or stranding.
   claim is_same_for_caller(self, old self)
+  claim identical(@stranding()?.handoff, (old self).stranding()?.handoff)
+  claim identical(@transfers.last()?.handoff, (old self).transfers.last()?.handoff)
 
   asides = consultations.find(board, given, @caller, @timeline)
   var since = @timeline.span.start
