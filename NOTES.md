@@ -1,6 +1,10 @@
 # Notes
 
 ## Open questions about the spec
+- **Whose is a talk that meets the consultation rule twice?** Say 201 and 305 each hold a caller,
+  speak privately, and then transfer their callers to each other. The rule gives the talk to both
+  callers, but it may be shown in only one call. The earlier transfer takes it, and the later one reads
+  "without consulting".
 - **Which phone system?** The spec names none, so the command reads a plain CSV of leg events that
   README.md describes. A real system's export has to be converted to it first.
 - **When does a leg with no hangup end?** A lost hangup looks just like an agent who's still on the
@@ -12,9 +16,6 @@
   all-day agent goes on to other callers. A limit on the wait could catch these, but the spec has none.
 - **How long may the sender's other line take to clear?** Two seconds. If it takes three, the caller
   is "back with" the sender, and isn't stranded by the silence that follows.
-- **What counts as consulting?** Only what a phone does while a caller it has talked with is waiting.
-  A transfer is "without consulting" if the sender took another caller before they consulted, stepped
-  out of a conference to do it, or held the caller in the second that they picked up.
 - **Who is a caller?** Only someone who calls in from outside. Calls that staff place themselves
   are followed when they are consultations, and otherwise aren't reported.
 - **Is a transfer that ends in voicemail or a menu a stranding?** It is counted as one, because the
@@ -35,6 +36,9 @@
 5. A caller who is transferred and never talks with anyone again is reported as stranded, and a
    caller who did reach someone never is.
 6. A log that makes no sense is refused with the line at fault. It never yields a report.
+7. A consultation that belongs to a caller's transfer, by README.md's rule, is shown in that call
+   alone, and named in that transfer.
+8. Who gets a consultation never changes any caller's seconds, outcome or stranding.
 
 ## Other rules that a user would notice
 - Times are cut to whole seconds, and what begins and ends within one second didn't happen. A phone
@@ -58,9 +62,18 @@
 - Ringing is passed on at a transfer even from a line that began and hung up within one second.
 - A phone that's rung for a leg which was itself rung, and has had no join row yet, was
   forwarded to. It rings for whoever that leg was rung for, and belongs to their call.
-- A consultation is what the phone that had the caller does with colleagues until it hangs up on the
-  caller, transfers them or talks with another caller. So with two callers on hold, it belongs to
-  the one who was spoken to last.
+- In the consultation rule:
+  - A transfer is any that the report lists, with or without a row. The next is the first in a later
+    second than the talk began in. Those of one second go by their legs, oldest first, and then by row.
+  - A phone picks a caller up when it answers a ring for them or is in a conversation with them. That
+    has to be in an earlier second than the talk began in.
+  - A talk ends, and another begins, when anyone joins or leaves it. It's shown up to the transfer, and
+    whatever is left of it is still no other caller's.
+  - The ringing that led to a talk is the colleague's, if this is that leg's first talk, with the
+    numbers that forwarded to it and the unanswered phones in the same unbroken spell. If the colleague
+    placed the call, the ringing of the sender's phone is shown in no call.
+  - Seconds before the pickup, or in which the phone was also talking with the caller, are left out of
+    a talk or a ring, unless that would leave none.
 - A leg with no first row is taken to be staff, and is shown as "leg NAME". A leg with no hangup
   lasts to the end of the log, but no more than a day past its last row, and such a caller is left out
   of the summary's seconds. The summary counts each kind in a note.

@@ -98,9 +98,22 @@ have a row for a transfer. It also counts as one when, after a talk, the caller 
 phones, a queue or voicemail, is still on hold once the staff have hung up, or next talks with
 different people altogether.
 
+A **consultation** is what a phone does with colleagues about a caller. A talk is *private* if no
+outside caller is in the conversation. A log can't say what a private talk was about, so it belongs
+to the caller whom that phone next transfers, if:
+- the phone picked that caller up before the talk began, even if it held them at once;
+- it talked with no other caller between the talk and the transfer; and
+- the transfer row names that colleague's phone, or the caller next talks with that phone.
+
+That talk, and the phone's ringing that led to it, are shown in that call alone. Their legs count
+there, and the transfer reads "after consulting" the colleague. Any other consultation is shown in the
+call of a caller who was waiting for that phone: the one that it last talked with, until it hangs up
+on them or they're transferred.
+
 A call's **legs** are the caller's own, those of the staff who talked with the caller, transferred
 them or consulted about them, and every leg that was rung on their account: for the caller, by a phone
 that had them on the line or waiting, or onward from such a leg, as a group's number rings its phones.
+A consultation that belongs to another caller's transfer brings no legs.
 The summary's second line counts the rung legs that hung up without being picked up, and how many of
 those belong to an answered call.
 
@@ -109,6 +122,15 @@ row from the call's end on. The report takes that leg to be still on the line. I
 lost instead, it seems to ring on, or to talk with later callers in a conversation of the same name,
 which can hide a missed or stranded caller. The summary counts these calls, the CSV marks them in
 `in_doubt`, and the full report names the legs, so that you can add their hangups and run it again.
+
+## Where the log can't say
+Times are cut to whole seconds, and so are the limits here and above.
+- A leg with no hangup lasts at most a day past its last row.
+- A sender's other line that takes over two seconds to clear counts as getting back to the sender. A
+  caller who is put with it isn't stranded by the silence that follows.
+- Two outside callers who are put together count as talking, so both calls are answered.
+- With no transfer row, a caller left in silence, or on hold while the staff's leg stays up, isn't
+  stranded.
 
 ## What's proved, and what's tested
 The command reads rows, gathers them into legs, joins the legs into calls, and prints those. The
@@ -134,6 +156,8 @@ Proved:
   most two seconds before the time that's given. If it isn't, the call was answered. Which handoffs
   are found without a row, who is named for them, and when the two seconds are allowed, are only
   tested.
+- **Who gets a consultation never changes a caller's seconds, outcome or stranding.** Those are worked
+  out first, and adding the consultations leaves them as they were. Who gets one is only tested.
 
 That a leg's rows are followed in order of time is checked at run time, on every row. The proof that
 a leg is in one place at a time relies on that.
@@ -152,9 +176,10 @@ Only tested, besides what's named above:
 - Generated calls that are never handed off have no transfer.
 - A log with one senseless row is refused with that row's line, and a damaged one is refused or
   reported without a panic.
-- Consultations fall in a wait, between legs that were together or ringing throughout, and none is
-  listed twice. Which of them are listed, who a transfer is said to have consulted, and the rest of
-  the wording have only examples.
+- A model says which caller each private talk belongs to. One that belongs to a transfer is shown in
+  that call alone, with its ringing, and named in that transfer. Other consultations are shown in the
+  wait that they fall in. All are between legs that were together or ringing throughout, and none is
+  listed twice. The wording has only examples.
 - A million rows, and other large logs, are run through the built program.
 
 The tests use no real phone system's records.
