@@ -1,10 +1,10 @@
 # Notes
 
 ## Open questions about the spec
-- **Whose is a talk that meets the consultation rule twice?** Say 201 and 305 each hold a caller,
-  speak privately, and then transfer their callers to each other. The rule gives the talk to both
-  callers, but it may be shown in only one call. The earlier transfer takes it, and the later one reads
-  "without consulting".
+- **Who is a "staff leg" when a try is picked up?** The log can't tell a colleague's phone from an
+  outside one, so any leg that didn't call in is taken to be staff, unless it has the try's own number.
+  Two callers who are both rung back and put together therefore clear each other's calls. Two lines to
+  one number don't, since that number talked with nobody else.
 
 ## Rules that must always hold
 1. Each caller counts once. A call that rings five phones and is answered on one is one answered
@@ -18,6 +18,11 @@
 7. A consultation that belongs to a caller's transfer, by README.md's rule, is shown in that call
    alone, and named in that transfer.
 8. Who gets a consultation never changes any caller's seconds, outcome or stranding.
+9. Every let-down call has exactly one status, the four counts add up to the total, and each uncleared
+   call is listed exactly once.
+10. Nobody drops off the list of callbacks unless their number really talked with someone, on a leg
+    that began once that call had ended.
+11. Every call that the ordinary report shows as missed, voicemail or stranded is let down.
 
 ## Other rules that a user would notice
 - The command reads only the plain CSV of leg events that README.md describes. A real system's export
@@ -55,6 +60,8 @@
 - In the consultation rule:
   - A transfer is any that the report lists, with or without a row. The next is the first in a later
     second than the talk began in. Those of one second go by their legs, oldest first, and then by row.
+  - If two phones talk and then each transfer a caller, so that the talk meets the rule twice, the
+    earlier transfer takes it. The later one reads "without consulting".
   - A phone picks a caller up when it answers a ring for them or is in a conversation with them. That
     has to be in an earlier second than the talk began in.
   - A talk ends, and another begins, when anyone joins or leaves it. It's shown up to the transfer, and
@@ -76,3 +83,10 @@
 - A leg that's on hold in one place and then enters another has gone straight there, so a late `leave`
   is allowed for. It hasn't if it left the first place, or made a transfer, in between.
 - The log doesn't say who ended a call, so the report doesn't either.
+- With `--callbacks`:
+  - A space in a number is the plain ASCII one. A tab or a no-break space makes it a name.
+  - A try that's forwarded to another number clears nothing when that one picks up. If it's forwarded
+    to the same number, each leg is a try.
+  - A try's staff phone is that of the line that began the ringing, before any forwards. Of tries in
+    one second, the latest is the last in the order of legs.
+  - Counts have commas, as in the summary, except in the CSV.
