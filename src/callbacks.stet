@@ -2,13 +2,26 @@
 import ./calls { Call }
 import ./legs { LegId }
 import ./numbers { Number }
+import ./spans { Second }
 import ./switchboard { Switchboard }
+import ./tries { Try }
 
 pub type Reason = stranded(by: LegId) | missed | voicemail | on_hold
 
-pub type Status = owed(Number) | no_number
+pub type Way = got_through | rung_back
 
-pub data Letdown { caller: LegId, reason: Reason, status: Status }
+// A leg on which a number talked with someone, and when that leg began.
+pub data Contact { way: Way, leg: LegId, number: Number, start: Second }
+
+pub type Status = owed(Number) | cleared(Contact) | no_number
+
+pub data Letdown {
+  caller: LegId,
+  reason: Reason,
+  status: Status,
+  tries: Int = 0,  // its own, from its end until whatever cleared it
+  last_try: Try? = none,
+}
 
 // Returns none if the call wasn't let down.
 fn reason_for(call: Call) -> Reason? {
@@ -25,15 +38,72 @@ fn reason_for(call: Call) -> Reason? {
   }
 }
 
+fn got_through(board: Switchboard, call: Call) -> Contact? {
+  is_served = call.outcome() == :answered and call.is_over and reason_for(call) is none
+  if not is_served or not call.doubts.is_empty() { return none }
+
+  leg = board.leg(call.caller)
+  number = try numbers.parse(leg.phone)
+  Contact { way: :got_through, leg: call.caller, number, start: leg.span.start }
+}
+
+fn rung_back(board: Switchboard, made: Try) -> Contact? {
+  if not made.did_talk { return none }
+  Contact {
+    way: :rung_back,
+    leg: made.leg,
+    number: made.number,
+    start: board.leg(made.leg).span.start,
+  }
+}
+
+// Each number's contacts and tries, in order of their start. They're searched and not read through,
+// since one number may have made every call.
+data History { contacts: Map<Number, List<Contact>>, tries: Map<Number, List<Try>> }
+
+fn history_of(board: Switchboard, all: [Call]) -> History {
+  tried = tries.find(board)
+  var contacts = all.filter_map(call => got_through(board, call))
+    + tried.filter_map(made => rung_back(board, made))
+
+  // The sort is stable, so within a second the calls come first, and each kind keeps its order.
+  contacts.sort_by(contact => contact.start)
+  History {
+    contacts: contacts.group_by(contact => contact.number),
+    tries: tried.group_by(made => made.number),
+  }
+}
+
+fn History.first_contact(self, number: Number, from: Second) -> Contact? {
+  contacts = try @contacts.get(number)
+  contacts.get(contacts.partition_point(contact => contact.start < from))
+}
+
+// Returns the tries that began from one second up to, but not including, another.
+fn History.tries_between(
+  self,
+  board: Switchboard,
+  number: Number,
+  from: Second,
+  until: Second?,
+) -> [Try] {
+  tried = @tries.get(number) else return []
+  rest = tried[tried.partition_point(made => board.leg(made.leg).span.start < from)..]
+  end = until else return rest
+  rest[..rest.partition_point(made => board.leg(made.leg).span.start < end)]
+}
+
+fn History.follow_up(self, board: Switchboard, caller: LegId, reason: Reason) -> Letdown {
+  leg = board.leg(caller)
+  number = numbers.parse(leg.phone) else return Letdown { caller, reason, status: :no_number }
+  contact = @first_contact(number, leg.span.end)
+  own = @tries_between(board, number, leg.span.end, contact?.start)
+  status: Status = if contact is some(first) { :cleared(first) } else { :owed(number) }
+  Letdown { caller, reason, status, tries: own.size, last_try: own.last() }
+}
+
 // Returns the calls that were let down, in the order in which they began.
 pub fn find(board: Switchboard, all: [Call]) -> List<Letdown> {
-  all.filter_map(call => {
-    reason = try reason_for(call)
-    status: Status = match numbers.parse(board.leg(call.caller).phone) {
-      some(number) => :owed(number)
-      none => :no_number
-    }
-
-    Letdown { caller: call.caller, reason, status }
-  })
+  history = history_of(board, all)
+  all.filter_map(call => history.follow_up(board, call.caller, try reason_for(call)))
 }

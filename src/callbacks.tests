@@ -17,17 +17,20 @@ fn reasons(script: Str) -> Text {
     .join("; ")
 }
 
-// Returns what became of each let-down call, as in "a owed; b no_number".
+// Returns what became of each let-down call, as in "a owed after 2; b got_through c", where 2 is
+// the count of its tries.
 fn statuses(script: Str) -> Text {
   board = Switchboard(legs.read(log_of(script)))
   letdowns_in(board)
     .map(letdown => {
       what = match letdown.status {
         :owed(_) => "owed"
+        :cleared(contact) => "{contact.way} {board.leg(contact.leg).name}"
         :no_number => "no_number"
       }
 
-      "{board.leg(letdown.caller).name} {what}"
+      after = if letdown.tries > 0 { " after {letdown.tries}" } else { "" }
+      "{board.leg(letdown.caller).name} {what}{after}"
     })
     .join("; ")
 }
@@ -63,4 +66,55 @@ test "only a caller with a number can be owed a call" {
   expect statuses(
     "0 a incoming 555; 1 b incoming; 2 c incoming me; 9 a hangup; 9 b hangup; 9 c hangup"
   ) == "a owed; b no_number; c no_number"
+}
+
+const missed = "0 a incoming 555; 10 a hangup"
+
+// A call from 555 that talks with 201 for five seconds.
+fn call_again(leg: Str, at: Int) -> Text {
+  """
+    {at} {leg} incoming 555; {at} {leg}2 ring 201 {leg}; {at} {leg} join {leg}
+    {at} {leg}2 join {leg}; {at + 5} {leg} hangup; {at + 5} {leg}2 hangup
+    """
+}
+
+// 201 rings 555, and nobody answers.
+fn ring_out(leg: Str, at: Int) -> Text {
+  "{at} {leg}2 dial 201; {at} {leg} ring 555 {leg}2; {at + 5} {leg} hangup; {at + 5} {leg}2 hangup"
+}
+
+fn ring_back(leg: Str, at: Int) -> Text {
+  "{ring_out(leg, at)}; {at + 2} {leg} join {leg}; {at + 2} {leg}2 join {leg}"
+}
+
+test "only what begins once a call has ended clears it" {
+  expect statuses("{missed}; {call_again("b", 9)}; {ring_back("c", 9)}") == "a owed"
+  expect statuses("{missed}; {call_again("b", 10)}") == "a got_through b"
+  expect statuses("{missed}; {ring_back("b", 10)}") == "a rung_back b"
+}
+
+test "the earliest wins, then a call, then the first leg" {
+  expect statuses("{missed}; {call_again("b", 21)}; {ring_back("c", 20)}") == "a rung_back c"
+  expect statuses("{missed}; {ring_back("b", 20)}; {call_again("c", 20)}") == "a got_through c"
+  expect statuses("{missed}; {call_again("c", 20)}; {call_again("b", 20)}") == "a got_through b"
+  expect statuses("{missed}; {ring_back("L10", 20)}; {ring_back("L9", 20)}") == "a rung_back L9"
+}
+
+test "a call that's unfinished, in doubt or let down itself clears nothing" {
+  again = call_again("b", 20)
+  expect statuses("{missed}; {again.replace("25 {each("b", "b2")} hangup", "")}") == "a owed"
+  expect statuses("{missed}; {again}; 24 b hold") == "a owed; b owed"
+}
+
+test "a call's own tries run from its end to the second before it's cleared" {
+  rung = [ring_out("b", 9), ring_out("c", 10), ring_out("d", 19), ring_out("e", 20)].join("; ")
+  expect statuses("{missed}; {rung}") == "a owed after 3"
+  expect statuses("{missed}; {rung}; {ring_back("f", 20)}") == "a rung_back f after 2"
+}
+
+test "one talk clears several calls, but not one that outlasts its start" {
+  expect statuses("""
+    {missed}; 1 b incoming 5-55; 21 b hangup; 2 c incoming (555); 12 c hangup; {ring_back("d", 20)}
+    """)
+    == "a rung_back d; b owed; c rung_back d"
 }
