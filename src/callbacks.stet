@@ -15,12 +15,32 @@ pub data Contact { way: Way, leg: LegId, number: Number, start: Second }
 
 pub type Status = owed(Number) | cleared(Contact) | no_number
 
+// A status without its details, and how the summary words it.
+pub table Standing | phrase: Str {
+  owed             | "owed"
+  got_through      | "got through"
+  rung_back        | "rung back"
+  no_number        | "with no number"
+}
+
+pub fn Status.standing(self) -> Standing {
+  match self {
+    :owed(_) => :owed
+    :cleared(contact) => if contact.way is :got_through { :got_through } else { :rung_back }
+    :no_number => :no_number
+  }
+}
+
 pub data Letdown {
   caller: LegId,
   reason: Reason,
   status: Status,
   tries: Int = 0,  // its own, from its end until whatever cleared it
   last_try: Try? = none,
+}
+
+pub fn count(letdowns: [Letdown], standing: Standing) -> Int {
+  letdowns.count(letdown => letdown.status.standing() == standing)
 }
 
 // Returns none if the call wasn't let down.

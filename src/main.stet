@@ -1,13 +1,15 @@
-// legs [FILE] [--only WHICH] [--format FORMAT]
+// legs [FILE] [--only WHICH | --callbacks] [--format FORMAT]
 //
 // Reads a phone system's log of legs, and prints what each caller experienced.
 import cli
 import io
 import system
+import ./callbacks
 import ./calls { Call }
 import ./legs
 import ./log { BadRow }
 import ./report
+import ./ring_list
 import ./sheet
 import ./switchboard { Switchboard }
 
@@ -18,8 +20,9 @@ type Format = full | summary | csv
 data Options {
   file: cli.FileOrDash?,   // the log, as CSV (standard input if there's none)
   only: Only?,             // list just these calls
+  callbacks: Bool,         // list the callers who are still owed a call
   format: Format = :full,  // what to print
-}
+} where only is none or not callbacks, "--only can't be used with --callbacks"
 
 Options is cli.Cli { file as "FILE", only as "--only", format as "--format" }
 
@@ -55,6 +58,19 @@ fn print_report(board: Switchboard, options: Options) {
   })
 }
 
+fn print_callbacks(board: Switchboard, format: Format) {
+  all = calls.follow(board)
+  letdowns = callbacks.find(board, all)
+  io.with_stdout(add => {
+    if format != :csv { add(ring_list.summary(board.records, all, letdowns)) }
+    match format {
+      :summary => {}
+      :full => add(ring_list.uncleared(board.records, letdowns))
+      :csv => add(sheet.write_letdowns(board.records, letdowns))
+    }
+  })
+}
+
 fn report_error(exit_code: u8, message: Str) -> u8 {
   io.report(exit_code, "legs: {system.unquoted_line(message)}")
 }
@@ -66,7 +82,14 @@ fn main() -> u8 {
     return report_error(1, "line {line}: {message}")
   }
 
-  print_report(Switchboard(records), options) catch e {
+  board = Switchboard(records)
+  {
+    if options.callbacks {
+      print_callbacks(board, options.format)
+    } else {
+      print_report(board, options)
+    }
+  } catch e {
     return report_error(3, "the output is incomplete: {e}")
   }
 

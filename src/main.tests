@@ -101,3 +101,44 @@ test "a reader that goes away ends the tool with 141" with scenarios {
     expect process.wait_for_exit(1m) == 141
   })
 }
+
+test "--only with --callbacks is refused, naming both" with scenarios {
+  with_tool(() => {
+    run = run_command(
+      each("--callbacks --only missed", "x --only stranded --callbacks"),
+      input: one_call,
+    )
+    expect run.exit_code == 2 and run.stdout == ""
+    expect run.stderr.contains("--only can't be used with --callbacks")
+  })
+}
+
+test "--callbacks refuses a bad log as the report does" with scenarios {
+  with_tool(() => {
+    bad = one_call.replace("a,hangup", ",hangup")
+    expect run_command("--callbacks", input: bad) == run_command("", input: bad)
+  })
+}
+
+test "--callbacks prints its counts or its header for a log with no calls" with scenarios {
+  with_tool(() => {
+    empty = "time,leg,event,name,other_leg\n"
+    expect run_command("--callbacks", input: empty).stdout
+      == "0 calls let down: 0 owed, 0 got through, 0 rung back, 0 with no number\n"
+    expect run_command("--callbacks --format csv", input: empty).stdout
+      == "call,from,start,reason,status,cleared_by,waited,tries\n"
+  })
+}
+
+test "--callbacks makes names safe for terminals and spreadsheets" with scenarios {
+  with_tool(() => {
+    name = each("=A1", "+1 555", "\u{1b}[2J")
+    log = one_call.replace("555-0100", name)
+    today = run_command("--format csv", input: log).stdout
+    sheet = run_command("--callbacks --format csv", input: log).stdout
+    expect sheet.lines()[1].split(',').list()[..4] == today.lines()[1].split(',').list()[..4]
+
+    tried = log + "\n2027-01-05T09:01:00Z,b,dial,\u{1b}[2J,\n2027-01-05T09:01:00Z,c,ring,1555,b"
+    expect not run_command("--callbacks", input: tried).stdout.contains("\u{1b}")
+  })
+}

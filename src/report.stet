@@ -10,7 +10,7 @@ import ./wording
 
 // Names come from the log, and a caller chooses their own, so nothing in one may drive the
 // terminal.
-fn page(lines: [Text]) -> Text {
+pub fn page(lines: [Text]) -> Text {
   lines.map(line => "{printf.replace_control_chars(line)}\n").join("")
 }
 
@@ -54,7 +54,7 @@ fn transfers_line(all: [Call]) -> Text {
   "Transfers: {total.with_commas()}, of which {stranded.with_commas()} stranded the caller"
 }
 
-fn heading(caller: Leg) -> Text {
+pub fn heading(caller: Leg) -> Text {
   "Call {caller.name} from {caller.phone} at {caller.written_start}"
 }
 
@@ -72,7 +72,7 @@ pub fn strandings(records: Records, all: [Call]) -> Text {
   if lines.is_empty() { "" } else { page(["", "Stranded callers"] + lines) }
 }
 
-fn warnings(records: Records, all: [Call]) -> List<Text> {
+pub fn warnings(records: Records, all: [Call]) -> List<Text> {
   var lines = List<Text>()
   unstarted = records.legs.count(leg => leg.origin is :before_the_log)
   if unstarted > 0 {
