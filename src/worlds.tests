@@ -158,6 +158,13 @@ fn World.close(edit self, stays_on: [Bool; 2]) {
   @open_line("last", none)
 }
 
+// Hangs up most of the legs that are still up when the log ends.
+pub fn World.wind_down(edit self, edit rng: random.Rng) {
+  for leg in @legs() {
+    if rng.below(8) > 0 { @act(leg, :hangup) }
+  }
+}
+
 pub fn played(plan: Plan) -> World {
   var world = opened()
   for step in plan.steps { world.play(step) }

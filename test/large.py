@@ -6,7 +6,7 @@ import subprocess
 import time
 
 
-def check(title, rows, expected, timeout=120):
+def check(title, rows, expected, timeout=120, options=()):
     """Each row is (second, leg, event), and then any name and other leg."""
     with open("log.csv", "w") as log:
         log.write("time,leg,event,name,other_leg\n")
@@ -16,7 +16,8 @@ def check(title, rows, expected, timeout=120):
 
     started = time.monotonic()
     run = subprocess.run(
-        [os.environ["PROGRAM"], "log.csv"], stdout=subprocess.PIPE, check=True, timeout=timeout
+        [os.environ["PROGRAM"], "log.csv", *options],
+        stdout=subprocess.PIPE, check=True, timeout=timeout,
     )
     print(f"{title}: {time.monotonic() - started:.1f}s")
     summary = run.stdout[:1000].decode().splitlines()[:4]
@@ -134,6 +135,42 @@ def forwarded_in_turn(phones):
     yield phones + 60, f"{phones}", "hangup"
 
 
+def never_reached(calls):
+    """One number is missed time after time, and each try rings out."""
+    for call in range(calls):
+        at = call * 60
+        yield at, f"{call}", "incoming", "555-0100"
+        yield at + 10, f"{call}", "hangup"
+        yield at + 20, f"{call}.a", "dial", "201"
+        yield at + 20, f"{call}.b", "ring", "5550100", f"{call}.a"
+        yield at + 30, f"{call}.a", "hangup"
+        yield at + 30, f"{call}.b", "hangup"
+
+
+def tried_at_once(lines):
+    """Every try is in one conversation, and the staff come in only when the last one is left."""
+    yield 0, "caller", "incoming", "555-0100"
+    yield 5, "caller", "hangup"
+    yield 5, "agent", "dial", "201"
+    for line in range(lines):
+        yield 10 + line, f"{line}", "ring", "555-0100", "agent"
+        yield 10 + line, f"{line}", "join", "hall"
+        yield 10 + lines + line, f"{line}", "hangup"
+    yield 8 + 2 * lines, "agent", "join", "hall"
+    yield 20 + 2 * lines, "agent", "hangup"
+
+
+def tried_through_forwards(phones):
+    """Each try is forwarded from the one before it."""
+    yield 0, "caller", "incoming", "555-0100"
+    yield 0, "caller", "hangup"
+    yield 0, "0", "dial", "201"
+    for leg in range(1, phones + 1):
+        yield leg, f"{leg}", "ring", "555-0100", f"{leg - 1}"
+        yield leg, f"{leg - 1}", "hangup"
+    yield phones, f"{phones}", "hangup"
+
+
 check("a million rows", busy_year(50_000), [
     "50,000 calls in 350,000 legs: 50,000 answered, 0 voicemail, 0 missed",
     "Legs that rang unanswered: 200,000, of which 200,000 in answered calls",
@@ -169,3 +206,15 @@ check("a long queue", long_queue(10_000), [
 check("a long chain of forwards", forwarded_in_turn(100_000), [
     "Legs that rang unanswered: 99,999, of which 99,999 in answered calls",
 ])
+check("callbacks, for a million rows", busy_year(50_000), [
+    "5,000 calls let down: 0 owed, 5,000 got through, 0 rung back, 0 with no number",
+], timeout=30, options=["--callbacks"])
+check("one number that's never reached", never_reached(167_000), [
+    "167,000 calls let down: 167,000 owed, 0 got through, 0 rung back, 0 with no number",
+], timeout=30, options=["--callbacks"])
+check("many tries in one conversation", tried_at_once(333_000), [
+    "caller,555-0100,2027-01-15T08:00:00Z,missed,rung_back,332999,333004,332999",
+], timeout=30, options=["--callbacks", "--format", "csv"])
+check("a long chain of tries", tried_through_forwards(500_000), [
+    "caller,555-0100,2027-01-15T08:00:00Z,missed,owed,,,500000",
+], timeout=30, options=["--callbacks", "--format", "csv"])
