@@ -1,6 +1,6 @@
 // Finds the calls that let their callers down, and which of those callers are still owed a call.
 import ./calls { Call }
-import ./legs { LegId }
+import ./legs { LegId, Records }
 import ./numbers { Number }
 import ./spans { Second }
 import ./switchboard { Switchboard }
@@ -43,8 +43,27 @@ pub fn count(letdowns: [Letdown], standing: Standing) -> Int {
   letdowns.count(letdown => letdown.status.standing() == standing)
 }
 
+// The four counts add up to the total.
+pub proof fn counts_add_up(letdowns: [Letdown]) {
+  claim count(letdowns, :owed)
+      + count(letdowns, :got_through)
+      + count(letdowns, :rung_back)
+      + count(letdowns, :no_number)
+    == letdowns.size
+}
+
+spec fn is_let_down(call: Call) -> Bool {
+  call.stranding() is not none
+    or call.outcome() is :missed | :voicemail
+    or (call.is_over
+      and call.timeline.stretches.last() is some(last)
+      and last.activity is :held | :queue(_))
+}
+
 // Returns none if the call wasn't let down.
 fn reason_for(call: Call) -> Reason? {
+  claim (result is not none) == is_let_down(call)
+
   if call.stranding() is some(transfer) { return :stranded(transfer.handoff.by) }
 
   match call.outcome() {
@@ -58,7 +77,31 @@ fn reason_for(call: Call) -> Reason? {
   }
 }
 
+// That leg has that number and start, and really talked with someone.
+spec fn is_real(records: Records, contact: Contact) -> Bool {
+  records.legs.get(Int(contact.leg)) is some(leg)
+    and numbers.parse(leg.phone) == contact.number
+    and leg.span.start == contact.start
+    and records.has_talked(contact.leg)
+}
+
+// A caller is cleared only by a talk with their own number, on a leg that began once their call had
+// ended. Otherwise they're owed a call on that number, or have none.
+spec fn is_status_safe(records: Records, letdown: Letdown) -> Bool {
+  records.legs.get(Int(letdown.caller)) is some(caller) and match letdown.status {
+    :cleared(contact) => is_real(records, contact)
+      and numbers.parse(caller.phone) == contact.number
+      and caller.span.end <= contact.start
+    :owed(number) => numbers.parse(caller.phone) == number
+    :no_number => numbers.parse(caller.phone) is none
+  }
+}
+
 fn got_through(board: Switchboard, call: Call) -> Contact? {
+  claim if calls.is_answer_right(board.records, call) and result is some(contact) {
+    is_real(board.records, contact)
+  }
+
   is_served = call.outcome() == :answered and call.is_over and reason_for(call) is none
   if not is_served or not call.doubts.is_empty() { return none }
 
@@ -68,6 +111,10 @@ fn got_through(board: Switchboard, call: Call) -> Contact? {
 }
 
 fn rung_back(board: Switchboard, made: Try) -> Contact? {
+  claim if made.is_true_to(board.records) and result is some(contact) {
+    is_real(board.records, contact)
+  }
+
   if not made.did_talk { return none }
   Contact {
     way: :rung_back,
@@ -81,7 +128,16 @@ fn rung_back(board: Switchboard, made: Try) -> Contact? {
 // since one number may have made every call.
 data History { contacts: Map<Number, List<Contact>>, tries: Map<Number, List<Try>> }
 
+spec fn History.is_true_to(self, records: Records) -> Bool {
+  every number, contacts in @contacts {
+    every contact in contacts { contact.number == number and is_real(records, contact) }
+  }
+}
+
 fn history_of(board: Switchboard, all: [Call]) -> History {
+  proved require every call in all { calls.is_answer_right(board.records, call) }
+  claim result.is_true_to(board.records)
+
   tried = tries.find(board)
   var contacts = all.filter_map(call => got_through(board, call))
     + tried.filter_map(made => rung_back(board, made))
@@ -114,6 +170,9 @@ fn History.tries_between(
 }
 
 fn History.follow_up(self, board: Switchboard, caller: LegId, reason: Reason) -> Letdown {
+  claim result.caller == caller
+  claim if @is_true_to(board.records) { is_status_safe(board.records, result) }
+
   leg = board.leg(caller)
   number = numbers.parse(leg.phone) else return Letdown { caller, reason, status: :no_number }
   contact = @first_contact(number, leg.span.end)
@@ -124,6 +183,15 @@ fn History.follow_up(self, board: Switchboard, caller: LegId, reason: Reason) ->
 
 // Returns the calls that were let down, in the order in which they began.
 pub fn find(board: Switchboard, all: [Call]) -> List<Letdown> {
+  proved require every call in all { calls.is_answer_right(board.records, call) }
+
+  // Each call that was let down is here once, and no other is.
+  claim result.map(letdown => letdown.caller)
+    == all.filter(call => is_let_down(call)).map(call => call.caller)
+
+  // Nobody drops off the list unless their number really talked with someone afterwards.
+  claim every letdown in result { is_status_safe(board.records, letdown) }
+
   history = history_of(board, all)
   all.filter_map(call => history.follow_up(board, call.caller, try reason_for(call)))
 }

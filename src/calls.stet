@@ -58,7 +58,7 @@ spec fn is_talk_right(records: Records, call: Call) -> Bool {
 }
 
 // A call is answered if its caller was ever in a conversation with someone, and only then.
-spec fn is_answer_right(records: Records, call: Call) -> Bool {
+pub spec fn is_answer_right(records: Records, call: Call) -> Bool {
   (call.outcome() == :answered) == any second in call.timeline.span.start..call.timeline.span.end {
     records.is_with_someone(call.caller, second)
   }

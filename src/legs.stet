@@ -108,6 +108,11 @@ pub spec fn Records.is_with_someone(self, id: LegId, second: Int) -> Bool {
   }
 }
 
+// The leg was with someone for at least a second.
+pub spec fn Records.has_talked(self, id: LegId) -> Bool {
+  any second: Second { @is_with_someone(id, second) }
+}
+
 // The log has this transfer.
 pub spec fn Records.has_transfer(self, row: TransferRow) -> Bool {
   any leg in @legs { leg.transfers.has(row) }

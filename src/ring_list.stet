@@ -1,7 +1,7 @@
 // Writes the list of callers who are still owed a call, for people to read.
 import ./callbacks { Letdown, Standing }
 import ./calls { Call }
-import ./legs { Records }
+import ./legs { LegId, Records }
 import ./numbers { Number }
 import ./report
 
@@ -35,8 +35,20 @@ fn tries_line(records: Records, owed: [Letdown]) -> Text? {
 
 // Returns the calls to list under each number, and then under none.
 fn blocks(letdowns: [Letdown]) -> List<List<Letdown>> {
+  // Each uncleared call is listed exactly once, and no cleared one is.
+  claim every id: LegId {
+    result.sum(block => block.count(listed => listed.caller == id))
+      == letdowns.count(letdown => letdown.caller == id and letdown.status is not :cleared(_))
+  }
+
   var owed = Map<Number, List<Letdown>>(), unknown = List<Letdown>()
-  for letdown in letdowns {
+  for at, letdown in letdowns {
+    invariant every id: LegId {
+      owed.values().sum(block => block.count(listed => listed.caller == id))
+          + unknown.count(listed => listed.caller == id)
+        == letdowns[..at].count(done => done.caller == id and done.status is not :cleared(_))
+    }
+
     match letdown.status {
       :owed(number) => owed.get_or_insert(number, []).push(letdown)
       :no_number => unknown.push(letdown)

@@ -12,6 +12,13 @@ pub data Try {
   did_talk: Bool,
 }
 
+// That leg has that number, and if it's said to have talked, it did.
+pub spec fn Try.is_true_to(self, records: Records) -> Bool {
+  records.legs.get(Int(@leg)) is some(leg)
+    and numbers.parse(leg.phone) == @number
+    and if @did_talk { records.has_talked(@leg) }
+}
+
 // A stay in a conversation, by a leg that didn't call in and has a hangup.
 data Seat { leg: LegId, number: Number?, conversation: Text, span: Span }
 
@@ -19,8 +26,18 @@ fn Seat.talks_with(self, other: Seat) -> Bool {
   @conversation == other.conversation and @span.overlaps(other.span) and @number != other.number
 }
 
+spec fn is_real(records: Records, seat: Seat) -> Bool {
+  records.legs.get(Int(seat.leg)) is some(leg)
+    and seat.number == numbers.parse(leg.phone)
+    and any stay in leg.stays {
+      stay.span == seat.span and stay.place is :conversation(name) and name == seat.conversation
+    }
+}
+
 // Returns them in order of their start.
 fn seats_in(records: Records) -> List<Seat> {
+  claim every seat in result { is_real(records, seat) }
+
   var seats = List<Seat>()
   for id: LegId, leg in records.legs {
     if leg.is_caller() or not leg.has_hung_up { continue }
@@ -34,9 +51,17 @@ fn seats_in(records: Records) -> List<Seat> {
   seats
 }
 
+spec fn has_partner(seats: [Seat], id: LegId) -> Bool {
+  any seat in seats {
+    seat.leg == id and any other in seats { seat.talks_with(other) }
+  }
+}
+
 // Returns the legs that talked with a number other than their own, given one conversation's seats
 // in order of their start. It doesn't try every pair, since thousands may be there at once.
 fn talkers_among(seats: [Seat]) -> List<LegId> {
+  claim every id in result { has_partner(seats, id) }
+
   var talkers = List<LegId>()
 
   // If a seat talks with any later one, it does with the next that has another number.
@@ -47,6 +72,10 @@ fn talkers_among(seats: [Seat]) -> List<LegId> {
   var longest = List<Seat>()
 
   for seat in seats {
+    invariant every id in talkers { has_partner(seats, id) }
+    invariant every kept in newest { seats.has(kept) }
+    invariant every kept in longest { seats.has(kept) }
+
     if newest.last() is some(last) and last.number != seat.number {
       talkers += newest.filter(earlier => earlier.talks_with(seat)).map(earlier => earlier.leg)
       newest.clear()
@@ -64,9 +93,29 @@ fn talkers_among(seats: [Seat]) -> List<LegId> {
   talkers
 }
 
+proof fn partners_talked(records: Records, seats: [Seat]) {
+  require every seat in seats { is_real(records, seat) }
+  claim every id: LegId {
+    if has_partner(seats, id) { records.has_talked(id) }
+  }
+
+  prove every seat in seats {
+    every other in seats {
+      if seat.talks_with(other) {
+        records.is_with_someone(seat.leg, max(seat.span.start, other.span.start))
+      }
+    }
+  }
+}
+
 fn talkers_in(records: Records) -> Set<LegId> {
+  claim every id in result { records.has_talked(id) }
+
   var talkers = Set<LegId>()
   for _, seats in seats_in(records).group_by(seat => seat.conversation) {
+    invariant every id in talkers { records.has_talked(id) }
+
+    proof partners_talked(records, seats)
     talkers.extend(talkers_among(seats))
   }
 
@@ -75,6 +124,8 @@ fn talkers_in(records: Records) -> Set<LegId> {
 
 // Returns the tries in the order in which they began.
 pub fn find(board: Switchboard) -> List<Try> {
+  claim every made in result { made.is_true_to(board.records) }
+
   talkers = talkers_in(board.records)
   var found = List<Try>()
   for by: LegId, line in board.records.legs {
