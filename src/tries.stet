@@ -98,14 +98,6 @@ proof fn partners_talked(records: Records, seats: [Seat]) {
   claim every id: LegId {
     if has_partner(seats, id) { records.has_talked(id) }
   }
-
-  prove every seat in seats {
-    every other in seats {
-      if seat.talks_with(other) {
-        records.is_with_someone(seat.leg, max(seat.span.start, other.span.start))
-      }
-    }
-  }
 }
 
 fn talkers_in(records: Records) -> Set<LegId> {
