@@ -3,7 +3,8 @@
 A phone system logs each *leg*, meaning one connection to one phone, as if it were a call, so a call
 that rings five phones looks like four missed ones. `legs` joins the legs into whole calls. It
 follows each caller through menus, group ringing, holds, consultations, transfers and conferences,
-prints what they experienced, and lists the transfers that left someone stranded.
+prints what they experienced, and lists the transfers that left someone stranded. It can also list the
+callers who are still owed a call.
 
 ## Running it
 Build it with `stet release -o out/legs`. Then:
@@ -36,6 +37,7 @@ Without `--format summary`, each call follows, like this one:
 - `--only missed`, `--only voicemail` or `--only stranded` lists just those calls. The summary is
   still of the whole log.
 - `--format csv` prints a row for each call instead, for a spreadsheet.
+- `--callbacks` lists [who is still owed a call](#callbacks) instead. It can't be used with `--only`.
 - With no file, or `-`, it reads standard input.
 - It exits with 1 for a bad log, naming the line, with 2 for a wrong option or an unreadable file,
   and with 3 if the report couldn't all be written.
@@ -123,6 +125,45 @@ lost instead, it seems to ring on, or to talk with later callers in a conversati
 which can hide a missed or stranded caller. The summary counts these calls, the CSV marks them in
 `in_doubt`, and the full report names the legs, so that you can add their hangups and run it again.
 
+## Callbacks
+`--callbacks` lists the callers who were let down, and who haven't since got through or been rung back:
+
+    6 calls let down: 3 owed, 1 got through, 1 rung back, 1 with no number
+
+    Ring 555-0102
+      Call L2 from 555-0102 at 2027-01-05T09:01:00Z: stranded by 202
+      Call L15 from 555.0102 at 2027-01-05T09:15:00Z: missed
+      Tries: 2, the last by 204 at 2027-01-05T09:16:00Z
+
+    Ring 555-0104
+      Call L6 from 555-0104 at 2027-01-05T09:04:00Z: ended on hold
+
+    No number
+      Call L8 from anonymous at 2027-01-05T09:07:00Z: missed
+
+`--format summary` prints just the counts, and any notes. `--format csv` prints a row for every let-down
+call, even a cleared one, with the leg that cleared it and the seconds from the call's end to that
+leg's start.
+
+A call with a hangup was **let down** for the first of these reasons that fits: `stranded`, `missed`,
+`voicemail`, or `on_hold`, if its last second was on hold or in a queue, and not mere silence.
+
+A **number** has at least one digit, and otherwise only spaces and `+-.()`. Two numbers are the same if
+their digits are. Any other name, such as "anonymous", matches nothing.
+
+A **try** is a leg that's rung with the caller's number for a member of staff, directly or through
+forwards. One that's rung for an outside caller is no try.
+
+A let-down call is **cleared** by the earliest of these that began in or after the second in which it
+ended. Within a second, `got_through` wins, and then the leg that began first.
+- `got_through`: an answered call from that number which has a hangup, isn't in doubt, and wasn't let
+  down itself.
+- `rung_back`: a try that spent at least a second in a conversation with a staff leg, neither on hold,
+  where both have a hangup.
+
+Otherwise it's `owed`, or `no_number` if its caller has none. A call's own tries are those from the
+second in which it ended to the second before whatever cleared it.
+
 ## Where the log can't say
 Times are cut to whole seconds, and so are the limits here and above.
 - A leg with no hangup lasts at most a day past its last row.
@@ -131,6 +172,9 @@ Times are cut to whole seconds, and so are the limits here and above.
 - Two outside callers who are put together count as talking, so both calls are answered.
 - With no transfer row, a caller left in silence, or on hold while the staff's leg stays up, isn't
   stranded.
+- A dialling prefix or a country code makes a different number, so ringing 1-555-0103 doesn't clear a
+  call from 555-0103.
+- An answering machine that picks up a try counts as the caller.
 
 ## What's proved, and what's tested
 The command reads rows, gathers them into legs, joins the legs into calls, and prints those. The
@@ -158,6 +202,15 @@ Proved:
   tested.
 - **Who gets a consultation never changes a caller's seconds, outcome or stranding.** Those are worked
   out first, and adding the consultations leaves them as they were. Who gets one is only tested.
+- **Every missed, voicemail or stranded call is let down,** as is every call that hung up on hold or in
+  a queue, and no other. Each has one status, and the four counts add up to the total. Which reason is
+  given is only tested.
+- **Each uncleared call is listed exactly once,** and no cleared one is. Which block it's in, the order,
+  and turning the blocks into text are only tested.
+- **Nobody drops off the list without a talk.** A call is cleared only by a leg with the caller's number,
+  which began once the call had ended and spent a second in a conversation with another leg. Reading a
+  number from a name is only tested. So are the other conditions for clearing, that a call is cleared
+  whenever it should be and by the earliest leg, and the counts of tries.
 
 That a leg's rows are followed in order of time is checked at run time, on every row. The proof that
 a leg is in one place at a time relies on that.
@@ -180,6 +233,7 @@ Only tested, besides what's named above:
   that call alone, with its ringing, and named in that transfer. Other consultations are shown in the
   wait that they fall in. All are between legs that were together or ringing throughout, and none is
   listed twice. The wording has only examples.
+- All that `--callbacks` prints for generated logs is compared with a slow model of its rules.
 - A million rows, and other large logs, are run through the built program.
 
 The tests use no real phone system's records.
