@@ -6,7 +6,7 @@ import ./legs
 import ./ownership { briefings_in }
 import ./scripts { log_of }
 import ./switchboard { Switchboard }
-import ./worlds { Plan, World, busy_worlds, consulting_worlds, played }
+import ./worlds { Plan, Step, World, busy_worlds, consulting_worlds, played }
 
 pub fn expected_legs(world: World, caller: Int) -> Set<Int> {
   var found = Set.of([caller])
@@ -39,7 +39,7 @@ pub fn expected_legs(world: World, caller: Int) -> Set<Int> {
           is_consulting =
             is_waiting and world.is_ringing(leg, second) and world.line_at(line, second) is not none
           is_placed = callee.began == second and not world.is_forwarded(leg)
-          if is_placed or is_consulting { placed.add(leg) }
+          if is_placed or (is_consulting and not taken.has(leg)) { placed.add(leg) }
         }
       }
     }
@@ -78,4 +78,23 @@ test "a call's legs are those that the model finds" (plan: Plan) { check_legs(pl
 test "so are those of busy logs" {
   set_time_limit(120s)
   for world in busy_worlds(2000) + consulting_worlds(1000) { check_legs(world) }
+}
+
+test "ringing in a wait brings none of its forwards, if it's another caller's consultation" {
+  // 5 rings for p2's consultation about caller 0, and forwards to 6, which talks with caller 1.
+  steps: List<Step> = [
+    Step { pause: 0, who: 0, move: :ring_again(0, 0) },
+    Step { pause: 0, who: 0, move: :ring_again(2, 5) },
+    Step { pause: 0, who: 0, move: :meet(2, :y) },
+    Step { pause: 0, who: 0, move: :ring_again(4, 0) },
+    Step { pause: 0, who: 0, move: :ring_again(2, 5) },
+    Step { pause: 1, who: 1, move: :meet(5, :x) },
+    Step { pause: 1, who: 1, move: :voicemail },
+    Step { pause: 0, who: 4, move: :meet(2, :z) },
+    Step { pause: 1, who: 0, move: :voicemail },
+    Step { pause: 1, who: 0, move: :meet(0, :z) },
+  ]
+  world = played(Plan { steps, stays_on: [false, false] })
+  expect expected_legs(world, 1) == Set.of([1, 6])
+  check_legs(world)
 }
