@@ -56,6 +56,7 @@ spec fn is_let_down(call: Call) -> Bool {
   call.stranding() is not none
     or call.outcome() is :missed | :voicemail
     or (call.is_over
+      and call.outcome() != :misdial
       and call.timeline.stretches.last() is some(last)
       and last.activity is :held | :queue(_))
 }
@@ -69,7 +70,7 @@ fn reason_for(call: Call) -> Reason? {
   match call.outcome() {
     :missed => :missed
     :voicemail => :voicemail
-    :unfinished => none
+    :misdial | :unfinished => none
     :answered => {
       was_waiting = call.timeline.stretches.last()?.activity is some(:held | :queue(_))
       if call.is_over and was_waiting { :on_hold } else { none }

@@ -7,7 +7,10 @@ import ./switchboard { Switchboard }
 import ./timeline { Scene, Timeline }
 import ./transfers { Handoff, Transfer, talks_after }
 
-pub type Outcome = answered | voicemail | missed | unfinished
+pub type Outcome = answered | voicemail | missed | misdial | unfinished
+
+// A call has to last fewer seconds than this to be a misdial.
+pub type MisdialLimit = Int where 1 <= it <= 60
 
 pub data Call {
   caller: LegId,
@@ -20,6 +23,8 @@ pub data Call {
   consultations: List<Consultation> = [],
   legs: List<LegId> = [],    // every leg that took part, in the order in which they began
   doubts: List<LegId> = [],  // legs that it counts on, but that may have gone already
+
+  is_short: Bool = false,  // under the limit for misdials, if one was given
 }
 
 pub fn Call.outcome(self) -> Outcome {
@@ -27,6 +32,7 @@ pub fn Call.outcome(self) -> Outcome {
 
   if @timeline.stretches.any(stretch => stretch.is_talk()) { return :answered }
   if not @is_over { return :unfinished }
+  if @is_short { return :misdial }
   if @timeline.stretches.any(stretch => stretch.activity is :voicemail(_)) {
     :voicemail
   } else {
@@ -249,4 +255,11 @@ pub fn follow(board: Switchboard) -> List<Call> {
   given = briefings.find(board, calls)
   for edit call in calls { call.add_staff_side(board, given) }
   calls
+}
+
+// A call with talk stays answered, however short it was.
+pub fn mark_misdials(edit all: List<Call>, limit: MisdialLimit?) {
+  for edit call in all {
+    call.is_short = limit is some(seconds) and call.timeline.span.seconds() < seconds
+  }
 }

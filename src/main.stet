@@ -1,11 +1,11 @@
-// legs [FILE] [--only WHICH | --callbacks] [--format FORMAT]
+// legs [FILE] [--only WHICH | --callbacks] [--misdial N] [--format FORMAT]
 //
 // Reads a phone system's log of legs, and prints what each caller experienced.
 import cli
 import io
 import system
 import ./callbacks
-import ./calls { Call }
+import ./calls { Call, MisdialLimit }
 import ./legs
 import ./log { BadRow }
 import ./report
@@ -13,7 +13,7 @@ import ./ring_list
 import ./sheet
 import ./switchboard { Switchboard }
 
-type Only = missed | voicemail | stranded
+type Only = missed | voicemail | misdial | stranded
 type Format = full | summary | csv
 
 // Joins a phone system's legs into whole calls, and tells what each caller experienced.
@@ -21,8 +21,12 @@ data Options {
   file: cli.FileOrDash?,   // the log, as CSV (standard input if there's none)
   only: Only?,             // list just these calls
   callbacks: Bool,         // list the callers who are still owed a call
+  misdial: MisdialLimit?,  // count a call with no talk that's under N seconds as a misdial
   format: Format = :full,  // what to print
-} where only is none or not callbacks, "--only can't be used with --callbacks"
+}
+  where only != :misdial or misdial is not none,
+    "--only misdial needs --misdial, and can't be used with --callbacks",
+    only is none or not callbacks, "--only can't be used with --callbacks"
 
 Options is cli.Cli { file as "FILE", only as "--only", format as "--format" }
 
@@ -36,12 +40,14 @@ fn is_shown(call: Call, only: Only?) -> Bool {
     none => true
     some(:missed) => call.outcome() == :missed
     some(:voicemail) => call.outcome() == :voicemail
+    some(:misdial) => call.outcome() == :misdial
     some(:stranded) => call.stranding() is not none
   }
 }
 
 fn print_report(board: Switchboard, options: Options) {
   var found = calls.follow(board)
+  calls.mark_misdials(edit found, options.misdial)
   io.with_stdout(add => {
     // The summary is of the whole log, whichever calls are listed.
     if options.format != :csv {
@@ -58,12 +64,13 @@ fn print_report(board: Switchboard, options: Options) {
   })
 }
 
-fn print_callbacks(board: Switchboard, format: Format) {
-  all = calls.follow(board)
+fn print_callbacks(board: Switchboard, options: Options) {
+  var all = calls.follow(board)
+  calls.mark_misdials(edit all, options.misdial)
   letdowns = callbacks.find(board, all)
   io.with_stdout(add => {
-    if format != :csv { add(ring_list.summary(board.records, all, letdowns)) }
-    match format {
+    if options.format != :csv { add(ring_list.summary(board.records, all, letdowns)) }
+    match options.format {
       :summary => {}
       :full => add(ring_list.uncleared(board.records, letdowns))
       :csv => add(sheet.write_letdowns(board.records, letdowns))
@@ -84,11 +91,7 @@ fn main() -> u8 {
 
   board = Switchboard(records)
   {
-    if options.callbacks {
-      print_callbacks(board, options.format)
-    } else {
-      print_report(board, options)
-    }
+    if options.callbacks { print_callbacks(board, options) } else { print_report(board, options) }
   } catch e {
     return report_error(3, "the output is incomplete: {e}")
   }

@@ -1,5 +1,6 @@
 // These tests run the real main on a simulated machine.
 import server/scenarios { CommandResult, run_command, start_command, write_file }
+import ./scripts { log_of }
 
 const one_call = """
   time,leg,event,name,other_leg
@@ -140,5 +141,57 @@ test "--callbacks makes names safe for terminals and spreadsheets" with scenario
 
     tried = log + "\n2027-01-05T09:01:00Z,b,dial,\u{1b}[2J,\n2027-01-05T09:01:00Z,c,ring,1555,b"
     expect not run_command("--callbacks", input: tried).stdout.contains("\u{1b}")
+  })
+}
+
+test "--misdial takes a whole number from 1 to 60" with scenarios {
+  with_tool(() => {
+    expect run_command("one.csv --misdial 1") == run_command("one.csv")
+    expect run_command("one.csv --misdial 60").stdout
+      .starts_with("1 call in 1 leg: 0 answered, 0 voicemail, 0 missed, 1 misdial\n")
+
+    run = run_command("one.csv --misdial {each("0", "61", "-1", "2.5", "5s", "")}")
+    expect run.exit_code == 2 and run.stdout == "" and run.stderr.contains("--misdial")
+  })
+}
+
+test "--only misdial needs --misdial" with scenarios {
+  with_tool(() => {
+    run = run_command("one.csv --only misdial {each("", "--callbacks")}")
+    expect run.exit_code == 2 and run.stdout == ""
+    expect run.stderr.contains("--only misdial needs --misdial, and can't be used with --callbacks")
+  })
+}
+
+test "a short call with talk stays answered, and may clear a call or be let down" with scenarios {
+  log = log_of("""
+    0 a incoming 555; 20 a hangup
+    30 b incoming 555; 30 c ring 201 b; 31 b join x; 31 c join x; 33 b hangup; 33 c hangup
+    40 d incoming 556; 40 e ring 201 d; 41 d join x; 41 e join x; 42 d hold; 43 d hangup; 43 e hangup
+    """)
+  with_tool(() => {
+    expect run_command("--misdial 5", input: log) == run_command("", input: log)
+    expect run_command("--misdial 5 --callbacks --format csv", input: log).stdout.lines()[1..] == [
+      "a,555,1970-01-01T00:00:00.000Z,missed,got_through,b,10,0",
+      "d,556,1970-01-01T00:00:40.000Z,on_hold,owed,,,0",
+    ]
+  })
+}
+
+test "a misdial that was stranded is still reported and let down" with scenarios {
+  log = log_of("0 a incoming 555; 0 b ring 201 a; 1 b transfer 9 a; 1 b hangup; 3 a hangup")
+  with_tool(() => {
+    listed = run_command("--misdial 5 --only {each("misdial", "stranded")}", input: log).stdout
+    expect listed.contains("Stranded callers") and listed.contains(": misdial, then stranded\n")
+    expect run_command("--misdial 5 --callbacks", input: log).stdout
+      .ends_with("Ring 555\n  Call a from 555 at 1970-01-01T00:00:00.000Z: stranded by 201\n")
+  })
+}
+
+test "a misdial that ended on hold or in a queue isn't let down" with scenarios {
+  log = log_of("0 a incoming 555; 1 a {each("hold", "queue")}; 3 a hangup")
+  with_tool(() => {
+    expect run_command("--misdial 5 --callbacks", input: log).stdout
+      == "0 calls let down: 0 owed, 0 got through, 0 rung back, 0 with no number\n"
   })
 }

@@ -22,7 +22,9 @@ fn outcomes_line(records: Records, all: [Call]) -> Text {
   var counts = List<Text>()
   for outcome in Outcome.all {
     count = all.count(call => call.outcome() == outcome)
-    if count > 0 or outcome != :unfinished { counts.push("{count.with_commas()} {outcome.name}") }
+    if count > 0 or outcome is not :misdial | :unfinished {
+      counts.push("{count.with_commas()} {outcome.name}")
+    }
   }
 
   "{all.size.with_noun("call")} in {records.legs.size.with_noun("leg")}: {counts.join(", ")}"
