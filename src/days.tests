@@ -7,7 +7,7 @@ import server/scenarios { run_command }
 import ./calls
 import ./legs
 import ./main
-import ./scripts { log_of }
+import ./scripts { log_of, with_misdial }
 import ./switchboard { Switchboard }
 import ./worlds { World, busy_worlds, consulting_worlds }
 
@@ -34,11 +34,11 @@ data Fact {
   stranded_by: Text = "",
 }
 
-data Day { script: Text = "", facts: List<Fact> = [] }
+data Day { misdial: Int?, script: Text = "", facts: List<Fact> = [] }
 
-fn reason_in(world: World, caller: Int) -> Text {
-  outcome = world.outcome(caller)
-  if world.lines[caller].is_up { return "" }
+fn reason_in(world: World, caller: Int, misdial: Int?) -> Text {
+  outcome = world.outcome(caller, misdial)
+  if world.lines[caller].is_up or outcome == "misdial" { return "" }
   if outcome != "answered" { return outcome }
 
   last = world.past[world.length(caller) - 1][caller]
@@ -83,8 +83,9 @@ fn Day.add(edit self, edit rng: random.Rng, world: World) {
     }
 
     if leg < 2 {
-      fact.reason = reason_in(world, leg)
-      if not line.is_up and fact.reason == "" { fact.clears = "got_through" }
+      fact.reason = reason_in(world, leg, @misdial)
+      is_misdial = world.outcome(leg, @misdial) == "misdial"
+      if not line.is_up and fact.reason == "" and not is_misdial { fact.clears = "got_through" }
     } else if world.lines[world.first_rung(leg)].rung_for is some(waiter) and waiter >= 2 {
       fact.tried_by = phones[waiter]
       if talked_with_staff(world, leg, numbers) { fact.clears = "rung_back" }
@@ -94,8 +95,8 @@ fn Day.add(edit self, edit rng: random.Rng, world: World) {
   }
 }
 
-fn day_of(edit rng: random.Rng, worlds: [World]) -> Day {
-  var day = Day {}
+fn day_of(edit rng: random.Rng, worlds: [World], misdial: Int?) -> Day {
+  var day = Day { misdial }
   for world in worlds { day.add(edit rng, world) }
 
   board = Switchboard(legs.read(log_of(day.script)))
@@ -188,7 +189,7 @@ fn Day.list(self) -> Text {
 }
 
 fn printed(day: Day, options: Str) -> Text {
-  run = run_command(options, input: log_of(day.script))
+  run = run_command(with_misdial(options, day.misdial), input: log_of(day.script))
   expect run.exit_code == 0 and run.stderr == ""
   run.stdout
 }
@@ -203,8 +204,9 @@ fn check_day(day: Day) {
   expect (printed(day, "--callbacks"), log) == (summary + day.list(), log)
 }
 
-test "--callbacks prints what the model says" with scenarios {
+test "--callbacks prints what the model says, with and without --misdial" with scenarios {
   set_time_limit(120s)
+  misdial: Int? = each(none, 12)
   var rng = random.new(3), pool = busy_worlds(1200) + consulting_worlds(1200), seen = Set<Text>()
   for edit world in pool { world.wind_down(edit rng) }
   rng.shuffle(edit pool)
@@ -212,7 +214,7 @@ test "--callbacks prints what the model says" with scenarios {
     main.main,
     autostart: false,
     () => for worlds in pool.chunks(12) {
-      day = day_of(edit rng, worlds)
+      day = day_of(edit rng, worlds, misdial)
       check_day(day)
       for call in day.let_down() { seen.add("{call.reason} {day.status(call)}") }
     },

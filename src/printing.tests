@@ -1,9 +1,10 @@
 // Runs the real main on generated logs, and compares what it prints with the models.
 import server/scenarios { run_command }
+import ./calls { MisdialLimit }
 import ./handoffs { expected_fate, expected_handoffs }
 import ./main
 import ./members { expected_legs }
-import ./scripts { log_of }
+import ./scripts { log_of, with_misdial }
 import ./worlds { Plan, World, busy_worlds, consulting_worlds, played }
 
 const callers: List<Int> = [0, 1]
@@ -42,10 +43,12 @@ fn time_of(world: World, chosen: [Int]) -> Text {
   "{chosen.sum(caller => world.length(caller)).with_commas()}s = {parts.join(" + ")}"
 }
 
-fn expected_summary(world: World) -> List<Text> {
-  outcomes = ["answered", "voicemail", "missed", "unfinished"]
-    .map(outcome => "{callers.count(caller => world.outcome(caller) == outcome)} {outcome}")
-    .filter(part => part != "0 unfinished")
+fn expected_summary(world: World, misdial: Int?) -> List<Text> {
+  outcomes = ["answered", "voicemail", "missed", "misdial", "unfinished"]
+    .map(
+      outcome => "{callers.count(caller => world.outcome(caller, misdial) == outcome)} {outcome}"
+    )
+    .filter(part => part != "0 misdial" and part != "0 unfinished")
   unanswered = world.legs().filter(leg => {
     line = world.lines[leg]
     line.rung_for is not none and line.picked_up is none and not line.is_up
@@ -84,7 +87,7 @@ fn printed(world: World, options: Str) -> Text {
 
 fn heading(caller: Int) -> Text { "Call {caller} from p{caller} at 1970-01-01T00:00:00.000Z" }
 
-fn check_story(world: World, caller: Int, story: [Str]) {
+fn check_story(world: World, misdial: Int?, caller: Int, story: [Str]) {
   ending = if world.lines[caller].is_up {
     " (no hangup in the log)"
   } else if stranded_by(world, caller) is not none {
@@ -94,7 +97,7 @@ fn check_story(world: World, caller: Int, story: [Str]) {
   }
 
   [title, .., time, legs] = story else panic("a story has three lines or more")
-  expect title == "{heading(caller)}: {world.outcome(caller)}{ending}"
+  expect title == "{heading(caller)}: {world.outcome(caller, misdial)}{ending}"
   expect time == "  Time: {time_of(world, [caller])}"
   expect legs
     == "  Legs: {expected_legs(world, caller).keys().sorted().map(leg => "{leg}").join(", ")}"
@@ -115,11 +118,11 @@ fn check_story(world: World, caller: Int, story: [Str]) {
   expect told.join(" ") == world.kinds(caller).join(" ")
 }
 
-fn check_report(world: World) {
-  report = printed(world, "")
+fn check_report(world: World, misdial: Int?) {
+  report = printed(world, with_misdial("", misdial))
   paragraphs = report.lines().split_where(line => line.is_empty()).map(lines => copy lines)
   expect (paragraphs[0].join("\n"), world.script)
-    == (expected_summary(world).join("\n"), world.script)
+    == (expected_summary(world, misdial).join("\n"), world.script)
 
   stranded = callers.filter(caller => stranded_by(world, caller) is not none)
   expect paragraphs.size == if stranded.is_empty() { 3 } else { 4 }
@@ -136,17 +139,17 @@ fn check_report(world: World) {
   }
 
   for caller in callers {
-    check_story(world, caller, paragraphs[paragraphs.size - 2 + caller])
+    check_story(world, misdial, caller, paragraphs[paragraphs.size - 2 + caller])
   }
 }
 
-fn check_sheet(world: World, options: Str, listed: [Int]) {
-  sheet = printed(world, "--format csv{options}")
+fn check_sheet(world: World, misdial: Int?, options: Str, listed: [Int]) {
+  sheet = printed(world, with_misdial("--format csv{options}", misdial))
   rows = sheet.lines()
   expect rows.size == 1 + listed.size
   for at, caller in listed {
     cells = [
-      "{caller},p{caller},1970-01-01T00:00:00.000Z,{world.outcome(caller)}",
+      "{caller},p{caller},1970-01-01T00:00:00.000Z,{world.outcome(caller, misdial)}",
       "{not world.lines[caller].is_up},{world.length(caller)}",
       kinds.map(kind => "{seconds_of(world, caller, kind)}").join(","),
       "{expected_legs(world, caller).size},{expected_handoffs(world, caller).size}",
@@ -163,19 +166,22 @@ fn check_sheet(world: World, options: Str, listed: [Int]) {
   }
 }
 
-fn check_output(world: World) {
-  check_report(world)
-  check_sheet(world, "", callers)
+fn check_output(world: World, misdial: Int? = none) {
+  check_report(world, misdial)
+  check_sheet(world, misdial, "", callers)
   check_sheet(
     world,
+    misdial,
     " --only stranded",
     callers.filter(caller => stranded_by(world, caller) is not none),
   )
-  for outcome in ["missed", "voicemail"] {
+  for outcome in ["missed", "voicemail", "misdial"] {
+    if outcome == "misdial" and misdial is none { continue }
     check_sheet(
       world,
+      misdial,
       " --only {outcome}",
-      callers.filter(caller => world.outcome(caller) == outcome),
+      callers.filter(caller => world.outcome(caller, misdial) == outcome),
     )
   }
 }
@@ -190,5 +196,20 @@ test "so do those of busy logs" with scenarios {
     main.main,
     autostart: false,
     () => for world in busy_worlds(300) + consulting_worlds(100) { check_output(world) },
+  )
+}
+
+test "so do those with --misdial" (plan: Plan, limit: MisdialLimit) with scenarios {
+  scenarios.run(main.main, autostart: false, () => check_output(played(plan), limit))
+}
+
+test "and those of busy logs, with a limit at a call's length or just over it" with scenarios {
+  set_time_limit(120s)
+  scenarios.run(
+    main.main,
+    autostart: false,
+    () => for world in busy_worlds(150) {
+      for extra in 0..2 { check_output(world, (world.length(0) + extra).clamp(1, 60)) }
+    },
   )
 }

@@ -16,3 +16,7 @@ pub fn log_of(script: Str) -> Text {
 
   text
 }
+
+pub fn with_misdial(options: Str, misdial: Int?) -> Text {
+  if misdial is some(limit) { "{options} --misdial {limit}" } else { options }
+}

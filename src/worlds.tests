@@ -414,9 +414,11 @@ pub fn World.kinds(self, caller: Int) -> List<Str> {
   List.filled_by(@length(caller), second => @kind_at(caller, second))
 }
 
-pub fn World.outcome(self, caller: Int) -> Str {
+// `misdial` is the value of that option, if it's given.
+pub fn World.outcome(self, caller: Int, misdial: Int? = none) -> Str {
   if @kinds(caller).has("talk") { return "answered" }
   if @lines[caller].is_up { return "unfinished" }
+  if misdial is some(limit) and @length(caller) < limit { return "misdial" }
   in_mailbox = @past[..@length(caller)].any(
     lines => lines[caller].place == "voicemail" and not lines[caller].is_held
   )
