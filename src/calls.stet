@@ -29,6 +29,7 @@ pub data Call {
 
 pub fn Call.outcome(self) -> Outcome {
   claim (result == :answered) == (@timeline.seconds(:talk) > 0)
+  claim result != :misdial or @is_short
 
   if @timeline.stretches.any(stretch => stretch.is_talk()) { return :answered }
   if not @is_over { return :unfinished }
@@ -38,6 +39,18 @@ pub fn Call.outcome(self) -> Outcome {
   } else {
     :missed
   }
+}
+
+pub fn count(all: [Call], outcome: Outcome) -> Int { all.count(call => call.outcome() == outcome) }
+
+// The summary's counts add up to the number of calls.
+pub proof fn counts_add_up(all: [Call]) {
+  claim count(all, :answered)
+      + count(all, :voicemail)
+      + count(all, :missed)
+      + count(all, :misdial)
+      + count(all, :unfinished)
+    == all.size
 }
 
 // Returns the transfer that left the caller stranded, if one did.
@@ -239,6 +252,9 @@ pub fn follow(board: Switchboard) -> List<Call> {
   claim every call in result { call.timeline.span == board.records.legs[call.caller].span }
   claim every call in result { call.is_over == board.records.legs[call.caller].has_hung_up }
 
+  // No call is a misdial until it's marked as one.
+  claim every call in result { not call.is_short }
+
   claim every call in result { is_talk_right(board.records, call) }
   claim every call in result { is_answer_right(board.records, call) }
   claim every call in result { is_waiting_never_talk(board.records.legs[call.caller], call) }
@@ -257,8 +273,32 @@ pub fn follow(board: Switchboard) -> List<Call> {
   calls
 }
 
-// A call with talk stays answered, however short it was.
+spec fn is_misdial(call: Call, limit: MisdialLimit?) -> Bool {
+  limit is some(seconds)
+    and call.is_over
+    and call.timeline.span.end - call.timeline.span.start < seconds
+    and call.timeline.seconds(:talk) == 0
+}
+
 pub fn mark_misdials(edit all: List<Call>, limit: MisdialLimit?) {
+  proved require every call in all { not call.is_short }
+
+  // The misdials are just those that the rule names, and every other call keeps its outcome.
+  claim every at, call in all {
+    call.outcome() == if is_misdial(call, limit) { :misdial } else { (old all)[at].outcome() }
+  }
+
+  // However short it was, a caller who got to talk with someone is never written off.
+  claim every at, call in all {
+    (call.outcome() == :answered) == ((old all)[at].outcome() == :answered)
+  }
+
+  // No call is lost, and none has its seconds, legs or stranding changed.
+  claim all.size == (old all).size
+  claim every at, call in all {
+    identical(call, Call { ..(old all)[at], is_short: call.is_short })
+  }
+
   for edit call in all {
     call.is_short = limit is some(seconds) and call.timeline.span.seconds() < seconds
   }

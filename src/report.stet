@@ -21,7 +21,7 @@ fn rang_unanswered(leg: Leg) -> Bool {
 fn outcomes_line(records: Records, all: [Call]) -> Text {
   var counts = List<Text>()
   for outcome in Outcome.all {
-    count = all.count(call => call.outcome() == outcome)
+    count = calls.count(all, outcome)
     if count > 0 or outcome is not :misdial | :unfinished {
       counts.push("{count.with_commas()} {outcome.name}")
     }
