@@ -206,6 +206,9 @@ check("a long queue", long_queue(10_000), [
 check("a long chain of forwards", forwarded_in_turn(100_000), [
     "Legs that rang unanswered: 99,999, of which 99,999 in answered calls",
 ])
+check("misdials, for a million rows", never_reached(167_000), [
+    "167,000 calls in 501,000 legs: 0 answered, 0 voicemail, 0 missed, 167,000 misdial",
+], timeout=30, options=["--misdial", "11"])
 check("callbacks, for a million rows", busy_year(50_000), [
     "5,000 calls let down: 0 owed, 5,000 got through, 0 rung back, 0 with no number",
 ], timeout=30, options=["--callbacks"])
