@@ -34,8 +34,9 @@ Without `--format summary`, each call follows, like this one:
       Time: 240s = ringing 4s + menu 0s + hold 30s + talk 206s
       Legs: L7, L8, L9, L10, L11, L12, L13, L14
 
-- `--only missed`, `--only voicemail` or `--only stranded` lists just those calls. The summary is
-  still of the whole log.
+- `--only missed`, `--only voicemail`, `--only misdial` or `--only stranded` lists just those calls. The
+  summary is still of the whole log.
+- `--misdial N` counts calls of under N seconds as [misdials](#misdials). `--only misdial` needs it.
 - `--format csv` prints a row for each call instead, for a spreadsheet.
 - `--callbacks` lists [who is still owed a call](#callbacks) instead. It can't be used with `--only`.
 - With no file, or `-`, it reads standard input.
@@ -93,7 +94,8 @@ Phones that the sender is still ringing at a transfer ring on for the caller, un
 rang them hung up more than two seconds before the transfer.
 
 A call is **answered** if it has any talk. Otherwise it's **unfinished** if the log has no hangup
-for it, **voicemail** if it reached a mailbox, and **missed** if not.
+for it, **voicemail** if it reached a mailbox, and **missed** if not. With `--misdial`, a very short
+call is a **misdial** in place of those last two.
 
 A caller is **stranded** if the call ends with no talk after their last transfer. The log needn't
 have a row for a transfer. It also counts as one when, after a talk, the caller is sent to other
@@ -125,6 +127,20 @@ lost instead, it seems to ring on, or to talk with later callers in a conversati
 which can hide a missed or stranded caller. The summary counts these calls, the CSV marks them in
 `in_doubt`, and the full report names the legs, so that you can add their hangups and run it again.
 
+## Misdials
+Someone who dials a wrong number hangs up within a ring or two. With `--misdial N`, where N is a whole
+number from 1 to 60, a call that has a hangup, no talk and a length of fewer than N seconds has the
+outcome `misdial`. A call of exactly N seconds isn't one, and a call with talk is answered however short
+it was.
+
+    5 calls in 9 legs: 1 answered, 1 voicemail, 1 missed, 2 misdial
+
+That count is left out if it's 0. Misdials still count in the totals of calls, legs and callers' time.
+With `--callbacks`, a misdial clears no call, and isn't let down unless a transfer stranded it.
+
+A real caller who gives up that quickly looks the same as a wrong number, and so is left off the list to
+ring back.
+
 ## Callbacks
 `--callbacks` lists the callers who were let down, and who haven't since got through or been rung back:
 
@@ -146,7 +162,8 @@ call, even a cleared one, with the leg that cleared it and the seconds from the 
 leg's start.
 
 A call with a hangup was **let down** for the first of these reasons that fits: `stranded`, `missed`,
-`voicemail`, or `on_hold`, if its last second was on hold or in a queue, and not mere silence.
+`voicemail`, or `on_hold`, if its last second was on hold or in a queue, and not mere silence. A misdial is let
+down only if it was stranded.
 
 A **number** has at least one digit, and otherwise only spaces and `+-.()`. Two numbers are the same if
 their digits are. Any other name, such as "anonymous", matches nothing.
@@ -192,6 +209,11 @@ Proved:
   voicemail is talk, whatever the staff do meanwhile. The names of who talked are only tested.
 - **A call is answered** exactly when it has such a second. Telling missed, voicemail and unfinished
   calls apart is only tested.
+- **A call is a misdial** exactly when there's a limit, and it has a hangup, no talk and fewer seconds
+  than that. Marking misdials changes no other call's outcome, and no call's seconds, legs or stranding.
+  Reading the option is only tested.
+- **Every call has one outcome,** and the five counts add up to the number of calls. Printing them is
+  only tested.
 - **No logged stranding is missed.** If a leg transfers the caller during the call, and the caller
   hangs up without being with anyone again, the call is marked stranded. Here "anyone" includes
   another caller, and the sender's own other line.
@@ -202,15 +224,15 @@ Proved:
   tested.
 - **Who gets a consultation never changes a caller's seconds, outcome or stranding.** Those are worked
   out first, and adding the consultations leaves them as they were. Who gets one is only tested.
-- **Every missed, voicemail or stranded call is let down,** as is every call that hung up on hold or in
-  a queue, and no other. Each has one status, and the four counts add up to the total. Which reason is
-  given is only tested.
+- **Every missed, voicemail or stranded call is let down,** as is every call but a misdial that hung up
+  on hold or in a queue, and no other. Each has one status, and the four counts add up to the total.
+  Which reason is given is only tested.
 - **Each uncleared call is listed exactly once,** and no cleared one is. Which block it's in, the order,
   and turning the blocks into text are only tested.
 - **Nobody drops off the list without a talk.** A call is cleared only by a leg with the caller's number,
   which began once the call had ended and spent a second in a conversation with another leg. Reading a
-  number from a name is only tested. So are the other conditions for clearing, that a call is cleared
-  whenever it should be and by the earliest leg, and the counts of tries.
+  number from a name is only tested. So are the other conditions for clearing, that a misdial clears
+  nothing, that a call is cleared whenever it should be and by the earliest leg, and the counts of tries.
 
 That a leg's rows are followed in order of time is checked at run time, on every row. The proof that
 a leg is in one place at a time relies on that.
@@ -223,7 +245,7 @@ Only tested, besides what's named above:
   models of what each caller heard, their transfers, and which legs belong to their call.
 - Where a leg is in each second is compared with a model too, among places that share their names.
 - The summary, the list of stranded callers, each call's table and the CSV rows that the command
-  prints for such logs are compared with the same models.
+  prints for such logs are compared with the same models, with and without `--misdial`.
 - Losing any one hangup from a generated log changes no caller's time or transfers without a warning
   on that call. A leg with no hangup changes no call that begins a day after its last row.
 - Generated calls that are never handed off have no transfer.
@@ -233,7 +255,8 @@ Only tested, besides what's named above:
   that call alone, with its ringing, and named in that transfer. Other consultations are shown in the
   wait that they fall in. All are between legs that were together or ringing throughout, and none is
   listed twice. The wording has only examples.
-- All that `--callbacks` prints for generated logs is compared with a slow model of its rules.
+- All that `--callbacks` prints for generated logs is compared with a slow model of its rules, with and
+  without `--misdial`.
 - A million rows, and other large logs, are run through the built program.
 
 The tests use no real phone system's records.
