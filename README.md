@@ -195,44 +195,45 @@ Times are cut to whole seconds, and so are the limits here and above.
 
 ## What's proved, and what's tested
 The command reads rows, gathers them into legs, joins the legs into calls, and prints those. The
-proofs are mostly of the joining. They hold for any legs, on every run that doesn't panic. Reading
-the rows, and working out from them when each leg began and ended, where it was and whom it
-transferred, are only tested.
+proofs are mostly of the joining. They hold for any legs, on every run that doesn't panic.
+
+What comes before and after is only tested: reading the options and the rows, working out when each
+leg began and ended, where it was and whom it transferred, picking calls for `--only`, and all printing.
 
 Proved:
-- **Each caller counts once.** A log that's accepted has as many callers' legs as incoming rows. Each
-  of those legs makes exactly one call, which lasts as long as the leg, and no other leg makes any.
+- **Each caller counts once.** A log that's accepted makes one call for each `incoming` row, and no
+  others. A call lasts as long as its caller's leg.
 - **The seconds add up.** Every second of a call is ringing, menu, hold or talk, and the four add up
   to its length. Telling ringing, menu and hold apart is only tested.
 - **Talk is talk with the caller.** A second is talk exactly when the caller's leg and another leg are
   in the same conversation. No time that the caller spends on hold, in a queue, in a menu or in
   voicemail is talk, whatever the staff do meanwhile. The names of who talked are only tested.
-- **A call is answered** exactly when it has such a second. Telling missed, voicemail and unfinished
+- **A call is answered** exactly when it has a second of talk. Telling missed, voicemail and unfinished
   calls apart is only tested.
-- **A call is a misdial** exactly when there's a limit, and it has a hangup, no talk and fewer seconds
-  than that. Marking misdials changes no other call's outcome, and no call's seconds, legs or stranding.
-  Reading the option is only tested.
-- **Every call has one outcome,** and the five counts add up to the number of calls. Printing them is
-  only tested.
-- **No logged stranding is missed.** If a leg transfers the caller during the call, and the caller
-  hangs up without being with anyone again, the call is marked stranded. Here "anyone" includes
+- **A call is a misdial** exactly when `--misdial N` is given, and the call has a hangup, no talk and
+  fewer than N seconds. The option changes no other call's outcome, and no call's seconds, legs or
+  stranding.
+- **Every call has one outcome,** and the counts of the five outcomes add up to the number of calls.
+- **No logged stranding is missed.** If the log has a transfer of the caller during the call, and they
+  hang up without talking with anyone again, the call is marked stranded. Here "anyone" includes
   another caller, and the sender's own other line.
-- **Nobody who got through is stranded.** A call is marked stranded exactly when it ended with no talk
-  after the last transfer that was found. If that transfer is shown as logged, a leg did make it, at
-  most two seconds before the time that's given. If it isn't, the call was answered. Which handoffs
-  are found without a row, who is named for them, and when the two seconds are allowed, are only
-  tested.
-- **Who gets a consultation never changes a caller's seconds, outcome or stranding.** Those are worked
-  out first, and adding the consultations leaves them as they were. Who gets one is only tested.
-- **Every missed, voicemail or stranded call is let down,** as is every call but a misdial that hung up
-  on hold or in a queue, and no other. Each has one status, and the four counts add up to the total.
-  Which reason is given is only tested.
-- **Each uncleared call is listed exactly once,** and no cleared one is. Which block it's in, the order,
-  and turning the blocks into text are only tested.
-- **Nobody drops off the list without a talk.** A call is cleared only by a leg with the caller's number,
-  which began once the call had ended and spent a second in a conversation with another leg. Reading a
-  number from a name is only tested. So are the other conditions for clearing, that a misdial clears
-  nothing, that a call is cleared whenever it should be and by the earliest leg, and the counts of tries.
+- **Nobody who talks after their last transfer is stranded.** A call is marked stranded exactly when it
+  ended with no talk after the last transfer that was found. If that transfer is shown as logged, the log
+  has its row, at most two seconds before the time that's given. If it isn't, the caller had talked with
+  someone. Finding transfers that have no row, who is named for those, and when the two seconds are
+  allowed, are only tested.
+- **Who gets a consultation never changes a caller's seconds, outcome or stranding.** Which call gets a
+  consultation, and which legs belong to a call, are only tested.
+- **Every call that's marked missed, voicemail or stranded is let down.** So is a call that ended on hold
+  or in a queue, unless it's a misdial. No other call is. Each has one status, and the four counts add
+  up to the total. Which reason is given is only tested.
+- **Each let-down call that isn't cleared is listed exactly once,** and no cleared one is. The number
+  that it's listed under, and the order, are only tested.
+- **No call is cleared without a talk.** It takes a leg with the caller's number, which began no earlier
+  than the second in which the call ended, and spent a second in a conversation with another leg. The
+  rest of [Callbacks](#callbacks) is only tested: which names are the same number, that a try talked
+  with staff, the other conditions for clearing, that a misdial clears nothing, that a call is cleared
+  whenever it should be and by the earliest leg, and the counts of tries.
 
 That a leg's rows are followed in order of time is checked at run time, on every row. The proof that
 a leg is in one place at a time relies on that.
