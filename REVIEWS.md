@@ -101,3 +101,120 @@ Each of these was seen, follows the program's rules, and could hurt a user.
 9. **One second can make a stranding, or move the blame.** A caller who has talked with 201 and 305 for
    46 s is stranded if 201's transfer to 305 is in the second in which all hang up. And if 201 transfers a
    caller out of a conference with 202, and the caller leaves it a second later, it's 202 who stranded them.
+
+## 2027-01-07, a second review, of commit 9e23fa0
+Three more bugs: one wrong stranding, and two slow logs. The review above isn't repeated here.
+
+### What was tried
+- 20,000 random logs against a separate model of what the first review didn't model: ringing, menu and
+  hold seconds, and each callback's status, `cleared_by`, `waited` and tries. Each was run again with
+  another office's calls mixed in. There was no panic and no difference.
+- The same logs, searched for a consultation that a waiting caller's call leaves out. That found only
+  cases like bug 1.
+- About 25 logs by hand: stepping out of a conference, holding at once, repeated rows, ties within a
+  second, and a log taken in the middle of the day.
+- Links, pipes, a folder, closed streams, odd file names, a report appended to its own log, a leap
+  second, and odd spellings of `--misdial`'s number.
+- Large logs of a busy office: reused conversation names, one name for every phone, no hangups for
+  unanswered phones, lost hangups, and one call with thousands of transfers. Times are of a release build.
+
+### Bug 1: a caller who waits for someone who stepped out of a conference is called stranded
+201 brings 202 into the call, and then steps out to ask 305. A second later 202 drops off, and the caller
+is held for 201, who is still on the line when they give up.
+
+    time,leg,event,name,other_leg
+    2027-01-05T09:00:00Z,L1,incoming,555-0101,
+    2027-01-05T09:00:00Z,L2,ring,201,L1
+    2027-01-05T09:00:04Z,L1,join,C1,
+    2027-01-05T09:00:04Z,L2,join,C1,
+    2027-01-05T09:00:10Z,L3,ring,202,L2
+    2027-01-05T09:00:12Z,L3,join,C1,
+    2027-01-05T09:00:30Z,L2,join,C2,
+    2027-01-05T09:00:31Z,L1,hold,,
+    2027-01-05T09:00:31Z,L3,hangup,,
+    2027-01-05T09:00:32Z,L4,ring,305,L2
+    2027-01-05T09:00:35Z,L4,join,C2,
+    2027-01-05T09:02:00Z,L1,hangup,,
+    2027-01-05T09:02:10Z,L2,hangup,,
+    2027-01-05T09:02:10Z,L4,hangup,,
+
+**The right answer** has no transfer and no stranding, shows 201 ringing and speaking with 305, and has
+the legs L1 to L4. `--callbacks` should say "ended on hold". README.md and NOTES.md say that with no
+transfer row, a caller "on hold while the staff's leg stays up" isn't stranded. README.md shows a
+consultation in the call of the waiting caller whom the phone "last talked with, until it hangs up on
+them or they're transferred". The program gives that answer if the two rows at 09:00:31 are at 09:00:30.
+
+**The program** lists a stranding, says "stranded by 202" with `--callbacks`, and has nothing of 305:
+
+    0:30  talk      1s  with 202
+    0:31                > 202 let go of the caller without consulting (no transfer was logged): STRANDED
+    0:31  hold     89s  on hold
+    Time: 120s = ringing 4s + menu 0s + hold 89s + talk 27s
+    Legs: L1, L2, L3
+
+If 201 comes back to the caller, a transfer by 202 is still counted, which "reached 201". If 202 stays on
+the line, there's no transfer, but the consultation and L4 are still left out.
+
+### Bug 2: lost hangups in a busy log take minutes and gigabytes
+This prints 580,000 rows: 100,000 plain calls to 40 phones, each with its own reused conversation. One
+hangup in ten is lost.
+
+    import random, time
+    random.seed(1)
+    def row(s, *cells):
+        print(time.strftime("%Y-%m-%dT%H:%M:%SZ", time.gmtime(1_800_000_000 + s)), *cells, sep=",")
+    print("time,leg,event,name,other_leg")
+    for i in range(100_000):
+        t, L, S = i * 3, f"L{i}", f"S{i}"
+        row(t, L, "incoming", f"555-{i}", ""); row(t, S, "ring", 200 + i % 40, L)
+        for leg in L, S:
+            row(t + 5, leg, "join", f"C{i % 40}", "")
+            if random.random() >= 0.1: row(t + 100, leg, "hangup", "", "")
+
+**The right answer** is the summary, with its notes on lost hangups, within seconds. README.md allows both
+reused names and lost hangups, and gives "a second or two, and about 400 MB" for a million rows.
+
+**The program** takes 88 s and 15 GB for `--format summary`, which is more memory than many office
+machines have. With one in twenty lost it takes 25 s and 4.4 GB, with one in fifty 6 s and 1.1 GB, and with
+none 0.7 s and 220 MB. A million rows of attended transfers, with one in twenty lost, took 2 min and 2.6 GB.
+
+### Bug 3: one call that's caught in a loop of transfers takes minutes
+Two automatic attendants pick up a line that never hangs up, and pass it back and forth for nine hours.
+With `row` and the header as in bug 2, this prints 80,000 rows.
+
+    row(0, "L", "incoming", "555-0101", ""); row(32_000, "L", "hangup", "", "")
+    for i in range(16_000):
+        t, S = i * 2, f"S{i}"
+        row(t, S, "ring", 700 + i % 2, "L")
+        row(t + 1, S, "join", f"C{i}", ""); row(t + 1, "L", "join", f"C{i}", "")
+        row(t + 2, S, "transfer", 701 - i % 2, "L"); row(t + 2, S, "hangup", "", "")
+
+**The right answer** is the summary within seconds, as README.md gives no limit on a call's transfers.
+
+**The program** prints the right summary after 2 min 8 s. It takes 26 s for 8,000 transfers, and 7 s for
+4,000. Such a call is rare, but it holds up the report of the whole log.
+
+### For the owner to decide
+Each of these was seen, follows the program's rules, and could hurt a user.
+1. **Another caller's lost hangup can turn "after consulting" into "without consulting", with no call
+   marked in doubt.** It happens when staff consult in a conversation whose name that caller had used. The
+   talk is shown in that caller's call instead.
+2. **One lost hangup can add hundreds of transfers to the summary.** 500 calls with no transfers take
+   turns at two phones, in one reused conversation. Without the first caller's hangup, it says "Transfers: 499".
+3. **A repeated transfer row counts twice, and loses the consultation.** The list of stranded callers then
+   says "without consulting" of someone who did consult. There's no warning.
+4. **A caller who's held in the second of picking up gets no consultation,** unless it leads to a transfer.
+   The colleague's leg isn't counted in their call. If an earlier caller is holding, it's shown in theirs.
+5. **A log that's newest first can count a consultation as talk,** since one leg's `join` and `hold` with the
+   same time are then taken backwards. A call with 37 s on hold read as 56 s of talk and no hold.
+6. **A queue's `leave` with no name, just after the `join`, makes an answered call missed.** 191 s of talk
+   read as silence, with no warning.
+7. **A list that's made during the day keeps people who were rung back,** if the agent's all-day leg has no
+   hangup yet. A talk of 195 s shows only as a try.
+8. **An agent's leg that has had no row for a day makes its later calls missed,** if it has no hangup yet.
+   The summary has a note, but those calls aren't marked in doubt.
+9. **A tenth of a second can make a stranding.** A caller gives up on hold at 09:01:00.0, and the agent's
+   hangup is logged at 09:00:59.9. The agent "let go of the caller".
+10. **The CSV has numbers such as 02079460123 and +442079460123 with nothing to mark them as text.** By the
+    CSV library's own page, a spreadsheet changes such cells, so a number to ring back could lose digits.
+    No spreadsheet was tried.
