@@ -456,3 +456,11 @@ test "a misdial isn't let down, and clears no call" with scenarios {
       Call L1 from 555-0101 at 1970-01-01T00:00:00.000Z: missed
     """
 }
+
+test "a row that's dated before its leg's start is the one that's refused" with scenarios {
+  scenarios.run(main.main, autostart: false, () => {
+    run = run_command("", input: log_of("0 L1 hold; 5 L1 incoming 555-0101; 9 L1 hangup"))
+    expect run.exit_code == 1 and run.stdout == ""
+    expect run.stderr == "legs: line 2: leg L1 has a row before it begins on line 3\n"
+  })
+}
