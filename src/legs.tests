@@ -56,9 +56,37 @@ test "fractions of a second order the rows, and are then dropped" {
 
 test "rows that contradict each other are refused" {
   expect refusal("0 a incoming; 5 a dial 201") == "3: leg a already began on line 2"
-  expect refusal("5 a incoming; 0 a hold") == "2: leg a already began on line 3"
+  expect refusal("5 a incoming; 0 a hold") == "3: leg a has a row before it begins on line 2"
   expect refusal("0 a incoming; 5 a hangup; 6 a hold") == "4: leg a already hung up on line 3"
   expect refusal("0 a incoming; 5 a hangup; 5 a hangup") == "4: leg a already hung up on line 3"
   expect refusal("0 b ring 201 a") == "2: the log has no leg a"
   expect refusal("0 b dial 201; 1 b transfer 305 a") == "3: the log has no leg a"
+}
+
+test "whatever a refusal says of the order of a leg's rows is true of the lines that it names" {
+  var events = List<Text>()
+  for _ in 0..each(1..=5) { events.push(each("incoming", "hold", "hangup")) }
+
+  // Each event has a second of its own, and the log may begin with any of them.
+  first_row = each(0..events.size)
+  seconds = List.filled_by(events.size, row => (first_row + row) % events.size)
+  script = seconds.map(second => "{second} a {events[second]}").join("; ")
+  lines = List.filled_by(events.size, second => 2 + (seconds.find(second) else panic("a row")))
+
+  var true_messages = List<Text>()
+  starts = events.count(event => event == "incoming")
+  for later, event in events {
+    for earlier in 0..later {
+      if earlier == 0 and event == "incoming" and starts == 1 {
+        true_messages.push("{lines[0]}: leg a has a row before it begins on line {lines[later]}")
+      } else if events[earlier] == "incoming" and event == "incoming" {
+        true_messages.push("{lines[later]}: leg a already began on line {lines[earlier]}")
+      } else if events[earlier] == "hangup" and (starts != 1 or events[0] == "incoming") {
+        true_messages.push("{lines[later]}: leg a already hung up on line {lines[earlier]}")
+      }
+    }
+  }
+
+  // The first fault in order of time is the one that's named.
+  expect (refusal(script), script) == (true_messages.first() else "accepted", script)
 }

@@ -28,7 +28,7 @@ fn senseless(
   match fault {
     :second_start => ("{began + 1} {leg} incoming", "line {line}: leg {leg} already ")
     :before_start =>
-      ("{began - 1} {leg} hold", "line {start}: leg {leg} already began on line {line}\n")
+      ("{began - 1} {leg} hold", "line {line}: leg {leg} has a row before it begins on line {start}\n")
     :after_hangup => ("{after_all} 0 answer", "line {line}: leg 0 already hung up on line ")
     :rings_for_nobody => ("{began} new ring 9 lost", "line {line}: the log has no leg lost\n")
     :transfers_nobody => ("{began} {leg} transfer 9 lost", "line {line}: the log has no leg lost\n")
