@@ -81,7 +81,9 @@
 - Within its day, a leg whose hangup was lost can hide missed and stranded callers where conversation
   names are reused. Those calls are marked as in doubt.
 - A log is refused if a leg begins twice, has a row before its start or after its hangup, or names
-  another leg that isn't there.
+  another leg that isn't there. If it has one start and rows before it, the earliest of those is the
+  line at fault, even a hangup. If it has two starts, it's refused for the second, or for a row after a
+  hangup if that comes first.
 - A header is refused if two columns have the same name, even columns that are otherwise ignored.
 - Rows are ordered to the microsecond. Anything finer is dropped.
 - A leg that's on hold in one place and then enters another has gone straight there, so a late `leave`

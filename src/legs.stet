@@ -209,6 +209,14 @@ fn check_order(rows: [Row]) {
     rows[at - 1].event is not :hangup and rows[at].event is not :incoming | :dial | :ring
   }
 
+  start = rows.find_where(row => starts_a_leg(row.event))
+  if start is some(at) and at > 0 and not rows[at + 1..].any(row => starts_a_leg(row.event)) {
+    fail BadRow {
+      line: rows[0].line,
+      message: "leg {rows[0].leg} has a row before it begins on line {rows[at].line}",
+    }
+  }
+
   for at in 1..rows.size {
     before = rows[at - 1]
     row = rows[at]
@@ -216,8 +224,11 @@ fn check_order(rows: [Row]) {
       fail BadRow { line: row.line, message: "leg {row.leg} already hung up on line {before.line}" }
     }
 
-    if starts_a_leg(row.event) {
-      fail BadRow { line: row.line, message: "leg {row.leg} already began on line {rows[0].line}" }
+    if starts_a_leg(row.event) and start is some(first) and first < at {
+      fail BadRow {
+        line: row.line,
+        message: "leg {row.leg} already began on line {rows[first].line}",
+      }
     }
   }
 }

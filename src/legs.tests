@@ -76,7 +76,7 @@ test "whatever a refusal says of the order of a leg's rows is true of the lines 
   var true_messages = List<Text>()
   starts = events.count(event => event == "incoming")
   for later, event in events {
-    for earlier in 0..later {
+    for earlier in reverse 0..later {
       if earlier == 0 and event == "incoming" and starts == 1 {
         true_messages.push("{lines[0]}: leg a has a row before it begins on line {lines[later]}")
       } else if events[earlier] == "incoming" and event == "incoming" {

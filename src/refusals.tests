@@ -27,8 +27,10 @@ fn senseless(
   start = line_of("{began} {leg} ")
   match fault {
     :second_start => ("{began + 1} {leg} incoming", "line {line}: leg {leg} already ")
-    :before_start =>
-      ("{began - 1} {leg} hold", "line {line}: leg {leg} has a row before it begins on line {start}\n")
+    :before_start => (
+      "{began - 1} {leg} hold",
+      "line {line}: leg {leg} has a row before it begins on line {start}\n",
+    )
     :after_hangup => ("{after_all} 0 answer", "line {line}: leg 0 already hung up on line ")
     :rings_for_nobody => ("{began} new ring 9 lost", "line {line}: the log has no leg lost\n")
     :transfers_nobody => ("{began} {leg} transfer 9 lost", "line {line}: the log has no leg lost\n")
