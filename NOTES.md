@@ -1,12 +1,7 @@
 # Notes
 
 ## Open questions about the spec
-- **Should a short call with talk be a misdial?** The ticket for `--misdial` makes no exception for one,
-  but rule 2 says that it's answered, and the ticket doesn't name that rule. So it stays answered, and
-  `--callbacks` treats it as any answered call: it can clear an earlier call, or be let down itself.
-- **Should a misdial that was stranded be let down?** The ticket says that no misdial is, but rules 5
-  and 11 say that a stranded caller is reported and let down, and it doesn't name those. So a short call
-  that's transferred and never talks reads "misdial, then stranded", and is let down as `stranded`.
+None.
 
 ## Rules that must always hold
 1. Each caller counts once. A call that rings five phones and is answered on one is one answered
@@ -23,10 +18,11 @@
 9. Every let-down call has exactly one status, the four counts add up to the total, and each uncleared
    call is listed exactly once.
 10. Nobody drops off the list of callbacks unless their number really talked with someone, on a leg
-    that began once that call had ended. A misdial that isn't let down was never on the list.
+    that began once that call had ended. A misdial was never on the list.
 11. Every call that the ordinary report shows as missed, voicemail or stranded is let down.
 12. Every call has exactly one outcome, and the summary's counts add up to the number of calls.
 13. `--misdial` changes no call's seconds or legs. Without it, no call is a misdial.
+14. No misdial is ever let down.
 
 ## Other rules that a user would notice
 - The command reads only the plain CSV of leg events that README.md describes. A real system's export
@@ -89,8 +85,8 @@
 - A leg that's on hold in one place and then enters another has gone straight there, so a late `leave`
   is allowed for. It hasn't if it left the first place, or made a transfer, in between.
 - The log doesn't say who ended a call, so the report doesn't either.
-- With `--misdial N`, a call with a hangup, no talk and fewer than N whole seconds is a misdial, even if
-  it's in doubt, or ended on hold or in a queue. It clears no call, and is let down only if stranded.
+- With `--misdial N`, a call can be a misdial even if it's in doubt, or ended on hold or in a queue. A
+  short call with talk is like any answered call: it can clear an earlier call, or be let down itself.
 - With `--callbacks`:
   - When a try is picked up, any leg that didn't call in is staff, unless it has the try's own number,
     since the log can't tell a colleague's phone from an outside one. So two callers who are both rung

@@ -131,12 +131,12 @@ which can hide a missed or stranded caller. The summary counts these calls, the 
 Someone who dials a wrong number hangs up within a ring or two. With `--misdial N`, where N is a whole
 number from 1 to 60, a call that has a hangup, no talk and a length of fewer than N seconds has the
 outcome `misdial`. A call of exactly N seconds isn't one, and a call with talk is answered however short
-it was.
+it was. A call that was stranded isn't one either, and keeps its usual outcome.
 
     5 calls in 9 legs: 1 answered, 1 voicemail, 1 missed, 2 misdial
 
 That count is left out if it's 0. Misdials still count in the totals of calls, legs and callers' time.
-With `--callbacks`, a misdial clears no call, and isn't let down unless a transfer stranded it.
+With `--callbacks`, a misdial clears no call, and is never let down.
 
 A real caller who gives up that quickly looks the same as a wrong number, and so is left off the list to
 ring back.
@@ -162,8 +162,8 @@ call, even a cleared one, with the leg that cleared it and the seconds from the 
 leg's start.
 
 A call with a hangup was **let down** for the first of these reasons that fits: `stranded`, `missed`,
-`voicemail`, or `on_hold`, if its last second was on hold or in a queue, and not mere silence. A misdial is let
-down only if it was stranded.
+`voicemail`, or `on_hold`, if its last second was on hold or in a queue, and not mere silence. No misdial is
+let down.
 
 A **number** has at least one digit, and otherwise only spaces and `+-.()`. Two numbers are the same if
 their digits are. Any other name, such as "anonymous", matches nothing.
@@ -210,9 +210,9 @@ Proved:
   voicemail is talk, whatever the staff do meanwhile. The names of who talked are only tested.
 - **A call is answered** exactly when it has a second of talk. Telling missed, voicemail and unfinished
   calls apart is only tested.
-- **A call is a misdial** exactly when `--misdial N` is given, and the call has a hangup, no talk and
-  fewer than N seconds. The option changes no other call's outcome, and no call's seconds, legs or
-  stranding.
+- **A call is a misdial** exactly when `--misdial N` is given, and the call has a hangup, no talk, no
+  stranding and fewer than N seconds. No misdial is let down. The option changes no other call's outcome,
+  and no call's seconds, legs or stranding.
 - **Every call has one outcome,** and the counts of the five outcomes add up to the number of calls.
 - **No logged stranding is missed.** If the log has a transfer of the caller during the call, and they
   hang up without talking with anyone again, the call is marked stranded. Here "anyone" includes

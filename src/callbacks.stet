@@ -65,6 +65,9 @@ spec fn is_let_down(call: Call) -> Bool {
 fn reason_for(call: Call) -> Reason? {
   claim (result is not none) == is_let_down(call)
 
+  // No misdial is ever let down.
+  claim call.outcome() != :misdial or result is none
+
   if call.stranding() is some(transfer) { return :stranded(transfer.handoff.by) }
 
   match call.outcome() {

@@ -29,11 +29,11 @@ pub data Call {
 
 pub fn Call.outcome(self) -> Outcome {
   claim (result == :answered) == (@timeline.seconds(:talk) > 0)
-  claim result != :misdial or @is_short
+  claim result != :misdial or (@is_short and @stranding() is none)
 
   if @timeline.stretches.any(stretch => stretch.is_talk()) { return :answered }
   if not @is_over { return :unfinished }
-  if @is_short { return :misdial }
+  if @is_short and @stranding() is none { return :misdial }
   if @timeline.stretches.any(stretch => stretch.activity is :voicemail(_)) {
     :voicemail
   } else {
@@ -278,6 +278,7 @@ spec fn is_misdial(call: Call, limit: MisdialLimit?) -> Bool {
     and call.is_over
     and call.timeline.span.end - call.timeline.span.start < seconds
     and call.timeline.seconds(:talk) == 0
+    and call.stranding() is none
 }
 
 pub fn mark_misdials(edit all: List<Call>, limit: MisdialLimit?) {

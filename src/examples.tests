@@ -464,3 +464,17 @@ test "a row that's dated before its leg's start is the one that's refused" with 
     expect run.stderr == "legs: line 2: leg L1 has a row before it begins on line 3\n"
   })
 }
+
+test "a short call is no misdial if it had talk or was stranded" with scenarios {
+  script = """
+    0 L1 incoming 555-0101; 0 L2 ring 201 L1; 1 L2 transfer 410 L1; 1 L2 hangup; 4 L1 hangup
+    60 L3 incoming 555-0102; 60 L4 ring 201 L3; 64 L3 join C3; 64 L4 join C3; 66 L3 hangup
+    66 L4 hangup; 120 L5 incoming 555-0103; 124 L5 hangup
+    """
+  expect printed(script, "--misdial 10 --format csv") == """
+    call,from,start,outcome,is_over,seconds,ringing,menu,hold,talk,legs,transfers,stranded_by,in_doubt
+    L1,555-0101,1970-01-01T00:00:00.000Z,missed,true,4,4,0,0,0,2,1,201,false
+    L3,555-0102,1970-01-01T00:01:00.000Z,answered,true,6,4,0,0,2,2,0,,false
+    L5,555-0103,1970-01-01T00:02:00.000Z,misdial,true,4,4,0,0,0,1,0,,false
+    """
+}

@@ -178,11 +178,12 @@ test "a short call with talk stays answered, and may clear a call or be let down
   })
 }
 
-test "a misdial that was stranded is still reported and let down" with scenarios {
+test "a short call that was stranded is no misdial, and is reported and let down" with scenarios {
   log = log_of("0 a incoming 555; 0 b ring 201 a; 1 b transfer 9 a; 1 b hangup; 3 a hangup")
   with_tool(() => {
-    listed = run_command("--misdial 5 --only {each("misdial", "stranded")}", input: log).stdout
-    expect listed.contains("Stranded callers") and listed.contains(": misdial, then stranded\n")
+    listed = run_command("--misdial 5 --only {each("missed", "stranded")}", input: log).stdout
+    expect listed.contains("Stranded callers") and listed.contains(": missed, then stranded\n")
+    expect not run_command("--misdial 5 --only misdial", input: log).stdout.contains("misdial")
     expect run_command("--misdial 5 --callbacks", input: log).stdout
       .ends_with("Ring 555\n  Call a from 555 at 1970-01-01T00:00:00.000Z: stranded by 201\n")
   })

@@ -418,7 +418,10 @@ pub fn World.kinds(self, caller: Int) -> List<Str> {
 pub fn World.outcome(self, caller: Int, misdial: Int? = none) -> Str {
   if @kinds(caller).has("talk") { return "answered" }
   if @lines[caller].is_up { return "unfinished" }
-  if misdial is some(limit) and @length(caller) < limit { return "misdial" }
+
+  // With no talk, any transfer during the call strands the caller.
+  is_stranded = @transfers.any(row => row.caller == caller and row.at <= @length(caller))
+  if misdial is some(limit) and @length(caller) < limit and not is_stranded { return "misdial" }
   in_mailbox = @past[..@length(caller)].any(
     lines => lines[caller].place == "voicemail" and not lines[caller].is_held
   )
