@@ -478,3 +478,41 @@ test "a short call is no misdial if it had talk or was stranded" with scenarios 
     L5,555-0103,1970-01-01T00:02:00.000Z,misdial,true,4,4,0,0,0,1,0,,false
     """
 }
+
+test "what a phone does after handing the caller on isn't in their call" with scenarios {
+  script = """
+    0 L1 incoming 555-0101; 0 L2 ring 201 L1; 4 L1 join C1; 4 L2 join C1; 20 L1 queue sales
+    60 L3 ring 305 L2; 65 L2 join C2; 65 L3 join C2; 120 L2 hangup; 120 L3 hangup; 200 L1 hangup
+    300 L11 incoming 555-0102; 300 L12 ring 201 L11; 304 L11 join C11; 304 L12 join C11
+    319 L13 dial 201; 320 L13 transfer sales L11; 320 L13 hangup; 321 L11 queue sales
+    360 L14 ring 555-0999 L12; 380 L14 hangup; 420 L12 hangup; 500 L11 hangup
+    """
+  expect printed(script, "") == """
+    2 calls in 7 legs: 2 answered, 0 voicemail, 0 missed
+    Legs that rang unanswered: 1, of which 0 in answered calls
+    Callers' time: 400s = ringing 8s + menu 0s + hold 359s + talk 33s
+    Transfers: 2, of which 2 stranded the caller
+
+    Stranded callers
+      Call L1 from 555-0101 at 1970-01-01T00:00:00.000Z
+        201 let go of the caller without consulting (no transfer was logged): 180s in queue sales, then the call ended
+      Call L11 from 555-0102 at 1970-01-01T00:05:00.000Z
+        201 transferred to sales without consulting: 179s in queue sales, then the call ended
+
+    Call L1 from 555-0101 at 1970-01-01T00:00:00.000Z: answered, then stranded
+      0:00  ringing    4s  201
+      0:04  talk      16s  with 201
+      0:20                 > 201 let go of the caller without consulting (no transfer was logged): STRANDED
+      0:20  hold     180s  in queue sales
+      Time: 200s = ringing 4s + menu 0s + hold 180s + talk 16s
+      Legs: L1, L2
+
+    Call L11 from 555-0102 at 1970-01-01T00:05:00.000Z: answered, then stranded
+      0:00  ringing    4s  201
+      0:04  talk      17s  with 201
+      0:21                 > 201 transferred to sales without consulting: STRANDED
+      0:21  hold     179s  in queue sales
+      Time: 200s = ringing 4s + menu 0s + hold 179s + talk 17s
+      Legs: L11, L12, L13
+    """
+}
