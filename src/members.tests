@@ -20,12 +20,14 @@ pub fn expected_legs(world: World, caller: Int) -> Set<Int> {
     placed.extend(given.rung)
   }
 
+  handoffs = expected_handoffs(world, caller)
+  sent_at = handoffs.map(handoff => handoff.at)
   for second in 0..world.length(caller) {
     is_waiting = world.company(caller, second).is_empty()
     found.extend(world.company(caller, second).filter(leg => leg >= 2))
     rung.extend(world.ringing_for(caller, second))
 
-    for phone in world.phones_with(caller, second) {
+    for phone in world.phones_with(caller, second, sent_at) {
       for line in world.lines_of(phone) {
         colleagues = world.company(line, second).filter(leg => world.lines[leg].phone != phone)
         if is_waiting
@@ -45,7 +47,7 @@ pub fn expected_legs(world: World, caller: Int) -> Set<Int> {
     }
   }
 
-  for handoff in expected_handoffs(world, caller) { found.extend(handoff.senders) }
+  for handoff in handoffs { found.extend(handoff.senders) }
   for leg, line in world.lines {
     waiter = line.rung_for else continue
     if world.is_forwarded(leg) and rung.has(waiter) { rung.add(leg) }

@@ -57,13 +57,16 @@ fn check_calls(world: World) {
 
     if call.stranding() is some(transfer) { expect last_talk < transfer.handoff.at }
 
-    // A consultation falls in a wait, unless it's the caller's by their transfer. All through it
-    // the parties were together, or one rang. Nothing is listed twice.
+    // A consultation falls in a wait, before any transfer that's listed in that wait, unless it's
+    // the caller's by their transfer. All through it the parties were together, or one rang.
+    // Nothing is listed twice.
     own = briefings_in(world).filter(given => given.caller == caller)
     var listed = List<Text>()
     for made in call.consultations {
       for second in made.span.start..made.span.end {
-        expect not heard[second].starts_with("talk")
+        talked_at = heard[..second + 1].find_last_where(word => word.starts_with("talk")) else -1
+        is_handed_on = call.transfers.any(sent => talked_at < sent.handoff.at <= second)
+        expect (talked_at < second and not is_handed_on)
           or own.any(
             given => second < given.until
               and if made.did_speak {

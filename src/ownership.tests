@@ -243,9 +243,11 @@ fn check_given(world: World, board: Switchboard, all: [Call], given: Given) {
 fn check_waits(world: World, board: Switchboard, call: Call, caller: Int, others: [Given]) {
   log = world.script
   taken = others.flat_map(given => given.rung + given.called_back)
+  sent_at = expected_handoffs(world, caller).map(handoff => handoff.at)
   for second in 0..world.length(caller) {
     if not world.company(caller, second).is_empty() { continue }
-    for line in world.phones_with(caller, second).flat_map(phone => world.lines_of(phone)) {
+    for line in world.phones_with(caller, second, sent_at)
+        .flat_map(phone => world.lines_of(phone)) {
       if not parties_at(world, line, second).is_empty()
           and not others.any(given => given.has(line, second)) {
         expect (shows_talk(world, board, call, line, second), log) == (true, log)

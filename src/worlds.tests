@@ -332,14 +332,14 @@ pub fn World.lines_of(self, phone: Str) -> List<Int> {
 
 // Returns the phones that had the caller in a second: those of the staff who were talking with
 // them, or who last did and have neither hung up, seen them transferred nor talked with another
-// caller.
-pub fn World.phones_with(self, caller: Int, second: Int) -> List<Text> {
+// caller. `sent_at` has the time of each transfer that the report should list.
+pub fn World.phones_with(self, caller: Int, second: Int, sent_at: [Int]) -> List<Text> {
   var last_talk = second
   while last_talk >= 0 and @company(caller, last_talk).is_empty() { last_talk -= 1 }
 
   var staff = @company(caller, last_talk).filter(leg => leg >= 2)
   for later in last_talk + 1..=second {
-    if @transfers.any(row => row.caller == caller and row.at == later) { return [] }
+    if sent_at.has(later) { return [] }
     staff.retain(
       leg => @line_at(leg, later) is not none
         and not @lines_of(@lines[leg].phone).any(line => @company(line, later).has(1 - caller))
