@@ -112,7 +112,7 @@ to the caller whom that phone next transfers, if:
 That talk, and the phone's ringing that led to it, are shown in that call alone. Their legs count
 there, and the transfer reads "after consulting" the colleague. Any other consultation is shown in the
 call of a caller who was waiting for that phone: the one that it last talked with, until it hangs up
-on them or they're transferred.
+on them or they're transferred. Every transfer that the report lists counts, from the time that's shown.
 
 A call's **legs** are the caller's own, those of the staff who talked with the caller, transferred
 them or consulted about them, and every leg that was rung on their account: for the caller, by a phone

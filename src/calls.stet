@@ -224,7 +224,7 @@ fn Call.add_staff_side(edit self, board: Switchboard, given: Briefings) {
   claim identical(@stranding()?.handoff, (old self).stranding()?.handoff)
   claim identical(@transfers.last()?.handoff, (old self).transfers.last()?.handoff)
 
-  asides = consultations.find(board, given, @caller, @timeline)
+  asides = consultations.find(board, given, @caller, @timeline, @transfers)
   var since = @timeline.span.start
   for edit made in @transfers {
     made.consulted = transfers.consulted_before(board, asides.consultations, since, made.handoff)

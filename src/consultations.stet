@@ -4,6 +4,7 @@ import ./legs { LegId }
 import ./spans { Second, Span, Timed }
 import ./switchboard { Switchboard }
 import ./timeline { Stretch, Timeline }
+import ./transfers { Transfer }
 
 pub data Consultation {
   span: Span,
@@ -121,13 +122,19 @@ fn merged(take all: List<Consultation>) -> List<Consultation> {
 }
 
 // Returns the consultations in a caller's waits, and their briefings, in order of their start.
-pub fn find(board: Switchboard, given: Briefings, caller: LegId, heard: Timeline) -> Asides {
+pub fn find(
+  board: Switchboard,
+  given: Briefings,
+  caller: LegId,
+  heard: Timeline,
+  sent: [Transfer],
+) -> Asides {
   var found = Asides {}
   for wait in heard.waits() {
-    handed_on = board.transfers_of(caller).first_where(row => row.at >= wait.span.start)?.at
+    handed_on = sent.first_where(made => made.handoff.at >= wait.span.start)?.handoff.at
     var listed = Map<(Second, Bool, LegId), Consultation>()
     for holder in wait.staff {
-      // The caller is no longer this phone's business once it hangs up or transfers them.
+      // The caller is no longer this phone's business once it hangs up or they're transferred.
       end = min(min(wait.span.end, board.leg(holder).span.end), handed_on else wait.span.end)
       if end <= wait.span.start { continue }
 
