@@ -20,9 +20,9 @@ def check(title, rows, expected, timeout=120, options=()):
         stdout=subprocess.PIPE, check=True, timeout=timeout,
     )
     print(f"{title}: {time.monotonic() - started:.1f}s")
-    summary = run.stdout[:1000].decode().splitlines()[:4]
+    printed = run.stdout.decode().splitlines()
     for line in expected:
-        assert line in summary, f"{title}: expected {line!r} in {summary}"
+        assert line in printed, f"{title}: expected {line!r}, and it began with {printed[:7]}"
 
 
 def busy_year(calls):
@@ -49,6 +49,17 @@ def busy_year(calls):
 def with_lost_hangups(rows, share):
     draw = random.Random(1)
     return (row for row in rows if row[2] != "hangup" or draw.random() > share)
+
+
+def forty_rooms(calls):
+    """Forty phones take plain calls in turn, and each reuses its own conversation."""
+    for call in range(calls):
+        at, caller, staff = call * 3, f"L{call}", f"S{call}"
+        yield at, caller, "incoming", f"555-{call}"
+        yield at, staff, "ring", f"{200 + call % 40}", caller
+        for leg in caller, staff:
+            yield at + 5, leg, "join", f"C{call % 40}"
+            yield at + 100, leg, "hangup"
 
 
 def one_agent(calls):
@@ -183,6 +194,23 @@ check("a lost hangup", (row for row in busy_year(50_000) if row[1:] != ("1", "ha
 check("many lost hangups", with_lost_hangups(busy_year(50_000), 0.01), [
     "50,000 calls in 350,000 legs: 50,000 answered, 0 voicemail, 0 missed",
 ])
+lossy = list(with_lost_hangups(forty_rooms(50_000), 0.1))
+in_doubt = "Note: 44,845 calls are in doubt, since a lost hangup can hide a missed or stranded caller"
+check("one hangup in ten lost", lossy, [
+    "50,000 calls in 100,000 legs: 50,000 answered, 0 voicemail, 0 missed",
+    "Callers' time: 4,501,500s = ringing 225,075s + menu 0s + hold 0s + talk 4,276,425s",
+    "Transfers: 0, of which 0 stranded the caller",
+    in_doubt,
+], timeout=10, options=["--format", "summary"])
+check("one hangup in ten lost, as CSV", lossy, [
+    "L0,555-0,2027-01-15T08:00:00Z,answered,true,100,5,0,0,95,2,0,,false",
+    "L20044,555-20044,2027-01-16T00:42:12Z,answered,false,86405,5,0,0,86400,771,0,,false",
+    "L39999,555-39999,2027-01-16T17:19:57Z,answered,true,100,5,0,0,95,86,0,,true",
+], timeout=10, options=["--format", "csv"])
+check("one hangup in ten lost, for callbacks", lossy, [
+    "0 calls let down: 0 owed, 0 got through, 0 rung back, 0 with no number",
+    in_doubt,
+], timeout=10, options=["--callbacks"])
 check("one agent", one_agent(20_000), [
     "Callers' time: 1,000,000s = ringing 0s + menu 0s + hold 400,000s + talk 600,000s",
     "Legs that rang unanswered: 20,000, of which 20,000 in answered calls",
