@@ -62,6 +62,23 @@ def forty_rooms(calls):
             yield at + 100, leg, "hangup"
 
 
+def check_lossy_office(whose, middle):
+    """One in ten of the hangups of `whose` legs is lost, and each call has that `middle`."""
+    calls, draw = 25_000, random.Random(2)
+    rows = [
+        row for row in forty_rooms(calls)
+        if row[2] != "hangup" or not row[1].startswith(whose) or draw.random() > 0.1
+    ]
+    rows += [(call * 3 + at, f"{leg}{call}", event) for call in range(calls) for at, leg, event in middle]
+    ended = sum(row[1][0] == "L" and row[2] == "hangup" for row in rows)
+    held = 10 if (20, "L", "hold") in middle else 0
+    check(f"lost hangups of {whose}, with {middle}", rows, [
+        f"Callers' time: {ended * 100:,}s = ringing {ended * 5:,}s + menu 0s"
+        f" + hold {ended * held:,}s + talk {ended * (95 - held):,}s",
+        "Transfers: 0, of which 0 stranded the caller",
+    ], timeout=20, options=["--format", "summary"])
+
+
 def one_agent(calls):
     """One leg stays on the line for the whole log, and consults a colleague during each call."""
     yield 0, "agent", "dial", "201"
@@ -211,6 +228,9 @@ check("one hangup in ten lost, for callbacks", lossy, [
     "0 calls let down: 0 owed, 0 got through, 0 rung back, 0 with no number",
     in_doubt,
 ], timeout=10, options=["--callbacks"])
+for whose in "L", "S", ("L", "S"):
+    for middle in [], [(20, "L", "hold"), (30, "L", "resume")], [(100, "S", "leave")]:
+        check_lossy_office(whose, middle)
 check("one agent", one_agent(20_000), [
     "Callers' time: 1,000,000s = ringing 0s + menu 0s + hold 400,000s + talk 600,000s",
     "Legs that rang unanswered: 20,000, of which 20,000 in answered calls",
