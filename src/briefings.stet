@@ -49,9 +49,9 @@ fn talks_begun(board: Switchboard, phone: Str, span: Span) -> List<Consultation>
   wider = Span { start: span.start - 1, end: span.end }
   board.legs_of(phone, wider)
     .flat_map(
-      line => board.scene(line, wider)
-        .timeline(wider).stretches
-        .filter_map(stretch => consultations.private_talk(board, line, stretch))
+      line => board.roster(line, wider)
+        .talks()
+        .filter_map(talk => consultations.private_talk(board, line, talk))
     )
     .filter(talk => talk.span.start >= span.start)
 }
@@ -63,7 +63,7 @@ fn whole_span(board: Switchboard, talk: Consultation) -> Span {
   loop {
     end = min(known.end + known.seconds(), board.leg(talk.by).span.end)
     wider = Span { start: known.start, end }
-    found = board.scene(talk.by, wider).timeline(wider).stretches[0].span
+    found = board.roster(talk.by, wider).talk_at(known.start)?.span else panic("they spoke")
     if found == known { return known }
     known = found
   }
@@ -80,11 +80,7 @@ fn talks_before(
   if since >= handoff.made_at { return [] }
   span = Span { start: since, end: handoff.made_at }
 
-  reached: List<LegId> = match call.timeline.talk_after(handoff.at)?.activity {
-    some(:talk(company)) => company.staff
-    else => []
-  }
-
+  reached: List<LegId> = call.roster.talk_after(handoff.at)?.company.staff else []
   var talks = talks_begun(board, phone, span).filter(talk => talk.colleagues.any(id => {
     colleague = board.leg(id).phone
     handoff.target == colleague or reached.any(other => board.leg(other).phone == colleague)
@@ -107,22 +103,17 @@ fn parts_shown(
 ) -> List<Consultation> {
   phone = board.leg(made.by).phone
   var parts = List<Span>()
-  for stretch in call.timeline.stretches {
-    if not stretch.span.overlaps(made.span) or not stretch.span.within(made.span).overlaps(had) {
-      continue
+  if made.span.overlaps(had) {
+    var rest = made.span.within(had)
+    for talker in call.roster.staff_during(rest) {
+      if board.leg(talker.value).phone != phone or not talker.span.overlaps(rest) { continue }
+      shared = talker.span.within(rest)
+      parts.push(Span { start: rest.start, end: shared.start })
+      rest.start = shared.end
     }
 
-    if stretch.activity is :talk(company)
-        and company.staff.any(id => board.leg(id).phone == phone) {
-      continue
-    }
-
-    part = stretch.span.within(made.span).within(had)
-    if edit parts.last() is some(last) and last.end == part.start {
-      last.end = part.end
-    } else {
-      parts.push(part)
-    }
+    parts.push(rest)
+    parts.retain(part => part.seconds() > 0)
   }
 
   so_far = Span { start: call.timeline.span.start, end: had.end }

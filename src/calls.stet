@@ -2,10 +2,12 @@
 import ./briefings { Briefings }
 import ./consultations { Asides, Consultation }
 import ./legs { Leg, LegId, Records }
+import ./rosters { Roster }
 import ./spans { Timed }
 import ./switchboard { Switchboard }
 import ./timeline { Scene, Timeline }
 import ./transfers { Handoff, Transfer, talks_after }
+import ./waits
 
 pub type Outcome = answered | voicemail | missed | misdial | unfinished
 
@@ -15,6 +17,7 @@ pub type MisdialLimit = Int where 1 <= it <= 60
 pub data Call {
   caller: LegId,
   timeline: Timeline,
+  roster: Roster,
   is_over: Bool,  // false if the log has no hangup for the caller
   rings: List<Timed<LegId>>,
   transfers: List<Transfer>,
@@ -71,7 +74,7 @@ spec fn is_stranding_right(call: Call) -> Bool {
 spec fn is_talk_right(records: Records, call: Call) -> Bool {
   every stretch in call.timeline.stretches {
     every second in stretch.span.start..stretch.span.end {
-      (stretch.activity is :talk(_)) == records.is_with_someone(call.caller, second)
+      (stretch.activity is :talk) == records.is_with_someone(call.caller, second)
     }
   }
 }
@@ -87,7 +90,7 @@ pub spec fn is_answer_right(records: Records, call: Call) -> Bool {
 spec fn is_waiting_never_talk(leg: Leg, call: Call) -> Bool {
   every stay in leg.stays {
     stay.place is :conversation(_) or every stretch in call.timeline.stretches {
-      stretch.activity is not :talk(_)
+      stretch.activity is not :talk
         or every second in stretch.span.start..stretch.span.end { not stay.span.has(second) }
     }
   }
@@ -134,12 +137,9 @@ spec fn is_no_stranding_made_up(records: Records, call: Call) -> Bool {
 fn members(board: Switchboard, given: Briefings, call: Call, asides: Asides) -> List<LegId> {
   var found = [call.caller] + asides.speakers + call.transfers.map(made => made.handoff.by)
   var placed = asides.rung
-  for stretch in call.timeline.stretches {
-    :talk(company) = stretch.activity else continue
-    found += company.staff
-    for talker in company.staff {
-      placed += board.rung_by(board.leg(talker).phone, stretch.span)
-    }
+  for talker in call.roster.staff_during(call.timeline.span) {
+    found.push(talker.value)
+    placed += board.rung_by(board.leg(talker.value).phone, talker.span)
   }
 
   // What staff rang may be another caller's, but what rang for this caller is always theirs.
@@ -190,19 +190,21 @@ fn follow_caller(board: Switchboard, caller: LegId) -> Call {
   leg = board.leg(caller)
   scene = board.scene(caller, leg.span)
   heard = scene.timeline(leg.span)
-  handoffs = transfers.handoffs(board, caller, heard, scene.rings)
+  roster = board.roster(caller, leg.span)
+  handoffs = transfers.handoffs(board, caller, heard, roster, scene.rings)
 
   // A talk that goes on past a transfer has a last second, and the caller wasn't alone in it.
   prove every stretch in heard.stretches {
-    stretch.activity is not :talk(_) or board.records.is_with_someone(caller, stretch.span.end - 1)
+    stretch.activity is not :talk or board.records.is_with_someone(caller, stretch.span.end - 1)
   }
 
   Call {
     caller,
     timeline: heard,
+    roster,
     is_over: leg.has_hung_up,
     rings: scene.rings,
-    transfers: transfers.judge(heard, leg.has_hung_up, handoffs),
+    transfers: transfers.judge(heard, roster, leg.has_hung_up, handoffs),
   }
 }
 
@@ -211,6 +213,7 @@ spec fn is_same_for_caller(one: Call, other: Call) -> Bool {
   one.caller == other.caller
     and one.is_over == other.is_over
     and identical(one.timeline, other.timeline)
+    and identical(one.roster, other.roster)
     and one.transfers.size == other.transfers.size
     and every at, made in one.transfers {
       identical(made.handoff, other.transfers[at].handoff)
@@ -224,7 +227,7 @@ fn Call.add_staff_side(edit self, board: Switchboard, given: Briefings) {
   claim identical(@stranding()?.handoff, (old self).stranding()?.handoff)
   claim identical(@transfers.last()?.handoff, (old self).transfers.last()?.handoff)
 
-  asides = consultations.find(board, given, @caller, @timeline, @transfers)
+  asides = consultations.find(board, given, @caller, waits.find(@timeline, @roster), @transfers)
   var since = @timeline.span.start
   for edit made in @transfers {
     made.consulted = transfers.consulted_before(board, asides.consultations, since, made.handoff)

@@ -1,10 +1,11 @@
 // Finds what staff did about a caller out of that caller's hearing.
 import ./briefings { Briefings }
 import ./legs { LegId }
+import ./rosters { Talk }
 import ./spans { Second, Span, Timed }
 import ./switchboard { Switchboard }
-import ./timeline { Stretch, Timeline }
 import ./transfers { Transfer }
+import ./waits { Wait }
 
 pub data Consultation {
   span: Span,
@@ -19,15 +20,6 @@ pub data Asides {
   consultations: List<Consultation> = [],
   rung: List<LegId> = [],  // every leg that they rang, even one that was busy
   speakers: List<LegId> = [],
-}
-
-// One of a phone's legs, during a caller's wait.
-data Line { id: LegId, heard: Timeline, rings: List<Timed<LegId>> }
-
-fn Line.first_talk_with_caller(self) -> Second? {
-  @heard.stretches.first_where(
-    stretch => stretch.activity is :talk(company) and company.has_other_callers
-  )?.span.start
 }
 
 // Returns each unbroken spell of a line's ringing, with the phones that rang in it.
@@ -52,14 +44,14 @@ pub fn ringing_from(line: LegId, rings: [Timed<LegId>]) -> List<Consultation> {
   found
 }
 
-// Returns a stretch of a line's time as a consultation, if it's with another phone and no caller.
-pub fn private_talk(board: Switchboard, line: LegId, stretch: Stretch) -> Consultation? {
-  :talk(company) = stretch.activity else return none
+// Returns a line's talk as a consultation, if it's with another phone and no caller.
+pub fn private_talk(board: Switchboard, line: LegId, talk: Talk) -> Consultation? {
+  company = talk.company
   colleagues = company.staff.filter(id => board.leg(id).phone != board.leg(line).phone)
   if company.has_other_callers or colleagues.is_empty() { return none }
 
   Consultation {
-    span: stretch.span,
+    span: talk.span,
     by: line,
     colleagues,
     did_speak: true,
@@ -70,27 +62,24 @@ pub fn private_talk(board: Switchboard, line: LegId, stretch: Stretch) -> Consul
 // Returns what `phone` did with colleagues in `span`, other than what belongs to another caller's
 // transfer. Once it talks with another caller, whatever follows is taken to be about that caller.
 fn made_by(board: Switchboard, given: Briefings, caller: LegId, phone: Str, span: Span) -> Asides {
-  lines = board.legs_of(phone, span).map(id => {
-    scene = board.scene(id, span)
-    Line { id, heard: scene.timeline(span), rings: scene.rings }
-  })
+  moved_on = board.first_with_other_caller(phone, caller, span)?.at else span.end
+  if moved_on == span.start { return Asides {} }
 
-  moved_on = lines.filter_map(line => line.first_talk_with_caller()).min() else span.end
   var found = Asides { rung: board.rung_by(phone, Span { start: span.start, end: moved_on }) }
-  for line in lines {
-    rings = line.rings.filter(
+  for line in board.legs_of(phone, span) {
+    rings = board.rings_during(line, span).filter(
       ring => max(ring.span.start, span.start) < moved_on
         and not given.is_others_ring(caller, ring.value)
     )
-    for spell in ringing_from(line.id, rings) {
+    for spell in ringing_from(line, rings) {
       found.rung += spell.colleagues
       found.consultations.push(Consultation { ..spell, span: spell.span.within(span) })
     }
 
-    for stretch in line.heard.stretches {
-      talk = private_talk(board, line.id, stretch) else continue
+    for heard in board.roster(line, span).talks() {
+      talk = private_talk(board, line, heard) else continue
       if talk.span.start < moved_on and not given.is_others_talk(caller, talk) {
-        found.speakers += [line.id] + talk.colleagues
+        found.speakers += [line] + talk.colleagues
         found.consultations.push(talk)
       }
     }
@@ -126,23 +115,22 @@ pub fn find(
   board: Switchboard,
   given: Briefings,
   caller: LegId,
-  heard: Timeline,
+  waited: [Wait],
   sent: [Transfer],
 ) -> Asides {
   var found = Asides {}
-  for wait in heard.waits() {
+  for wait in waited {
     handed_on = sent.first_where(made => made.handoff.at >= wait.span.start)?.handoff.at
     var listed = Map<(Second, Bool, LegId), Consultation>()
+    var searched_until = Map<Text, Second>()  // by phone, since many of its lines may be there
     for holder in wait.staff {
       // The caller is no longer this phone's business once it hangs up or they're transferred.
       end = min(min(wait.span.end, board.leg(holder).span.end), handed_on else wait.span.end)
-      if end <= wait.span.start { continue }
+      phone = board.leg(holder).phone
+      if end <= (searched_until.get(phone) else wait.span.start) { continue }
+      searched_until[phone] = end
 
-      own = made_by(board, given, caller, board.leg(holder).phone, Span {
-        start: wait.span.start,
-        end,
-      })
-
+      own = made_by(board, given, caller, phone, Span { start: wait.span.start, end })
       found.rung += own.rung
       found.speakers += own.speakers
 

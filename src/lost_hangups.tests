@@ -25,6 +25,7 @@ fn check_losses(world: World) {
     board = Switchboard(legs.read(log_of(log)))
     for at, call in calls.follow(board) {
       is_same = call.timeline.stretches == whole[at].timeline.stretches
+        and call.roster.talks() == whole[at].roster.talks()
         and call.transfers.map(made => (made.handoff, made.fate))
           == whole[at].transfers.map(made => (made.handoff, made.fate))
       is_marked = report.story(board.records, call).contains("no hangup")

@@ -15,15 +15,20 @@ fn number(board: Switchboard, id: LegId) -> Int {
 
 // Each second, as in "hold" or "talk 2 5 caller".
 fn by_second(board: Switchboard, call: Call) -> List<Text> {
-  call.timeline.stretches.flat_map(stretch => {
-    var word = "{timeline.kind_of(stretch.activity).name}"
-    if stretch.activity is :talk(company) {
-      for leg in company.staff.map(id => number(board, id)).sorted() { word += " {leg}" }
-      if company.has_other_callers { word += " caller" }
-    }
+  var words = call.timeline.stretches.flat_map(
+    stretch => List.filled(stretch.span.seconds(), "{timeline.kind_of(stretch.activity).name}")
+  )
+  for talk in call.roster.talks() {
+    for second in talk.span.start..talk.span.end {
+      for leg in talk.company.staff.map(id => number(board, id)).sorted() {
+        words[second] += " {leg}"
+      }
 
-    List.filled(stretch.span.seconds(), word)
-  })
+      if talk.company.has_other_callers { words[second] += " caller" }
+    }
+  }
+
+  words
 }
 
 fn really_heard(world: World, caller: Int) -> List<Text> {

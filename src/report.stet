@@ -5,7 +5,7 @@ import ./calls { Call, Outcome }
 import ./consultations { Consultation }
 import ./legs { Leg, LegId, Records }
 import ./spans { Second }
-import ./timeline { Stretch }
+import ./timeline { Kind, Stretch }
 import ./wording
 
 // Names come from the log, and a caller chooses their own, so nothing in one may drive the
@@ -33,9 +33,14 @@ fn outcomes_line(records: Records, all: [Call]) -> Text {
 // Explains the gap between this report and one that counts each leg as a call.
 fn unanswered_line(records: Records, all: [Call]) -> Text {
   total = records.legs.count(leg => rang_unanswered(leg))
-  in_answered = Set.of(all.filter(call => call.outcome() == :answered).flat_map(call => call.legs))
-    .count(id => rang_unanswered(records.legs[id]))
-  "Legs that rang unanswered: {total.with_commas()}, of which {in_answered.with_commas()} in answered calls"
+  var in_answered = Set<LegId>()
+  for call in all {
+    if call.outcome() == :answered {
+      in_answered.extend(call.legs.filter(id => rang_unanswered(records.legs[id])))
+    }
+  }
+
+  "Legs that rang unanswered: {total.with_commas()}, of which {in_answered.size.with_commas()} in answered calls"
 }
 
 // A lost hangup would add the rest of the log to one call, so only calls that ended are added up.
@@ -67,7 +72,7 @@ pub fn strandings(records: Records, all: [Call]) -> Text {
     transfer = call.stranding() else continue
     lines.push("  {heading(records.legs[call.caller])}")
     lines.push(
-      "    {wording.handoff(records, transfer)}: {wording.ordeal(records, call.timeline, transfer.handoff.at)}"
+      "    {wording.handoff(records, transfer)}: {wording.ordeal(call.timeline, transfer.handoff.at)}"
     )
   }
 
@@ -122,8 +127,8 @@ fn stretch_detail(records: Records, call: Call, stretch: Stretch) -> Text {
   phones = wording.phones(records, rung)
   if stretch.activity is :ringing { return phones }
 
-  place = wording.whereabouts(records, stretch.activity)
-  if rung.is_empty() or stretch.is_talk() { place } else { "{place}, while {phones} rang" }
+  place = wording.whereabouts(stretch.activity)
+  if rung.is_empty() { place } else { "{place}, while {phones} rang" }
 }
 
 fn consultation_note(records: Records, made: Consultation) -> Text {
@@ -143,11 +148,19 @@ fn timeline_lines(records: Records, call: Call) -> List<Text> {
     detail: "> {wording.handoff(records, transfer)}: {wording.fate(records, transfer)}",
   })
 
-  entries += call.timeline.stretches.map(stretch => Entry {
+  entries += call.timeline.stretches.filter(stretch => not stretch.is_talk()).map(stretch => Entry {
     at: stretch.span.start,
     kind: timeline.kind_of(stretch.activity).name,
     length: wording.seconds(stretch.span.seconds()),
     detail: stretch_detail(records, call, stretch),
+  })
+
+  // Talk has a row for each change of company.
+  entries += call.roster.talks().map(talk => Entry {
+    at: talk.span.start,
+    kind: Kind.talk.name,
+    length: wording.seconds(talk.span.seconds()),
+    detail: "with {wording.company(records, talk.company)}",
   })
 
   for made in call.consultations {

@@ -2,6 +2,7 @@
 part visits
 
 import ./legs { Leg, LegId, Records, Stay, TransferRow }
+import ./rosters { Roster }
 import ./spans { Index, Second, Span, Timed }
 import ./timeline { Scene, Visit }
 
@@ -165,6 +166,34 @@ pub fn Switchboard.meetings(self, caller: LegId, phone: Str) -> List<Second> {
     )
 }
 
+// One of a phone's lines was talking with a caller.
+pub data Encounter { at: Second, line: LegId, caller: LegId }
+
+// Returns a phone's first second of talk with a caller other than this one, during `span`.
+pub fn Switchboard.first_with_other_caller(
+  self,
+  phone: Str,
+  caller: LegId,
+  span: Span,
+) -> Encounter? {
+  var first: Encounter? = none
+  for line in @legs_of(phone, span) {
+    sooner = Span { start: span.start, end: first?.at else span.end }
+    for stay in @leg(line).stays_during(sooner) {
+      :conversation(name) = stay.place else continue
+      shared = stay.span.within(sooner)
+      visitors = @visitors_of(name, shared)
+      other = visitors.first_where(
+        visitor => visitor.value != caller and @leg(visitor.value).is_caller()
+      ) else continue
+      first = Encounter { at: max(shared.start, other.span.start), line, caller: other.value }
+      break
+    }
+  }
+
+  first
+}
+
 // Returns when a phone last stopped talking with a caller other than this one, during `span`.
 pub fn Switchboard.last_with_other_caller(self, phone: Str, caller: LegId, span: Span) -> Second? {
   var ends = List<Second>()
@@ -261,6 +290,12 @@ fn Switchboard.inherited_rings(self, row: TransferRow) -> List<Timed<LegId>> {
     })
 }
 
+// Returns the phones that rang for a leg during `span`.
+pub fn Switchboard.rings_during(self, id: LegId, span: Span) -> List<Timed<LegId>> {
+  inherited = @transfers_of(id).flat_map(row => @inherited_rings(row))
+  (@tried_for(id, span) + inherited).filter(ring => ring.span.overlaps(span))
+}
+
 // Returns what went on around a leg during `span`.
 pub fn Switchboard.scene(self, id: LegId, span: Span) -> Scene {
   claim every second in span.start..span.end {
@@ -269,7 +304,5 @@ pub fn Switchboard.scene(self, id: LegId, span: Span) -> Scene {
 
   stays = @leg(id).stays_during(span)
   visits = @visits_during(stays, span, id)
-  inherited = @transfers_of(id).flat_map(row => @inherited_rings(row))
-  rings = (@tried_for(id, span) + inherited).filter(ring => ring.span.overlaps(span))
-  Scene { stays, picked_up: @leg(id).picked_up, visits, rings }
+  Scene { stays, picked_up: @leg(id).picked_up, visits, rings: @rings_during(id, span) }
 }

@@ -4,20 +4,17 @@ import ./scripts { log_of }
 fn heard(script: Str) -> Text {
   board = Switchboard(legs.read(log_of(script)))
   span = board.leg(LegId(0)).span
-  board.scene(LegId(0), span)
-    .timeline(span).stretches
-    .map(stretch => {
-      what = match stretch.activity {
-        :talk(company) => {
-          others = if company.has_other_callers { "+" } else { "" }
-          "talk {company.staff.map(id => board.leg(id).phone).join(",")}{others}"
-        }
-        else => "{stretch.activity}"
-      }
+  stretches = board.scene(LegId(0), span).timeline(span).stretches
+  var parts = stretches
+    .filter(stretch => not stretch.is_talk())
+    .map(stretch => (stretch.span, "{stretch.activity}"))
+  for talk in board.roster(LegId(0), span).talks() {
+    phones = talk.company.staff.map(id => board.leg(id).phone).join(",")
+    parts.push((talk.span, "talk {phones}{if talk.company.has_other_callers { "+" } else { "" }}"))
+  }
 
-      "{stretch.span.start}-{stretch.span.end} {what}"
-    })
-    .join("; ")
+  parts.sort_by(part => part.0.start)
+  parts.map(((time, what)) => "{time.start}-{time.end} {what}").join("; ")
 }
 
 test "a caller hears one ringing while phones ring in turn" {

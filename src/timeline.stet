@@ -2,9 +2,8 @@
 import ./legs { LegId, Place, Stay }
 import ./spans { Second, Span, Timed }
 
-// A time that someone else spent in a conversation: a member of staff, or if `staff` is none, one
-// or more other callers.
-pub data Visit { span: Span, conversation: Text, staff: LegId? }
+// A time in which someone else was in a conversation.
+pub data Visit { span: Span, conversation: Text }
 
 // All that decides what a leg hears.
 pub data Scene {
@@ -14,9 +13,6 @@ pub data Scene {
   rings: List<Timed<LegId>>,  // the phones that rang for it
 }
 
-// Other callers aren't listed, so that a large conference doesn't list everyone for everyone.
-pub data Company { staff: List<LegId>, has_other_callers: Bool }
-
 pub type Activity =
   | ringing
   | menu(Text)
@@ -24,7 +20,7 @@ pub type Activity =
   | held
   | queue(Text)
   | silence
-  | talk(Company)
+  | talk  // with whoever the leg's roster says
 
 // The four parts of a caller's time.
 pub type Kind = ringing | menu | hold | talk
@@ -33,12 +29,12 @@ pub table kind_of(activity: Activity) -> Kind {
   :ringing                       => :ringing
   :menu(_) or :voicemail(_)      => :menu
   :held or :queue(_) or :silence => :hold
-  :talk(_)                       => :talk
+  :talk                          => :talk
 }
 
 pub data Stretch { span: Span, activity: Activity }
 
-pub fn Stretch.is_talk(self) -> Bool { @activity is :talk(_) }
+pub fn Stretch.is_talk(self) -> Bool { @activity is :talk }
 
 pub type Timeline { pub readonly span: Span, pub readonly stretches: List<Stretch> }
   // The stretches fill the span, one after another, and each takes time.
@@ -63,45 +59,6 @@ pub fn Timeline.seconds(self, kind: Kind) -> Int {
 // Returns the first talk that goes on past `second`.
 pub fn Timeline.talk_after(self, second: Second) -> read Stretch? {
   @stretches.first_where(stretch => stretch.is_talk() and stretch.span.end > second)
-}
-
-// The time from the end of one talk to the next talk, or to the end. It's empty where only the
-// company changed.
-pub data Wait {
-  span: Span,
-  staff: List<LegId>,  // who was in the talk before it
-  picked_up: Second,   // when staff last came on the line, other than back from a hold
-  stretches: List<Stretch>,
-  next_talk: Stretch?,
-}
-
-pub fn Timeline.waits(self) -> List<Wait> {
-  claim result.is_empty() or any stretch in @stretches { stretch.activity is :talk(_) }
-
-  var waits = List<Wait>(), on_the_line = Set<LegId>()
-  var picked_up = @span.start
-  for at, stretch in @stretches {
-    :talk(company) = stretch.activity else {
-      if stretch.activity is not :held { on_the_line = Set() }
-      continue
-    }
-
-    if company.staff.any(id => not on_the_line.has(id)) { picked_up = stretch.span.start }
-    on_the_line = Set.of(company.staff)
-
-    rest = @stretches[at + 1..]
-    length = rest.find_where(later => later.is_talk()) else rest.size
-    next_talk: read Stretch? = rest.get(length)
-    waits.push(Wait {
-      span: Span { start: stretch.span.end, end: next_talk?.span.start else @span.end },
-      staff: company.staff,
-      picked_up,
-      stretches: rest[..length],
-      next_talk,
-    })
-  }
-
-  waits
 }
 
 // Ringing, menu, hold and talk seconds add up to the whole.
@@ -129,19 +86,6 @@ fn Scene.place_at(self, now: Second) -> Place? {
   @stays.first_where(stay => stay.span.has(now))?.place
 }
 
-fn Scene.company_at(self, conversation: Str, now: Second) -> Company? {
-  claim (result is not none)
-    == @visits.any(visit => visit.conversation == conversation and visit.span.has(now))
-
-  present = @visits.filter(visit => visit.span.has(now) and visit.conversation == conversation)
-  if present.is_empty() { return none }
-
-  Company {
-    staff: present.filter_map(visit => visit.staff).sorted(),
-    has_other_callers: present.any(visit => visit.staff is none),
-  }
-}
-
 // The leg is in a conversation at that second, and so not on hold, and another leg is in the same
 // one.
 pub spec fn Scene.is_with_someone(self, second: Int) -> Bool {
@@ -153,11 +97,12 @@ pub spec fn Scene.is_with_someone(self, second: Int) -> Bool {
 }
 
 fn Scene.activity_at(self, now: Second) -> Activity {
-  claim (result is :talk(_)) == @is_with_someone(now)
+  claim (result is :talk) == @is_with_someone(now)
 
   place = @place_at(now)
-  if place is some(:conversation(name)) and @company_at(name, now) is some(company) {
-    return :talk(company)
+  if place is some(:conversation(name))
+      and @visits.any(visit => visit.span.has(now) and visit.conversation == name) {
+    return :talk
   }
 
   // A caller hears ringing until the system picks up, even between one phone and the next.
@@ -226,13 +171,13 @@ fn Scene.narrowed(self, span: Span) -> Scene {
 pub spec fn Scene.agrees_with(self, timeline: Timeline) -> Bool {
   every stretch in timeline.stretches {
     every second in stretch.span.start..stretch.span.end {
-      (stretch.activity is :talk(_)) == @is_with_someone(second)
+      (stretch.activity is :talk) == @is_with_someone(second)
     }
   }
 }
 
-// A caller whose hangup was lost stays in the log for a day, and may meet thousands of legs. So a
-// timeline is worked out a window at a time, and each step reads only what's in its window.
+// A caller in a long queue may have thousands of phones rung for them. So a timeline is worked out
+// a window at a time, and each step reads only what's in its window.
 const window_seconds = 3600
 
 pub fn Scene.timeline(self, span: Span) -> Timeline {

@@ -1,9 +1,11 @@
 // Decides what each transfer came to for the caller.
 import ./consultations { Consultation }
 import ./legs { LegId, TransferRow }
+import ./rosters { Company, Roster, Talk }
 import ./spans { Second, Timed }
 import ./switchboard { Switchboard }
-import ./timeline { Company, Stretch, Timeline, Wait }
+import ./timeline { Timeline }
+import ./waits { Wait }
 
 // Someone let go of the caller, for another to take over. `target` is none if the log has no
 // transfer for it.
@@ -23,16 +25,18 @@ pub type Fate =
 pub data Transfer { handoff: Handoff, fate: Fate, consulted: List<LegId> = [] }
 
 pub spec fn talks_after(heard: Timeline, second: Int) -> Bool {
-  any stretch in heard.stretches { stretch.activity is :talk(_) and stretch.span.end > second }
+  any stretch in heard.stretches { stretch.activity is :talk and stretch.span.end > second }
 }
 
 // `next` is when the caller was next transferred. Only the last transfer can strand them.
-fn fate_of(heard: Timeline, is_over: Bool, at: Second, next: Second?) -> Fate {
+fn fate_of(heard: Timeline, roster: Roster, is_over: Bool, at: Second, next: Second?) -> Fate {
   claim (result is :stranded) == (is_over and next is none and not talks_after(heard, at))
 
-  if heard.talk_after(at) is some(talk) and talk.activity is :talk(company) {
+  if heard.talk_after(at) is some(talk) {
     began = max(talk.span.start, at)
-    if not (next is some(again) and again <= began) { return :reached(began, company) }
+    if not (next is some(again) and again <= began) {
+      return :reached(began, roster.talk_at(began)?.company else panic("a talk is with someone"))
+    }
   }
 
   if next is not none { :passed_on } else if is_over { :stranded } else { :undecided }
@@ -72,17 +76,16 @@ fn let_go_at(wait: Wait, rings: [Timed<LegId>], gone: Second) -> Second? {
       }
       :queue(_) | :voicemail(_) => return stretch.span.start
       :held => if gone < stretch.span.end { return max(gone, stretch.span.start) }
-      :silence | :menu(_) | :talk(_) => {}
+      :silence | :menu(_) | :talk => {}
     }
   }
 
   none
 }
 
-fn is_change_of_hands(board: Switchboard, before: [LegId], after: Stretch) -> Bool {
-  after.activity is :talk(company)
-    and not company.staff.is_empty()
-    and not company.staff.any(
+fn is_change_of_hands(board: Switchboard, before: [LegId], after: Talk) -> Bool {
+  not after.company.staff.is_empty()
+    and not after.company.staff.any(
       id => before.any(other => board.leg(other).phone == board.leg(id).phone)
     )
 }
@@ -91,6 +94,7 @@ fn is_change_of_hands(board: Switchboard, before: [LegId], after: Stretch) -> Bo
 fn unlogged_handoff(
   board: Switchboard,
   wait: Wait,
+  next_talk: Talk?,
   rings: [Timed<LegId>],
   logged: [Handoff],
   call_end: Second,
@@ -98,12 +102,12 @@ fn unlogged_handoff(
   claim if result is some(handoff) { handoff.target is none }
 
   // A transfer's row may come a little after the talk that it led to has begun.
-  covered_until = if wait.next_talk is some(talk) { talk.span.end - 1 } else { wait.span.end }
+  covered_until = if next_talk is some(talk) { talk.span.end - 1 } else { wait.span.end }
   if logged.any(handoff => wait.span.start <= handoff.at <= covered_until) { return none }
 
   by = try wait.staff.max_by(id => min(board.leg(id).span.end, call_end))
   at = let_go_at(wait, rings, board.leg(by).span.end)
-  if at is none and not is_change_of_hands(board, wait.staff, try wait.next_talk) { return none }
+  if at is none and not is_change_of_hands(board, wait.staff, try next_talk) { return none }
 
   made_at = at else wait.span.end
   Handoff { at: made_at, made_at, by, target: none }
@@ -116,29 +120,23 @@ const clearing_seconds = 2
 type Audience = nobody | only_sender | someone_else
 
 // Returns who the caller was talking with in one second.
-fn audience_at(board: Switchboard, heard: Timeline, sender: LegId, second: Second) -> Audience {
-  if heard.talk_after(second) is some(talk)
-      and talk.span.has(second)
-      and talk.activity is :talk(company) {
-    is_only_sender = not company.has_other_callers
-      and company.staff.all(id => board.leg(id).phone == board.leg(sender).phone)
-    if is_only_sender { :only_sender } else { :someone_else }
-  } else {
-    :nobody
-  }
+fn audience_at(board: Switchboard, roster: Roster, sender: LegId, second: Second) -> Audience {
+  talk = roster.talk_at(second) else return :nobody
+  is_only_sender = not talk.company.has_other_callers
+    and talk.company.staff.all(id => board.leg(id).phone == board.leg(sender).phone)
+  if is_only_sender { :only_sender } else { :someone_else }
 }
 
 // Returns when a transfer took effect, so that such a moment doesn't pass for getting through. It
-// goes by seconds and not by stretches, since each of the sender's lines that clears ends a
-// stretch.
-fn effective_at(board: Switchboard, heard: Timeline, row: TransferRow) -> Second {
+// goes by seconds and not by talks, since each of the sender's lines that clears ends a talk.
+fn effective_at(board: Switchboard, roster: Roster, row: TransferRow) -> Second {
   claim row.at <= result <= row.at + clearing_seconds
 
   var at = row.at
   for second in row.at..row.at + clearing_seconds {
-    match audience_at(board, heard, row.by, second) {
+    match audience_at(board, roster, row.by, second) {
       :nobody => {}
-      :only_sender => if audience_at(board, heard, row.by, second + 1) != :only_sender {
+      :only_sender => if audience_at(board, roster, row.by, second + 1) != :only_sender {
         at = second + 1
       }
       :someone_else => break
@@ -158,6 +156,7 @@ pub fn handoffs(
   board: Switchboard,
   caller: LegId,
   heard: Timeline,
+  roster: Roster,
   rings: [Timed<LegId>],
 ) -> List<Handoff> {
   claim every later in 0..result.size {
@@ -175,7 +174,7 @@ pub fn handoffs(
   // A handoff with no row behind it is found only in a call with talk.
   claim every handoff in result {
     if handoff.target is none {
-      any stretch in heard.stretches { stretch.activity is :talk(_) }
+      any stretch in heard.stretches { stretch.activity is :talk }
     } else {
       any row in board.transfers_of(caller) { handoff.is_from(row) }
     }
@@ -184,18 +183,26 @@ pub fn handoffs(
   logged = board.transfers_of(caller)
     .filter(row => heard.span.start <= row.at <= heard.span.end)
     .map(row => Handoff {
-      at: effective_at(board, heard, row),
+      at: effective_at(board, roster, row),
       made_at: row.at,
       by: row.by,
       target: row.target,
     })
 
-  unlogged =
-    heard.waits().filter_map(wait => unlogged_handoff(board, wait, rings, logged, heard.span.end))
+  unlogged = waits.find(heard, roster).filter_map(
+    wait => unlogged_handoff(
+      board,
+      wait,
+      roster.talk_at(wait.span.end),
+      rings,
+      logged,
+      heard.span.end,
+    )
+  )
   (logged + unlogged).sorted_by(handoff => handoff.at)
 }
 
-pub fn judge(heard: Timeline, is_over: Bool, made: [Handoff]) -> List<Transfer> {
+pub fn judge(heard: Timeline, roster: Roster, is_over: Bool, made: [Handoff]) -> List<Transfer> {
   claim result.size == made.size and every at, transfer in result { transfer.handoff == made[at] }
 
   // A caller who never talks again after their last transfer is stranded, and nobody else is.
@@ -208,7 +215,7 @@ pub fn judge(heard: Timeline, is_over: Bool, made: [Handoff]) -> List<Transfer> 
   for at, handoff in made {
     transfers.push(Transfer {
       handoff,
-      fate: fate_of(heard, is_over, handoff.at, made.get(at + 1)?.at),
+      fate: fate_of(heard, roster, is_over, handoff.at, made.get(at + 1)?.at),
     })
   }
 

@@ -89,12 +89,32 @@ pub fn Switchboard.met_by(self, id: LegId) -> List<LegId> {
   met
 }
 
+// Returns who a leg was with during `span`.
+pub fn Switchboard.roster(self, id: LegId, span: Span) -> Roster {
+  var staff = List<Timed<LegId>>(), callers = List<Span>()
+  for stay in @leg(id).stays_during(span) {
+    :conversation(name) = stay.place else continue
+    own = stay.span.within(span)
+    for visitor in @visitors_of(name, own) {
+      if visitor.value == id { continue }
+      shared = visitor.span.within(own)
+      if @leg(visitor.value).is_caller() {
+        callers.push(shared)
+      } else {
+        staff.push(Timed { span: shared, value: visitor.value })
+      }
+    }
+  }
+
+  Roster(staff, callers)
+}
+
 spec fn covers(visits: [Visit], second: Int) -> Bool {
   any visit in visits { visit.span.start <= second < visit.span.end }
 }
 
-// Returns who was in a conversation during `span`, besides `listener`. Callers whose times touch
-// make one visit, which keeps a large conference quick.
+// Returns when anyone besides `listener` was in a conversation during `span`. Legs whose times
+// touch make one visit, which keeps a large conference quick.
 fn Switchboard.visits_to(self, conversation: Str, span: Span, listener: LegId) -> List<Visit> {
   claim every visit in result {
     visit.conversation == conversation
@@ -106,30 +126,27 @@ fn Switchboard.visits_to(self, conversation: Str, span: Span, listener: LegId) -
     covers(result, second) == @records.has_other_in(listener, conversation, second)
   }
 
-  var staff = List<Visit>(), callers = List<Visit>()
+  var visits = List<Visit>()
   visitors = @visitors_of(conversation, span)
   for at, visitor in visitors {
     invariant every second in span.start..span.end {
-      (covers(staff, second) or covers(callers, second))
+      covers(visits, second)
         == any done in visitors[..at] { done.value != listener and done.span.has(second) }
     }
 
     if visitor.value == listener { continue }
     shared = visitor.span.within(span)
-    if not @leg(visitor.value).is_caller() {
-      staff.push(Visit { span: shared, conversation, staff: visitor.value })
-    } else if edit callers.last() is some(last)
-        and last.span.start <= shared.start <= last.span.end {
+    if edit visits.last() is some(last) and last.span.start <= shared.start <= last.span.end {
       last.span.end = max(last.span.end, shared.end)
     } else {
-      callers.push(Visit { span: shared, conversation, staff: none })
+      visits.push(Visit { span: shared, conversation })
     }
   }
 
-  staff + callers
+  visits
 }
 
-// Returns who else was in the conversations of `listener`, whose stays these are.
+// Returns when anyone else was in the conversations of `listener`, whose stays these are.
 fn Switchboard.visits_during(self, stays: [Stay], span: Span, listener: LegId) -> List<Visit> {
   proved require every stay in stays { stay.span.overlaps(span) }
   claim every visit in result {

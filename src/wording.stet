@@ -1,7 +1,8 @@
 // Puts the parts of a call into words.
 import ./legs { LegId, Records }
+import ./rosters { Company }
 import ./spans { Second }
-import ./timeline { Activity, Company, Kind, Timeline }
+import ./timeline { Activity, Kind, Timeline }
 import ./transfers { Transfer }
 
 pub fn seconds(count: Int) -> Text { "{count.with_commas()}s" }
@@ -31,7 +32,7 @@ fn named(unnamed: Str, noun: Str, name: Str) -> Text {
 }
 
 // Says where a caller was, in words that can follow a length of time.
-pub fn whereabouts(records: Records, activity: Activity) -> Text {
+pub fn whereabouts(activity: Activity) -> Text {
   match activity {
     :ringing => "ringing"
     :menu(name) => named("in a menu", "in menu", name)
@@ -39,7 +40,7 @@ pub fn whereabouts(records: Records, activity: Activity) -> Text {
     :held => "on hold"
     :queue(name) => named("in a queue", "in queue", name)
     :silence => "in silence"
-    :talk(present) => "with {company(records, present)}"
+    :talk => "talking"
   }
 }
 
@@ -60,10 +61,10 @@ pub fn handoff(records: Records, transfer: Transfer) -> Text {
 }
 
 // Says how a caller spent the rest of the call, as in "20s ringing, 9s in voicemail".
-pub fn ordeal(records: Records, heard: Timeline, since: Second) -> Text {
+pub fn ordeal(heard: Timeline, since: Second) -> Text {
   steps = heard.stretches.filter(stretch => stretch.span.end > since).map(stretch => {
     length = stretch.span.end - max(stretch.span.start, since)
-    "{seconds(length)} {whereabouts(records, stretch.activity)}"
+    "{seconds(length)} {whereabouts(stretch.activity)}"
   })
 
   if steps.is_empty() {
