@@ -1,10 +1,10 @@
 // Works out each caller's transfers a second at a time, as README.md and NOTES.md describe them,
 // and compares them with the program's. The model calls none of the program's code.
-import ./calls
+import ./calls { Call }
 import ./legs
 import ./scripts { log_of }
 import ./switchboard { Switchboard }
-import ./worlds { Handover, Plan, World, busy_worlds, consulting_worlds, played }
+import ./worlds { Handover, Plan, World, busy_worlds, conference_worlds, consulting_worlds, played }
 
 // `senders` are those who could be blamed for it. There are several if they hung up together.
 pub data Expected { at: Int, senders: List<Int>, sign: Text, row: Handover? = none }
@@ -62,8 +62,15 @@ fn sign_at(world: World, caller: Int, staff: [Int], second: Int) -> Text? {
   if is_sent { "ringing" } else { none }
 }
 
+fn last_to_go(world: World, staff: [Int], length: Int) -> List<Int> {
+  match staff.first_where(leg => world.end_of(leg) >= length) {
+    some(oldest_still_on) => [oldest_still_on]
+    none => staff.filter(leg => staff.all(other => world.end_of(other) <= world.end_of(leg)))
+  }
+}
+
 // `start` is the first second after a talk, or after a change of company.
-fn unlogged(world: World, caller: Int, start: Int, rows: [Expected]) -> Expected? {
+fn unlogged(world: World, caller: Int, start: Int, so_far: [Expected]) -> Expected? {
   length = world.length(caller)
   var next_talk = start
   while next_talk < length and world.company(caller, next_talk).is_empty() { next_talk += 1 }
@@ -71,17 +78,21 @@ fn unlogged(world: World, caller: Int, start: Int, rows: [Expected]) -> Expected
   next_company = world.company(caller, next_talk)
   var last = next_talk
   while last < length and world.company(caller, last + 1) == next_company { last += 1 }
-  if rows.any(row => start <= row.at <= last) { return none }
+  if so_far.any(sent => sent.row is not none and start <= sent.at <= last) { return none }
 
-  staff = world.company(caller, start - 1).filter(leg => leg >= 2)
-  last_to_go = try staff.map(leg => world.end_of(leg)).max()
-  senders: List<Int> = match staff.first_where(leg => world.end_of(leg) >= length) {
-    some(oldest_still_on) => [oldest_still_on]
-    none => staff.filter(leg => world.end_of(leg) == last_to_go)
-  }
+  talkers = world.company(caller, start - 1).filter(leg => leg >= 2)
+  stepped_out = world.still_having(caller, start, so_far.map(sent => sent.at))
+  staff = Set.of(talkers + stepped_out).keys().sorted()
+  if staff.is_empty() { return none }
+  senders = last_to_go(world, staff, length)
 
+  var is_left_by_talkers = false
   for at in start..next_talk {
-    if sign_at(world, caller, staff, at) is some(sign) { return Expected { at, senders, sign } }
+    if sign_at(world, caller, talkers, at) == "held" { is_left_by_talkers = true }
+    sign = sign_at(world, caller, staff, at) else continue
+    if sign != "held" and talkers.is_empty() { return none }
+    if is_left_by_talkers { return Expected { at, senders, sign } }
+    return Expected { at, senders: last_to_go(world, talkers, length), sign }
   }
 
   phones = staff.map(leg => world.lines[leg].phone)
@@ -95,12 +106,11 @@ fn unlogged(world: World, caller: Int, start: Int, rows: [Expected]) -> Expected
 
 // Returns a caller's handoffs, in order of time.
 pub fn expected_handoffs(world: World, caller: Int) -> List<Expected> {
-  rows = logged(world, caller)
-  var all = copy rows
+  var all = logged(world, caller)
   for start in 1..=world.length(caller) {
     before = world.company(caller, start - 1)
     if before.is_empty() or before == world.company(caller, start) { continue }
-    if unlogged(world, caller, start, rows) is some(handoff) { all.push(handoff) }
+    if unlogged(world, caller, start, all) is some(handoff) { all.push(handoff) }
   }
 
   all.sorted_by(handoff => handoff.at)
@@ -115,12 +125,25 @@ pub fn expected_fate(world: World, caller: Int, at: Int, next: Int?) -> Text {
   if world.lines[caller].is_up { "undecided" } else { "stranded" }
 }
 
+// With no transfer row, a caller who is only on hold isn't stranded while staff still have them.
+fn check_nobody_had_them(world: World, caller: Int, call: Call) {
+  stranded_at = call.stranding()?.handoff.at else return
+  if world.transfers.any(row => row.caller == caller) { return }
+  if not world.past[stranded_at..world.length(caller)].all(lines => lines[caller].is_held) {
+    return
+  }
+
+  earlier = call.transfers.map(made => Int(made.handoff.at)).filter(at => at < stranded_at)
+  expect (world.still_having(caller, stranded_at, earlier), world.script) == ([], world.script)
+}
+
 // Returns the sign and the fate of each handoff that it checked, as in "held stranded".
 fn check_transfers(world: World) -> List<Text> {
   log = world.script
   board = Switchboard(legs.read(log_of(log)))
   var seen = List<Text>()
   for caller, call in calls.follow(board) {
+    check_nobody_had_them(world, caller, call)
     expected = expected_handoffs(world, caller)
     expect (call.transfers.map(made => Int(made.handoff.at)), log)
       == (expected.map(handoff => handoff.at), log)
@@ -147,7 +170,9 @@ test "the transfers are those that the model finds, and no others" (plan: Plan) 
 test "so are those of busy logs, which have every kind" {
   set_time_limit(120s)
   var seen = Set<Text>()
-  for world in busy_worlds(2000) + consulting_worlds(1000) { seen.extend(check_transfers(world)) }
+  for world in busy_worlds(2000) + consulting_worlds(1000) + conference_worlds(2000) {
+    seen.extend(check_transfers(world))
+  }
 
   expect seen.has("row passed_on") and seen.has("other people reached")
   for sign in ["row", "held", "queue", "voicemail", "ringing"] {

@@ -4,7 +4,7 @@ import ./legs
 import ./report
 import ./scripts { log_of }
 import ./switchboard { Switchboard }
-import ./worlds { Plan, World, busy_worlds, consulting_worlds, played }
+import ./worlds { Plan, World, busy_worlds, conference_worlds, consulting_worlds, played }
 
 test "a later caller who seems to talk with a leg that has no hangup is in doubt" {
   board = Switchboard(legs.read(log_of("""
@@ -40,7 +40,9 @@ test "a lost hangup never changes a caller's time or transfers without a warning
 
 test "nor does a lost hangup in a busy log" {
   set_time_limit(120s)
-  for world in busy_worlds(1000) + consulting_worlds(300) { check_losses(world) }
+  for world in busy_worlds(1000) + consulting_worlds(300) + conference_worlds(1000) {
+    check_losses(world)
+  }
 }
 
 test "a phone whose hangup was lost doesn't answer a caller a week later" {

@@ -6,7 +6,7 @@ import ./legs
 import ./ownership { briefings_in }
 import ./scripts { log_of }
 import ./switchboard { Switchboard }
-import ./worlds { Plan, Step, World, busy_worlds, consulting_worlds, played }
+import ./worlds { Plan, Step, World, busy_worlds, conference_worlds, consulting_worlds, played }
 
 pub fn expected_legs(world: World, caller: Int) -> Set<Int> {
   var found = Set.of([caller])
@@ -79,7 +79,9 @@ test "a call's legs are those that the model finds" (plan: Plan) { check_legs(pl
 
 test "so are those of busy logs" {
   set_time_limit(120s)
-  for world in busy_worlds(2000) + consulting_worlds(1000) { check_legs(world) }
+  for world in busy_worlds(2000) + consulting_worlds(1000) + conference_worlds(1000) {
+    check_legs(world)
+  }
 }
 
 test "ringing in a wait brings none of its forwards, if it's another caller's consultation" {

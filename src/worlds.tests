@@ -301,6 +301,39 @@ pub fn consulting_worlds(count: Size) -> List<World> {
   worlds
 }
 
+// In these, three legs begin in a conference with the first caller, and then step out, consult,
+// take the other caller, come back or hang up. They're the same in every run.
+pub fn conference_worlds(count: Size) -> List<World> {
+  var rng = random.new(4), worlds = List<World>()
+  for _ in 0..count {
+    var world = opened()
+    world.open_line(if rng.below(4) == 0 { "p2" } else { "p4" }, 2)
+    for leg in [0, 2, 3, 4] { world.act(leg, :join(:x)) }
+    for _ in 0..3 + rng.below(10) {
+      world.wait(rng.below(2))
+      staff = 2 + rng.below(3)
+      phone = world.lines[staff].phone
+      match rng.below(16) {
+        0..=2 => world.act(staff, if rng.below(2) == 0 { :leave } else { :join(:z) })
+        3..=5 => world.act(staff, :hangup)
+        6 | 7 => world.act(0, :hold)
+        8 => world.act(0, if rng.below(2) == 0 { :resume } else { :queue })
+        9 => for leg in [staff, 0] { world.act(leg, :join(:x)) }
+        10 => world.consult(edit rng, phone, "p6")
+        11 => world.take_caller(edit rng, phone, 1)
+        12 => world.act(1, if rng.below(2) == 0 { :join(:x) } else { :hangup })
+        13 => world.hand_over(edit rng, phone, 0, "p6")
+        else => world.play(draw_step(edit rng))
+      }
+    }
+
+    world.close([false, rng.below(6) == 0])
+    worlds.push(world)
+  }
+
+  worlds
+}
+
 // Returns a leg as it was in a second, unless it hadn't begun or had hung up.
 pub fn World.line_at(self, leg: Int, second: Int) -> read Line? {
   line = try (try @past.get(second)).get(leg)
@@ -330,23 +363,40 @@ pub fn World.lines_of(self, phone: Str) -> List<Int> {
   @legs().filter(leg => @lines[leg].phone == phone)
 }
 
-// Returns the phones that had the caller in a second: those of the staff who were talking with
-// them, or who last did and have neither hung up, seen them transferred nor talked with another
-// caller. `sent_at` has the time of each transfer that the report should list.
-pub fn World.phones_with(self, caller: Int, second: Int, sent_at: [Int]) -> List<Text> {
-  var last_talk = second
-  while last_talk >= 0 and @company(caller, last_talk).is_empty() { last_talk -= 1 }
-
-  var staff = @company(caller, last_talk).filter(leg => leg >= 2)
-  for later in last_talk + 1..=second {
-    if sent_at.has(later) { return [] }
-    staff.retain(
-      leg => @line_at(leg, later) is not none
-        and not @lines_of(@lines[leg].phone).any(line => @company(line, later).has(1 - caller))
-    )
+// Returns the first second of a leg's time away from the caller, if they had talked before
+// `second`.
+pub fn World.left_at(self, leg: Int, caller: Int, second: Int) -> Int? {
+  for earlier in reverse 0..second {
+    if @company(caller, earlier).has(leg) { return earlier + 1 }
   }
 
-  staff.map(leg => @lines[leg].phone)
+  none
+}
+
+// Returns a line of this leg's phone that was talking with the other caller.
+pub fn World.line_with_other(self, leg: Int, caller: Int, second: Int) -> Int? {
+  @company(1 - caller, second).first_where(line => @lines[line].phone == @lines[leg].phone)
+}
+
+// Returns the staff who had talked with the caller before a second, and by then had neither hung
+// up, seen them transferred nor talked with another caller. `sent_at` has the time of each transfer
+// that the report should list.
+pub fn World.still_having(self, caller: Int, second: Int, sent_at: [Int]) -> List<Int> {
+  @legs().filter(leg => {
+    left = @left_at(leg, caller, second) else return false
+    for later in left..=second {
+      if sent_at.has(later) or @line_with_other(leg, caller, later) is not none { return false }
+    }
+
+    leg >= 2 and @line_at(leg, second) is not none
+  })
+}
+
+// Returns the phones that were talking with the caller in a second, or else still had them.
+pub fn World.phones_with(self, caller: Int, second: Int, sent_at: [Int]) -> List<Text> {
+  company = @company(caller, second)
+  staff = if company.is_empty() { @still_having(caller, second, sent_at) } else { company }
+  staff.filter(leg => leg >= 2).map(leg => @lines[leg].phone)
 }
 
 pub fn World.is_ringing(self, leg: Int, second: Int) -> Bool {
