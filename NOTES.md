@@ -1,7 +1,11 @@
 # Notes
 
 ## Open questions about the spec
-None.
+- **Who is named when a caller is sent elsewhere with no transfer row, while someone who stepped out still
+  has them?** The ticket says both that the last to hang up is named, and that being sent elsewhere is
+  reported as before. So it's someone in the last talk, and nothing is inferred if that was with other
+  callers alone. But if those in the last talk had already hung up on the held caller, it's the last to
+  hang up of all who had them.
 
 ## Rules that must always hold
 1. Each caller counts once. A call that rings five phones and is answered on one is one answered
@@ -23,6 +27,7 @@ None.
 12. Every call has exactly one outcome, and the summary's counts add up to the number of calls.
 13. `--misdial` changes no call's seconds or legs. Without it, no call is a misdial.
 14. No misdial is ever let down.
+15. With no transfer row, a caller who is only on hold isn't stranded while staff still have them.
 
 ## Other rules that a user would notice
 - The command reads only the plain CSV of leg events that README.md describes. A real system's export
@@ -51,7 +56,10 @@ None.
 - A transfer row during a wait, or during the talk that ends it, stands for that wait's handoff, so
   no second one is listed.
 - Only staff can let go of a caller with no transfer row. Nothing is inferred from what follows a
-  talk with other callers alone.
+  talk with other callers alone, unless someone who stepped out still has the caller.
+- Someone who stepped out no longer has the caller if they hang up, or talk with another caller, in the
+  very second that the wait begins. What they do while the caller is still talking with others isn't
+  shown, and brings no legs, unless it belongs to a transfer.
 - If several staff let go of a caller with no transfer row, the last to hang up is named. Of those
   who stayed until the call ended, it's the one whose leg began first.
 - Ringing is passed on at a transfer even from a line that began and hung up within one second.

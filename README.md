@@ -102,6 +102,12 @@ have a row for a transfer. It also counts as one when, after a talk, the caller 
 phones, a queue or voicemail, is still on hold once the staff have hung up, or next talks with
 different people altogether.
 
+Staff who **step out** of a caller's conversation still have that caller, until their leg hangs up, their
+phone talks with another caller, or the caller is transferred. Those who still have the caller when a wait
+begins count like those in the last talk: a hold is no stranding while one stays up, getting back to one
+is no transfer, the last to hang up is named, and their consultations are shown. They aren't named if a
+colleague who stayed sends the caller to other phones, a queue or voicemail.
+
 A **consultation** is what a phone does with colleagues about a caller. A talk is *private* if no
 outside caller is in the conversation. A log can't say what a private talk was about, so it belongs
 to the caller whom that phone next transfers, if:
@@ -189,6 +195,8 @@ Times are cut to whole seconds, and so are the limits here and above.
 - Two outside callers who are put together count as talking, so both calls are answered.
 - With no transfer row, a caller left in silence, or on hold while the staff's leg stays up, isn't
   stranded.
+- Stepping out looks like leaving for good. So someone who has left a conference, but whose leg stays up,
+  hides a stranding by a colleague who then hangs up on the held caller, or is named for it.
 - A dialling prefix or a country code makes a different number, so ringing 1-555-0103 doesn't clear a
   call from 555-0103.
 - An answering machine that picks up a try counts as the caller.

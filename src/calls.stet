@@ -1,13 +1,13 @@
 // Joins legs into calls: one for each caller, however many phones took part.
 import ./briefings { Briefings }
 import ./consultations { Asides, Consultation }
+import ./custody { Custody }
 import ./legs { Leg, LegId, Records }
 import ./rosters { Roster }
 import ./spans { Timed }
 import ./switchboard { Switchboard }
 import ./timeline { Scene, Timeline }
 import ./transfers { Handoff, Transfer, talks_after }
-import ./waits
 
 pub type Outcome = answered | voicemail | missed | misdial | unfinished
 
@@ -21,6 +21,7 @@ pub data Call {
   is_over: Bool,  // false if the log has no hangup for the caller
   rings: List<Timed<LegId>>,
   transfers: List<Transfer>,
+  custody: Custody,
 
   // The staff's side, which is added once every caller's is known.
   consultations: List<Consultation> = [],
@@ -191,7 +192,8 @@ fn follow_caller(board: Switchboard, caller: LegId) -> Call {
   scene = board.scene(caller, leg.span)
   heard = scene.timeline(leg.span)
   roster = board.roster(caller, leg.span)
-  handoffs = transfers.handoffs(board, caller, heard, roster, scene.rings)
+  var custody = Custody(caller)
+  handoffs = transfers.handoffs(board, caller, heard, roster, scene.rings, edit custody)
 
   // A talk that goes on past a transfer has a last second, and the caller wasn't alone in it.
   prove every stretch in heard.stretches {
@@ -205,6 +207,7 @@ fn follow_caller(board: Switchboard, caller: LegId) -> Call {
     is_over: leg.has_hung_up,
     rings: scene.rings,
     transfers: transfers.judge(heard, roster, leg.has_hung_up, handoffs),
+    custody,
   }
 }
 
@@ -227,7 +230,7 @@ fn Call.add_staff_side(edit self, board: Switchboard, given: Briefings) {
   claim identical(@stranding()?.handoff, (old self).stranding()?.handoff)
   claim identical(@transfers.last()?.handoff, (old self).transfers.last()?.handoff)
 
-  asides = consultations.find(board, given, @caller, waits.find(@timeline, @roster), @transfers)
+  asides = consultations.find(board, given, @caller, @custody, @transfers)
   var since = @timeline.span.start
   for edit made in @transfers {
     made.consulted = transfers.consulted_before(board, asides.consultations, since, made.handoff)

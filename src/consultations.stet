@@ -1,11 +1,11 @@
 // Finds what staff did about a caller out of that caller's hearing.
 import ./briefings { Briefings }
+import ./custody { Custody }
 import ./legs { LegId }
 import ./rosters { Talk }
 import ./spans { Second, Span, Timed }
 import ./switchboard { Switchboard }
 import ./transfers { Transfer }
-import ./waits { Wait }
 
 pub data Consultation {
   span: Span,
@@ -115,15 +115,15 @@ pub fn find(
   board: Switchboard,
   given: Briefings,
   caller: LegId,
-  waited: [Wait],
+  custody: Custody,
   sent: [Transfer],
 ) -> Asides {
   var found = Asides {}
-  for wait in waited {
+  for wait in custody.holders {
     handed_on = sent.first_where(made => made.handoff.at >= wait.span.start)?.handoff.at
     var listed = Map<(Second, Bool, LegId), Consultation>()
     var searched_until = Map<Text, Second>()  // by phone, since many of its lines may be there
-    for holder in wait.staff {
+    for holder in wait.value {
       // The caller is no longer this phone's business once it hangs up or they're transferred.
       end = min(min(wait.span.end, board.leg(holder).span.end), handed_on else wait.span.end)
       phone = board.leg(holder).phone

@@ -1,5 +1,6 @@
 // Decides what each transfer came to for the caller.
 import ./consultations { Consultation }
+import ./custody { Custody }
 import ./legs { LegId, TransferRow }
 import ./rosters { Company, Roster, Talk }
 import ./spans { Second, Timed }
@@ -57,13 +58,16 @@ pub fn consulted_before(
     .flat_map(parties => parties.filter(id => board.leg(id).phone != sender))
 }
 
-// Returns when a wait shows that the caller had been let go: they were sent somewhere else, or were
-// still on hold when everyone they'd talked with had hung up, at `gone`. Silence and a menu don't
+// How and when a caller was let go.
+type Release = sent_elsewhere(Second) | left_on_hold(Second)
+
+// Returns the first sign in a wait that the caller had been let go: they were sent somewhere else,
+// or were still on hold when everyone who had them had hung up, at `gone`. Silence and a menu don't
 // show it, since an ordinary call ends that way, or with a survey.
 //
 // Only phones that were rung after the staff picked up show it. An earlier one belongs to the group
 // that has been answered already, and rings on because its hangup was late or lost.
-fn let_go_at(wait: Wait, rings: [Timed<LegId>], gone: Second) -> Second? {
+fn release_in(wait: Wait, rings: [Timed<LegId>], gone: Second) -> Release? {
   for stretch in wait.stretches {
     match stretch.activity {
       :ringing => {
@@ -71,11 +75,11 @@ fn let_go_at(wait: Wait, rings: [Timed<LegId>], gone: Second) -> Second? {
           ring => ring.span.start > wait.picked_up and ring.span.overlaps(stretch.span)
         )
         if fresh.map(ring => ring.span.start).min() is some(start) {
-          return max(start, stretch.span.start)
+          return :sent_elsewhere(max(start, stretch.span.start))
         }
       }
-      :queue(_) | :voicemail(_) => return stretch.span.start
-      :held => if gone < stretch.span.end { return max(gone, stretch.span.start) }
+      :queue(_) | :voicemail(_) => return :sent_elsewhere(stretch.span.start)
+      :held => if gone < stretch.span.end { return :left_on_hold(max(gone, stretch.span.start)) }
       :silence | :menu(_) | :talk => {}
     }
   }
@@ -90,27 +94,52 @@ fn is_change_of_hands(board: Switchboard, before: [LegId], after: Talk) -> Bool 
     )
 }
 
+// Of those who stayed until the call ended, it's the first.
+fn last_to_hang_up(board: Switchboard, staff: [LegId], call_end: Second) -> LegId? {
+  staff.max_by(id => min(board.leg(id).span.end, call_end))
+}
+
 // Parking a call, or hanging up on a held one, hands a caller off with no transfer in the log.
 fn unlogged_handoff(
   board: Switchboard,
   wait: Wait,
+  holders: [LegId],
   next_talk: Talk?,
   rings: [Timed<LegId>],
-  logged: [Handoff],
+  so_far: [Handoff],
   call_end: Second,
 ) -> Handoff? {
   claim if result is some(handoff) { handoff.target is none }
 
+  // A caller who only holds, and then gives up, wasn't let go if someone who had them stayed on.
+  claim if next_talk is none
+      and (every stretch in wait.stretches {
+        stretch.activity is :held and stretch.span.end <= call_end
+      })
+      and any id in holders { board.leg(id).span.end >= call_end } {
+    result is none
+  }
+
   // A transfer's row may come a little after the talk that it led to has begun.
   covered_until = if next_talk is some(talk) { talk.span.end - 1 } else { wait.span.end }
-  if logged.any(handoff => wait.span.start <= handoff.at <= covered_until) { return none }
+  if so_far.any(handoff => wait.span.start <= handoff.at <= covered_until) { return none }
 
-  by = try wait.staff.max_by(id => min(board.leg(id).span.end, call_end))
-  at = let_go_at(wait, rings, board.leg(by).span.end)
-  if at is none and not is_change_of_hands(board, wait.staff, try next_talk) { return none }
+  last = try last_to_hang_up(board, holders, call_end)
+  (at, by) = match release_in(wait, rings, board.leg(last).span.end) {
+    some(:left_on_hold(second)) => (second, last)
+    some(:sent_elsewhere(second)) => {
+      // Someone who stepped out isn't the sender, unless the others had left the caller on hold.
+      talker = try last_to_hang_up(board, wait.staff, call_end)
+      had_gone = release_in(wait, rings, board.leg(talker).span.end) is some(:left_on_hold(_))
+      (second, if had_gone { last } else { talker })
+    }
+    none => {
+      if not is_change_of_hands(board, holders, try next_talk) { return none }
+      (wait.span.end, last)
+    }
+  }
 
-  made_at = at else wait.span.end
-  Handoff { at: made_at, made_at, by, target: none }
+  Handoff { at, made_at: at, by, target: none }
 }
 
 // A system takes a moment to clear a sender's other line, and the caller may be put with it
@@ -152,12 +181,14 @@ pub spec fn Handoff.is_from(self, row: TransferRow) -> Bool {
 }
 
 // Returns a caller's handoffs, in order of time. One that came after the caller had gone isn't one.
+// Each handoff changes who has the caller, so `custody` is followed along with them.
 pub fn handoffs(
   board: Switchboard,
   caller: LegId,
   heard: Timeline,
   roster: Roster,
   rings: [Timed<LegId>],
+  edit custody: Custody,
 ) -> List<Handoff> {
   claim every later in 0..result.size {
     every earlier in 0..later { result[earlier].at <= result[later].at }
@@ -180,7 +211,7 @@ pub fn handoffs(
     }
   }
 
-  logged = board.transfers_of(caller)
+  var found = board.transfers_of(caller)
     .filter(row => heard.span.start <= row.at <= heard.span.end)
     .map(row => Handoff {
       at: effective_at(board, roster, row),
@@ -189,17 +220,17 @@ pub fn handoffs(
       target: row.target,
     })
 
-  unlogged = waits.find(heard, roster).filter_map(
-    wait => unlogged_handoff(
-      board,
-      wait,
-      roster.talk_at(wait.span.end),
-      rings,
-      logged,
-      heard.span.end,
-    )
-  )
-  (logged + unlogged).sorted_by(handoff => handoff.at)
+  for wait in waits.find(heard, roster) {
+    holders = custody.begin_wait(board, wait, found)
+    next_talk = roster.talk_at(wait.span.end)
+    if unlogged_handoff(board, wait, holders, next_talk, rings, found, heard.span.end)
+        is some(handoff) {
+      found.push(handoff)
+    }
+  }
+
+  found.sort_by(handoff => handoff.at)
+  found
 }
 
 pub fn judge(heard: Timeline, roster: Roster, is_over: Bool, made: [Handoff]) -> List<Transfer> {

@@ -250,3 +250,29 @@ test "a caller who's never handed off has no transfer, and isn't stranded" (
 
   expect transfers_in(script, "-9 a incoming; 0 a join x; {opening.script}\n") == []
 }
+
+// 202 has joined the call, and 201 has stepped out of it.
+const stepped_out = "2 c ring 202 b; 4 c join x; 10 b leave\n"
+
+test "someone who stepped out isn't named when a colleague sends the caller elsewhere" {
+  sending = each("20 a queue", "20 a voicemail", "20 d ring 305 a")
+  expect transfers_in(stepped_out + "{sending}; 20 c hangup; 60 a hangup; 90 b hangup")
+    == ["20 by 202: stranded"]
+}
+
+test "but is, if that colleague had already left the caller on hold" {
+  expect transfers_in(stepped_out + "20 a hold; 20 c hangup; 40 a queue; 60 a hangup; 90 b hangup")
+    == ["40 by 201: stranded"]
+}
+
+test "someone who stepped out has the caller through any number of holds" {
+  expect transfers_in(
+    stepped_out + "12 a hold; 14 a resume; 20 a hold; 20 c hangup; 60 a hangup; 90 b hangup"
+  ) == []
+}
+
+test "but not past a transfer, even one that has no row" {
+  expect transfers_in(
+    stepped_out + "12 a queue; 14 a join x; 20 a hold; 20 c hangup; 60 a hangup; 90 b hangup"
+  ) == ["12 by 202: 202 at 14", "20 by 202: stranded"]
+}

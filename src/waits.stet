@@ -8,16 +8,22 @@ import ./timeline { Stretch, Timeline }
 // into a talk, and none who were there before stayed.
 pub data Wait {
   span: Span,
-  staff: List<LegId>,  // who was in the talk before it
-  picked_up: Second,   // when staff last came on the line, other than back from a hold
+  met: List<Timed<LegId>>,  // the staff's times with the caller since the last wait
+  staff: List<LegId>,       // those who were in the talk just before it
+  picked_up: Second,        // when staff last came on the line, other than back from a hold
   stretches: List<Stretch>,
 }
 
-// `met` are the staff's times with the caller since the last wait.
-fn Wait.new(start: Second, stretches: [Stretch], met: [Timed<LegId>], picked_up: Second) -> Wait {
+fn Wait.new(
+  start: Second,
+  stretches: [Stretch],
+  take met: List<Timed<LegId>>,
+  picked_up: Second,
+) -> Wait {
   Wait {
     span: Span { start, end: stretches.last()?.span.end else start },
     staff: met.filter(time => time.span.end == start).map(time => time.value).sorted(),
+    met,
     picked_up,
     stretches,
   }
@@ -39,8 +45,7 @@ pub fn find(heard: Timeline, roster: Roster) -> List<Wait> {
     for time in roster.staff_during(stretch.span) {
       is_latecomer = time.span.start > stretch.span.start
       if is_latecomer and time.span.start >= all_gone {
-        waits.push(Wait(time.span.start, [], met, picked_up))
-        met.clear()
+        waits.push(Wait(time.span.start, [], replace(edit met, []), picked_up))
       }
 
       if is_latecomer or not held_by.has(time.value) { picked_up = time.span.start }
@@ -50,7 +55,9 @@ pub fn find(heard: Timeline, roster: Roster) -> List<Wait> {
 
     rest = heard.stretches[at + 1..]
     length = rest.find_where(later => later.is_talk()) else rest.size
-    waits.push(Wait(stretch.span.end, rest[..length], met, picked_up))
+    if length > 0 {
+      waits.push(Wait(stretch.span.end, rest[..length], met, picked_up))
+    }
   }
 
   waits

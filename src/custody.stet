@@ -1,0 +1,45 @@
+// Follows which staff have a caller, from one wait to the next. Those who step out still have them,
+// until their leg hangs up, their phone talks with another caller, or the caller is transferred.
+import ./legs { LegId }
+import ./spans { Second, Span, Timed }
+import ./switchboard { Switchboard }
+import ./transfers { Handoff }
+import ./waits { Wait }
+
+pub type Custody {
+  caller: LegId,
+  had_at: Map<LegId, Second> = Map(),  // who may still have them, and from when that's unchecked
+  pub readonly holders: List<Timed<List<LegId>>> = [],  // for each wait that took time
+}
+
+pub fn Custody.new(caller: LegId) -> Custody { Custody { caller } }
+
+// Returns those in the talk before the caller's next wait, and those who still had them when it
+// began, oldest first. `sent` has every handoff up to then.
+pub fn Custody.begin_wait(
+  edit self,
+  board: Switchboard,
+  wait: Wait,
+  sent: [Handoff],
+) -> List<LegId> {
+  now = wait.span.start
+  var holders = copy wait.staff
+  for time in wait.met {
+    if board.leg(time.value).span.end > now { @had_at[time.value] = time.span.end }
+  }
+
+  for id, since in replace(edit @had_at, Map()) {
+    if board.leg(id).span.end <= now or sent.any(handoff => since <= handoff.at <= now) { continue }
+    if since < now {
+      away = Span { start: since, end: now + 1 }
+      if board.first_with_other_caller(board.leg(id).phone, @caller, away) is not none { continue }
+      holders.push(id)
+    }
+
+    @had_at[id] = now
+  }
+
+  holders.sort()
+  if wait.span.seconds() > 0 { @holders.push(Timed { span: wait.span, value: holders }) }
+  holders
+}
