@@ -128,7 +128,8 @@ The summary's second line counts the rung legs that hung up without being picked
 those belong to an answered call.
 
 A call that ended is **in doubt** if one of its legs, or another caller in it, has no hangup and no
-row from the call's end on. The report takes that leg to be still on the line. If its hangup was
+row from the call's end on. So it is if such a leg is in the talk that took away someone who had stepped
+out. The report takes that leg to be still on the line. If its hangup was
 lost instead, it seems to ring on, or to talk with later callers in a conversation of the same name,
 which can hide a missed or stranded caller. The summary counts these calls, the CSV marks them in
 `in_doubt`, and the full report names the legs, so that you can add their hangups and run it again.

@@ -10,6 +10,8 @@ pub type Custody {
   caller: LegId,
   had_at: Map<LegId, Second> = Map(),  // who may still have them, and from when that's unchecked
   pub readonly holders: List<Timed<List<LegId>>> = [],  // for each wait that took time
+  // the legs in each talk that ended someone's having them
+  pub readonly called_away: List<LegId> = [],
 }
 
 pub fn Custody.new(caller: LegId) -> Custody { Custody { caller } }
@@ -32,7 +34,11 @@ pub fn Custody.begin_wait(
     if board.leg(id).span.end <= now or sent.any(handoff => since <= handoff.at <= now) { continue }
     if since < now {
       away = Span { start: since, end: now + 1 }
-      if board.first_with_other_caller(board.leg(id).phone, @caller, away) is not none { continue }
+      if board.first_with_other_caller(board.leg(id).phone, @caller, away) is some(talk) {
+        @called_away.extend([talk.line, talk.caller])
+        continue
+      }
+
       holders.push(id)
     }
 

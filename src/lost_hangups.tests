@@ -90,3 +90,13 @@ test "a call is in doubt if a phone that forwards was rung from a line with no h
     """)
     .contains("In doubt: the log has no hangup for c")
 }
+
+test "a call is in doubt if someone who stepped out seems to talk with a caller who has no hangup" {
+  script = """
+    0 g incoming; 0 g join y
+    10 a incoming; 10 a join x; 10 b dial 201; 10 b join x; 10 c dial 202; 10 c join x
+    20 b join y; 21 a hold; 21 c hangup; 60 a hangup; 70 b hangup
+    """
+  expect not last_story(script + "; 5 g hangup").contains("stranded")
+  expect last_story(script).contains("then stranded\n  In doubt: the log has no hangup for g\n")
+}

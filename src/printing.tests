@@ -22,12 +22,42 @@ fn stranded_by(world: World, caller: Int) -> List<Text>? {
   last.senders.map(leg => world.lines[leg].phone)
 }
 
-// Returns the legs of a finished call that never hang up, and have no row from its end on.
+// Returns the legs in each talk with the other caller that, by the start of a wait, had taken away
+// someone who stepped out.
+fn called_away(world: World, caller: Int) -> List<Int> {
+  handoffs = expected_handoffs(world, caller)
+  var found = List<Int>()
+  for start in 1..world.length(caller) {
+    (before, after) = (world.company(caller, start - 1), world.company(caller, start))
+    staff = after.filter(leg => leg >= 2)
+    has_new_staff = not staff.is_empty() and not staff.any(leg => before.has(leg))
+    if before.is_empty() or not (after.is_empty() or has_new_staff) { continue }
+
+    for leg in world.legs().filter(leg => leg >= 2 and world.line_at(leg, start) is not none) {
+      left = world.left_at(leg, caller, start) else continue
+      is_sent =
+        handoffs.any(sent => left <= sent.at < start or (sent.at == start and sent.row is not none))
+      if left == start or is_sent { continue }
+
+      lines = List.filled_by(
+        start + 1 - left,
+        after_leaving => world.line_with_other(leg, caller, left + after_leaving),
+      )
+      if lines.filter_map(line => line).first() is some(line) { found.extend([line, 1 - caller]) }
+    }
+  }
+
+  found
+}
+
+// Returns the legs that a finished call counts on, that never hang up, and have no row from its end
+// on.
 fn doubts_of(world: World, caller: Int) -> List<Int> {
   if world.lines[caller].is_up { return [] }
 
   var involved = expected_legs(world, caller), seen_after = Set<Text>()
   for second in 0..world.length(caller) { involved.extend(world.company(caller, second)) }
+  involved.extend(called_away(world, caller))
   for row in world.script.lines() {
     [at, leg, ..] = row.words().list() else panic("a row has a second and a leg")
     if at.to_int() is some(second) and second >= world.length(caller) { seen_after.add(leg) }
