@@ -4,7 +4,9 @@ import ./calls { Call }
 import ./legs
 import ./scripts { log_of }
 import ./switchboard { Switchboard }
-import ./worlds { Handover, Plan, World, busy_worlds, conference_worlds, consulting_worlds, played }
+import ./worlds {
+  Handover, Plan, World, busy_worlds, conference_worlds, consulting_worlds, played, ringing_worlds,
+}
 
 // `senders` are those who could be blamed for it. There are several if they hung up together.
 pub data Expected { at: Int, senders: List<Int>, sign: Text, row: Handover? = none }
@@ -170,7 +172,10 @@ test "the transfers are those that the model finds, and no others" (plan: Plan) 
 test "so are those of busy logs, which have every kind" {
   set_time_limit(120s)
   var seen = Set<Text>()
-  for world in busy_worlds(2000) + consulting_worlds(1000) + conference_worlds(2000) {
+  for world in busy_worlds(2000)
+      + consulting_worlds(1000)
+      + conference_worlds(2000)
+      + ringing_worlds(500) {
     seen.extend(check_transfers(world))
   }
 

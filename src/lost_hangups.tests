@@ -4,7 +4,9 @@ import ./legs
 import ./report
 import ./scripts { log_of }
 import ./switchboard { Switchboard }
-import ./worlds { Plan, World, busy_worlds, conference_worlds, consulting_worlds, played }
+import ./worlds {
+  Plan, World, busy_worlds, conference_worlds, consulting_worlds, played, ringing_worlds,
+}
 
 test "a later caller who seems to talk with a leg that has no hangup is in doubt" {
   board = Switchboard(legs.read(log_of("""
@@ -40,7 +42,10 @@ test "a lost hangup never changes a caller's time or transfers without a warning
 
 test "nor does a lost hangup in a busy log" {
   set_time_limit(120s)
-  for world in busy_worlds(1000) + consulting_worlds(300) + conference_worlds(1000) {
+  for world in busy_worlds(1000)
+      + consulting_worlds(300)
+      + conference_worlds(1000)
+      + ringing_worlds(500) {
     check_losses(world)
   }
 }

@@ -6,7 +6,9 @@ import ./legs
 import ./ownership { briefings_in }
 import ./scripts { log_of }
 import ./switchboard { Switchboard }
-import ./worlds { Plan, Step, World, busy_worlds, conference_worlds, consulting_worlds, played }
+import ./worlds {
+  Plan, Step, World, busy_worlds, conference_worlds, consulting_worlds, played, ringing_worlds,
+}
 
 pub fn expected_legs(world: World, caller: Int) -> Set<Int> {
   var found = Set.of([caller])
@@ -79,7 +81,10 @@ test "a call's legs are those that the model finds" (plan: Plan) { check_legs(pl
 
 test "so are those of busy logs" {
   set_time_limit(120s)
-  for world in busy_worlds(2000) + consulting_worlds(1000) + conference_worlds(1000) {
+  for world in busy_worlds(2000)
+      + consulting_worlds(1000)
+      + conference_worlds(1000)
+      + ringing_worlds(500) {
     check_legs(world)
   }
 }

@@ -6,7 +6,9 @@ import ./report
 import ./scripts { log_of }
 import ./switchboard { Switchboard }
 import ./timeline
-import ./worlds { Plan, Step, World, busy_worlds, conference_worlds, consulting_worlds, played }
+import ./worlds {
+  Plan, Step, World, busy_worlds, conference_worlds, consulting_worlds, played, ringing_worlds,
+}
 
 // Returns a leg's number in the world.
 fn number(board: Switchboard, id: LegId) -> Int {
@@ -107,7 +109,10 @@ test "each call is what the model says" (plan: Plan) { check_calls(played(plan))
 
 test "each call in a busy log is what the model says" {
   set_time_limit(120s)
-  for world in busy_worlds(2000) + consulting_worlds(1000) + conference_worlds(1000) {
+  for world in busy_worlds(2000)
+      + consulting_worlds(1000)
+      + conference_worlds(1000)
+      + ringing_worlds(1000) {
     check_calls(world)
   }
 }

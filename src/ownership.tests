@@ -5,7 +5,9 @@ import ./handoffs { expected_handoffs }
 import ./legs { LegId }
 import ./scripts { log_of }
 import ./switchboard { Switchboard }
-import ./worlds { Plan, World, busy_worlds, conference_worlds, consulting_worlds, played }
+import ./worlds {
+  Plan, World, busy_worlds, conference_worlds, consulting_worlds, played, ringing_worlds,
+}
 
 // A caller's `nth` transfer. `made_at` is the time of any row, and `at` is when it took effect.
 data Sending { caller: Int, nth: Int, by: Int, made_at: Int, at: Int, target: Text?, row: Int }
@@ -303,9 +305,9 @@ test "each consultation is shown to the caller that the model gives it to" (plan
 
 test "so are those of busy logs, which have many" {
   set_time_limit(120s)
-  given = (busy_worlds(1000) + consulting_worlds(3000) + conference_worlds(1000)).flat_map(
-    world => check_owners(world)
-  )
+  given = (
+    busy_worlds(1000) + consulting_worlds(3000) + conference_worlds(1000) + ringing_worlds(500)
+  ).flat_map(world => check_owners(world))
   expect given.size > 300
   expect given.any(talk => talk.end > talk.until)
   expect given.any(talk => talk.rung.size > 1)

@@ -5,7 +5,9 @@ import ./handoffs { expected_fate, expected_handoffs }
 import ./main
 import ./members { expected_legs }
 import ./scripts { log_of, with_misdial }
-import ./worlds { Plan, World, busy_worlds, conference_worlds, consulting_worlds, played }
+import ./worlds {
+  Plan, World, busy_worlds, conference_worlds, consulting_worlds, played, ringing_worlds,
+}
 
 const callers: List<Int> = [0, 1]
 const kinds: List<Text> = ["ringing", "menu", "hold", "talk"]
@@ -225,7 +227,10 @@ test "so do those of busy logs" with scenarios {
   scenarios.run(
     main.main,
     autostart: false,
-    () => for world in busy_worlds(300) + consulting_worlds(100) + conference_worlds(200) {
+    () => for world in busy_worlds(300)
+        + consulting_worlds(100)
+        + conference_worlds(200)
+        + ringing_worlds(200) {
       check_output(world)
     },
   )

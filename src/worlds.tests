@@ -334,6 +334,37 @@ pub fn conference_worlds(count: Size) -> List<World> {
   worlds
 }
 
+// In these, one phone holds both callers, and transfers them while it rings colleagues, some
+// through forwards. They're the same in every run.
+pub fn ringing_worlds(count: Size) -> List<World> {
+  var rng = random.new(5), worlds = List<World>()
+  for _ in 0..count {
+    var world = opened()
+    for caller in 0..2 { world.take_caller(edit rng, "p2", caller) }
+    for step in 0..4 + rng.below(7) {
+      world.wait(rng.below(2))
+      newest = world.lines.size - 1
+      colleague = "p{4 + rng.below(3)}"
+      caller = rng.below(2)
+      match if step == 0 { 0 } else { rng.below(10) } {
+        0 => world.open_line(colleague, world.draw_line(edit rng, "p2", none))
+        1 | 2 => world.open_line(colleague, newest)
+        3..=7 => {
+          world.transfer(world.draw_line(edit rng, "p2", none), caller, colleague)
+          world.act(caller, :resume)
+        }
+        else => world.act(rng.below(world.lines.size), :hangup)
+      }
+    }
+
+    world.close([false, rng.below(6) == 0])
+    if rng.below(2) == 0 { world.wind_down(edit rng) }
+    worlds.push(world)
+  }
+
+  worlds
+}
+
 // Returns a leg as it was in a second, unless it hadn't begun or had hung up.
 pub fn World.line_at(self, leg: Int, second: Int) -> read Line? {
   line = try (try @past.get(second)).get(leg)
@@ -427,22 +458,35 @@ pub fn World.is_being_tried(self, first: Int, second: Int) -> Bool {
     )
 }
 
-// Returns the seconds at which a leg was set ringing for a caller: its start, or each transfer at
-// which it was being tried for one of the sender's lines, if that's later. That line may have hung
-// up two seconds before.
-pub fn World.rung_for_at(self, leg: Int, caller: Int) -> List<Int> {
+// Returns the transfers that would pass a leg's ringing on: those at which it had ringing left to
+// do, and was being tried for one of the sender's lines. That line may have hung up two seconds
+// before.
+pub fn World.would_pass_on(self, leg: Int) -> List<Handover> {
   first = @first_rung(leg)
   waiter = @lines[first].rung_for else return []
-  if waiter == caller { return [@lines[leg].began] }
+  @transfers.filter(
+    row => @lines[waiter].phone == @lines[row.by].phone
+      and @lines[waiter].began <= row.at <= @end_of(waiter) + 2
+      and row.at <= @end_of(row.caller)
+      and @is_being_tried(first, row.at)
+      and (@is_ringing(leg, row.at) or @lines[leg].began > row.at)
+  )
+}
 
-  @transfers
-    .filter(
-      row => row.caller == caller
-        and @lines[waiter].phone == @lines[row.by].phone
-        and @lines[waiter].began <= row.at <= @end_of(waiter) + 2
-        and @is_being_tried(first, row.at)
-    )
-    .map(row => max(row.at, @lines[leg].began))
+// Whether a transfer names a leg's phone, or a number that forwarded to it.
+pub fn World.names(self, row: Handover, leg: Int) -> Bool {
+  row.target == @lines[leg].phone
+    or (@is_forwarded(leg) and @lines[leg].rung_for is some(waiter) and @names(row, waiter))
+}
+
+// Returns the seconds at which a leg was set ringing for a caller: its start, or each transfer that
+// passed it on, if that's later.
+pub fn World.rung_for_at(self, leg: Int, caller: Int) -> List<Int> {
+  if @lines[@first_rung(leg)].rung_for == caller { return [@lines[leg].began] }
+
+  var rows = @would_pass_on(leg)
+  if rows.any(row => @names(row, leg)) { rows.retain(row => @names(row, leg)) }
+  rows.filter(row => row.caller == caller).map(row => max(row.at, @lines[leg].began))
 }
 
 pub fn World.ringing_for(self, caller: Int, second: Int) -> List<Int> {
