@@ -63,6 +63,8 @@
 - If several staff let go of a caller with no transfer row, the last to hang up is named. Of those
   who stayed until the call ended, it's the one whose leg began first.
 - Ringing is passed on at a transfer even from a line that began and hung up within one second.
+- A transfer names a phone only if its target is spelt the same. One that's ignored, since its caller had
+  hung up, takes ringing from nobody.
 - A phone that's rung for a leg which was itself rung, and has had no join row yet, was
   forwarded to. It rings for whoever that leg was rung for, and belongs to their call.
 - In the consultation rule:

@@ -91,7 +91,8 @@ Each second of a caller's time is the first of these that fits.
 | anywhere else, hearing silence | hold |
 
 Phones that the sender is still ringing at a transfer ring on for the caller, unless the line that
-rang them hung up more than two seconds before the transfer.
+rang them hung up more than two seconds before the transfer. Where several transfers would pass on one
+ringing phone, and some name it or a number that forwarded to it, it rings on only for those.
 
 A call is **answered** if it has any talk. Otherwise it's **unfinished** if the log has no hangup
 for it, **voicemail** if it reached a mailbox, and **missed** if not. With `--misdial`, a very short
@@ -128,11 +129,12 @@ The summary's second line counts the rung legs that hung up without being picked
 those belong to an answered call.
 
 A call that ended is **in doubt** if one of its legs, or another caller in it, has no hangup and no
-row from the call's end on. So it is if such a leg is in the talk that took away someone who had stepped
-out. The report takes that leg to be still on the line. If its hangup was
-lost instead, it seems to ring on, or to talk with later callers in a conversation of the same name,
-which can hide a missed or stranded caller. The summary counts these calls, the CSV marks them in
-`in_doubt`, and the full report names the legs, so that you can add their hangups and run it again.
+row from the call's end on. The same goes for the legs in a talk that took away someone who had stepped
+out, and for a phone that another transfer kept from ringing on, its sender's line and the other caller.
+The report takes such a leg to be still on the line. If its hangup was lost instead, it seems to ring on,
+or to talk with later callers in a conversation of the same name, which can hide a missed or stranded
+caller. The summary counts these calls, the CSV marks them in `in_doubt`, and the full report names the
+legs, so that you can add their hangups and run it again.
 
 ## Misdials
 Someone who dials a wrong number hangs up within a ring or two. With `--misdial N`, where N is a whole

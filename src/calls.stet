@@ -243,7 +243,7 @@ fn Call.add_staff_side(edit self, board: Switchboard, given: Briefings) {
   }
 
   @legs = members(board, given, self, asides)
-  @doubts = doubts(board, @caller, @legs + @custody.called_away)
+  @doubts = doubts(board, @caller, @legs + @custody.called_away + board.withheld_from(@caller))
   @consultations = asides.consultations
 }
 

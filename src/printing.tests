@@ -52,6 +52,21 @@ fn called_away(world: World, caller: Int) -> List<Int> {
   found
 }
 
+// Returns each leg that another transfer kept from ringing on for a caller, with the line that rang
+// it and the first caller whose transfer names it.
+fn withheld(world: World, caller: Int) -> List<Int> {
+  var found = List<Int>()
+  for leg in world.legs() {
+    rows = world.would_pass_on(leg)
+    rival = rows.filter(row => world.names(row, leg)).map(row => row.caller).min() else continue
+    if rows.any(row => row.caller == caller and not world.names(row, leg)) {
+      found.extend([leg, world.lines[world.first_rung(leg)].rung_for else panic("it rang"), rival])
+    }
+  }
+
+  found
+}
+
 // Returns the legs that a finished call counts on, that never hang up, and have no row from its end
 // on.
 fn doubts_of(world: World, caller: Int) -> List<Int> {
@@ -59,7 +74,7 @@ fn doubts_of(world: World, caller: Int) -> List<Int> {
 
   var involved = expected_legs(world, caller), seen_after = Set<Text>()
   for second in 0..world.length(caller) { involved.extend(world.company(caller, second)) }
-  involved.extend(called_away(world, caller))
+  involved.extend(called_away(world, caller) + withheld(world, caller))
   for row in world.script.lines() {
     [at, leg, ..] = row.words().list() else panic("a row has a second and a leg")
     if at.to_int() is some(second) and second >= world.length(caller) { seen_after.add(leg) }
@@ -98,8 +113,13 @@ fn expected_summary(world: World, misdial: Int?) -> List<Text> {
     "Legs that rang unanswered: {unanswered.size}, of which {explained} in answered calls",
     "Callers' time: {time_of(world, callers.filter(caller => not world.lines[caller].is_up))}",
     "Transfers: {transfers}, of which {stranded} stranded the caller",
-    "Note: {unended.with_noun("leg has", "legs have")} no hangup, so any caller there isn't in the callers' time",
   ]
+
+  if unended > 0 {
+    lines.push(
+      "Note: {unended.with_noun("leg has", "legs have")} no hangup, so any caller there isn't in the callers' time"
+    )
+  }
 
   doubtful = callers.count(caller => not doubts_of(world, caller).is_empty())
   if doubtful > 0 {

@@ -1,5 +1,5 @@
 // Links the legs to each other: who shared a conversation, and which phones rang for whom.
-part visits
+part passing, visits
 
 import ./legs { Leg, LegId, Records, Stay, TransferRow }
 import ./rosters { Roster }
@@ -14,6 +14,7 @@ pub type Switchboard {
   placed: Map<Text, Index<LegId>>,  // the rings for staff's legs again, by the phone that waited
   lines: Map<Text, Index<LegId>>,  // staff's legs, by phone
   transfers: Map<LegId, List<TransferRow>>,  // by the leg that they moved
+  passing: Passing = Passing {},
 }
   claim lists_every_stay(@records, @visitors) and lists_only_stays(@records, @visitors)
   claim lists_transfers(@records, @transfers)
@@ -101,7 +102,7 @@ pub fn Switchboard.new(take records: Records) -> Switchboard {
   }
 
   transfers = file_transfers(records)
-  Switchboard {
+  var board = Switchboard {
     records,
     visitors,
     rings: rings.indexes(),
@@ -110,6 +111,9 @@ pub fn Switchboard.new(take records: Records) -> Switchboard {
     lines: lines.indexes(),
     transfers,
   }
+
+  board.passing = board.find_passing()
+  board
 }
 
 pub fn Switchboard.leg(self, id: LegId) -> read Leg { @records.legs[id] }
@@ -275,25 +279,9 @@ pub fn Switchboard.transfers_of(self, id: LegId) -> [TransferRow] {
   if @transfers.get(id) is some(rows) { rows } else { [] }
 }
 
-// How long before a transfer the line that rang a colleague may have hung up.
-const early_hangup_seconds = 2
-
-// Someone who transfers a caller while their consultation is still ringing passes that ringing on.
-fn Switchboard.inherited_rings(self, row: TransferRow) -> List<Timed<LegId>> {
-  recently = Span { start: row.at - early_hangup_seconds, end: row.at + 1 }
-  @legs_touching(@leg(row.by).phone, recently)
-    .flat_map(line => @tried_for(line, Span { start: row.at, end: row.at + 1 }))
-    .filter(ring => ring.span.end > row.at)
-    .map(ring => Timed {
-      span: Span { start: max(ring.span.start, row.at), end: ring.span.end },
-      value: ring.value,
-    })
-}
-
 // Returns the phones that rang for a leg during `span`.
 pub fn Switchboard.rings_during(self, id: LegId, span: Span) -> List<Timed<LegId>> {
-  inherited = @transfers_of(id).flat_map(row => @inherited_rings(row))
-  (@tried_for(id, span) + inherited).filter(ring => ring.span.overlaps(span))
+  (@tried_for(id, span) + @inherited_rings(id)).filter(ring => ring.span.overlaps(span))
 }
 
 // Returns what went on around a leg during `span`.

@@ -276,3 +276,23 @@ test "but not past a transfer, even one that has no row" {
     stepped_out + "12 a queue; 14 a join x; 20 a hold; 20 c hangup; 60 a hangup; 90 b hangup"
   ) == ["12 by 202: 202 at 14", "20 by 202: stranded"]
 }
+
+// Returns the seconds for which a hears ringing, after being sent to 410 while 201 is ringing 305
+// through the number "sales". Another caller, e, is then sent to `target`.
+fn ringing_beside(target: Str, other_hangup: Int) -> Int {
+  (_, call) = follow("""
+    5 a hold; 6 e incoming; 6 f ring 201 e; 7 e join y; 7 f join y; 9 e hold; {other_hangup} e hangup
+    12 c dial 201; 12 g ring sales c; 13 d ring 305 g; 13 g hangup; 50 d hangup
+    20 b transfer 410 a; 20 b hangup; 20 a resume; 50 a hangup; 22 f transfer {target} e
+    """)
+  call.timeline.seconds(:ringing)
+}
+
+test "another caller's transfer takes the ringing if it names the phone, or a number that forwarded" {
+  expect ringing_beside(each("305", "sales"), 50) == 0
+}
+
+test "it doesn't if it names neither, or came after that caller had gone" {
+  expect ringing_beside("411", 50) == 30
+  expect ringing_beside("305", 21) == 30
+}
