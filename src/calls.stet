@@ -166,12 +166,12 @@ fn members(board: Switchboard, given: Briefings, call: Call, asides: Asides) -> 
 // Returns the legs that a finished call counts on, and the other callers in it, that have no hangup
 // and no row to show that they lasted until its end. Whether they're still on the line or their
 // hangups were lost, the log looks the same.
-fn doubts(board: Switchboard, caller: LegId, counted_on: [LegId]) -> List<LegId> {
-  if not board.leg(caller).has_hung_up { return [] }
+fn doubts(board: Switchboard, call: Call) -> List<LegId> {
+  if not call.is_over { return [] }
 
-  end = board.leg(caller).span.end
-  var found = board.met_by(caller)
-  found.extend(counted_on)
+  end = call.timeline.span.end
+  var found = call.legs + call.custody.called_away + board.withheld_from(call.caller)
+  if call.roster.has_other_callers() { found += board.met_by(call.caller) }
   var unsure = found.filter(id => not board.leg(id).has_hung_up and board.leg(id).last_seen < end)
   unsure.sort()
   unsure.dedup()
@@ -243,7 +243,7 @@ fn Call.add_staff_side(edit self, board: Switchboard, given: Briefings) {
   }
 
   @legs = members(board, given, self, asides)
-  @doubts = doubts(board, @caller, @legs + @custody.called_away + board.withheld_from(@caller))
+  @doubts = doubts(board, self)
   @consultations = asides.consultations
 }
 

@@ -29,6 +29,8 @@ fn add_time(edit present: List<Timed<LegId?>>, span: Span, who: LegId?) {
   }
 }
 
+pub fn Roster.has_other_callers(self) -> Bool { @present.entries.any(time => time.value is none) }
+
 // Returns each unbroken time with a staff leg that overlaps `span`, in order of their start.
 pub fn Roster.staff_during(self, span: Span) -> List<Timed<LegId>> {
   @present.during(span).filter_map(time => Timed { span: time.span, value: try time.value })
@@ -37,13 +39,12 @@ pub fn Roster.staff_during(self, span: Span) -> List<Timed<LegId>> {
 // Returns who was there in that second, and the time from then until anyone came or went.
 pub fn Roster.talk_at(self, second: Second) -> Talk? {
   here = @present.during(Span { start: second, end: second + 1 })
-  first_gone = try here.map(time => time.span.end).min()
+  first_gone = try here.min_by(time => time.span.end)?.span.end
+  var staff = here.filter_map(time => time.value)
+  staff.sort()
   Talk {
     span: Span { start: second, end: min(first_gone, @arrival_after(second) else first_gone) },
-    company: Company {
-      staff: here.filter_map(time => time.value).sorted(),
-      has_other_callers: here.any(time => time.value is none),
-    },
+    company: Company { staff, has_other_callers: here.any(time => time.value is none) },
   }
 }
 

@@ -63,6 +63,8 @@ fn ringing(leg: Leg) -> Span {
 
 // Returns these legs and those that they forwarded to, however many times over, each once.
 fn follow_forwards(forwards: Map<LegId, List<LegId>>, take rung: List<LegId>) -> List<LegId> {
+  if rung.size == 1 and not forwards.has(rung[0]) { return rung }
+
   var found = Set<LegId>()
   while rung.pop() is some(id) {
     if found.has(id) { continue }
