@@ -251,6 +251,7 @@ fn Call.add_staff_side(edit self, board: Switchboard, given: Briefings) {
 pub fn follow(board: Switchboard) -> List<Call> {
   // Each incoming leg makes one call, and no other leg makes any.
   claim result.size == board.records.legs.count(leg => leg.origin is :incoming)
+  claim every call in result { Int(call.caller) < board.records.legs.size }
   claim every call in result { board.records.legs[call.caller].origin is :incoming }
   claim every at in 1..result.size { result[at - 1].caller < result[at].caller }
 
