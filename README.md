@@ -43,7 +43,13 @@ Without `--format summary`, each call follows, like this one:
 - It exits with 1 for a bad log, naming the line, with 2 for a wrong option or an unreadable file,
   and with 3 if the report couldn't all be written.
 
-A log of a million rows takes a second or two, and about 400 MB.
+A log of a million rows takes a second or two, and about 400 MB. The summary of 50,000 plain calls that
+reuse 40 conversations, with one hangup in ten lost, takes about the same. These logs are slower:
+- A conference with hundreds of staff and held callers can take minutes. With 400 of each, it took 90 s.
+- So can one call with thousands of transfers. With 4,000 it took 6 s, and twice as many take four times
+  as long.
+- If those 50,000 calls each have a hold, they take 4 s and 700 MB, or 20 s if it's only the staff's
+  hangups that are lost.
 
 ## The log
 The log is a CSV file with these five columns, in any order. Other columns are ignored.
@@ -231,8 +237,8 @@ Proved:
 - **Nobody who talks after their last transfer is stranded.** A call is marked stranded exactly when it
   ended with no talk after the last transfer that was found. If that transfer is shown as logged, the log
   has its row, at most two seconds before the time that's given. If it isn't, the caller had talked with
-  someone. Finding transfers that have no row, who is named for those, and when the two seconds are
-  allowed, are only tested.
+  someone. Finding transfers that have no row, who still has a caller after stepping out, who is named,
+  and when the two seconds are allowed, are only tested.
 - **Who gets a consultation never changes a caller's seconds, outcome or stranding.** Which call gets a
   consultation, and which legs belong to a call, are only tested.
 - **Every call that's marked missed, voicemail or stranded is let down.** So is a call that ended on hold
@@ -253,20 +259,23 @@ The proofs take the log at its word. So a call that's in doubt can meet every on
 be wrong.
 
 Only tested, besides what's named above:
-- Generated logs, with second lines and unfinished calls, are compared with separate second-by-second
-  models of what each caller heard, their transfers, and which legs belong to their call.
+- Generated logs, with second lines, conferences, ringing that several transfers would pass on, and
+  unfinished calls, are compared with separate second-by-second models of what each caller heard, their
+  transfers, and which legs belong to their call.
 - Where a leg is in each second is compared with a model too, among places that share their names.
 - The summary, the list of stranded callers, each call's table and the CSV rows that the command
   prints for such logs are compared with the same models, with and without `--misdial`.
 - Losing any one hangup from a generated log changes no caller's time or transfers without a warning
   on that call. A leg with no hangup changes no call that begins a day after its last row.
-- Generated calls that are never handed off have no transfer.
+- Generated calls that are never handed off have no transfer. With no transfer row, nobody is stranded
+  on hold while staff still have them.
 - A log with one senseless row is refused with that row's line, and a damaged one is refused or
-  reported without a panic.
+  reported without a panic. A refusal is true of the lines that it names, in every order of up to five
+  starts, holds and hangups.
 - A model says which caller each private talk belongs to. One that belongs to a transfer is shown in
   that call alone, with its ringing, and named in that transfer. Other consultations are shown in the
-  wait that they fall in. All are between legs that were together or ringing throughout, and none is
-  listed twice. The wording has only examples.
+  wait that they fall in, and never after a transfer in it. All are between legs that were together or
+  ringing throughout, and none is listed twice. The wording has only examples.
 - All that `--callbacks` prints for generated logs is compared with a slow model of its rules, with and
   without `--misdial`.
 - A million rows, and other large logs, are run through the built program.
