@@ -39,6 +39,7 @@ pub data Line {
   is_held: Bool = false,
   picked_up: Int? = none,
   joined: Int? = none,
+  hung_up: Int? = none,
 }
 
 // Returns the conversation in which it can hear and be heard.
@@ -133,6 +134,7 @@ fn World.act(edit self, who: Int, move: Move) {
     }
     :hangup => {
       @lines[who].is_up = false
+      @lines[who].hung_up = @past.size
       @write(who, "hangup")
     }
   }
@@ -372,9 +374,7 @@ pub fn World.line_at(self, leg: Int, second: Int) -> read Line? {
 }
 
 // Returns the first second at which a leg had hung up, or else the end of the log.
-pub fn World.end_of(self, leg: Int) -> Int {
-  @past.find_where(lines => leg < lines.size and not lines[leg].is_up) else @past.size
-}
+pub fn World.end_of(self, leg: Int) -> Int { @lines[leg].hung_up else @past.size }
 
 // How many seconds a caller was on the line.
 pub fn World.length(self, caller: Int) -> Int { @past.count(lines => lines[caller].is_up) }
@@ -398,7 +398,9 @@ pub fn World.lines_of(self, phone: Str) -> List<Int> {
 // `second`.
 pub fn World.left_at(self, leg: Int, caller: Int, second: Int) -> Int? {
   for earlier in reverse 0..second {
-    if @company(caller, earlier).has(leg) { return earlier + 1 }
+    if @room_at(leg, earlier) is some(room) and @room_at(caller, earlier) == room {
+      return earlier + 1
+    }
   }
 
   none
@@ -413,14 +415,18 @@ pub fn World.line_with_other(self, leg: Int, caller: Int, second: Int) -> Int? {
 // up, seen them transferred nor talked with another caller. `sent_at` has the time of each transfer
 // that the report should list.
 pub fn World.still_having(self, caller: Int, second: Int, sent_at: [Int]) -> List<Int> {
-  @legs().filter(leg => {
-    left = @left_at(leg, caller, second) else return false
-    for later in left..=second {
-      if sent_at.has(later) or @line_with_other(leg, caller, later) is not none { return false }
+  var found = Set<Int>(), moved_on = Set<Text>()
+  for later in reverse 1..=second {
+    if sent_at.has(later) { break }
+    for line in @company(1 - caller, later) { moved_on.add(@lines[line].phone) }
+    for leg in @company(caller, later - 1) {
+      if leg >= 2 and second < @end_of(leg) and not moved_on.has(@lines[leg].phone) {
+        found.add(leg)
+      }
     }
+  }
 
-    leg >= 2 and @line_at(leg, second) is not none
-  })
+  found.keys().sorted()
 }
 
 // Returns the phones that were talking with the caller in a second, or else still had them.
@@ -468,7 +474,7 @@ pub fn World.would_pass_on(self, leg: Int) -> List<Handover> {
     row => @lines[waiter].phone == @lines[row.by].phone
       and @lines[waiter].began <= row.at <= @end_of(waiter) + 2
       and row.at <= @end_of(row.caller)
-      and @is_being_tried(first, row.at)
+      and @lines[first].began <= row.at
       and (@is_ringing(leg, row.at) or @lines[leg].began > row.at)
   )
 }
