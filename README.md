@@ -52,7 +52,8 @@ reuse 40 conversations, with one hangup in ten lost, takes about the same. These
   hangups that are lost.
 
 ## The log
-The log is a CSV file with these five columns, in any order. Other columns are ignored.
+The log is a CSV file with these five columns, in any order. Other columns are ignored. A phone system's
+own export has to be converted to this form first.
 
     time,leg,event,name,other_leg
     2027-01-05T09:00:00+01:00,L1,incoming,555-0101,
@@ -104,10 +105,10 @@ A call is **answered** if it has any talk. Otherwise it's **unfinished** if the 
 for it, **voicemail** if it reached a mailbox, and **missed** if not. With `--misdial`, a very short
 call is a **misdial** in place of those last two.
 
-A caller is **stranded** if the call ends with no talk after their last transfer. The log needn't
-have a row for a transfer. It also counts as one when, after a talk, the caller is sent to other
-phones, a queue or voicemail, is still on hold once the staff have hung up, or next talks with
-different people altogether.
+A caller is **stranded** if the call ends with no talk after their last transfer, even if they were sent
+to voicemail or a menu on purpose. The log needn't have a row for a transfer. It also counts as one when,
+after a talk, the caller is sent to other phones, a queue or voicemail, is still on hold once the staff
+have hung up, or next talks with different people altogether.
 
 Staff who **step out** of a caller's conversation still have that caller, until their leg hangs up, their
 phone talks with another caller, or the caller is transferred. Those who still have the caller when a wait
@@ -145,8 +146,9 @@ legs, so that you can add their hangups and run it again.
 ## Misdials
 Someone who dials a wrong number hangs up within a ring or two. With `--misdial N`, where N is a whole
 number from 1 to 60, a call that has a hangup, no talk and a length of fewer than N seconds has the
-outcome `misdial`. A call of exactly N seconds isn't one, and a call with talk is answered however short
-it was. A call that was stranded isn't one either, and keeps its usual outcome.
+outcome `misdial`, even if it's in doubt or ended on hold. A call of exactly N seconds isn't one, and a
+call with talk is like any answered call, however short it was. A call that was stranded isn't one either,
+and keeps its usual outcome.
 
     5 calls in 9 legs: 1 answered, 1 voicemail, 1 missed, 2 misdial
 
