@@ -1,11 +1,9 @@
-import ./scripts { log_of }
-
-fn letdowns_in(board: Switchboard) -> List<Letdown> { find(board, calls.follow(board)) }
+import ./setup { calls_in }
 
 // Returns why each call was let down, as in "a missed; b stranded by 201".
 fn reasons(script: Str) -> Text {
-  board = Switchboard(legs.read(log_of(script)))
-  letdowns_in(board)
+  (board, all) = calls_in(script)
+  find(board, all)
     .map(letdown => {
       why = match letdown.reason {
         :stranded(by) => "stranded by {board.leg(by).phone}"
@@ -20,8 +18,8 @@ fn reasons(script: Str) -> Text {
 // Returns what became of each let-down call, as in "a owed after 2; b got_through c", where 2 is
 // the count of its tries.
 fn statuses(script: Str) -> Text {
-  board = Switchboard(legs.read(log_of(script)))
-  letdowns_in(board)
+  (board, all) = calls_in(script)
+  find(board, all)
     .map(letdown => {
       what = match letdown.status {
         :owed(_) => "owed"

@@ -1,13 +1,10 @@
-import ./legs
-import ./scripts { log_of }
+import ./setup { calls_in }
 import ./timeline { Kind }
 
-fn calls_in(script: Str) -> List<Call> { follow(Switchboard(legs.read(log_of(script)))) }
-
-fn outcomes(script: Str) -> List<Outcome> { calls_in(script).map(call => call.outcome()) }
+fn outcomes(script: Str) -> List<Outcome> { calls_in(script).1.map(call => call.outcome()) }
 
 test "a call that rings five phones and is answered on one counts once, as answered" {
-  [call] = calls_in("""
+  (_, [call]) = calls_in("""
     0 a incoming; 0 b ring 201 a; 0 c ring 202 a; 0 d ring 203 a; 0 e ring 204 a; 0 f ring 205 a
     0 f hangup; 6 d answer; 6 d join x; 6 a join x; 6 b hangup; 6 c hangup; 6 e hangup
     60 a hangup; 60 d hangup
@@ -41,8 +38,8 @@ test "a call between staff has no caller" {
 
 // Returns each call's legs, as in "a b c".
 fn legs_in(script: Str) -> List<Text> {
-  board = Switchboard(legs.read(log_of(script)))
-  follow(board).map(call => call.legs.map(id => board.leg(id).name).join(" "))
+  (board, all) = calls_in(script)
+  all.map(call => call.legs.map(id => board.leg(id).name).join(" "))
 }
 
 test "phones that ring for a leg that is itself ringing belong to its call" {

@@ -1,12 +1,10 @@
-import ./calls
-import ./legs
-import ./scripts { log_of }
+import ./setup { calls_in }
 import ./wording
 
 // Returns each call's consultations, as in "12-15 201 rang 305".
 fn consultations_in(script: Str) -> List<Text> {
-  board = Switchboard(legs.read(log_of(script)))
-  calls.follow(board).map(
+  (board, all) = calls_in(script)
+  all.map(
     call => call.consultations
       .map(made => {
         verb = if made.did_speak { "spoke" } else { "rang" }
@@ -24,7 +22,7 @@ test "a consultation on the phone's second line joins the call" {
     + "12 c dial 201; 12 d ring 305 c; 15 c join y; 15 d join y; 30 c hangup; 30 d hangup; 60 b hangup"
   expect consultations_in(script) == ["12-15 201 rang 305; 15-30 201 spoke 305"]
 
-  [call] = calls.follow(Switchboard(legs.read(log_of(script)))) else panic("one call")
+  (_, [call]) = calls_in(script) else panic("one call")
   expect call.legs.size == 4 and call.timeline.seconds(:talk) == 8
 }
 

@@ -3,13 +3,10 @@
 // the ordinary report's calls, which have models of their own, and the rest from the worlds.
 import random
 import time
-import server/scenarios { run_command }
-import ./calls
-import ./legs
-import ./main
-import ./scripts { log_of, with_misdial }
-import ./switchboard { Switchboard }
-import ./worlds { World, busy_worlds, consulting_worlds }
+import server/scenarios
+import ./scripts { log_of }
+import ./setup { calls_in, printed, with_command }
+import ./worlds { World, mixed_worlds }
 
 // Each name, and the number that it spells, if any.
 const spellings: List<(Text, Text)> = [
@@ -99,8 +96,8 @@ fn day_of(edit rng: random.Rng, worlds: [World], misdial: Int?) -> Day {
   var day = Day { misdial }
   for world in worlds { day.add(edit rng, world) }
 
-  board = Switchboard(legs.read(log_of(day.script)))
-  for call in calls.follow(board) {
+  (board, all) = calls_in(day.script)
+  for call in all {
     edit fact = day.facts.first_where(leg => leg.name == board.leg(call.caller).name)
       else panic("every leg has one")
     if call.stranding() is some(transfer) {
@@ -188,37 +185,30 @@ fn Day.list(self) -> Text {
   if unknown.is_empty() { text } else { "{text}\nNo number\n{unknown.join("")}" }
 }
 
-fn printed(day: Day, options: Str) -> Text {
-  run = run_command(with_misdial(options, day.misdial), input: log_of(day.script))
-  expect run.exit_code == 0 and run.stderr == ""
-  run.stdout
-}
-
 fn check_day(day: Day) {
   log = day.script
-  ordinary = printed(day, "--format summary")
+  input = log_of(log)
+  ordinary = printed(input, "--format summary", day.misdial)
   notes = ordinary.lines().filter(line => line.starts_with("Note:")).map(line => "{line}\n")
   summary = day.counts() + notes.join("")
-  expect (printed(day, "--callbacks --format csv"), log) == (day.sheet(), log)
-  expect (printed(day, "--callbacks --format summary"), log) == (summary, log)
-  expect (printed(day, "--callbacks"), log) == (summary + day.list(), log)
+  expect (printed(input, "--callbacks --format csv", day.misdial), log) == (day.sheet(), log)
+  expect (printed(input, "--callbacks --format summary", day.misdial), log) == (summary, log)
+  expect (printed(input, "--callbacks", day.misdial), log) == (summary + day.list(), log)
 }
 
 test "--callbacks prints what the model says, with and without --misdial" with scenarios {
   set_time_limit(120s)
   misdial: Int? = each(none, 12)
-  var rng = random.new(3), pool = busy_worlds(1200) + consulting_worlds(1200), seen = Set<Text>()
+  var rng = random.new(3), pool = mixed_worlds(busy: 1200, consulting: 1200), seen = Set<Text>()
   for edit world in pool { world.wind_down(edit rng) }
   rng.shuffle(edit pool)
-  scenarios.run(
-    main.main,
-    autostart: false,
-    () => for worlds in pool.chunks(12) {
+  with_command(() => {
+    for worlds in pool.chunks(12) {
       day = day_of(edit rng, worlds, misdial)
       check_day(day)
       for call in day.let_down() { seen.add("{call.reason} {day.status(call)}") }
-    },
-  )
+    }
+  })
 
   // Each of the four reasons has met each of the four statuses.
   expect seen.size == 16

@@ -1,21 +1,7 @@
 // Runs the real main on logs that the owner gave, and compares all that it prints.
 import server/scenarios { run_command }
-import ./main
 import ./scripts { log_of }
-
-// Returns the output without its last line break.
-fn printed_for(log: Str, options: Str) -> Text {
-  var output = ""
-  scenarios.run(main.main, autostart: false, () => {
-    run = run_command(options, input: log)
-    expect run.exit_code == 0 and run.stderr == ""
-    output = run.stdout.trim_suffix("\n")
-  })
-
-  output
-}
-
-fn printed(script: Str, options: Str) -> Text { printed_for(log_of(script), options) }
+import ./setup { output_of, output_of_log, with_command }
 
 test "a queue's late leave doesn't end a mailbox or a talk of the same name" with scenarios {
   script = """
@@ -28,7 +14,7 @@ test "a queue's late leave doesn't end a mailbox or a talk of the same name" wit
     400 L5 incoming 555-0104; 400 L5 queue sales; 460 L5 voicemail sales; 460 L5 leave sales
     462 L5 leave sales; 490 L5 hangup
     """
-  expect printed(script, "--format csv") == """
+  expect output_of(script, "--format csv") == """
     call,from,start,outcome,is_over,seconds,ringing,menu,hold,talk,legs,transfers,stranded_by,in_doubt
     L1,555-0101,1970-01-01T00:00:00.000Z,voicemail,true,90,0,30,60,0,1,0,,false
     L2,555-0102,1970-01-01T00:01:40.000Z,answered,true,100,0,0,20,80,2,0,,false
@@ -47,7 +33,7 @@ test "phones ring on for the caller if the line that rang them has only just hun
     132 L7 dial 202; 132 L8 ring 305 L7; 137 L7 hangup
     140 L6 transfer 305 L5; 140 L6 hangup; 140 L5 resume; 170 L8 hangup; 170 L5 hangup
     """
-  expect printed(script, "--format summary") == """
+  expect output_of(script, "--format summary") == """
     2 calls in 8 legs: 2 answered, 0 voicemail, 0 missed
     Legs that rang unanswered: 2, of which 2 in answered calls
     Callers' time: 140s = ringing 40s + menu 0s + hold 50s + talk 50s
@@ -70,7 +56,7 @@ test "a consultation is the transferred caller's, though the phone took another 
     67 L2 transfer 305 L1; 67 L2 hangup; 67 L5 hangup; 67 L6 join C1; 67 L1 resume
     200 L1 hangup; 200 L6 hangup
     """
-  expect printed(script, "") == """
+  expect output_of(script, "") == """
     2 calls in 6 legs: 2 answered, 0 voicemail, 0 missed
     Legs that rang unanswered: 0, of which 0 in answered calls
     Callers' time: 222s = ringing 9s + menu 0s + hold 47s + talk 166s
@@ -104,7 +90,7 @@ test "and it isn't that other caller's, who is still holding" with scenarios {
     70 L3 resume; 80 L4 transfer 410 L3; 80 L4 hangup; 80 L7 ring 410 L3
     110 L7 hangup; 110 L3 hangup; 200 L1 hangup; 200 L6 hangup
     """
-  expect printed(script, "") == """
+  expect output_of(script, "") == """
     2 calls in 7 legs: 2 answered, 0 voicemail, 0 missed
     Legs that rang unanswered: 1, of which 1 in answered calls
     Callers' time: 292s = ringing 39s + menu 0s + hold 87s + talk 166s
@@ -144,7 +130,7 @@ test "staff may step out of a conference to consult" with scenarios {
     57 L2 transfer 305 L1; 57 L2 hangup; 57 L3 hangup; 57 L4 hangup; 57 L5 join C1
     200 L1 hangup; 200 L5 hangup
     """
-  expect printed(script, "") == """
+  expect output_of(script, "") == """
     1 call in 5 legs: 1 answered, 0 voicemail, 0 missed
     Legs that rang unanswered: 0, of which 0 in answered calls
     Callers' time: 200s = ringing 5s + menu 0s + hold 0s + talk 195s
@@ -171,7 +157,7 @@ test "or hold the caller in the second of picking up" with scenarios {
     32 L2 transfer 300 L1; 32 L2 hangup; 32 L3 hangup; 32 L4 join C1; 32 L1 resume
     200 L1 hangup; 200 L4 hangup
     """
-  expect printed(script, "") == """
+  expect output_of(script, "") == """
     1 call in 4 legs: 1 answered, 0 voicemail, 0 missed
     Legs that rang unanswered: 0, of which 0 in answered calls
     Callers' time: 200s = ringing 5s + menu 0s + hold 27s + talk 168s
@@ -197,7 +183,7 @@ test "but not talk with another caller between the consultation and the transfer
     60 L5 hangup; 60 L6 hangup; 62 L3 resume; 75 L3 hangup; 75 L4 hangup; 77 L1 resume
     80 L2 transfer 305 L1; 80 L2 hangup; 80 L7 ring 305 L1; 110 L7 hangup; 110 L1 hangup
     """
-  expect printed(script, "--format summary") == """
+  expect output_of(script, "--format summary") == """
     2 calls in 7 legs: 2 answered, 0 voicemail, 0 missed
     Legs that rang unanswered: 1, of which 1 in answered calls
     Callers' time: 167s = ringing 39s + menu 0s + hold 89s + talk 39s
@@ -226,7 +212,7 @@ test "--callbacks lists who is still owed a call" with scenarios {
     900 L15 incoming 555.0102; 915 L15 hangup
     960 L16 dial 204; 960 L17 ring 555-0102 L16; 990 L16 hangup; 990 L17 hangup
     """
-  expect printed(script, "--callbacks") == """
+  expect output_of(script, "--callbacks") == """
     6 calls let down: 3 owed, 1 got through, 1 rung back, 1 with no number
 
     Ring 555-0102
@@ -240,7 +226,7 @@ test "--callbacks lists who is still owed a call" with scenarios {
     No number
       Call L8 from anonymous at 1970-01-01T00:07:00.000Z: missed
     """
-  expect printed(script, "--callbacks --format csv") == """
+  expect output_of(script, "--callbacks --format csv") == """
     call,from,start,reason,status,cleared_by,waited,tries
     L1,555-0101,1970-01-01T00:00:00.000Z,missed,got_through,L9,580,0
     L2,555-0102,1970-01-01T00:01:00.000Z,stranded,owed,,,2
@@ -266,7 +252,7 @@ test "only a later call that went well gets a caller through" with scenarios {
     780 L12 incoming 1-555-0103; 780 L13 ring 201 L12; 785 L12 join CL12; 785 L13 join CL12
     800 L12 hangup; 800 L13 hangup
     """
-  expect printed(script, "--callbacks --format csv") == """
+  expect output_of(script, "--callbacks --format csv") == """
     call,from,start,reason,status,cleared_by,waited,tries
     L3,555-0101,1970-01-01T00:01:00.000Z,missed,owed,,,0
     L4,555-0101,1970-01-01T00:06:00.000Z,on_hold,owed,,,0
@@ -292,7 +278,7 @@ test "a caller is rung back by staff who talk with them, even through a forward"
     305 L13 join CL13; 305 L14 join CL13; 330 L11 hangup; 330 L12 hangup; 340 L13 hangup
     340 L14 hangup
     """
-  expect printed(script, "--callbacks --format csv") == """
+  expect output_of(script, "--callbacks --format csv") == """
     call,from,start,reason,status,cleared_by,waited,tries
     L1,555-0101,1970-01-01T00:00:00.000Z,missed,rung_back,L8,101,1
     L2,555-0102,1970-01-01T00:00:30.000Z,missed,owed,,,0
@@ -309,7 +295,7 @@ test "a leg with no hangup clears no call" with scenarios {
     120 L6 incoming 555-0102; 120 L7 ring 202 L6; 125 L6 join CL6; 125 L7 join CL6; 160 L7 hangup
     180 L8 dial 203; 180 L9 ring 555-0103 L8; 185 L8 join C1; 185 L9 join C1; 220 L8 hangup
     """
-  expect printed(script, "--callbacks") == """
+  expect output_of(script, "--callbacks") == """
     3 calls let down: 3 owed, 0 got through, 0 rung back, 0 with no number
     Note: 3 legs have no hangup, so any caller there isn't in the callers' time
     Note: 1 call is in doubt, since a lost hangup can hide a missed or stranded caller
@@ -334,7 +320,7 @@ test "callers with no number never clear each other" with scenarios {
     180 L5 incoming anonymous@10.0.0.1; 180 L6 ring 201 L5; 185 L5 join CL5; 185 L6 join CL5
     200 L5 hangup; 200 L6 hangup
     """
-  expect printed(script, "--callbacks") == """
+  expect output_of(script, "--callbacks") == """
     2 calls let down: 0 owed, 0 got through, 0 rung back, 2 with no number
 
     No number
@@ -349,7 +335,7 @@ test "the summary of callbacks is one line" with scenarios {
     50 L2 hangup
     60 L3 incoming 555-0101; 80 L3 hangup
     """
-  expect printed(script, "--callbacks --format summary") == """
+  expect output_of(script, "--callbacks --format summary") == """
     1 call let down: 1 owed, 0 got through, 0 rung back, 0 with no number
     """
 }
@@ -364,7 +350,7 @@ const short_calls = """
   """
 
 test "--misdial changes the outcome of a call that's under its limit" with scenarios {
-  expect printed(short_calls, "--misdial 5 --format csv") == """
+  expect output_of(short_calls, "--misdial 5 --format csv") == """
     call,from,start,outcome,is_over,seconds,ringing,menu,hold,talk,legs,transfers,stranded_by,in_doubt
     L1,555-0101,1970-01-01T00:00:00.000Z,misdial,true,2,2,0,0,0,3,0,,false
     L4,555-0102,1970-01-01T00:01:00.000Z,missed,true,5,5,0,0,0,2,0,,false
@@ -375,7 +361,7 @@ test "--misdial changes the outcome of a call that's under its limit" with scena
 }
 
 test "--only misdial lists the misdials" with scenarios {
-  expect printed(short_calls, "--misdial 5 --only misdial") == """
+  expect output_of(short_calls, "--misdial 5 --only misdial") == """
     5 calls in 9 legs: 1 answered, 1 voicemail, 1 missed, 2 misdial
     Legs that rang unanswered: 3, of which 0 in answered calls
     Callers' time: 101s = ringing 12s + menu 32s + hold 0s + talk 57s
@@ -395,7 +381,7 @@ test "--only misdial lists the misdials" with scenarios {
 }
 
 test "a call of exactly the limit is no misdial, and a count of 0 is left out" with scenarios {
-  expect printed(short_calls, "--misdial 2 --only missed") == """
+  expect output_of(short_calls, "--misdial 2 --only missed") == """
     5 calls in 9 legs: 1 answered, 2 voicemail, 2 missed
     Legs that rang unanswered: 3, of which 0 in answered calls
     Callers' time: 101s = ringing 12s + menu 32s + hold 0s + talk 57s
@@ -424,7 +410,7 @@ test "a misdial goes by whole seconds, and needs a hangup" with scenarios {
     2027-01-05T09:00:20Z,L4,incoming,555-0104,
     2027-01-05T09:00:20Z,L4,hangup,,
     """
-  expect printed_for(log, "--misdial 5 --only missed") == """
+  expect output_of_log(log, "--misdial 5 --only missed") == """
     4 calls in 4 legs: 0 answered, 0 voicemail, 1 missed, 2 misdial, 1 unfinished
     Legs that rang unanswered: 0, of which 0 in answered calls
     Callers' time: 9s = ringing 9s + menu 0s + hold 0s + talk 0s
@@ -449,7 +435,7 @@ test "a misdial isn't let down, and clears no call" with scenarios {
     360 L7 incoming 555-0104; 360 L8 ring 201 L7; 363 L7 join CL7; 363 L8 join CL7; 400 L7 hangup
     400 L8 hangup
     """
-  expect printed(script, "--misdial 5 --callbacks") == """
+  expect output_of(script, "--misdial 5 --callbacks") == """
     2 calls let down: 1 owed, 1 got through, 0 rung back, 0 with no number
 
     Ring 555-0101
@@ -458,7 +444,7 @@ test "a misdial isn't let down, and clears no call" with scenarios {
 }
 
 test "a row that's dated before its leg's start is the one that's refused" with scenarios {
-  scenarios.run(main.main, autostart: false, () => {
+  with_command(() => {
     run = run_command("", input: log_of("0 L1 hold; 5 L1 incoming 555-0101; 9 L1 hangup"))
     expect run.exit_code == 1 and run.stdout == ""
     expect run.stderr == "legs: line 2: leg L1 has a row before it begins on line 3\n"
@@ -471,7 +457,7 @@ test "a short call is no misdial if it had talk or was stranded" with scenarios 
     60 L3 incoming 555-0102; 60 L4 ring 201 L3; 64 L3 join C3; 64 L4 join C3; 66 L3 hangup
     66 L4 hangup; 120 L5 incoming 555-0103; 124 L5 hangup
     """
-  expect printed(script, "--misdial 10 --format csv") == """
+  expect output_of(script, "--misdial 10 --format csv") == """
     call,from,start,outcome,is_over,seconds,ringing,menu,hold,talk,legs,transfers,stranded_by,in_doubt
     L1,555-0101,1970-01-01T00:00:00.000Z,missed,true,4,4,0,0,0,2,1,201,false
     L3,555-0102,1970-01-01T00:01:00.000Z,answered,true,6,4,0,0,2,2,0,,false
@@ -487,7 +473,7 @@ test "what a phone does after handing the caller on isn't in their call" with sc
     319 L13 dial 201; 320 L13 transfer sales L11; 320 L13 hangup; 321 L11 queue sales
     360 L14 ring 555-0999 L12; 380 L14 hangup; 420 L12 hangup; 500 L11 hangup
     """
-  expect printed(script, "") == """
+  expect output_of(script, "") == """
     2 calls in 7 legs: 2 answered, 0 voicemail, 0 missed
     Legs that rang unanswered: 1, of which 0 in answered calls
     Callers' time: 400s = ringing 8s + menu 0s + hold 359s + talk 33s
@@ -523,7 +509,7 @@ test "a caller who holds for someone who stepped out isn't stranded" with scenar
     12 L3 join C1; 30 L2 join C2; 31 L1 hold; 31 L3 hangup; 32 L4 ring 305 L2; 35 L4 join C2
     120 L1 hangup; 130 L2 hangup; 130 L4 hangup
     """
-  expect printed(script, "") == """
+  expect output_of(script, "") == """
     1 call in 4 legs: 1 answered, 0 voicemail, 0 missed
     Legs that rang unanswered: 0, of which 0 in answered calls
     Callers' time: 120s = ringing 4s + menu 0s + hold 89s + talk 27s
@@ -540,7 +526,7 @@ test "a caller who holds for someone who stepped out isn't stranded" with scenar
       Time: 120s = ringing 4s + menu 0s + hold 89s + talk 27s
       Legs: L1, L2, L3, L4
     """
-  expect printed(script, "--callbacks") == """
+  expect output_of(script, "--callbacks") == """
     1 call let down: 1 owed, 0 got through, 0 rung back, 0 with no number
 
     Ring 555-0101
@@ -565,7 +551,7 @@ test "whoever steps out has the caller until a hangup, another caller or a trans
     910 L33 ring 202 L32; 912 L33 join C31; 930 L32 transfer 202 L31; 960 L31 hold
     960 L33 hangup; 1020 L31 hangup; 1030 L32 hangup
     """
-  expect printed(script, "--format csv") == """
+  expect output_of(script, "--format csv") == """
     call,from,start,outcome,is_over,seconds,ringing,menu,hold,talk,legs,transfers,stranded_by,in_doubt
     L1,555-0101,1970-01-01T00:00:00.000Z,answered,true,120,4,0,29,87,4,0,,false
     L11,555-0102,1970-01-01T00:05:00.000Z,answered,true,120,4,0,89,27,4,1,201,false
@@ -589,7 +575,7 @@ test "a phone rings on only for the caller whose transfer names it" with scenari
     327 L11 resume; 327 L12 hangup; 327 L15 hangup; 355 L16 hangup; 355 L11 hangup
     355 L13 hangup
     """
-  expect printed(script, "--format summary") == """
+  expect output_of(script, "--format summary") == """
     4 calls in 12 legs: 4 answered, 0 voicemail, 0 missed
     Legs that rang unanswered: 2, of which 2 in answered calls
     Callers' time: 198s = ringing 66s + menu 0s + hold 102s + talk 30s

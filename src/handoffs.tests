@@ -1,12 +1,8 @@
 // Works out each caller's transfers a second at a time, as README.md and NOTES.md describe them,
 // and compares them with the program's. The model calls none of the program's code.
 import ./calls { Call }
-import ./legs
-import ./scripts { log_of }
-import ./switchboard { Switchboard }
-import ./worlds {
-  Handover, Plan, World, busy_worlds, conference_worlds, consulting_worlds, played, ringing_worlds,
-}
+import ./setup { calls_in }
+import ./worlds { Handover, Plan, World, mixed_worlds, played }
 
 // `senders` are those who could be blamed for it. There are several if they hung up together.
 pub data Expected { at: Int, senders: List<Int>, sign: Text, row: Handover? = none }
@@ -142,9 +138,9 @@ fn check_nobody_had_them(world: World, caller: Int, call: Call) {
 // Returns the sign and the fate of each handoff that it checked, as in "held stranded".
 fn check_transfers(world: World) -> List<Text> {
   log = world.script
-  board = Switchboard(legs.read(log_of(log)))
+  (board, all) = calls_in(log)
   var seen = List<Text>()
-  for caller, call in calls.follow(board) {
+  for caller, call in all {
     check_nobody_had_them(world, caller, call)
     expected = expected_handoffs(world, caller)
     expect (call.transfers.map(made => Int(made.handoff.at)), log)
@@ -172,10 +168,7 @@ test "the transfers are those that the model finds, and no others" (plan: Plan) 
 test "so are those of busy logs, which have every kind" {
   set_time_limit(120s)
   var seen = Set<Text>()
-  for world in busy_worlds(2000)
-      + consulting_worlds(1000)
-      + conference_worlds(2000)
-      + ringing_worlds(500) {
+  for world in mixed_worlds(busy: 2000, consulting: 1000, conference: 2000, ringing: 500) {
     seen.extend(check_transfers(world))
   }
 

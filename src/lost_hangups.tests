@@ -1,31 +1,25 @@
 // Checks what becomes of calls when a leg's hangup row is missing from the log.
-import ./calls
-import ./legs
 import ./report
-import ./scripts { log_of }
-import ./switchboard { Switchboard }
-import ./worlds {
-  Plan, World, busy_worlds, conference_worlds, consulting_worlds, played, ringing_worlds,
-}
+import ./setup { calls_in }
+import ./worlds { Plan, World, mixed_worlds, played }
 
 test "a later caller who seems to talk with a leg that has no hangup is in doubt" {
-  board = Switchboard(legs.read(log_of("""
+  (board, all) = calls_in("""
     0 a incoming; 0 b ring 201 a; 2 a join x; 2 b join x; 60 a hangup
     1000 c incoming; 1000 c join x; 1000 d ring 202 c; 1030 d hangup; 1030 c hangup
-    """)))
-  all = calls.follow(board)
+    """)
   expect report.story(board.records, all[1]).contains("In doubt: the log has no hangup for b")
   expect report.summary(board.records, all).contains("Note: 2 calls are in doubt")
 }
 
 // Loses each hangup row in turn.
 fn check_losses(world: World) {
-  whole = calls.follow(Switchboard(legs.read(log_of(world.script))))
+  (_, whole) = calls_in(world.script)
   rows = world.script.lines()
   for lost in rows.filter(row => row.ends_with("hangup")) {
     log = rows.filter(row => row != lost).join("\n")
-    board = Switchboard(legs.read(log_of(log)))
-    for at, call in calls.follow(board) {
+    (board, all) = calls_in(log)
+    for at, call in all {
       is_same = call.timeline.stretches == whole[at].timeline.stretches
         and call.roster.talks() == whole[at].roster.talks()
         and call.transfers.map(made => (made.handoff, made.fate))
@@ -42,20 +36,16 @@ test "a lost hangup never changes a caller's time or transfers without a warning
 
 test "nor does a lost hangup in a busy log" {
   set_time_limit(120s)
-  for world in busy_worlds(1000)
-      + consulting_worlds(300)
-      + conference_worlds(1000)
-      + ringing_worlds(500) {
+  for world in mixed_worlds(busy: 1000, consulting: 300, conference: 1000, ringing: 500) {
     check_losses(world)
   }
 }
 
 test "a phone whose hangup was lost doesn't answer a caller a week later" {
-  board = Switchboard(legs.read(log_of("""
+  (board, all) = calls_in("""
     0 a incoming; 0 b ring 201 a; 2 a join x; 2 b join x; 60 a hangup
     604800 c incoming; 604800 c join x; 604830 c hangup
-    """)))
-  all = calls.follow(board)
+    """)
   expect all[1].outcome() == :missed
   expect report.summary(board.records, all)
     .contains("Note: 1 leg with no hangup is taken to have ended after a day with no row")
@@ -63,8 +53,7 @@ test "a phone whose hangup was lost doesn't answer a caller a week later" {
 
 // Returns the story of the log's last call.
 fn last_story(script: Str) -> Text {
-  board = Switchboard(legs.read(log_of(script)))
-  all = calls.follow(board)
+  (board, all) = calls_in(script)
   report.story(board.records, all[all.size - 1])
 }
 

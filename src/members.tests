@@ -1,14 +1,9 @@
 // Works out which legs belong to each call a second at a time, as README.md describes it, and
 // compares that with the program's answer. The model calls none of the program's code.
-import ./calls
 import ./handoffs { expected_handoffs }
-import ./legs
 import ./ownership { briefings_in }
-import ./scripts { log_of }
-import ./switchboard { Switchboard }
-import ./worlds {
-  Plan, Step, World, busy_worlds, conference_worlds, consulting_worlds, played, ringing_worlds,
-}
+import ./setup { calls_in }
+import ./worlds { Plan, Step, World, mixed_worlds, played }
 
 pub fn expected_legs(world: World, caller: Int) -> Set<Int> {
   var found = Set.of([caller])
@@ -70,8 +65,8 @@ pub fn expected_legs(world: World, caller: Int) -> Set<Int> {
 
 fn check_legs(world: World) {
   log = world.script
-  board = Switchboard(legs.read(log_of(log)))
-  for caller, call in calls.follow(board) {
+  (board, all) = calls_in(log)
+  for caller, call in all {
     expected = expected_legs(world, caller).map(leg => "{leg}")
     expect (call.legs.map(id => board.leg(id).name).sorted(), log) == (expected.sorted(), log)
   }
@@ -81,10 +76,7 @@ test "a call's legs are those that the model finds" (plan: Plan) { check_legs(pl
 
 test "so are those of busy logs" {
   set_time_limit(120s)
-  for world in busy_worlds(2000)
-      + consulting_worlds(1000)
-      + conference_worlds(1000)
-      + ringing_worlds(500) {
+  for world in mixed_worlds(busy: 2000, consulting: 1000, conference: 1000, ringing: 500) {
     check_legs(world)
   }
 }

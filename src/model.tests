@@ -3,12 +3,10 @@ import ./calls { Call }
 import ./legs { LegId }
 import ./ownership { briefings_in }
 import ./report
-import ./scripts { log_of }
+import ./setup { calls_in }
 import ./switchboard { Switchboard }
 import ./timeline
-import ./worlds {
-  Plan, Step, World, busy_worlds, conference_worlds, consulting_worlds, played, ringing_worlds,
-}
+import ./worlds { Plan, Step, World, mixed_worlds, played }
 
 // Returns a leg's number in the world.
 fn number(board: Switchboard, id: LegId) -> Int {
@@ -46,8 +44,7 @@ fn really_heard(world: World, caller: Int) -> List<Text> {
 // The log is on both sides of each comparison, so that a failure shows it.
 fn check_calls(world: World) {
   log = world.script
-  board = Switchboard(legs.read(log_of(log)))
-  all = calls.follow(board)
+  (board, all) = calls_in(log)
   expect all.size == 2
 
   for caller, call in all {
@@ -109,10 +106,7 @@ test "each call is what the model says" (plan: Plan) { check_calls(played(plan))
 
 test "each call in a busy log is what the model says" {
   set_time_limit(120s)
-  for world in busy_worlds(2000)
-      + consulting_worlds(1000)
-      + conference_worlds(1000)
-      + ringing_worlds(1000) {
+  for world in mixed_worlds(busy: 2000, consulting: 1000, conference: 1000, ringing: 1000) {
     check_calls(world)
   }
 }
@@ -134,8 +128,7 @@ test "so is a conference whose members confer, on any of their lines" {
 }
 
 fn full_report(script: Str) -> Text {
-  board = Switchboard(legs.read(log_of(script)))
-  all = calls.follow(board)
+  (board, all) = calls_in(script)
   report.summary(board.records, all)
     + report.strandings(board.records, all)
     + all.map(call => report.story(board.records, call)).join("")

@@ -3,11 +3,9 @@
 import ./calls { Call }
 import ./handoffs { expected_handoffs }
 import ./legs { LegId }
-import ./scripts { log_of }
+import ./setup { calls_in }
 import ./switchboard { Switchboard }
-import ./worlds {
-  Plan, World, busy_worlds, conference_worlds, consulting_worlds, played, ringing_worlds,
-}
+import ./worlds { Plan, World, mixed_worlds, played }
 
 // A caller's `nth` transfer. `made_at` is the time of any row, and `at` is when it took effect.
 data Sending { caller: Int, nth: Int, by: Int, made_at: Int, at: Int, target: Text?, row: Int }
@@ -287,8 +285,7 @@ fn check_names(world: World, board: Switchboard, call: Call, own: [Given]) {
 
 // Returns the talks that were given to a caller.
 fn check_owners(world: World) -> List<Given> {
-  board = Switchboard(legs.read(log_of(world.script)))
-  all = calls.follow(board)
+  (board, all) = calls_in(world.script)
   briefings = briefings_in(world)
   for given in briefings { check_given(world, board, all, given) }
   for caller, call in all {
@@ -305,9 +302,8 @@ test "each consultation is shown to the caller that the model gives it to" (plan
 
 test "so are those of busy logs, which have many" {
   set_time_limit(120s)
-  given = (
-    busy_worlds(1000) + consulting_worlds(3000) + conference_worlds(1000) + ringing_worlds(500)
-  ).flat_map(world => check_owners(world))
+  given = mixed_worlds(busy: 1000, consulting: 3000, conference: 1000, ringing: 500)
+    .flat_map(world => check_owners(world))
   expect given.size > 300
   expect given.any(talk => talk.end > talk.until)
   expect given.any(talk => talk.rung.size > 1)

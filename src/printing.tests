@@ -1,13 +1,11 @@
 // Runs the real main on generated logs, and compares what it prints with the models.
-import server/scenarios { run_command }
+import server/scenarios
 import ./calls { MisdialLimit }
 import ./handoffs { expected_fate, expected_handoffs }
-import ./main
 import ./members { expected_legs }
-import ./scripts { log_of, with_misdial }
-import ./worlds {
-  Plan, World, busy_worlds, conference_worlds, consulting_worlds, played, ringing_worlds,
-}
+import ./scripts { log_of }
+import ./setup { printed, with_command }
+import ./worlds { Plan, World, mixed_worlds, played }
 
 const callers: List<Int> = [0, 1]
 const kinds: List<Text> = ["ringing", "menu", "hold", "talk"]
@@ -131,12 +129,6 @@ fn expected_summary(world: World, misdial: Int?) -> List<Text> {
   lines
 }
 
-fn printed(world: World, options: Str) -> Text {
-  run = run_command(options, input: log_of(world.script))
-  expect run.exit_code == 0 and run.stderr == ""
-  run.stdout
-}
-
 fn heading(caller: Int) -> Text { "Call {caller} from p{caller} at 1970-01-01T00:00:00.000Z" }
 
 fn check_story(world: World, misdial: Int?, caller: Int, story: [Str]) {
@@ -171,7 +163,7 @@ fn check_story(world: World, misdial: Int?, caller: Int, story: [Str]) {
 }
 
 fn check_report(world: World, misdial: Int?) {
-  report = printed(world, with_misdial("", misdial))
+  report = printed(log_of(world.script), "", misdial)
   paragraphs = report.lines().split_where(line => line.is_empty()).map(lines => copy lines)
   expect (paragraphs[0].join("\n"), world.script)
     == (expected_summary(world, misdial).join("\n"), world.script)
@@ -196,7 +188,7 @@ fn check_report(world: World, misdial: Int?) {
 }
 
 fn check_sheet(world: World, misdial: Int?, options: Str, listed: [Int]) {
-  sheet = printed(world, with_misdial("--format csv{options}", misdial))
+  sheet = printed(log_of(world.script), "--format csv{options}", misdial)
   rows = sheet.lines()
   expect rows.size == 1 + listed.size
   for at, caller in listed {
@@ -239,34 +231,27 @@ fn check_output(world: World, misdial: Int? = none) {
 }
 
 test "the report and the CSV rows say what the models do" (plan: Plan) with scenarios {
-  scenarios.run(main.main, autostart: false, () => check_output(played(plan)))
+  with_command(() => check_output(played(plan)))
 }
 
 test "so do those of busy logs" with scenarios {
   set_time_limit(120s)
-  scenarios.run(
-    main.main,
-    autostart: false,
-    () => for world in busy_worlds(300)
-        + consulting_worlds(100)
-        + conference_worlds(200)
-        + ringing_worlds(200) {
+  with_command(() => {
+    for world in mixed_worlds(busy: 300, consulting: 100, conference: 200, ringing: 200) {
       check_output(world)
-    },
-  )
+    }
+  })
 }
 
 test "so do those with --misdial" (plan: Plan, limit: MisdialLimit) with scenarios {
-  scenarios.run(main.main, autostart: false, () => check_output(played(plan), limit))
+  with_command(() => check_output(played(plan), limit))
 }
 
 test "and those of busy logs, with a limit at a call's length or just over it" with scenarios {
   set_time_limit(120s)
-  scenarios.run(
-    main.main,
-    autostart: false,
-    () => for world in busy_worlds(150) {
+  with_command(() => {
+    for world in mixed_worlds(busy: 150) {
       for extra in 0..2 { check_output(world, (world.length(0) + extra).clamp(1, 60)) }
-    },
-  )
+    }
+  })
 }

@@ -1,7 +1,7 @@
 // Puts one senseless row anywhere in a generated log, and runs the real main on it.
 import server/scenarios { run_command }
-import ./main
 import ./scripts { log_of }
+import ./setup { with_command }
 import ./worlds { Plan, World, played }
 
 type Fault =
@@ -62,7 +62,7 @@ test "one senseless row is refused with its line, and nothing is printed" (
   )
   rows[at] = row
 
-  scenarios.run(main.main, autostart: false, () => {
+  with_command(() => {
     run = run_command(if as_csv { "--format csv" } else { "" }, input: log_of(rows.join("\n")))
     expect run.exit_code == 1 and run.stdout == ""
     expect run.stderr.starts_with("legs: {message}")

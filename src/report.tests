@@ -1,16 +1,14 @@
-import ./legs
-import ./scripts { log_of }
-import ./switchboard { Switchboard }
+import ./setup { calls_in }
 
 fn summary_of(script: Str) -> List<Text> {
-  board = Switchboard(legs.read(log_of(script)))
-  summary(board.records, calls.follow(board)).lines().map(line => "{line}")
+  (board, all) = calls_in(script)
+  summary(board.records, all).lines().map(line => "{line}")
 }
 
 // Returns the first call's story, without the last line break.
 fn story_of(script: Str) -> Text {
-  board = Switchboard(legs.read(log_of(script)))
-  story(board.records, calls.follow(board)[0]).trim_end()
+  (board, all) = calls_in(script)
+  story(board.records, all[0]).trim_end()
 }
 
 const group_call = """
@@ -100,8 +98,8 @@ test "transfers are shown where they happened" {
 }
 
 test "the list of stranded callers names the transfer, and what they went through" {
-  board = Switchboard(legs.read(log_of(twice_transferred)))
-  expect strandings(board.records, calls.follow(board)).lines() == [
+  (board, all) = calls_in(twice_transferred)
+  expect strandings(board.records, all).lines() == [
     "",
     "Stranded callers",
     "  Call a from 555-0100 at 1970-01-01T00:00:00.000Z",

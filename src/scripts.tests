@@ -16,7 +16,3 @@ pub fn log_of(script: Str) -> Text {
 
   text
 }
-
-pub fn with_misdial(options: Str, misdial: Int?) -> Text {
-  if misdial is some(limit) { "{options} --misdial {limit}" } else { options }
-}

@@ -1,8 +1,8 @@
-import ./scripts { log_of }
+import ./setup { board_of }
 
 // Returns what the first leg heard, as in "0-5 ringing; 5-9 talk 201".
 fn heard(script: Str) -> Text {
-  board = Switchboard(legs.read(log_of(script)))
+  board = board_of(script)
   span = board.leg(LegId(0)).span
   stretches = board.scene(LegId(0), span).timeline(span).stretches
   var parts = stretches

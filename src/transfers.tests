@@ -1,15 +1,13 @@
 import ./calls { Call }
-import ./legs
-import ./scripts { log_of }
+import ./setup { calls_in }
 import ./wording
 
 // The caller, a, talks with 201 from the start.
 const answered = "0 a incoming; 0 b ring 201 a; 0 a join x; 0 b join x\n"
 
 fn follow(script: Str, opening: Str = answered) -> (Switchboard, Call) {
-  board = Switchboard(legs.read(log_of(opening + script)))
-  call = calls.follow(board)[0]
-  (board, call)
+  (board, all) = calls_in(opening + script)
+  (board, all[0])
 }
 
 // Returns the call's transfers, as in "10 by 201 after 305: 305 at 14".

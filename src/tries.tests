@@ -1,8 +1,8 @@
-import ./scripts { log_of }
+import ./setup { board_of }
 
 // Returns the tries, as in "b by 201; c by 202, talked".
 fn tried(script: Str) -> Text {
-  board = Switchboard(legs.read(log_of(script)))
+  board = board_of(script)
   find(board)
     .map(made => {
       ending = if made.did_talk { ", talked" } else { "" }

@@ -202,7 +202,7 @@ fn draw_step(edit rng: random.Rng) -> Step {
 
 // Generated plans shrink well, but few of them get as far as a talk and what follows it. These are
 // drawn to do that, and are the same in every run.
-pub fn busy_worlds(count: Size) -> List<World> {
+fn busy_worlds(count: Size) -> List<World> {
   var rng = random.new(1), worlds = List<World>()
   for _ in 0..count {
     var steps = List<Step>()
@@ -279,7 +279,7 @@ fn World.hand_over(edit self, edit rng: random.Rng, phone: Str, caller: Int, col
 
 // Busy worlds seldom get as far as a transfer after a consultation. In these, two phones take
 // callers, consult and hand them over, in any order. They're the same in every run.
-pub fn consulting_worlds(count: Size) -> List<World> {
+fn consulting_worlds(count: Size) -> List<World> {
   var rng = random.new(2), worlds = List<World>()
   for _ in 0..count {
     var world = opened()
@@ -305,7 +305,7 @@ pub fn consulting_worlds(count: Size) -> List<World> {
 
 // In these, three legs begin in a conference with the first caller, and then step out, consult,
 // take the other caller, come back or hang up. They're the same in every run.
-pub fn conference_worlds(count: Size) -> List<World> {
+fn conference_worlds(count: Size) -> List<World> {
   var rng = random.new(4), worlds = List<World>()
   for _ in 0..count {
     var world = opened()
@@ -338,7 +338,7 @@ pub fn conference_worlds(count: Size) -> List<World> {
 
 // In these, one phone holds both callers, and transfers them while it rings colleagues, some
 // through forwards. They're the same in every run.
-pub fn ringing_worlds(count: Size) -> List<World> {
+fn ringing_worlds(count: Size) -> List<World> {
   var rng = random.new(5), worlds = List<World>()
   for _ in 0..count {
     var world = opened()
@@ -365,6 +365,19 @@ pub fn ringing_worlds(count: Size) -> List<World> {
   }
 
   worlds
+}
+
+// Returns that many worlds of each kind.
+pub fn mixed_worlds(
+  busy: Size = 0,
+  consulting: Size = 0,
+  conference: Size = 0,
+  ringing: Size = 0,
+) -> List<World> {
+  busy_worlds(busy)
+    + consulting_worlds(consulting)
+    + conference_worlds(conference)
+    + ringing_worlds(ringing)
 }
 
 // Returns a leg as it was in a second, unless it hadn't begun or had hung up.
