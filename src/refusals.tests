@@ -2,7 +2,7 @@
 import server/scenarios { run_command }
 import ./scripts { log_of }
 import ./setup { with_command }
-import ./worlds { Plan, World, played }
+import ./models/worlds { Plan, World, played }
 
 type Fault =
   | second_start

@@ -1,7 +1,7 @@
 // Works out each caller's transfers a second at a time, as README.md and NOTES.md describe them,
 // and compares them with the program's. The model calls none of the program's code.
-import ./calls { Call }
-import ./setup { calls_in }
+import ../calls { Call }
+import ../setup { calls_in }
 import ./worlds { Handover, Plan, World, mixed_worlds, played }
 
 // `senders` are those who could be blamed for it. There are several if they hung up together.

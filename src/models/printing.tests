@@ -1,10 +1,10 @@
 // Runs the real main on generated logs, and compares what it prints with the models.
 import server/scenarios
-import ./calls { MisdialLimit }
+import ../calls { MisdialLimit }
 import ./handoffs { expected_fate, expected_handoffs }
 import ./members { expected_legs }
-import ./scripts { log_of }
-import ./setup { printed, with_command }
+import ../scripts { log_of }
+import ../setup { printed, with_command }
 import ./worlds { Plan, World, mixed_worlds, played }
 
 const callers: List<Int> = [0, 1]

@@ -1,10 +1,10 @@
 // Works out a second at a time which caller each private talk belongs to, as README.md describes
 // it, and checks where the program shows it. The model calls none of the program's code.
-import ./calls { Call }
+import ../calls { Call }
 import ./handoffs { expected_handoffs }
-import ./legs { LegId }
-import ./setup { calls_in }
-import ./switchboard { Switchboard }
+import ../legs { LegId }
+import ../setup { calls_in }
+import ../switchboard { Switchboard }
 import ./worlds { Plan, World, mixed_worlds, played }
 
 // A caller's `nth` transfer. `made_at` is the time of any row, and `at` is when it took effect.

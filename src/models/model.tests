@@ -1,11 +1,11 @@
 // Compares the calls that the program finds in generated logs with what really went on in them.
-import ./calls { Call }
-import ./legs { LegId }
+import ../calls { Call }
+import ../legs { LegId }
 import ./ownership { briefings_in }
-import ./report
-import ./setup { calls_in }
-import ./switchboard { Switchboard }
-import ./timeline
+import ../report
+import ../setup { calls_in }
+import ../switchboard { Switchboard }
+import ../timeline
 import ./worlds { Plan, Step, World, mixed_worlds, played }
 
 // Returns a leg's number in the world.

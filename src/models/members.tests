@@ -2,7 +2,7 @@
 // compares that with the program's answer. The model calls none of the program's code.
 import ./handoffs { expected_handoffs }
 import ./ownership { briefings_in }
-import ./setup { calls_in }
+import ../setup { calls_in }
 import ./worlds { Plan, Step, World, mixed_worlds, played }
 
 pub fn expected_legs(world: World, caller: Int) -> Set<Int> {

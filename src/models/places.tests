@@ -1,8 +1,8 @@
 // Works out where a leg is after each row, as README.md describes it, and compares that with the
 // program's answer. The model calls none of the program's code.
 import random
-import ./legs
-import ./scripts { log_of }
+import ../legs
+import ../scripts { log_of }
 
 type Event = join | menu | queue | voicemail | leave | hold | resume | transfer
 type Pause = Int where 0 <= it <= 3

@@ -4,8 +4,8 @@
 import random
 import time
 import server/scenarios
-import ./scripts { log_of }
-import ./setup { calls_in, printed, with_command }
+import ../scripts { log_of }
+import ../setup { calls_in, printed, with_command }
 import ./worlds { World, mixed_worlds }
 
 // Each name, and the number that it spells, if any.
