@@ -1,7 +1,8 @@
 // Checks what becomes of calls when a leg's hangup row is missing from the log.
 import ./report
 import ./setup { calls_in }
-import ./models/worlds { Plan, World, mixed_worlds, played }
+import ./models/draws { mixed_worlds }
+import ./models/worlds { Plan, World, played }
 
 test "a later caller who seems to talk with a leg that has no hangup is in doubt" {
   (board, all) = calls_in("""

@@ -1,12 +1,14 @@
 // Lays several generated logs over each other, with a few numbers between them, and compares what
-// --callbacks prints with a slow model of the ticket. The model takes strandings and doubts from
-// the ordinary report's calls, which have models of their own, and the rest from the worlds.
+// --callbacks prints with a slow model of README.md's rules. The model takes strandings and doubts
+// from the ordinary report's calls, which have models of their own, and the rest from the worlds.
 import random
 import time
 import server/scenarios
 import ../scripts { log_of }
 import ../setup { calls_in, printed, with_command }
-import ./worlds { World, mixed_worlds }
+import ./draws { mixed_worlds, wind_down }
+import ./rules
+import ./worlds { World }
 
 // Each name, and the number that it spells, if any.
 const spellings: List<(Text, Text)> = [
@@ -34,7 +36,7 @@ data Fact {
 data Day { misdial: Int?, script: Text = "", facts: List<Fact> = [] }
 
 fn reason_in(world: World, caller: Int, misdial: Int?) -> Text {
-  outcome = world.outcome(caller, misdial)
+  outcome = rules.outcome(world, caller, misdial)
   if world.lines[caller].is_up or outcome == "misdial" { return "" }
   if outcome != "answered" { return outcome }
 
@@ -81,9 +83,9 @@ fn Day.add(edit self, edit rng: random.Rng, world: World) {
 
     if leg < 2 {
       fact.reason = reason_in(world, leg, @misdial)
-      is_misdial = world.outcome(leg, @misdial) == "misdial"
+      is_misdial = rules.outcome(world, leg, @misdial) == "misdial"
       if not line.is_up and fact.reason == "" and not is_misdial { fact.clears = "got_through" }
-    } else if world.lines[world.first_rung(leg)].rung_for is some(waiter) and waiter >= 2 {
+    } else if world.lines[rules.first_rung(world, leg)].rung_for is some(waiter) and waiter >= 2 {
       fact.tried_by = phones[waiter]
       if talked_with_staff(world, leg, numbers) { fact.clears = "rung_back" }
     }
@@ -200,7 +202,7 @@ test "--callbacks prints what the model says, with and without --misdial" with s
   set_time_limit(120s)
   misdial: Int? = each(none, 12)
   var rng = random.new(3), pool = mixed_worlds(busy: 1200, consulting: 1200), seen = Set<Text>()
-  for edit world in pool { world.wind_down(edit rng) }
+  for edit world in pool { wind_down(edit world, edit rng) }
   rng.shuffle(edit pool)
   with_command(() => {
     for worlds in pool.chunks(12) {

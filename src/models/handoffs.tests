@@ -2,7 +2,9 @@
 // and compares them with the program's. The model calls none of the program's code.
 import ../calls { Call }
 import ../setup { calls_in }
-import ./worlds { Handover, Plan, World, mixed_worlds, played }
+import ./draws { mixed_worlds }
+import ./rules
+import ./worlds { Handover, Plan, World, played }
 
 // `senders` are those who could be blamed for it. There are several if they hung up together.
 pub data Expected { at: Int, senders: List<Int>, sign: Text, row: Handover? = none }
@@ -55,8 +57,8 @@ fn sign_at(world: World, caller: Int, staff: [Int], second: Int) -> Text? {
   if me.place == "queue" or me.place == "voicemail" { return me.place }
 
   picked_up = last_pickup(world, caller, second)
-  is_sent = world.ringing_for(caller, second)
-    .any(leg => world.rung_for_at(leg, caller).any(at => picked_up < at <= second))
+  is_sent = rules.ringing_for(world, caller, second)
+    .any(leg => rules.rung_for_at(world, leg, caller).any(at => picked_up < at <= second))
   if is_sent { "ringing" } else { none }
 }
 
@@ -79,7 +81,7 @@ fn unlogged(world: World, caller: Int, start: Int, so_far: [Expected]) -> Expect
   if so_far.any(sent => sent.row is not none and start <= sent.at <= last) { return none }
 
   talkers = world.company(caller, start - 1).filter(leg => leg >= 2)
-  stepped_out = world.still_having(caller, start, so_far.map(sent => sent.at))
+  stepped_out = rules.still_having(world, caller, start, so_far.map(sent => sent.at))
   staff = Set.of(talkers + stepped_out).keys().sorted()
   if staff.is_empty() { return none }
   senders = last_to_go(world, staff, length)
@@ -132,7 +134,8 @@ fn check_nobody_had_them(world: World, caller: Int, call: Call) {
   }
 
   earlier = call.transfers.map(made => Int(made.handoff.at)).filter(at => at < stranded_at)
-  expect (world.still_having(caller, stranded_at, earlier), world.script) == ([], world.script)
+  expect (rules.still_having(world, caller, stranded_at, earlier), world.script)
+    == ([], world.script)
 }
 
 // Returns the sign and the fate of each handoff that it checked, as in "held stranded".

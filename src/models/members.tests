@@ -3,7 +3,9 @@
 import ./handoffs { expected_handoffs }
 import ./ownership { briefings_in }
 import ../setup { calls_in }
-import ./worlds { Plan, Step, World, mixed_worlds, played }
+import ./draws { mixed_worlds }
+import ./rules
+import ./worlds { Plan, Step, World, played }
 
 pub fn expected_legs(world: World, caller: Int) -> Set<Int> {
   var found = Set.of([caller])
@@ -22,9 +24,9 @@ pub fn expected_legs(world: World, caller: Int) -> Set<Int> {
   for second in 0..world.length(caller) {
     is_waiting = world.company(caller, second).is_empty()
     found.extend(world.company(caller, second).filter(leg => leg >= 2))
-    rung.extend(world.ringing_for(caller, second))
+    rung.extend(rules.ringing_for(world, caller, second))
 
-    for phone in world.phones_with(caller, second, sent_at) {
+    for phone in rules.phones_with(world, caller, second, sent_at) {
       for line in world.lines_of(phone) {
         colleagues = world.company(line, second).filter(leg => world.lines[leg].phone != phone)
         if is_waiting
@@ -34,10 +36,10 @@ pub fn expected_legs(world: World, caller: Int) -> Set<Int> {
         }
 
         for leg, callee in world.lines {
-          if world.lines[world.first_rung(leg)].rung_for != line { continue }
+          if world.lines[rules.first_rung(world, leg)].rung_for != line { continue }
           is_consulting =
             is_waiting and world.is_ringing(leg, second) and world.line_at(line, second) is not none
-          is_placed = callee.began == second and not world.is_forwarded(leg)
+          is_placed = callee.began == second and not rules.is_forwarded(world, leg)
           if is_placed or (is_consulting and not taken.has(leg)) { placed.add(leg) }
         }
       }
@@ -47,8 +49,8 @@ pub fn expected_legs(world: World, caller: Int) -> Set<Int> {
   for handoff in handoffs { found.extend(handoff.senders) }
   for leg, line in world.lines {
     waiter = line.rung_for else continue
-    if world.is_forwarded(leg) and rung.has(waiter) { rung.add(leg) }
-    if world.is_forwarded(leg) and placed.has(waiter) { placed.add(leg) }
+    if rules.is_forwarded(world, leg) and rung.has(waiter) { rung.add(leg) }
+    if rules.is_forwarded(world, leg) and placed.has(waiter) { placed.add(leg) }
   }
 
   rung.extend(placed.keys().filter(leg => not taken.has(leg)))
@@ -57,7 +59,7 @@ pub fn expected_legs(world: World, caller: Int) -> Set<Int> {
     waiter = line.rung_for else continue
     if not rung.has(leg) { continue }
     found.extend([leg, waiter])
-    if world.is_forwarded(leg) { rung.add(waiter) }
+    if rules.is_forwarded(world, leg) { rung.add(waiter) }
   }
 
   found

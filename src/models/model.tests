@@ -6,7 +6,9 @@ import ../report
 import ../setup { calls_in }
 import ../switchboard { Switchboard }
 import ../timeline
-import ./worlds { Plan, Step, World, mixed_worlds, played }
+import ./draws { mixed_worlds }
+import ./rules
+import ./worlds { Plan, Step, World, played }
 
 // Returns a leg's number in the world.
 fn number(board: Switchboard, id: LegId) -> Int {
@@ -33,7 +35,7 @@ fn by_second(board: Switchboard, call: Call) -> List<Text> {
 
 fn really_heard(world: World, caller: Int) -> List<Text> {
   List.filled_by(world.length(caller), second => {
-    var word = "{world.kind_at(caller, second)}"
+    var word = "{rules.kind_at(world, caller, second)}"
     company = world.company(caller, second)
     for leg in company.filter(leg => leg >= 2) { word += " {leg}" }
     if company.has(1 - caller) { word += " caller" }
@@ -50,7 +52,7 @@ fn check_calls(world: World) {
   for caller, call in all {
     heard = really_heard(world, caller)
     expect (by_second(board, call), log) == (heard, log)
-    expect (call.outcome().name, log) == (world.outcome(caller), log)
+    expect (call.outcome().name, log) == (rules.outcome(world, caller), log)
     expect call.is_over == not world.lines[caller].is_up
 
     last_talk = heard.find_last_where(second => second.starts_with("talk")) else -1

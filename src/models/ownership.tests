@@ -5,7 +5,9 @@ import ./handoffs { expected_handoffs }
 import ../legs { LegId }
 import ../setup { calls_in }
 import ../switchboard { Switchboard }
-import ./worlds { Plan, World, mixed_worlds, played }
+import ./draws { mixed_worlds }
+import ./rules
+import ./worlds { Plan, World, played }
 
 // A caller's `nth` transfer. `made_at` is the time of any row, and `at` is when it took effect.
 data Sending { caller: Int, nth: Int, by: Int, made_at: Int, at: Int, target: Text?, row: Int }
@@ -67,8 +69,8 @@ fn was_in(world: World, leg: Int, room: Str, second: Int) -> Bool {
 }
 
 fn picks_up(world: World, leg: Int, caller: Int, second: Int) -> Bool {
-  is_rung_for_them = world.lines[world.first_rung(leg)].rung_for == caller
-    or world.ringing_for(caller, second - 1).has(leg)
+  is_rung_for_them = world.lines[rules.first_rung(world, leg)].rung_for == caller
+    or rules.ringing_for(world, caller, second - 1).has(leg)
   (is_rung_for_them and world.lines[leg].picked_up == second)
     or ["x", "y", "z"].any(room => [leg, caller].all(either => was_in(world, either, room, second)))
 }
@@ -92,23 +94,26 @@ fn next_company(world: World, sent: Sending) -> List<Int> {
 
 // Returns the leg, those that forwarded to it, and the unanswered ones in its spell of ringing.
 fn spell_of(world: World, leg: Int) -> List<Int> {
-  first = world.first_rung(leg)
+  first = rules.first_rung(world, leg)
   var chain = [leg].map(same => same)
   while chain[0] != first {
     chain.insert(0, world.lines[chain[0]].rung_for else panic("forwarded"))
   }
 
   line = world.lines[first].rung_for
-  from_line = world.legs().filter(other => world.lines[world.first_rung(other)].rung_for == line)
+  from_line =
+    world.legs().filter(other => world.lines[rules.first_rung(world, other)].rung_for == line)
   var start = world.lines[first].began
   end = max(start + 1, world.lines[leg].picked_up else panic("they spoke"))
-  while from_line.any(other => world.is_being_tried(world.first_rung(other), start - 1)) {
+  while from_line.any(
+    other => rules.is_being_tried(world, rules.first_rung(world, other), start - 1)
+  ) {
     start -= 1
   }
 
   from_line.filter(
     other => chain.has(other)
-      or (start <= world.lines[world.first_rung(other)].began < end
+      or (start <= world.lines[rules.first_rung(world, other)].began < end
         and world.lines[other].picked_up is none)
   )
 }
@@ -131,7 +136,7 @@ fn as_given(world: World, sent: Sending, parties: [Int], start: Int, end: Int) -
 
   var rung = List<Int>(), called_back = List<Int>()
   for leg in parties {
-    line = world.lines[world.first_rung(leg)].rung_for else continue
+    line = world.lines[rules.first_rung(world, leg)].rung_for else continue
     if List.filled_by(start, second => world.company(leg, second)).any(met => not met.is_empty()) {
       continue
     }
@@ -246,14 +251,15 @@ fn check_waits(world: World, board: Switchboard, call: Call, caller: Int, others
   sent_at = expected_handoffs(world, caller).map(handoff => handoff.at)
   for second in 0..world.length(caller) {
     if not world.company(caller, second).is_empty() { continue }
-    for line in world.phones_with(caller, second, sent_at)
+    for line in rules.phones_with(world, caller, second, sent_at)
         .flat_map(phone => world.lines_of(phone)) {
       if not parties_at(world, line, second).is_empty()
           and not others.any(given => given.has(line, second)) {
         expect (shows_talk(world, board, call, line, second), log) == (true, log)
       }
 
-      for leg in world.legs().filter(leg => world.lines[world.first_rung(leg)].rung_for == line) {
+      for leg in world.legs()
+          .filter(leg => world.lines[rules.first_rung(world, leg)].rung_for == line) {
         if world.line_at(line, second) is not none
             and world.is_ringing(leg, second)
             and not taken.has(leg) {

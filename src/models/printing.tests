@@ -5,13 +5,15 @@ import ./handoffs { expected_fate, expected_handoffs }
 import ./members { expected_legs }
 import ../scripts { log_of }
 import ../setup { printed, with_command }
-import ./worlds { Plan, World, mixed_worlds, played }
+import ./draws { mixed_worlds }
+import ./rules
+import ./worlds { Plan, World, played }
 
 const callers: List<Int> = [0, 1]
 const kinds: List<Text> = ["ringing", "menu", "hold", "talk"]
 
 fn seconds_of(world: World, caller: Int, kind: Str) -> Int {
-  world.kinds(caller).count(second => second == kind)
+  rules.kinds(world, caller).count(second => second == kind)
 }
 
 // Returns the phones that could be blamed for stranding a caller, or none if they weren't.
@@ -34,14 +36,14 @@ fn called_away(world: World, caller: Int) -> List<Int> {
     if before.is_empty() or not (after.is_empty() or has_new_staff) { continue }
 
     for leg in world.legs().filter(leg => leg >= 2 and world.line_at(leg, start) is not none) {
-      left = world.left_at(leg, caller, start) else continue
+      left = rules.left_at(world, leg, caller, start) else continue
       is_sent =
         handoffs.any(sent => left <= sent.at < start or (sent.at == start and sent.row is not none))
       if left == start or is_sent { continue }
 
       lines = List.filled_by(
         start + 1 - left,
-        after_leaving => world.line_with_other(leg, caller, left + after_leaving),
+        after_leaving => rules.line_with_other(world, leg, caller, left + after_leaving),
       )
       if lines.filter_map(line => line).first() is some(line) { found.extend([line, 1 - caller]) }
     }
@@ -55,10 +57,15 @@ fn called_away(world: World, caller: Int) -> List<Int> {
 fn withheld(world: World, caller: Int) -> List<Int> {
   var found = List<Int>()
   for leg in world.legs() {
-    rows = world.would_pass_on(leg)
-    rival = rows.filter(row => world.names(row, leg)).map(row => row.caller).min() else continue
-    if rows.any(row => row.caller == caller and not world.names(row, leg)) {
-      found.extend([leg, world.lines[world.first_rung(leg)].rung_for else panic("it rang"), rival])
+    rows = rules.would_pass_on(world, leg)
+    rival =
+      rows.filter(row => rules.names(world, row, leg)).map(row => row.caller).min() else continue
+    if rows.any(row => row.caller == caller and not rules.names(world, row, leg)) {
+      found.extend([
+        leg,
+        world.lines[rules.first_rung(world, leg)].rung_for else panic("it rang"),
+        rival,
+      ])
     }
   }
 
@@ -91,7 +98,7 @@ fn time_of(world: World, chosen: [Int]) -> Text {
 fn expected_summary(world: World, misdial: Int?) -> List<Text> {
   outcomes = ["answered", "voicemail", "missed", "misdial", "unfinished"]
     .map(
-      outcome => "{callers.count(caller => world.outcome(caller, misdial) == outcome)} {outcome}"
+      outcome => "{callers.count(caller => rules.outcome(world, caller, misdial) == outcome)} {outcome}"
     )
     .filter(part => part != "0 misdial" and part != "0 unfinished")
   unanswered = world.legs().filter(leg => {
@@ -100,7 +107,7 @@ fn expected_summary(world: World, misdial: Int?) -> List<Text> {
   })
 
   answered = callers
-    .filter(caller => world.outcome(caller) == "answered")
+    .filter(caller => rules.outcome(world, caller) == "answered")
     .map(caller => expected_legs(world, caller))
   explained = unanswered.count(leg => answered.any(call => call.has(leg)))
   transfers = callers.sum(caller => expected_handoffs(world, caller).size)
@@ -141,7 +148,7 @@ fn check_story(world: World, misdial: Int?, caller: Int, story: [Str]) {
   }
 
   [title, .., time, legs] = story else panic("a story has three lines or more")
-  expect title == "{heading(caller)}: {world.outcome(caller, misdial)}{ending}"
+  expect title == "{heading(caller)}: {rules.outcome(world, caller, misdial)}{ending}"
   expect time == "  Time: {time_of(world, [caller])}"
   expect legs
     == "  Legs: {expected_legs(world, caller).keys().sorted().map(leg => "{leg}").join(", ")}"
@@ -159,7 +166,7 @@ fn check_story(world: World, misdial: Int?, caller: Int, story: [Str]) {
     told.grow_by(length.trim_suffix("s").to_int() else panic("a length"), "{kind}")
   }
 
-  expect told.join(" ") == world.kinds(caller).join(" ")
+  expect told.join(" ") == rules.kinds(world, caller).join(" ")
 }
 
 fn check_report(world: World, misdial: Int?) {
@@ -193,7 +200,7 @@ fn check_sheet(world: World, misdial: Int?, options: Str, listed: [Int]) {
   expect rows.size == 1 + listed.size
   for at, caller in listed {
     cells = [
-      "{caller},p{caller},1970-01-01T00:00:00.000Z,{world.outcome(caller, misdial)}",
+      "{caller},p{caller},1970-01-01T00:00:00.000Z,{rules.outcome(world, caller, misdial)}",
       "{not world.lines[caller].is_up},{world.length(caller)}",
       kinds.map(kind => "{seconds_of(world, caller, kind)}").join(","),
       "{expected_legs(world, caller).size},{expected_handoffs(world, caller).size}",
@@ -225,7 +232,7 @@ fn check_output(world: World, misdial: Int? = none) {
       world,
       misdial,
       " --only {outcome}",
-      callers.filter(caller => world.outcome(caller, misdial) == outcome),
+      callers.filter(caller => rules.outcome(world, caller, misdial) == outcome),
     )
   }
 }
