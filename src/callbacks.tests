@@ -91,7 +91,7 @@ test "only what begins once a call has ended clears it" {
   expect statuses("{missed}; {ring_back("b", 10)}") == "a rung_back b"
 }
 
-test "the earliest wins, then a call, then the first leg" {
+test "a call is cleared by the earliest contact, and within a second by a call, then the first leg" {
   expect statuses("{missed}; {call_again("b", 21)}; {ring_back("c", 20)}") == "a rung_back c"
   expect statuses("{missed}; {ring_back("b", 20)}; {call_again("c", 20)}") == "a got_through c"
   expect statuses("{missed}; {call_again("c", 20)}; {call_again("b", 20)}") == "a got_through b"

@@ -19,7 +19,7 @@ test "a menu, a queue or a mailbox doesn't answer a call" {
   expect outcomes("0 a incoming; 1 a voicemail 201; 9 a hangup") == [:voicemail]
 }
 
-test "nor does a phone that's picked up but never put through" {
+test "a phone that's picked up but never put through doesn't answer a call" {
   expect outcomes("0 a incoming; 0 b ring 201 a; 4 b answer; 9 b hangup; 9 a hangup") == [:missed]
 }
 
@@ -71,7 +71,7 @@ test "a colleague who's rung while the caller is talking belongs to the call" {
   expect legs_in(talking + "60 c ring 305 b; 70 c hangup") == ["a b"]
 }
 
-test "so does a colleague who's busy, though that makes no consultation" {
+test "a colleague who's busy belongs to the call, though that makes no consultation" {
   expect legs_in(talking + "10 a hold; 12 c dial 201; 12 d ring 305 c; 12 c hangup; 12 d hangup")
     == ["a b c d"]
 }

@@ -26,7 +26,7 @@ test "a consultation on the phone's second line joins the call" {
   expect call.legs.size == 4 and call.timeline.seconds(:talk) == 8
 }
 
-test "so does one on the same line, and one that nobody answers" {
+test "a consultation on the caller's own line joins the call, even if nobody answers" {
   expect consultations_in(held + "12 d ring 305 b; 15 d join x; 30 d hangup; 60 b hangup")
     == ["12-15 201 rang 305; 15-30 201 spoke 305"]
   expect consultations_in(held + "12 d ring 305 b; 30 d hangup; 60 b hangup")
@@ -53,7 +53,7 @@ test "two members of a conference who confer are listed once" {
     == ["10-30 201 spoke 305"]
 }
 
-test "so are two who confer on their second lines" {
+test "two members of a conference who confer on their second lines are listed once" {
   expect consultations_in(
     held + """
       3 c ring 305 b; 5 c join x; 10 b hold; 10 c hold; 20 b hangup; 60 c hangup

@@ -81,7 +81,8 @@ test "a consultation is the transferred caller's, though the phone took another 
     """
 }
 
-test "and it isn't that other caller's, who is still holding" with scenarios {
+test "a transferred caller's consultation isn't shown to another who is still holding"
+    with scenarios {
   script = """
     0 L1 incoming 555-0101; 0 L2 ring 201 L1; 5 L1 join C1; 5 L2 join C1
     18 L3 incoming 555-0102; 18 L4 ring 201 L3; 20 L1 hold; 22 L3 join C2; 22 L4 join C2
@@ -123,7 +124,8 @@ test "and it isn't that other caller's, who is still holding" with scenarios {
     """
 }
 
-test "staff may step out of a conference to consult" with scenarios {
+test "a consultation counts for a transfer if its sender stepped out of a conference for it"
+    with scenarios {
   script = """
     0 L1 incoming 555-0101; 0 L2 ring 201 L1; 5 L1 join C1; 5 L2 join C1; 10 L3 ring 202 L1
     12 L3 join C1; 30 L2 hold; 32 L4 dial 201; 32 L5 ring 305 L4; 37 L4 join C2; 37 L5 join C2
@@ -150,7 +152,8 @@ test "staff may step out of a conference to consult" with scenarios {
     """
 }
 
-test "or hold the caller in the second of picking up" with scenarios {
+test "a consultation counts for a transfer if the caller was held in the second of picking up"
+    with scenarios {
   script = """
     0 L1 incoming 555-0101; 0 L2 ring 201 L1; 5 L1 join C1; 5 L2 join C1; 5 L1 hold
     7 L3 dial 201; 7 L4 ring 305 L3; 12 L3 join C2; 12 L4 join C2
@@ -175,7 +178,8 @@ test "or hold the caller in the second of picking up" with scenarios {
     """
 }
 
-test "but not talk with another caller between the consultation and the transfer" with scenarios {
+test "a consultation doesn't count for a transfer if another caller was spoken to in between"
+    with scenarios {
   script = """
     0 L1 incoming 555-0101; 0 L2 ring 201 L1; 5 L1 join C1; 5 L2 join C1
     18 L3 incoming 555-0102; 18 L4 ring 201 L3; 20 L1 hold; 22 L3 join C2; 22 L4 join C2

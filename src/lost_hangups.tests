@@ -35,7 +35,7 @@ test "a lost hangup never changes a caller's time or transfers without a warning
   check_losses(played(plan))
 }
 
-test "nor does a lost hangup in a busy log" {
+test "a lost hangup in a busy log changes no caller's time or transfers without a warning" {
   set_time_limit(120s)
   for world in mixed_worlds(busy: 1000, consulting: 300, conference: 1000, ringing: 500) {
     check_losses(world)

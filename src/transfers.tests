@@ -71,7 +71,7 @@ test "a consultation that's still ringing at the transfer rings on for the calle
   expect call.timeline.seconds(:hold) == 5 and call.timeline.seconds(:ringing) == 25
 }
 
-test "and so does a phone that it then forwards to" {
+test "a phone that a consultation forwards to after the transfer rings for the caller" {
   (_, call) = follow(
     consulting + """
       15 b transfer 305 a; 15 b hangup; 15 c hangup; 15 a resume
@@ -81,7 +81,7 @@ test "and so does a phone that it then forwards to" {
   expect call.timeline.seconds(:hold) == 5 and call.timeline.seconds(:ringing) == 25
 }
 
-test "whichever line rang, and however briefly, it may hang up two seconds before the transfer" {
+test "ringing is passed on from any line that hung up at most two seconds before the transfer" {
   gap = each(-2..6)
   rung_at = 20 - max(gap, 0) - each(0, 1, 4)
   hung_up = 20 - gap
@@ -113,7 +113,7 @@ test "sending a caller elsewhere is a transfer, even if the log has no row for i
   ) == ["25 by 201 after 305: 305 at 25"]
 }
 
-test "so is sending them to a phone that forwards at once" {
+test "sending a caller to a phone that forwards at once is a transfer, even with no row" {
   expect transfers_in("20 b hangup; 20 c ring 305 a; 20 d ring mobile c; 20 c hangup; 60 a hangup")
     == ["20 by 201: stranded"]
 }
@@ -146,7 +146,7 @@ test "a moment with the sender's other line doesn't hide a stranding" {
   expect transfers_in(too_late + "89 c hangup; 90 a hangup") == ["25 by 201 after 305: 201 at 25"]
 }
 
-test "nor does a moment with two of the sender's lines, which clear one after the other" {
+test "a moment with two of the sender's lines, which clear in turn, doesn't hide a stranding" {
   expect transfers_in("""
     10 a hold; 12 c dial 201; 12 c join y; 13 d dial 201; 13 d join y
     25 b transfer 305 a; 25 a join y; 26 c hangup; 27 d hangup; 90 a hangup
@@ -187,7 +187,7 @@ test "a phone of the group that rings on after the call was answered isn't a tra
   expect transfers_in("59 c ring 305 a; 60 b hangup; 90 a hangup") == ["60 by 201: stranded"]
 }
 
-test "nor is it when an agent who's on the line all day took the call" {
+test "a phone that rings on after an all-day agent took the call isn't a transfer" {
   opening = "0 b dial 201; 0 b join x; 100 a incoming; 105 a join x\n"
   expect transfers_in("100 c ring 202 a; 160 b leave; 162 a hangup; 900 b hangup", opening) == []
 
@@ -258,7 +258,7 @@ test "someone who stepped out isn't named when a colleague sends the caller else
     == ["20 by 202: stranded"]
 }
 
-test "but is, if that colleague had already left the caller on hold" {
+test "someone who stepped out is named if the colleague had already left the caller on hold" {
   expect transfers_in(stepped_out + "20 a hold; 20 c hangup; 40 a queue; 60 a hangup; 90 b hangup")
     == ["40 by 201: stranded"]
 }
@@ -269,7 +269,7 @@ test "someone who stepped out has the caller through any number of holds" {
   ) == []
 }
 
-test "but not past a transfer, even one that has no row" {
+test "someone who stepped out doesn't have the caller past a transfer, even one with no row" {
   expect transfers_in(
     stepped_out + "12 a queue; 14 a join x; 20 a hold; 20 c hangup; 60 a hangup; 90 b hangup"
   ) == ["12 by 202: 202 at 14", "20 by 202: stranded"]
@@ -290,7 +290,7 @@ test "another caller's transfer takes the ringing if it names the phone, or a nu
   expect ringing_beside(each("305", "sales"), 50) == 0
 }
 
-test "it doesn't if it names neither, or came after that caller had gone" {
+test "another caller's transfer takes no ringing if it names another phone, or came too late" {
   expect ringing_beside("411", 50) == 30
   expect ringing_beside("305", 21) == 30
 }

@@ -168,7 +168,7 @@ test "the transfers are those that the model finds, and no others" (plan: Plan) 
   _ = check_transfers(played(plan))
 }
 
-test "so are those of busy logs, which have every kind" {
+test "the transfers of busy logs, which have every kind, are those that the model finds" {
   set_time_limit(120s)
   var seen = Set<Text>()
   for world in mixed_worlds(busy: 2000, consulting: 1000, conference: 2000, ringing: 500) {

@@ -76,7 +76,7 @@ fn check_legs(world: World) {
 
 test "a call's legs are those that the model finds" (plan: Plan) { check_legs(played(plan)) }
 
-test "so are those of busy logs" {
+test "the legs of each call in a busy log are those that the model finds" {
   set_time_limit(120s)
   for world in mixed_worlds(busy: 2000, consulting: 1000, conference: 1000, ringing: 500) {
     check_legs(world)

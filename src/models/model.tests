@@ -113,7 +113,7 @@ test "each call in a busy log is what the model says" {
   }
 }
 
-test "so is a conference whose members confer, on any of their lines" {
+test "a conference whose members confer, on any of their lines, is what the model says" {
   var steps: List<Step> = [
     Step { pause: 0, who: 2, move: :meet(0, :x) },
     Step { pause: 0, who: 3, move: :join(:x) },

@@ -306,7 +306,7 @@ test "each consultation is shown to the caller that the model gives it to" (plan
   _ = check_owners(played(plan))
 }
 
-test "so are those of busy logs, which have many" {
+test "each consultation in a busy log is shown to the caller that the model gives it to" {
   set_time_limit(120s)
   given = mixed_worlds(busy: 1000, consulting: 3000, conference: 1000, ringing: 500)
     .flat_map(world => check_owners(world))

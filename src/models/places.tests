@@ -103,7 +103,7 @@ test "a leg is where the model says, whatever its places are called" (steps: Lis
   check_places(steps)
 }
 
-test "so is one that often moves between places of one name, and leaves them" {
+test "a leg that often moves between places of one name, and leaves them, is where the model says" {
   var rng = random.new(1)
   for _ in 0..3000 {
     var steps = List<Step>()

@@ -241,7 +241,7 @@ test "the report and the CSV rows say what the models do" (plan: Plan) with scen
   with_command(() => check_output(played(plan)))
 }
 
-test "so do those of busy logs" with scenarios {
+test "the report and the CSV rows of busy logs say what the models do" with scenarios {
   set_time_limit(120s)
   with_command(() => {
     for world in mixed_worlds(busy: 300, consulting: 100, conference: 200, ringing: 200) {
@@ -250,11 +250,15 @@ test "so do those of busy logs" with scenarios {
   })
 }
 
-test "so do those with --misdial" (plan: Plan, limit: MisdialLimit) with scenarios {
+test "the report and the CSV rows say what the models do with --misdial" (
+  plan: Plan,
+  limit: MisdialLimit,
+) with scenarios {
   with_command(() => check_output(played(plan), limit))
 }
 
-test "and those of busy logs, with a limit at a call's length or just over it" with scenarios {
+test "busy logs print what the models say, with --misdial at a call's length or just over it"
+    with scenarios {
   set_time_limit(120s)
   with_command(() => {
     for world in mixed_worlds(busy: 150) {
