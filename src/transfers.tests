@@ -29,6 +29,8 @@ fn transfers_in(script: Str, opening: Str = answered) -> List<Text> {
   })
 }
 
+// Transfers with a row
+
 const blind = "10 b transfer 305 a; 10 b hangup; 10 c ring 305 a\n"
 
 test "a blind transfer strands the caller unless someone picks up" {
@@ -63,66 +65,9 @@ test "a consultation that went well doesn't save a caller who never gets through
   expect transfers_in(agreed + "40 a hangup; 50 d hangup") == ["25 by 201 after 305: stranded"]
 }
 
-test "a consultation that's still ringing at the transfer rings on for the caller" {
-  script = consulting + "15 b transfer 305 a; 15 b hangup; 15 c hangup; 15 a resume; 40 a hangup"
-  expect transfers_in(script) == ["15 by 201: stranded"]
-
-  (_, call) = follow(script)
-  expect call.timeline.seconds(:hold) == 5 and call.timeline.seconds(:ringing) == 25
-}
-
-test "a phone that a consultation forwards to after the transfer rings for the caller" {
-  (_, call) = follow(
-    consulting + """
-      15 b transfer 305 a; 15 b hangup; 15 c hangup; 15 a resume
-      20 e ring mobile d; 20 d hangup; 40 a hangup
-      """
-  )
-  expect call.timeline.seconds(:hold) == 5 and call.timeline.seconds(:ringing) == 25
-}
-
-test "ringing is passed on from any line that hung up at most two seconds before the transfer" {
-  gap = each(-2..6)
-  rung_at = 20 - max(gap, 0) - each(0, 1, 4)
-  hung_up = 20 - gap
-  ringing = each("{rung_at} d ring 305 c", "{rung_at} g ring sales c; {rung_at} d ring 305 g")
-  (_, call) = follow("""
-    5 a hold; {rung_at} c dial 201; {ringing}; {hung_up} c hangup
-    20 b transfer 305 a; 20 b hangup; 20 a resume; 50 a hangup; 50 d hangup
-    """)
-  expect call.timeline.seconds(:ringing) == if gap <= 2 { 30 } else { 0 }
-}
-
 test "a sender who drops out of a conference leaves the caller with the others" {
   expect transfers_in("5 c ring 305 b; 8 c join x; 20 b transfer 305 a; 21 b hangup; 40 a hangup")
     == ["20 by 201: 305 at 20"]
-}
-
-test "hanging up on a held caller strands them, unless someone picks them up" {
-  expect transfers_in("10 a hold; 25 b hangup; 90 a hangup") == ["25 by 201: stranded"]
-  expect transfers_in(
-    "10 a hold; 10 b hangup; 20 c dial 305; 22 c join y; 22 a join y; 90 a hangup"
-  ) == ["10 by 201: 305 at 22"]
-}
-
-test "sending a caller elsewhere is a transfer, even if the log has no row for it" {
-  expect transfers_in("10 b leave; 11 c ring 305 a; 30 a hangup") == ["11 by 201: stranded"]
-  expect transfers_in("10 a queue sales; 30 a hangup") == ["10 by 201: stranded"]
-  expect transfers_in(
-    consulting + "15 c join y; 15 d join y; 25 c hangup; 25 a join y; 40 a hangup"
-  ) == ["25 by 201 after 305: 305 at 25"]
-}
-
-test "sending a caller to a phone that forwards at once is a transfer, even with no row" {
-  expect transfers_in("20 b hangup; 20 c ring 305 a; 20 d ring mobile c; 20 c hangup; 60 a hangup")
-    == ["20 by 201: stranded"]
-}
-
-test "who is named for a handoff doesn't depend on what happens after the call" {
-  later = each("20 c hangup", "500 c hangup", "500 z dial 400")
-  expect transfers_in(
-    "0 c dial 305; 0 c join x; 10 a queue; 20 a hangup; 20 c join x; 20 b hangup; {later}"
-  ) == ["10 by 201: stranded"]
 }
 
 test "a transfer that's logged a second late counts once" {
@@ -130,13 +75,7 @@ test "a transfer that's logged a second late counts once" {
     == ["26 by 201: 305 at 26"]
 }
 
-test "an ordinary ending, a survey, a hold and a conference aren't transfers" {
-  expect transfers_in("10 b hangup; 13 a hangup") == []
-  expect transfers_in("10 b hangup; 10 a menu survey; 50 a hangup") == []
-  expect transfers_in("10 a hold; 20 a resume; 50 a hangup") == []
-  expect transfers_in("10 a hold; 50 a hangup; 50 b hangup") == []
-  expect transfers_in("5 c ring 305 b; 8 c join x; 20 b hangup; 40 a hangup") == []
-}
+// When a transfer takes effect
 
 test "a moment with the sender's other line doesn't hide a stranding" {
   // 305 has hung up just before the transfer.
@@ -177,6 +116,125 @@ test "whoever comes and goes after a transfer, only two seconds with the sender 
   reached_another = seconds.any(company => company.contains("e") or company.contains("f"))
   (_, call) = follow(script)
   expect (call.stranding() is none) == (reached_another or seconds[2] != "")
+}
+
+// Ringing that a transfer passes on
+
+test "a consultation that's still ringing at the transfer rings on for the caller" {
+  script = consulting + "15 b transfer 305 a; 15 b hangup; 15 c hangup; 15 a resume; 40 a hangup"
+  expect transfers_in(script) == ["15 by 201: stranded"]
+
+  (_, call) = follow(script)
+  expect call.timeline.seconds(:hold) == 5 and call.timeline.seconds(:ringing) == 25
+}
+
+test "a phone that a consultation forwards to after the transfer rings for the caller" {
+  (_, call) = follow(
+    consulting + """
+      15 b transfer 305 a; 15 b hangup; 15 c hangup; 15 a resume
+      20 e ring mobile d; 20 d hangup; 40 a hangup
+      """
+  )
+  expect call.timeline.seconds(:hold) == 5 and call.timeline.seconds(:ringing) == 25
+}
+
+test "ringing is passed on from any line that hung up at most two seconds before the transfer" {
+  gap = each(-2..6)
+  rung_at = 20 - max(gap, 0) - each(0, 1, 4)
+  hung_up = 20 - gap
+  ringing = each("{rung_at} d ring 305 c", "{rung_at} g ring sales c; {rung_at} d ring 305 g")
+  (_, call) = follow("""
+    5 a hold; {rung_at} c dial 201; {ringing}; {hung_up} c hangup
+    20 b transfer 305 a; 20 b hangup; 20 a resume; 50 a hangup; 50 d hangup
+    """)
+  expect call.timeline.seconds(:ringing) == if gap <= 2 { 30 } else { 0 }
+}
+
+// Returns the seconds for which a hears ringing, after being sent to 410 while 201 is ringing 305
+// through the number "sales". Another caller, e, is then sent to `target`.
+fn ringing_beside(target: Str, other_hangup: Int) -> Int {
+  (_, call) = follow("""
+    5 a hold; 6 e incoming; 6 f ring 201 e; 7 e join y; 7 f join y; 9 e hold; {other_hangup} e hangup
+    12 c dial 201; 12 g ring sales c; 13 d ring 305 g; 13 g hangup; 50 d hangup
+    20 b transfer 410 a; 20 b hangup; 20 a resume; 50 a hangup; 22 f transfer {target} e
+    """)
+  call.timeline.seconds(:ringing)
+}
+
+test "another caller's transfer takes the ringing if it names the phone, or a number that forwarded" {
+  expect ringing_beside(each("305", "sales"), 50) == 0
+}
+
+test "another caller's transfer takes no ringing if it names another phone, or came too late" {
+  expect ringing_beside("411", 50) == 30
+  expect ringing_beside("305", 21) == 30
+}
+
+// Transfers with no row
+
+test "hanging up on a held caller strands them, unless someone picks them up" {
+  expect transfers_in("10 a hold; 25 b hangup; 90 a hangup") == ["25 by 201: stranded"]
+  expect transfers_in(
+    "10 a hold; 10 b hangup; 20 c dial 305; 22 c join y; 22 a join y; 90 a hangup"
+  ) == ["10 by 201: 305 at 22"]
+}
+
+test "sending a caller elsewhere is a transfer, even if the log has no row for it" {
+  expect transfers_in("10 b leave; 11 c ring 305 a; 30 a hangup") == ["11 by 201: stranded"]
+  expect transfers_in("10 a queue sales; 30 a hangup") == ["10 by 201: stranded"]
+  expect transfers_in(
+    consulting + "15 c join y; 15 d join y; 25 c hangup; 25 a join y; 40 a hangup"
+  ) == ["25 by 201 after 305: 305 at 25"]
+}
+
+test "sending a caller to a phone that forwards at once is a transfer, even with no row" {
+  expect transfers_in("20 b hangup; 20 c ring 305 a; 20 d ring mobile c; 20 c hangup; 60 a hangup")
+    == ["20 by 201: stranded"]
+}
+
+test "who is named for a handoff doesn't depend on what happens after the call" {
+  later = each("20 c hangup", "500 c hangup", "500 z dial 400")
+  expect transfers_in(
+    "0 c dial 305; 0 c join x; 10 a queue; 20 a hangup; 20 c join x; 20 b hangup; {later}"
+  ) == ["10 by 201: stranded"]
+}
+
+// Staff who step out
+
+// 202 has joined the call, and 201 has stepped out of it.
+const stepped_out = "2 c ring 202 b; 4 c join x; 10 b leave\n"
+
+test "someone who stepped out isn't named when a colleague sends the caller elsewhere" {
+  sending = each("20 a queue", "20 a voicemail", "20 d ring 305 a")
+  expect transfers_in(stepped_out + "{sending}; 20 c hangup; 60 a hangup; 90 b hangup")
+    == ["20 by 202: stranded"]
+}
+
+test "someone who stepped out is named if the colleague had already left the caller on hold" {
+  expect transfers_in(stepped_out + "20 a hold; 20 c hangup; 40 a queue; 60 a hangup; 90 b hangup")
+    == ["40 by 201: stranded"]
+}
+
+test "someone who stepped out has the caller through any number of holds" {
+  expect transfers_in(
+    stepped_out + "12 a hold; 14 a resume; 20 a hold; 20 c hangup; 60 a hangup; 90 b hangup"
+  ) == []
+}
+
+test "someone who stepped out doesn't have the caller past a transfer, even one with no row" {
+  expect transfers_in(
+    stepped_out + "12 a queue; 14 a join x; 20 a hold; 20 c hangup; 60 a hangup; 90 b hangup"
+  ) == ["12 by 202: 202 at 14", "20 by 202: stranded"]
+}
+
+// What isn't a transfer
+
+test "an ordinary ending, a survey, a hold and a conference aren't transfers" {
+  expect transfers_in("10 b hangup; 13 a hangup") == []
+  expect transfers_in("10 b hangup; 10 a menu survey; 50 a hangup") == []
+  expect transfers_in("10 a hold; 20 a resume; 50 a hangup") == []
+  expect transfers_in("10 a hold; 50 a hangup; 50 b hangup") == []
+  expect transfers_in("5 c ring 305 b; 8 c join x; 20 b hangup; 40 a hangup") == []
 }
 
 test "a phone of the group that rings on after the call was answered isn't a transfer" {
@@ -247,50 +305,4 @@ test "a caller who's never handed off has no transfer, and isn't stranded" (
   }
 
   expect transfers_in(script, "-9 a incoming; 0 a join x; {opening.script}\n") == []
-}
-
-// 202 has joined the call, and 201 has stepped out of it.
-const stepped_out = "2 c ring 202 b; 4 c join x; 10 b leave\n"
-
-test "someone who stepped out isn't named when a colleague sends the caller elsewhere" {
-  sending = each("20 a queue", "20 a voicemail", "20 d ring 305 a")
-  expect transfers_in(stepped_out + "{sending}; 20 c hangup; 60 a hangup; 90 b hangup")
-    == ["20 by 202: stranded"]
-}
-
-test "someone who stepped out is named if the colleague had already left the caller on hold" {
-  expect transfers_in(stepped_out + "20 a hold; 20 c hangup; 40 a queue; 60 a hangup; 90 b hangup")
-    == ["40 by 201: stranded"]
-}
-
-test "someone who stepped out has the caller through any number of holds" {
-  expect transfers_in(
-    stepped_out + "12 a hold; 14 a resume; 20 a hold; 20 c hangup; 60 a hangup; 90 b hangup"
-  ) == []
-}
-
-test "someone who stepped out doesn't have the caller past a transfer, even one with no row" {
-  expect transfers_in(
-    stepped_out + "12 a queue; 14 a join x; 20 a hold; 20 c hangup; 60 a hangup; 90 b hangup"
-  ) == ["12 by 202: 202 at 14", "20 by 202: stranded"]
-}
-
-// Returns the seconds for which a hears ringing, after being sent to 410 while 201 is ringing 305
-// through the number "sales". Another caller, e, is then sent to `target`.
-fn ringing_beside(target: Str, other_hangup: Int) -> Int {
-  (_, call) = follow("""
-    5 a hold; 6 e incoming; 6 f ring 201 e; 7 e join y; 7 f join y; 9 e hold; {other_hangup} e hangup
-    12 c dial 201; 12 g ring sales c; 13 d ring 305 g; 13 g hangup; 50 d hangup
-    20 b transfer 410 a; 20 b hangup; 20 a resume; 50 a hangup; 22 f transfer {target} e
-    """)
-  call.timeline.seconds(:ringing)
-}
-
-test "another caller's transfer takes the ringing if it names the phone, or a number that forwarded" {
-  expect ringing_beside(each("305", "sales"), 50) == 0
-}
-
-test "another caller's transfer takes no ringing if it names another phone, or came too late" {
-  expect ringing_beside("411", 50) == 30
-  expect ringing_beside("305", 21) == 30
 }
