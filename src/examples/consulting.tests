@@ -191,3 +191,31 @@ test "what a phone does after handing the caller on isn't in their call" with sc
       Legs: L11, L12, L13
     """
 }
+
+test "a transfer names each colleague who was consulted, even one from the conference"
+    with scenarios {
+  script = """
+    0 L1 incoming 555-0101; 0 L2 ring 201 L1; 4 L1 join C1; 4 L2 join C1; 10 L3 ring 202 L2
+    12 L3 join C1; 30 L1 hold; 50 L3 hangup; 52 L4 ring 305 L2; 52 L5 ring 306 L2; 56 L4 join C1
+    56 L5 hangup; 70 L2 transfer 305 L1; 70 L2 hangup; 70 L1 resume; 100 L1 hangup; 100 L4 hangup
+    """
+  expect output_of(script, "") == """
+    1 call in 5 legs: 1 answered, 0 voicemail, 0 missed
+    Legs that rang unanswered: 1, of which 1 in answered calls
+    Callers' time: 100s = ringing 4s + menu 0s + hold 40s + talk 56s
+    Transfers: 1, of which 0 stranded the caller
+
+    Call L1 from 555-0101 at 1970-01-01T00:00:00.000Z: answered
+      0:00  ringing   4s  201
+      0:04  talk      8s  with 201
+      0:12  talk     18s  with 201, 202
+      0:30  hold     40s  on hold
+      0:30                (201 spoke privately with 202 for 20s)
+      0:52                (201 rang 305, 306 for 4s)
+      0:56                (201 spoke privately with 305 for 14s)
+      1:10                > 201 transferred to 305 after consulting 202, 305: reached 305 at once
+      1:10  talk     30s  with 305
+      Time: 100s = ringing 4s + menu 0s + hold 40s + talk 56s
+      Legs: L1, L2, L3, L4, L5
+    """
+}

@@ -57,3 +57,26 @@ test "a phone rings on only for the caller whose transfer names it" with scenari
         201 transferred to 410 without consulting: 30s in silence, then the call ended
     """
 }
+
+test "a phone rings on for the caller whose transfer names the number that forwarded to it"
+    with scenarios {
+  script = """
+    0 L1 incoming 555-0101; 0 L2 ring 201 L1; 2 L1 join C1; 2 L2 join C1; 10 L1 hold
+    11 L3 incoming 555-0102; 11 L4 ring 201 L3; 13 L3 join C2; 13 L4 join C2; 20 L3 hold
+    22 L5 dial 201; 22 L6 ring sales L5; 23 L7 ring 305 L6; 23 L6 hangup; 25 L2 transfer sales L1
+    25 L1 resume; 25 L2 hangup; 25 L5 hangup; 27 L4 transfer 410 L3; 27 L3 resume; 27 L4 hangup
+    55 L7 hangup; 55 L1 hangup; 55 L3 hangup
+    """
+  expect output_of(script, "--format summary") == """
+    2 calls in 7 legs: 2 answered, 0 voicemail, 0 missed
+    Legs that rang unanswered: 2, of which 2 in answered calls
+    Callers' time: 99s = ringing 34s + menu 0s + hold 50s + talk 15s
+    Transfers: 2, of which 2 stranded the caller
+
+    Stranded callers
+      Call L1 from 555-0101 at 1970-01-01T00:00:00.000Z
+        201 transferred to sales without consulting: 30s ringing, then the call ended
+      Call L3 from 555-0102 at 1970-01-01T00:00:11.000Z
+        201 transferred to 410 without consulting: 28s in silence, then the call ended
+    """
+}
