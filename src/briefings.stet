@@ -2,10 +2,10 @@
 // what a talk was about, so this goes by the rule in README.md. Such a talk is a briefing.
 import ./calls { Call }
 import ./consultations { Consultation }
+import ./handoffs { Handoff }
 import ./legs { LegId }
 import ./spans { Index, Second, Span, Timed }
 import ./switchboard { Switchboard }
-import ./transfers { Handoff }
 
 pub data Briefing {
   transfer: Int,  // its place among the caller's transfers

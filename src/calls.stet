@@ -6,8 +6,8 @@ import ./legs { Leg, LegId, Records }
 import ./rosters { Roster }
 import ./spans { Timed }
 import ./switchboard { Switchboard }
-import ./timeline { Scene, Timeline }
-import ./transfers { Handoff, Transfer, talks_after }
+import ./timeline { Timeline }
+import ./transfers { Transfer, talks_after }
 
 pub type Outcome = answered | voicemail | missed | misdial | unfinished
 
@@ -193,7 +193,7 @@ fn follow_caller(board: Switchboard, caller: LegId) -> Call {
   heard = scene.timeline(leg.span)
   roster = board.roster(caller, leg.span)
   var custody = Custody(caller)
-  handoffs = transfers.handoffs(board, caller, heard, roster, scene.rings, edit custody)
+  sent = transfers.find_handoffs(board, caller, heard, roster, scene.rings, edit custody)
 
   // A talk that goes on past a transfer has a last second, and the caller wasn't alone in it.
   prove every stretch in heard.stretches {
@@ -206,7 +206,7 @@ fn follow_caller(board: Switchboard, caller: LegId) -> Call {
     roster,
     is_over: leg.has_hung_up,
     rings: scene.rings,
-    transfers: transfers.judge(heard, roster, leg.has_hung_up, handoffs),
+    transfers: transfers.judge(heard, roster, leg.has_hung_up, sent),
     custody,
   }
 }

@@ -1,9 +1,9 @@
 // Follows which staff have a caller, from one wait to the next. Those who step out still have them,
 // until their leg hangs up, their phone talks with another caller, or the caller is transferred.
+import ./handoffs { Handoff }
 import ./legs { LegId }
 import ./spans { Second, Span, Timed }
 import ./switchboard { Switchboard }
-import ./transfers { Handoff }
 import ./waits { Wait }
 
 pub type Custody {
@@ -25,7 +25,7 @@ pub fn Custody.begin_wait(
   sent: [Handoff],
 ) -> List<LegId> {
   now = wait.span.start
-  var holders = copy wait.staff
+  var holders = copy wait.talkers
   for time in wait.met {
     if board.leg(time.value).span.end > now { @had_at[time.value] = time.span.end }
   }

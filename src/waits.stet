@@ -1,6 +1,6 @@
 // Finds the times at which a caller may have been let go.
 import ./legs { LegId }
-import ./rosters { Roster }
+import ./rosters { Roster, Talk }
 import ./spans { Second, Span, Timed }
 import ./timeline { Stretch, Timeline }
 
@@ -9,23 +9,27 @@ import ./timeline { Stretch, Timeline }
 pub data Wait {
   span: Span,
   met: List<Timed<LegId>>,  // the staff's times with the caller since the last wait
-  staff: List<LegId>,       // those who were in the talk just before it
+  talkers: List<LegId>,     // those who were in the talk just before it
   picked_up: Second,        // when staff last came on the line, other than back from a hold
   stretches: List<Stretch>,
+  next_talk: Talk?,
 }
 
 fn Wait.new(
+  roster: Roster,
   start: Second,
   stretches: [Stretch],
   take met: List<Timed<LegId>>,
   picked_up: Second,
 ) -> Wait {
+  end = stretches.last()?.span.end else start
   Wait {
-    span: Span { start, end: stretches.last()?.span.end else start },
-    staff: met.filter(time => time.span.end == start).map(time => time.value).sorted(),
+    span: Span { start, end },
+    talkers: met.filter(time => time.span.end == start).map(time => time.value).sorted(),
     met,
     picked_up,
     stretches,
+    next_talk: roster.talk_at(end),
   }
 }
 
@@ -38,14 +42,14 @@ pub fn find(heard: Timeline, roster: Roster) -> List<Wait> {
 
     var held_by = Set<LegId>()
     if waits.last() is some(last) and last.stretches.all(waited => waited.activity is :held) {
-      held_by.extend(last.staff)
+      held_by.extend(last.talkers)
     }
 
     var met = List<Timed<LegId>>(), all_gone = stretch.span.start
     for time in roster.staff_during(stretch.span) {
       is_latecomer = time.span.start > stretch.span.start
       if is_latecomer and time.span.start >= all_gone {
-        waits.push(Wait(time.span.start, [], replace(edit met, []), picked_up))
+        waits.push(Wait(roster, time.span.start, [], replace(edit met, []), picked_up))
       }
 
       if is_latecomer or not held_by.has(time.value) { picked_up = time.span.start }
@@ -56,7 +60,7 @@ pub fn find(heard: Timeline, roster: Roster) -> List<Wait> {
     rest = heard.stretches[at + 1..]
     length = rest.find_where(later => later.is_talk()) else rest.size
     if length > 0 {
-      waits.push(Wait(stretch.span.end, rest[..length], met, picked_up))
+      waits.push(Wait(roster, stretch.span.end, rest[..length], met, picked_up))
     }
   }
 
