@@ -170,7 +170,8 @@ fn doubts(board: Switchboard, call: Call) -> List<LegId> {
   if not call.is_over { return [] }
 
   end = call.timeline.span.end
-  var found = call.legs + call.custody.called_away + board.withheld_from(call.caller)
+  var found = call.legs + board.withheld_from(call.caller)
+  for talk in call.custody.called_away { found.extend([talk.line, talk.caller]) }
   if call.roster.has_other_callers() { found += board.met_by(call.caller) }
   var unsure = found.filter(id => not board.leg(id).has_hung_up and board.leg(id).last_seen < end)
   unsure.sort()
@@ -192,8 +193,7 @@ fn follow_caller(board: Switchboard, caller: LegId) -> Call {
   scene = board.scene(caller, leg.span)
   heard = scene.timeline(leg.span)
   roster = board.roster(caller, leg.span)
-  var custody = Custody(caller)
-  sent = transfers.find_handoffs(board, caller, heard, roster, scene.rings, edit custody)
+  had = custody.follow(board, caller, heard, roster, scene.rings)
 
   // A talk that goes on past a transfer has a last second, and the caller wasn't alone in it.
   prove every stretch in heard.stretches {
@@ -206,8 +206,8 @@ fn follow_caller(board: Switchboard, caller: LegId) -> Call {
     roster,
     is_over: leg.has_hung_up,
     rings: scene.rings,
-    transfers: transfers.judge(heard, roster, leg.has_hung_up, sent),
-    custody,
+    transfers: transfers.judge(heard, roster, leg.has_hung_up, had.handoffs),
+    custody: had,
   }
 }
 
@@ -230,7 +230,7 @@ fn Call.add_staff_side(edit self, board: Switchboard, given: Briefings) {
   claim identical(@stranding()?.handoff, (old self).stranding()?.handoff)
   claim identical(@transfers.last()?.handoff, (old self).transfers.last()?.handoff)
 
-  asides = consultations.find(board, given, @caller, @custody, @transfers)
+  asides = consultations.find(board, given, @caller, @custody.charges)
   var since = @timeline.span.start
   for edit made in @transfers {
     made.consulted = transfers.consulted_before(board, asides.consultations, since, made.handoff)

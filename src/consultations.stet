@@ -1,11 +1,10 @@
 // Finds what staff did about a caller out of that caller's hearing.
 import ./briefings { Briefings }
-import ./custody { Custody }
+import ./custody { Charge }
 import ./legs { LegId }
 import ./rosters { Talk }
 import ./spans { Second, Span, Timed }
 import ./switchboard { Switchboard }
-import ./transfers { Transfer }
 
 pub data Consultation {
   span: Span,
@@ -111,40 +110,22 @@ fn merged(take all: List<Consultation>) -> List<Consultation> {
 }
 
 // Returns the consultations in a caller's waits, and their briefings, in order of their start.
-pub fn find(
-  board: Switchboard,
-  given: Briefings,
-  caller: LegId,
-  custody: Custody,
-  sent: [Transfer],
-) -> Asides {
-  var found = Asides {}
-  for wait in custody.holders {
-    handed_on = sent.first_where(made => made.handoff.at >= wait.span.start)?.handoff.at
-    var listed = Map<(Second, Bool, LegId), Consultation>()
-    var searched_until = Map<Text, Second>()  // by phone, since many of its lines may be there
-    for holder in wait.value {
-      // The caller is no longer this phone's business once it hangs up or they're transferred.
-      end = min(min(wait.span.end, board.leg(holder).span.end), handed_on else wait.span.end)
-      phone = board.leg(holder).phone
-      if end <= (searched_until.get(phone) else wait.span.start) { continue }
-      searched_until[phone] = end
+pub fn find(board: Switchboard, given: Briefings, caller: LegId, charges: [Charge]) -> Asides {
+  var found = Asides {}, listed = Map<(Second, Bool, LegId), Consultation>()
+  for charge in charges {
+    own = made_by(board, given, caller, board.leg(charge.holder).phone, charge.span)
+    found.rung += own.rung
+    found.speakers += own.speakers
 
-      own = made_by(board, given, caller, phone, Span { start: wait.span.start, end })
-      found.rung += own.rung
-      found.speakers += own.speakers
-
-      // After a conference, a talk between two of its members is listed from one side only: the one
-      // that had the caller for longest.
-      for made in own.consultations {
-        edit kept = listed.get_or_insert((made.span.start, made.did_speak, made.first_party), made)
-        if made.span.end > kept.span.end { kept = made }
-      }
+    // After a conference, a talk between two of its members is listed from one side only: the one
+    // that had the caller for longest.
+    for made in own.consultations {
+      edit kept = listed.get_or_insert((made.span.start, made.did_speak, made.first_party), made)
+      if made.span.end > kept.span.end { kept = made }
     }
-
-    found.consultations += listed.values()
   }
 
+  found.consultations = listed.values()
   for briefing in given.of(caller) {
     found.speakers += [briefing.talk.by] + briefing.talk.colleagues
     found.rung += briefing.rung

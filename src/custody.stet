@@ -1,51 +1,131 @@
-// Follows which staff have a caller, from one wait to the next. Those who step out still have them,
-// until their leg hangs up, their phone talks with another caller, or the caller is transferred.
+// Follows who has a caller, from one wait to the next. Staff who step out still have them, until
+// their leg hangs up, their phone talks with another caller, or the caller is handed on. Who has
+// the caller decides whether a wait shows a handoff, so the two are found together.
 import ./handoffs { Handoff }
 import ./legs { LegId }
+import ./rosters { Roster }
 import ./spans { Second, Span, Timed }
-import ./switchboard { Switchboard }
+import ./switchboard { Encounter, Switchboard }
+import ./timeline { Timeline }
 import ./waits { Wait }
 
-pub type Custody {
-  caller: LegId,
-  had_at: Map<LegId, Second> = Map(),  // who may still have them, and from when that's unchecked
-  pub readonly holders: List<Timed<List<LegId>>> = [],  // for each wait that took time
-  // the legs in each talk that ended someone's having them
-  pub readonly called_away: List<LegId> = [],
+// A time in which the caller was waiting for a staff leg: from the start of a wait until that
+// ended, the leg hung up or the caller was handed on.
+pub data Charge { holder: LegId, span: Span }
+
+pub data Custody {
+  handoffs: List<Handoff>,  // in order of time
+  charges: List<Charge>,
+
+  // The talks with other callers that took away someone who had stepped out. Only calls.doubts
+  // reads these, since a lost hangup can make one up.
+  called_away: List<Encounter>,
 }
 
-pub fn Custody.new(caller: LegId) -> Custody { Custody { caller } }
+// Who had the caller in one second, oldest first, and what had just taken any others away.
+data Holders { at: Second, legs: List<LegId> = [], called_away: List<Encounter> = [] }
 
-// Returns those in the talk before the caller's next wait, and those who still had them when it
-// began, oldest first. `sent` has every handoff up to then.
-pub fn Custody.begin_wait(
-  edit self,
+// Returns who had the caller when a wait began: those in the talk before it, and those who had
+// stepped out. `before` is the answer for the last wait, and `sent` has every handoff up to this
+// one.
+fn holders_of(
   board: Switchboard,
+  caller: LegId,
   wait: Wait,
+  before: Holders,
   sent: [Handoff],
-) -> List<LegId> {
+) -> Holders {
   now = wait.span.start
-  var holders = copy wait.talkers
-  for time in wait.met {
-    if board.leg(time.value).span.end > now { @had_at[time.value] = time.span.end }
+  var last_had = Map<LegId, Second>()  // by each leg that's still up
+  for id in before.legs {
+    if board.leg(id).span.end > now { last_had[id] = before.at }
   }
 
-  for id, since in replace(edit @had_at, Map()) {
-    if board.leg(id).span.end <= now or sent.any(handoff => since <= handoff.at <= now) { continue }
-    if since < now {
-      away = Span { start: since, end: now + 1 }
-      if board.first_with_other_caller(board.leg(id).phone, @caller, away) is some(talk) {
-        @called_away.extend([talk.line, talk.caller])
-        continue
-      }
+  for time in wait.met {
+    if board.leg(time.value).span.end > now { last_had[time.value] = time.span.end }
+  }
 
-      holders.push(id)
+  var holders = Holders { at: now, legs: wait.talkers }
+  for id, since in last_had {
+    if since == now or sent.any(handoff => since <= handoff.at <= now) { continue }
+
+    away = Span { start: since, end: now + 1 }
+    match board.first_with_other_caller(board.leg(id).phone, caller, away) {
+      some(encounter) => holders.called_away.push(encounter)
+      none => holders.legs.push(id)
+    }
+  }
+
+  holders.legs.sort()
+  holders
+}
+
+// Returns the holders' charges in a wait. A phone may have many lines there, so one is left out if
+// an older line of its phone had the caller for as long.
+fn charges_in(board: Switchboard, wait: Span, holders: [LegId], sent: [Handoff]) -> List<Charge> {
+  if wait.seconds() == 0 { return [] }
+
+  var until = wait.end
+  for handoff in sent {
+    if wait.start <= handoff.at < until { until = handoff.at }
+  }
+
+  var charges = List<Charge>(), covered_until = Map<Str, Second>()
+  for holder in holders {
+    leg = board.leg(holder)
+    end = min(until, leg.span.end)
+    if end <= (covered_until.get(leg.phone) else wait.start) { continue }
+
+    covered_until[leg.phone] = end
+    charges.push(Charge { holder, span: Span { start: wait.start, end } })
+  }
+
+  charges
+}
+
+// `rings` are the phones that rang for the caller.
+pub fn follow(
+  board: Switchboard,
+  caller: LegId,
+  heard: Timeline,
+  roster: Roster,
+  rings: [Timed<LegId>],
+) -> Custody {
+  claim every later in 0..result.handoffs.size {
+    every earlier in 0..later { result.handoffs[earlier].at <= result.handoffs[later].at }
+  }
+
+  claim every leg in board.records.legs {
+    every row in leg.transfers {
+      if row.moved == caller and heard.span.start <= row.at <= heard.span.end {
+        any handoff in result.handoffs { handoff.is_from(row) }
+      }
+    }
+  }
+
+  // A handoff with no row behind it is found only in a call with talk.
+  claim every handoff in result.handoffs {
+    if handoff.target is none {
+      any stretch in heard.stretches { stretch.activity is :talk }
+    } else {
+      any row in board.transfers_of(caller) { handoff.is_from(row) }
+    }
+  }
+
+  var sent = handoffs.logged(board, caller, heard.span, roster)
+  var charges = List<Charge>(), called_away = List<Encounter>()
+  var holders = Holders { at: heard.span.start }
+  for wait in waits.find(heard, roster) {
+    holders = holders_of(board, caller, wait, holders, sent)
+    if not handoffs.is_explained(wait, sent)
+        and handoffs.unlogged(board, wait, holders.legs, rings, heard.span.end) is some(handoff) {
+      sent.push(handoff)
     }
 
-    @had_at[id] = now
+    charges += charges_in(board, wait.span, holders.legs, sent)
+    called_away += holders.called_away
   }
 
-  holders.sort()
-  if wait.span.seconds() > 0 { @holders.push(Timed { span: wait.span, value: holders }) }
-  holders
+  sent.sort_by(handoff => handoff.at)
+  Custody { handoffs: sent, charges, called_away }
 }

@@ -1,13 +1,11 @@
 // Decides what each transfer came to for the caller.
 import ./consultations { Consultation }
-import ./custody { Custody }
 import ./handoffs { Handoff }
 import ./legs { LegId }
 import ./rosters { Company, Roster }
-import ./spans { Second, Timed }
+import ./spans { Second }
 import ./switchboard { Switchboard }
 import ./timeline { Timeline }
-import ./waits
 
 pub type Fate =
   | reached(at: Second, company: Company)
@@ -48,50 +46,6 @@ pub fn consulted_before(
     .map(aside => [aside.by] + aside.colleagues)
     .filter(parties => parties.any(id => board.leg(id).phone == sender))
     .flat_map(parties => parties.filter(id => board.leg(id).phone != sender))
-}
-
-// Returns a caller's handoffs, in order of time. One that came after the caller had gone isn't one.
-// Each handoff changes who has the caller, so `custody` is followed along with them.
-pub fn find_handoffs(
-  board: Switchboard,
-  caller: LegId,
-  heard: Timeline,
-  roster: Roster,
-  rings: [Timed<LegId>],
-  edit custody: Custody,
-) -> List<Handoff> {
-  claim every later in 0..result.size {
-    every earlier in 0..later { result[earlier].at <= result[later].at }
-  }
-
-  claim every leg in board.records.legs {
-    every row in leg.transfers {
-      if row.moved == caller and heard.span.start <= row.at <= heard.span.end {
-        any handoff in result { handoff.is_from(row) }
-      }
-    }
-  }
-
-  // A handoff with no row behind it is found only in a call with talk.
-  claim every handoff in result {
-    if handoff.target is none {
-      any stretch in heard.stretches { stretch.activity is :talk }
-    } else {
-      any row in board.transfers_of(caller) { handoff.is_from(row) }
-    }
-  }
-
-  var found = handoffs.logged(board, caller, heard.span, roster)
-  for wait in waits.find(heard, roster) {
-    holders = custody.begin_wait(board, wait, found)
-    if not handoffs.is_explained(wait, found)
-        and handoffs.unlogged(board, wait, holders, rings, heard.span.end) is some(handoff) {
-      found.push(handoff)
-    }
-  }
-
-  found.sort_by(handoff => handoff.at)
-  found
 }
 
 pub fn judge(heard: Timeline, roster: Roster, is_over: Bool, made: [Handoff]) -> List<Transfer> {
