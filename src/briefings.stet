@@ -1,7 +1,7 @@
 // Gives a private talk to the caller whom one of its phones goes on to transfer. A log can't say
 // what a talk was about, so this goes by the rule in README.md. Such a talk is a briefing.
 import ./calls { Call }
-import ./consultations { Consultation }
+import ./consultations { Consultation, Exchange }
 import ./handoffs { Handoff }
 import ./legs { LegId }
 import ./spans { Index, Second, Span, Timed }
@@ -16,8 +16,8 @@ pub data Briefing {
 
 pub type Briefings {
   by_caller: Map<LegId, List<Briefing>> = Map(),
-  talks: Map<LegId, Index<LegId>> = Map(),  // whose each talk is, by its first party
-  rings: Map<LegId, LegId> = Map(),         // whose each rung leg is
+  talks: Map<Exchange, Index<LegId>> = Map(),  // whose each talk is
+  rings: Map<LegId, LegId> = Map(),            // whose each rung leg is
 }
 
 pub fn Briefings.of(self, caller: LegId) -> [Briefing] {
@@ -26,7 +26,7 @@ pub fn Briefings.of(self, caller: LegId) -> [Briefing] {
 
 // Whether this is part of a talk that belongs to a different caller.
 pub fn Briefings.is_others_talk(self, caller: LegId, talk: Consultation) -> Bool {
-  @talks.get(talk.first_party) is some(index)
+  @talks.get(talk.exchange) is some(index)
     and index.during(talk.span).any(owner => owner.value != caller)
 }
 
@@ -99,12 +99,12 @@ fn parts_shown(
   board: Switchboard,
   call: Call,
   had: Span,
-  made: Consultation,
+  whole: Consultation,
 ) -> List<Consultation> {
-  phone = board.leg(made.by).phone
+  phone = board.leg(whole.by).phone
   var parts = List<Span>()
-  if made.span.overlaps(had) {
-    var rest = made.span.within(had)
+  if whole.span.overlaps(had) {
+    var rest = whole.span.within(had)
     for talker in call.roster.staff_during(rest) {
       if board.leg(talker.value).phone != phone or not talker.span.overlaps(rest) { continue }
       shared = talker.span.within(rest)
@@ -117,8 +117,8 @@ fn parts_shown(
   }
 
   so_far = Span { start: call.timeline.span.start, end: had.end }
-  if parts.is_empty() and made.span.overlaps(so_far) { parts.push(made.span.within(so_far)) }
-  parts.map(span => Consultation { ..made, span })
+  if parts.is_empty() and whole.span.overlaps(so_far) { parts.push(whole.span.within(so_far)) }
+  parts.map(span => Consultation { ..whole, span })
 }
 
 fn Briefings.give(
@@ -131,14 +131,14 @@ fn Briefings.give(
 ) {
   phone = board.leg(talk.by).phone
   so_far = Span { start: call.timeline.span.start, end: talk.span.start }
-  var rung = List<LegId>(), made = List<Consultation>()
+  var rung = List<LegId>(), wholes = List<Consultation>()
   for party in [talk.by] + talk.colleagues {
     (line, rings) = board.ringing_behind(party, so_far) else continue
     ringer = board.leg(line)
     if ringer.phone == phone {
       own = rings.filter(ring => not @is_others_ring(call.caller, ring.value))
       rung += own.map(ring => ring.value)
-      made += consultations.ringing_from(line, own.filter(ring => ring.span.seconds() > 0))
+      wholes += consultations.ringing_from(line, own.filter(ring => ring.span.seconds() > 0))
     } else if talk.colleagues.any(id => board.leg(id).phone == ringer.phone) {
       // A call from the colleague isn't shown, but nor is it about a caller of theirs.
       _ = @rings.get_or_insert(party, call.caller)
@@ -146,32 +146,43 @@ fn Briefings.give(
   }
 
   for id in rung { @rings[id] = call.caller }
-  made.push(talk)
-  shown = made.flat_map(whole => parts_shown(board, call, had, whole))
+  wholes.push(talk)
+  shown = wholes.flat_map(whole => parts_shown(board, call, had, whole))
   @by_caller.get_or_insert(call.caller, []).push(Briefing { transfer, talk, rung, shown })
 }
 
-// Returns the place of each call and of each of its transfers, in the order that they were made.
-fn in_order(board: Switchboard, all: [Call]) -> List<(Int, Int)> {
-  var made = List<(Second, LegId, Int, Int, Int)>()
+// A transfer's turn to take the talks that led to it.
+data Turn {
+  call: Int,      // its call's place among the calls
+  transfer: Int,  // its own place in that call
+  made_at: Second,
+  by: LegId,
+  row: Int,  // its place among that leg's transfer rows of that second
+}
+
+// Returns every call's transfers in the order that they were made. Those of one second go by their
+// legs, and one leg's by its rows, with any that has no row last.
+fn in_order(board: Switchboard, all: [Call]) -> List<Turn> {
+  var turns = List<Turn>()
   for at, call in all {
     for nth, transfer in call.transfers {
       handoff = transfer.handoff
       rows = board.leg(handoff.by).transfers_at(handoff.made_at)
       row = rows.find_where(row => row.moved == call.caller) else rows.size
-      made.push((handoff.made_at, handoff.by, row, at, nth))
+      turns.push(Turn { call: at, transfer: nth, made_at: handoff.made_at, by: handoff.by, row })
     }
   }
 
-  made.sorted().map(((_, _, _, at, nth)) => (at, nth))
+  turns.sort_by(turn => (turn.made_at, turn.by, turn.row))
+  turns
 }
 
 pub fn find(board: Switchboard, all: [Call]) -> Briefings {
   var found = Briefings {}, last_transfers = Map<Text, Second>()
-  var owners = Map<(LegId, Second), Timed<LegId>>()  // by each talk's first party and start
-  for (at, nth) in in_order(board, all) {
-    call = all[at]
-    handoff = call.transfers[nth].handoff
+  var owners = Map<(Exchange, Second), Timed<LegId>>()  // by each talk and its start
+  for turn in in_order(board, all) {
+    call = all[turn.call]
+    handoff = call.transfers[turn.transfer].handoff
     phone = board.leg(handoff.by).phone
     last: Second? = last_transfers.get(phone)
     last_transfers[phone] = handoff.made_at
@@ -180,19 +191,19 @@ pub fn find(board: Switchboard, all: [Call]) -> Briefings {
     since = if last is some(second) { max(second, picked_up + 1) } else { picked_up + 1 }
     for talk in talks_before(board, call, handoff, since) {
       // If two of its phones each go on to transfer a caller, the first to do so takes it.
-      owner = owners.get_or_insert_by((talk.first_party, talk.span.start), () => Timed {
+      owner = owners.get_or_insert_by((talk.exchange, talk.span.start), () => Timed {
         span: whole_span(board, talk),
         value: call.caller,
       })
 
       if owner.value != call.caller { continue }
 
-      found.give(board, call, nth, Span { start: picked_up, end: handoff.made_at }, talk)
+      found.give(board, call, turn.transfer, Span { start: picked_up, end: handoff.made_at }, talk)
     }
   }
 
-  var by_party = Map<LegId, List<Timed<LegId>>>()
-  for (party, _), owner in owners { by_party.get_or_insert(party, []).push(owner) }
-  found.talks = Map.of_pairs(by_party.map((party, talks) => (party, spans.index(talks))))
+  var by_exchange = Map<Exchange, List<Timed<LegId>>>()
+  for (exchange, _), owner in owners { by_exchange.get_or_insert(exchange, []).push(owner) }
+  found.talks = Map.of_pairs(by_exchange.map((exchange, talks) => (exchange, spans.index(talks))))
   found
 }

@@ -114,17 +114,17 @@ fn got_through(board: Switchboard, call: Call) -> Contact? {
   Contact { way: :got_through, leg: call.caller, number, start: leg.span.start }
 }
 
-fn rung_back(board: Switchboard, made: Try) -> Contact? {
-  claim if made.is_true_to(board.records) and result is some(contact) {
+fn rung_back(board: Switchboard, attempt: Try) -> Contact? {
+  claim if attempt.is_true_to(board.records) and result is some(contact) {
     is_real(board.records, contact)
   }
 
-  if not made.did_talk { return none }
+  if not attempt.did_talk { return none }
   Contact {
     way: :rung_back,
-    leg: made.leg,
-    number: made.number,
-    start: board.leg(made.leg).span.start,
+    leg: attempt.leg,
+    number: attempt.number,
+    start: board.leg(attempt.leg).span.start,
   }
 }
 
@@ -144,13 +144,13 @@ fn history_of(board: Switchboard, all: [Call]) -> History {
 
   tried = tries.find(board)
   var contacts = all.filter_map(call => got_through(board, call))
-    + tried.filter_map(made => rung_back(board, made))
+    + tried.filter_map(attempt => rung_back(board, attempt))
 
   // The sort is stable, so within a second the calls come first, and each kind keeps its order.
   contacts.sort_by(contact => contact.start)
   History {
     contacts: contacts.group_by(contact => contact.number),
-    tries: tried.group_by(made => made.number),
+    tries: tried.group_by(attempt => attempt.number),
   }
 }
 
@@ -168,9 +168,9 @@ fn History.tries_between(
   until: Second?,
 ) -> [Try] {
   tried = @tries.get(number) else return []
-  rest = tried[tried.partition_point(made => board.leg(made.leg).span.start < from)..]
+  rest = tried[tried.partition_point(attempt => board.leg(attempt.leg).span.start < from)..]
   end = until else return rest
-  rest[..rest.partition_point(made => board.leg(made.leg).span.start < end)]
+  rest[..rest.partition_point(attempt => board.leg(attempt.leg).span.start < end)]
 }
 
 fn History.follow_up(self, board: Switchboard, caller: LegId, reason: Reason) -> Letdown {

@@ -136,7 +136,7 @@ spec fn is_no_stranding_made_up(records: Records, call: Call) -> Bool {
 // Returns the caller, those who talked with them, about them or handed them on, and every leg that
 // was rung on their account, with the line that it was rung from.
 fn members(board: Switchboard, given: Briefings, call: Call, asides: Asides) -> List<LegId> {
-  var found = [call.caller] + asides.speakers + call.transfers.map(made => made.handoff.by)
+  var found = [call.caller] + asides.speakers + call.transfers.map(transfer => transfer.handoff.by)
   var placed = asides.rung
   for talker in call.roster.staff_during(call.timeline.span) {
     found.push(talker.value)
@@ -218,9 +218,9 @@ spec fn is_same_for_caller(one: Call, other: Call) -> Bool {
     and identical(one.timeline, other.timeline)
     and identical(one.roster, other.roster)
     and one.transfers.size == other.transfers.size
-    and every at, made in one.transfers {
-      identical(made.handoff, other.transfers[at].handoff)
-        and identical(made.fate, other.transfers[at].fate)
+    and every at, transfer in one.transfers {
+      identical(transfer.handoff, other.transfers[at].handoff)
+        and identical(transfer.fate, other.transfers[at].fate)
     }
 }
 
@@ -232,9 +232,10 @@ fn Call.add_staff_side(edit self, board: Switchboard, given: Briefings) {
 
   asides = consultations.find(board, given, @caller, @custody.charges)
   var since = @timeline.span.start
-  for edit made in @transfers {
-    made.consulted = transfers.consulted_before(board, asides.consultations, since, made.handoff)
-    since = made.handoff.at
+  for edit transfer in @transfers {
+    transfer.consulted =
+      transfers.consulted_before(board, asides.consultations, since, transfer.handoff)
+    since = transfer.handoff.at
   }
 
   // A briefing is named even if someone else transferred the caller since it began.

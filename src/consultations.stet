@@ -6,13 +6,18 @@ import ./rosters { Talk }
 import ./spans { Second, Span, Timed }
 import ./switchboard { Switchboard }
 
+// Tells one talk or spell of ringing from any other at the same time, whichever side it's seen
+// from.
+pub type Exchange = talk(oldest_leg: LegId) | ringing(from_line: LegId)
+
 pub data Consultation {
+  exchange: Exchange,
   span: Span,
   by: LegId,  // a leg of the phone that had the caller, which may be its second line
   colleagues: List<LegId>,
-  did_speak: Bool,     // false while the colleagues' phones only rang
-  first_party: LegId,  // the oldest leg in a talk, which is the same from every side, or else `by`
 }
+
+pub fn Consultation.is_talk(self) -> Bool { @exchange is :talk(_) }
 
 // What staff did about a caller.
 pub data Asides {
@@ -31,11 +36,10 @@ pub fn ringing_from(line: LegId, rings: [Timed<LegId>]) -> List<Consultation> {
       last.colleagues.push(ring.value)
     } else {
       found.push(Consultation {
+        exchange: :ringing(line),
         span: ring.span,
         by: line,
         colleagues: [ring.value],
-        did_speak: false,
-        first_party: line,
       })
     }
   }
@@ -50,11 +54,10 @@ pub fn private_talk(board: Switchboard, line: LegId, talk: Talk) -> Consultation
   if company.has_other_callers or colleagues.is_empty() { return none }
 
   Consultation {
+    exchange: :talk(min(line, company.staff[0])),
     span: talk.span,
     by: line,
     colleagues,
-    did_speak: true,
-    first_party: min(line, company.staff[0]),
   }
 }
 
@@ -90,18 +93,17 @@ fn made_by(board: Switchboard, given: Briefings, caller: LegId, phone: Str, span
 // Puts consultations in order of their start, and makes one of any that overlap and are the same
 // talk or the same line's ringing.
 fn merged(take all: List<Consultation>) -> List<Consultation> {
-  var found = List<Consultation>(), latest = Map<(Bool, LegId), Int>()
+  var found = List<Consultation>(), latest = Map<Exchange, Int>()
   all.sort_by(made => made.span.start)
   for made in take all {
-    key = (made.did_speak, made.first_party)
-    if latest.get(key) is some(at) and found[at].span.overlaps(made.span) {
+    if latest.get(made.exchange) is some(at) and found[at].span.overlaps(made.span) {
       edit whole = found[at]
       whole.span.end = max(whole.span.end, made.span.end)
-      if not whole.did_speak {
+      if not whole.is_talk() {
         whole.colleagues = Set.of(whole.colleagues + made.colleagues).keys()
       }
     } else {
-      latest[key] = found.size
+      latest[made.exchange] = found.size
       found.push(made)
     }
   }
@@ -111,7 +113,7 @@ fn merged(take all: List<Consultation>) -> List<Consultation> {
 
 // Returns the consultations in a caller's waits, and their briefings, in order of their start.
 pub fn find(board: Switchboard, given: Briefings, caller: LegId, charges: [Charge]) -> Asides {
-  var found = Asides {}, listed = Map<(Second, Bool, LegId), Consultation>()
+  var found = Asides {}, listed = Map<(Second, Exchange), Consultation>()
   for charge in charges {
     own = made_by(board, given, caller, board.leg(charge.holder).phone, charge.span)
     found.rung += own.rung
@@ -120,7 +122,7 @@ pub fn find(board: Switchboard, given: Briefings, caller: LegId, charges: [Charg
     // After a conference, a talk between two of its members is listed from one side only: the one
     // that had the caller for longest.
     for made in own.consultations {
-      edit kept = listed.get_or_insert((made.span.start, made.did_speak, made.first_party), made)
+      edit kept = listed.get_or_insert((made.span.start, made.exchange), made)
       if made.span.end > kept.span.end { kept = made }
     }
   }

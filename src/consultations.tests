@@ -6,10 +6,10 @@ fn consultations_in(script: Str) -> List<Text> {
   (board, all) = calls_in(script)
   all.map(
     call => call.consultations
-      .map(made => {
-        verb = if made.did_speak { "spoke" } else { "rang" }
-        colleagues = wording.phones(board.records, made.colleagues)
-        "{made.span.start}-{made.span.end} {board.leg(made.by).phone} {verb} {colleagues}"
+      .map(consultation => {
+        verb = if consultation.is_talk() { "spoke" } else { "rang" }
+        colleagues = wording.phones(board.records, consultation.colleagues)
+        "{consultation.span.start}-{consultation.span.end} {board.leg(consultation.by).phone} {verb} {colleagues}"
       })
       .join("; ")
   )

@@ -23,8 +23,8 @@ fn check_losses(world: World) {
     for at, call in all {
       is_same = call.timeline.stretches == whole[at].timeline.stretches
         and call.roster.talks() == whole[at].roster.talks()
-        and call.transfers.map(made => (made.handoff, made.fate))
-          == whole[at].transfers.map(made => (made.handoff, made.fate))
+        and call.transfers.map(transfer => (transfer.handoff, transfer.fate))
+          == whole[at].transfers.map(transfer => (transfer.handoff, transfer.fate))
       is_marked = report.story(board.records, call).contains("no hangup")
       expect (is_same or is_marked, log) == (true, log)
     }

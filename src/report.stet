@@ -131,10 +131,10 @@ fn stretch_detail(records: Records, call: Call, stretch: Stretch) -> Text {
   if rung.is_empty() { place } else { "{place}, while {phones} rang" }
 }
 
-fn consultation_note(records: Records, made: Consultation) -> Text {
-  verb = if made.did_speak { "spoke privately with" } else { "rang" }
-  colleagues = wording.phones(records, made.colleagues)
-  "({records.legs[made.by].phone} {verb} {colleagues} for {wording.seconds(made.span.seconds())})"
+fn consultation_note(records: Records, consultation: Consultation) -> Text {
+  verb = if consultation.is_talk() { "spoke privately with" } else { "rang" }
+  colleagues = wording.phones(records, consultation.colleagues)
+  "({records.legs[consultation.by].phone} {verb} {colleagues} for {wording.seconds(consultation.span.seconds())})"
 }
 
 // A row of a call's table. Only the caller's own time has a kind and a length, so that the lengths
@@ -163,8 +163,11 @@ fn timeline_lines(records: Records, call: Call) -> List<Text> {
     detail: "with {wording.company(records, talk.company)}",
   })
 
-  for made in call.consultations {
-    entries.push(Entry { at: made.span.start, detail: consultation_note(records, made) })
+  for consultation in call.consultations {
+    entries.push(Entry {
+      at: consultation.span.start,
+      detail: consultation_note(records, consultation),
+    })
   }
 
   entries.sort_by(entry => entry.at)

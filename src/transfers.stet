@@ -42,26 +42,26 @@ pub fn consulted_before(
 ) -> List<LegId> {
   sender = board.leg(handoff.by).phone
   asides
-    .filter(aside => aside.did_speak and since <= aside.span.start < handoff.at)
+    .filter(aside => aside.is_talk() and since <= aside.span.start < handoff.at)
     .map(aside => [aside.by] + aside.colleagues)
     .filter(parties => parties.any(id => board.leg(id).phone == sender))
     .flat_map(parties => parties.filter(id => board.leg(id).phone != sender))
 }
 
-pub fn judge(heard: Timeline, roster: Roster, is_over: Bool, made: [Handoff]) -> List<Transfer> {
-  claim result.size == made.size and every at, transfer in result { transfer.handoff == made[at] }
+pub fn judge(heard: Timeline, roster: Roster, is_over: Bool, sent: [Handoff]) -> List<Transfer> {
+  claim result.size == sent.size and every at, transfer in result { transfer.handoff == sent[at] }
 
   // A caller who never talks again after their last transfer is stranded, and nobody else is.
   claim every at, transfer in result {
     (transfer.fate is :stranded)
-      == (is_over and at == made.size - 1 and not talks_after(heard, transfer.handoff.at))
+      == (is_over and at == sent.size - 1 and not talks_after(heard, transfer.handoff.at))
   }
 
   var transfers = List<Transfer>()
-  for at, handoff in made {
+  for at, handoff in sent {
     transfers.push(Transfer {
       handoff,
-      fate: fate_of(heard, roster, is_over, handoff.at, made.get(at + 1)?.at),
+      fate: fate_of(heard, roster, is_over, handoff.at, sent.get(at + 1)?.at),
     })
   }
 

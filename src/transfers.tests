@@ -13,19 +13,19 @@ fn follow(script: Str, opening: Str = answered) -> (Switchboard, Call) {
 // Returns the call's transfers, as in "10 by 201 after 305: 305 at 14".
 fn transfers_in(script: Str, opening: Str = answered) -> List<Text> {
   (board, call) = follow(script, opening)
-  call.transfers.map(made => {
-    after = if made.consulted.is_empty() {
+  call.transfers.map(transfer => {
+    after = if transfer.consulted.is_empty() {
       ""
     } else {
-      " after {wording.phones(board.records, made.consulted)}"
+      " after {wording.phones(board.records, transfer.consulted)}"
     }
 
-    fate = match made.fate {
+    fate = match transfer.fate {
       :reached(at, company) => "{wording.company(board.records, company)} at {at}"
-      else => "{made.fate}"
+      else => "{transfer.fate}"
     }
 
-    "{made.handoff.at} by {board.leg(made.handoff.by).phone}{after}: {fate}"
+    "{transfer.handoff.at} by {board.leg(transfer.handoff.by).phone}{after}: {fate}"
   })
 }
 

@@ -116,7 +116,7 @@ fn talkers_in(records: Records) -> Set<LegId> {
 
 // Returns the tries in the order in which they began.
 pub fn find(board: Switchboard) -> List<Try> {
-  claim every made in result { made.is_true_to(board.records) }
+  claim every attempt in result { attempt.is_true_to(board.records) }
 
   talkers = talkers_in(board.records)
   var found = List<Try>()
@@ -128,6 +128,6 @@ pub fn find(board: Switchboard) -> List<Try> {
     }
   }
 
-  found.sort_by(made => made.leg)
+  found.sort_by(attempt => attempt.leg)
   found
 }

@@ -4,9 +4,9 @@ import ./setup { board_of }
 fn tried(script: Str) -> Text {
   board = board_of(script)
   find(board)
-    .map(made => {
-      ending = if made.did_talk { ", talked" } else { "" }
-      "{board.leg(made.leg).name} by {board.leg(made.by).phone}{ending}"
+    .map(attempt => {
+      ending = if attempt.did_talk { ", talked" } else { "" }
+      "{board.leg(attempt.leg).name} by {board.leg(attempt.by).phone}{ending}"
     })
     .join("; ")
 }

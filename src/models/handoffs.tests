@@ -133,7 +133,7 @@ fn check_nobody_had_them(world: World, caller: Int, call: Call) {
     return
   }
 
-  earlier = call.transfers.map(made => Int(made.handoff.at)).filter(at => at < stranded_at)
+  earlier = call.transfers.map(transfer => Int(transfer.handoff.at)).filter(at => at < stranded_at)
   expect (rules.still_having(world, caller, stranded_at, earlier), world.script)
     == ([], world.script)
 }
@@ -146,15 +146,20 @@ fn check_transfers(world: World) -> List<Text> {
   for caller, call in all {
     check_nobody_had_them(world, caller, call)
     expected = expected_handoffs(world, caller)
-    expect (call.transfers.map(made => Int(made.handoff.at)), log)
+    expect (call.transfers.map(transfer => Int(transfer.handoff.at)), log)
       == (expected.map(handoff => handoff.at), log)
 
-    for at, made in call.transfers {
+    for at, transfer in call.transfers {
       handoff = expected[at]
-      expect handoff.senders.any(leg => "{leg}" == board.leg(made.handoff.by).name)
-      expect (made.handoff.target is not none) == (handoff.sign == "row")
+      expect handoff.senders.any(leg => "{leg}" == board.leg(transfer.handoff.by).name)
+      expect (transfer.handoff.target is not none) == (handoff.sign == "row")
 
-      fate = if made.fate is :reached(second, _) { "reached at {second}" } else { "{made.fate}" }
+      fate = if transfer.fate is :reached(second, _) {
+        "reached at {second}"
+      } else {
+        "{transfer.fate}"
+      }
+
       expect (fate, log)
         == (expected_fate(world, caller, handoff.at, expected.get(at + 1)?.at), log)
       seen.push("{handoff.sign} {fate.cut(' ').0}")

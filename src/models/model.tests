@@ -68,29 +68,30 @@ fn check_calls(world: World) {
     // Nothing is listed twice.
     own = briefings_in(world).filter(given => given.caller == caller)
     var listed = List<Text>()
-    for made in call.consultations {
-      for second in made.span.start..made.span.end {
+    for consultation in call.consultations {
+      for second in consultation.span.start..consultation.span.end {
         talked_at = heard[..second + 1].find_last_where(word => word.starts_with("talk")) else -1
         is_handed_on = call.transfers.any(sent => talked_at < sent.handoff.at <= second)
         expect (talked_at < second and not is_handed_on)
           or own.any(
             given => second < given.until
-              and if made.did_speak {
-                given.has(number(board, made.by), second)
+              and if consultation.is_talk() {
+                given.has(number(board, consultation.by), second)
               } else {
-                made.colleagues.any(
+                consultation.colleagues.any(
                   id => given.rung.has(number(board, id))
                     and world.is_ringing(number(board, id), second)
                 )
               }
           )
-        company = world.company(number(board, made.by), second)
-        expect not made.did_speak or made.colleagues.all(id => company.has(number(board, id)))
-        expect made.did_speak
-          or made.colleagues.any(id => world.is_ringing(number(board, id), second))
+        company = world.company(number(board, consultation.by), second)
+        expect not consultation.is_talk()
+          or consultation.colleagues.all(id => company.has(number(board, id)))
+        expect consultation.is_talk()
+          or consultation.colleagues.any(id => world.is_ringing(number(board, id), second))
 
-        by = number(board, made.by)
-        subject = if made.did_speak {
+        by = number(board, consultation.by)
+        subject = if consultation.is_talk() {
           "{world.room_at(by, second) else panic("they spoke")}"
         } else {
           "{by}"

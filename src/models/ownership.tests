@@ -198,17 +198,17 @@ fn numbers(board: Switchboard, ids: [LegId]) -> List<Int> {
 // Whether the call shows the talk that a leg was in at that second.
 fn shows_talk(world: World, board: Switchboard, call: Call, leg: Int, second: Int) -> Bool {
   call.consultations.any(
-    made => made.did_speak
-      and made.span.has(second)
-      and parties_at(world, leg, second).has(numbers(board, [made.by])[0])
+    consultation => consultation.is_talk()
+      and consultation.span.has(second)
+      and parties_at(world, leg, second).has(numbers(board, [consultation.by])[0])
   )
 }
 
 fn shows_ring(board: Switchboard, call: Call, leg: Int, second: Int) -> Bool {
   call.consultations.any(
-    made => not made.did_speak
-      and made.span.has(second)
-      and numbers(board, made.colleagues).has(leg)
+    consultation => not consultation.is_talk()
+      and consultation.span.has(second)
+      and numbers(board, consultation.colleagues).has(leg)
   )
 }
 
@@ -277,8 +277,11 @@ fn check_names(world: World, board: Switchboard, call: Call, own: [Given]) {
   for nth, transfer in call.transfers {
     sender = board.leg(transfer.handoff.by).phone
     shown = call.consultations
-      .filter(made => made.did_speak and since <= made.span.start < transfer.handoff.at)
-      .map(made => numbers(board, [made.by] + made.colleagues))
+      .filter(
+        consultation => consultation.is_talk()
+          and since <= consultation.span.start < transfer.handoff.at
+      )
+      .map(consultation => numbers(board, [consultation.by] + consultation.colleagues))
     expected = (shown + own.filter(given => given.nth == nth).map(given => given.parties))
       .map(parties => phones_of(world, parties))
       .filter(phones => phones.has(sender))
