@@ -1,6 +1,7 @@
 // Joins legs into calls: one for each caller, however many phones took part.
+import ./asides { Asides }
 import ./briefings { Briefings }
-import ./consultations { Asides, Consultation }
+import ./consultations { Consultation }
 import ./custody { Custody }
 import ./legs { Leg, LegId, Records }
 import ./rosters { Roster }
@@ -135,7 +136,7 @@ spec fn is_no_stranding_made_up(records: Records, call: Call) -> Bool {
 
 // Returns the caller, those who talked with them, about them or handed them on, and every leg that
 // was rung on their account, with the line that it was rung from.
-fn members(board: Switchboard, given: Briefings, call: Call, asides: Asides) -> List<LegId> {
+fn members(board: Switchboard, briefings: Briefings, call: Call, asides: Asides) -> List<LegId> {
   var found = [call.caller] + asides.speakers + call.transfers.map(transfer => transfer.handoff.by)
   var placed = asides.rung
   for talker in call.roster.staff_during(call.timeline.span) {
@@ -144,7 +145,7 @@ fn members(board: Switchboard, given: Briefings, call: Call, asides: Asides) -> 
   }
 
   // What staff rang may be another caller's, but what rang for this caller is always theirs.
-  rung = board.with_forwards(placed).filter(id => not given.is_others_ring(call.caller, id))
+  rung = board.with_forwards(placed).filter(id => not briefings.is_others_ring(call.caller, id))
     + board.with_forwards(board.rung_for(call.caller) + call.rings.map(ring => ring.value))
 
   // A phone that was forwarded to is traced back to the line that began the ringing.
@@ -224,28 +225,28 @@ spec fn is_same_for_caller(one: Call, other: Call) -> Bool {
     }
 }
 
-fn Call.add_staff_side(edit self, board: Switchboard, given: Briefings) {
+fn Call.add_staff_side(edit self, board: Switchboard, briefings: Briefings) {
   // Who gets a consultation never changes a caller's seconds, outcome or stranding.
   claim is_same_for_caller(self, old self)
   claim identical(@stranding()?.handoff, (old self).stranding()?.handoff)
   claim identical(@transfers.last()?.handoff, (old self).transfers.last()?.handoff)
 
-  asides = consultations.find(board, given, @caller, @custody.charges)
+  staff = asides.find(board, briefings, @caller, @custody.charges)
   var since = @timeline.span.start
   for edit transfer in @transfers {
     transfer.consulted =
-      transfers.consulted_before(board, asides.consultations, since, transfer.handoff)
+      transfers.consulted_before(board, staff.consultations, since, transfer.handoff)
     since = transfer.handoff.at
   }
 
   // A briefing is named even if someone else transferred the caller since it began.
-  for briefing in given.of(@caller) {
+  for briefing in briefings.of(@caller) {
     @transfers[briefing.transfer].consulted += briefing.talk.colleagues
   }
 
-  @legs = members(board, given, self, asides)
+  @legs = members(board, briefings, self, staff)
   @doubts = doubts(board, self)
-  @consultations = asides.consultations
+  @consultations = staff.consultations
 }
 
 // Returns the calls in the order in which they began.
@@ -276,8 +277,8 @@ pub fn follow(board: Switchboard) -> List<Call> {
     if leg.is_caller() { calls.push(follow_caller(board, id)) }
   }
 
-  given = briefings.find(board, calls)
-  for edit call in calls { call.add_staff_side(board, given) }
+  all_briefings = briefings.find(board, calls)
+  for edit call in calls { call.add_staff_side(board, all_briefings) }
   calls
 }
 

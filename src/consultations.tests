@@ -62,6 +62,16 @@ test "two members of a conference who confer on their second lines are listed on
   ) == ["11-13 201 rang 305; 13-30 305 spoke 201"]
 }
 
+test "a talk is told from the side that had the caller waiting, though the other's transfer takes it" {
+  // 201 has gone on to another caller, and 305 has this one until second 20.
+  expect consultations_in("""
+    0 a incoming; 0 b ring 305 a; 0 a join x; 0 b join x; 1 c ring 201 b; 2 c join x
+    5 e incoming; 5 e join z; 5 c join z; 7 e hangup; 10 a hold
+    12 d dial 305; 12 d join y; 12 c join y; 20 b hangup; 30 c transfer 305 a; 60 a hangup
+    """)
+    == ["12-30 305 spoke 201", ""]
+}
+
 test "a line that goes from caller to caller rings each colleague for one of them" {
   expect consultations_in(
     held + """

@@ -12,11 +12,11 @@ pub fn expected_legs(world: World, caller: Int) -> Set<Int> {
   var rung = Set.of(world.legs().filter(leg => world.lines[leg].rung_for == caller))
   var placed = Set<Int>()  // rung by staff, on the caller's account unless another caller has them
   briefings = briefings_in(world)
-  others = briefings.filter(given => given.caller != caller)
-  taken = others.flat_map(given => given.rung + given.called_back)
-  for given in briefings.filter(given => given.caller == caller) {
-    found.extend(given.parties)
-    placed.extend(given.rung)
+  others = briefings.filter(briefing => briefing.caller != caller)
+  taken = others.flat_map(briefing => briefing.rung + briefing.called_back)
+  for briefing in briefings.filter(briefing => briefing.caller == caller) {
+    found.extend(briefing.parties)
+    placed.extend(briefing.rung)
   }
 
   handoffs = expected_handoffs(world, caller)
@@ -31,7 +31,7 @@ pub fn expected_legs(world: World, caller: Int) -> Set<Int> {
         colleagues = world.company(line, second).filter(leg => world.lines[leg].phone != phone)
         if is_waiting
             and not colleagues.is_empty()
-            and not others.any(given => given.has(line, second)) {
+            and not others.any(briefing => briefing.has(line, second)) {
           found.extend([line] + colleagues)
         }
 

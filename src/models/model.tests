@@ -66,7 +66,7 @@ fn check_calls(world: World) {
     // A consultation falls in a wait, before any transfer that's listed in that wait, unless it's
     // the caller's by their transfer. All through it the parties were together, or one rang.
     // Nothing is listed twice.
-    own = briefings_in(world).filter(given => given.caller == caller)
+    own = briefings_in(world).filter(briefing => briefing.caller == caller)
     var listed = List<Text>()
     for consultation in call.consultations {
       for second in consultation.span.start..consultation.span.end {
@@ -74,12 +74,12 @@ fn check_calls(world: World) {
         is_handed_on = call.transfers.any(sent => talked_at < sent.handoff.at <= second)
         expect (talked_at < second and not is_handed_on)
           or own.any(
-            given => second < given.until
+            briefing => second < briefing.until
               and if consultation.is_talk() {
-                given.has(number(board, consultation.by), second)
+                briefing.has(number(board, consultation.by), second)
               } else {
                 consultation.colleagues.any(
-                  id => given.rung.has(number(board, id))
+                  id => briefing.rung.has(number(board, id))
                     and world.is_ringing(number(board, id), second)
                 )
               }

@@ -13,7 +13,7 @@ import ./worlds { Plan, World, played }
 data Sending { caller: Int, nth: Int, by: Int, made_at: Int, at: Int, target: Text?, row: Int }
 
 // A private talk, from `start` up to `end`, that belongs to a caller by their `nth` transfer.
-pub data Given {
+pub data Briefing {
   caller: Int,
   nth: Int,
   phone: Text,
@@ -26,7 +26,7 @@ pub data Given {
   called_back: List<Int>,  // its legs that a colleague rang
 }
 
-pub fn Given.has(self, leg: Int, second: Int) -> Bool {
+pub fn Briefing.has(self, leg: Int, second: Int) -> Bool {
   @parties.has(leg) and @start <= second < @end
 }
 
@@ -119,7 +119,7 @@ fn spell_of(world: World, leg: Int) -> List<Int> {
 }
 
 // Returns the talk as that transfer's, if the rule's three conditions hold.
-fn as_given(world: World, sent: Sending, parties: [Int], start: Int, end: Int) -> Given? {
+fn as_briefing(world: World, sent: Sending, parties: [Int], start: Int, end: Int) -> Briefing? {
   phone = world.lines[sent.by].phone
   picked_up = try pickup(world, phone, sent.caller)
   if picked_up >= start { return none }
@@ -148,7 +148,7 @@ fn as_given(world: World, sent: Sending, parties: [Int], start: Int, end: Int) -
     }
   }
 
-  Given {
+  Briefing {
     caller: sent.caller,
     nth: sent.nth,
     phone,
@@ -164,9 +164,9 @@ fn as_given(world: World, sent: Sending, parties: [Int], start: Int, end: Int) -
 
 // Returns the talks that the rule gives to a caller. The first transfer to meet it takes a talk, or
 // a ring.
-pub fn briefings_in(world: World) -> List<Given> {
+pub fn briefings_in(world: World) -> List<Briefing> {
   all = sendings(world)
-  var found = List<Given>()
+  var found = List<Briefing>()
   for at, sent in all {
     phone = world.lines[sent.by].phone
     since = all[..at].last_where(other => world.lines[other.by].phone == phone)?.made_at else 0
@@ -177,13 +177,13 @@ pub fn briefings_in(world: World) -> List<Given> {
         var end = start
         while parties_at(world, line, end) == parties { end += 1 }
 
-        var given = as_given(world, sent, parties, start, end) else continue
+        var briefing = as_briefing(world, sent, parties, start, end) else continue
         others = found.filter(other => other.caller != sent.caller)
         if others.any(other => other.has(line, start)) { continue }
         taken = others.flat_map(other => other.rung + other.called_back)
-        given.rung.retain(leg => not taken.has(leg))
-        given.called_back.retain(leg => not taken.has(leg))
-        found.push(given)
+        briefing.rung.retain(leg => not taken.has(leg))
+        briefing.called_back.retain(leg => not taken.has(leg))
+        found.push(briefing)
       }
     }
   }
@@ -213,48 +213,48 @@ fn shows_ring(board: Switchboard, call: Call, leg: Int, second: Int) -> Bool {
 }
 
 // A talk that's given to a caller is shown in that call alone, and named in that transfer.
-fn check_given(world: World, board: Switchboard, all: [Call], given: Given) {
+fn check_briefing(world: World, board: Switchboard, all: [Call], briefing: Briefing) {
   log = world.script
-  (own, other) = (all[given.caller], all[1 - given.caller])
-  named = phones_of(world, numbers(board, own.transfers[given.nth].consulted))
-  for phone in phones_of(world, given.parties) {
-    expect (named.has(phone), log) == (phone != given.phone, log)
+  (own, other) = (all[briefing.caller], all[1 - briefing.caller])
+  named = phones_of(world, numbers(board, own.transfers[briefing.nth].consulted))
+  for phone in phones_of(world, briefing.parties) {
+    expect (named.has(phone), log) == (phone != briefing.phone, log)
   }
 
-  party = given.parties[0]
+  party = briefing.parties[0]
   seconds = List.filled_by(world.past.size, second => second)
   expect seconds.any(
-    second => given.has(party, second) and shows_talk(world, board, own, party, second)
+    second => briefing.has(party, second) and shows_talk(world, board, own, party, second)
   )
   for second in seconds {
-    is_due = given.picked_up <= second < given.until
-      and not is_with(world, given.caller, given.phone, second)
-    if given.has(party, second) {
+    is_due = briefing.picked_up <= second < briefing.until
+      and not is_with(world, briefing.caller, briefing.phone, second)
+    if briefing.has(party, second) {
       expect (shows_talk(world, board, own, party, second) or not is_due, log) == (true, log)
       expect (shows_talk(world, board, other, party, second), log) == (false, log)
     }
 
-    for leg in given.rung.filter(leg => world.is_ringing(leg, second)) {
+    for leg in briefing.rung.filter(leg => world.is_ringing(leg, second)) {
       expect (shows_ring(board, own, leg, second) or not is_due, log) == (true, log)
     }
 
-    for leg in given.rung + given.called_back {
+    for leg in briefing.rung + briefing.called_back {
       expect (shows_ring(board, other, leg, second), log) == (false, log)
     }
   }
 }
 
 // Whatever else a phone does with colleagues while it has a caller waiting is shown in that call.
-fn check_waits(world: World, board: Switchboard, call: Call, caller: Int, others: [Given]) {
+fn check_waits(world: World, board: Switchboard, call: Call, caller: Int, others: [Briefing]) {
   log = world.script
-  taken = others.flat_map(given => given.rung + given.called_back)
+  taken = others.flat_map(briefing => briefing.rung + briefing.called_back)
   sent_at = expected_handoffs(world, caller).map(handoff => handoff.at)
   for second in 0..world.length(caller) {
     if not world.company(caller, second).is_empty() { continue }
     for line in rules.phones_with(world, caller, second, sent_at)
         .flat_map(phone => world.lines_of(phone)) {
       if not parties_at(world, line, second).is_empty()
-          and not others.any(given => given.has(line, second)) {
+          and not others.any(briefing => briefing.has(line, second)) {
         expect (shows_talk(world, board, call, line, second), log) == (true, log)
       }
 
@@ -272,7 +272,7 @@ fn check_waits(world: World, board: Switchboard, call: Call, caller: Int, others
 
 // A transfer names those whom its sender is shown speaking with since the last one, and those that
 // the rule gives it, and nobody else.
-fn check_names(world: World, board: Switchboard, call: Call, own: [Given]) {
+fn check_names(world: World, board: Switchboard, call: Call, own: [Briefing]) {
   var since = 0
   for nth, transfer in call.transfers {
     sender = board.leg(transfer.handoff.by).phone
@@ -282,7 +282,9 @@ fn check_names(world: World, board: Switchboard, call: Call, own: [Given]) {
           and since <= consultation.span.start < transfer.handoff.at
       )
       .map(consultation => numbers(board, [consultation.by] + consultation.colleagues))
-    expected = (shown + own.filter(given => given.nth == nth).map(given => given.parties))
+    expected = (
+      shown + own.filter(briefing => briefing.nth == nth).map(briefing => briefing.parties)
+    )
       .map(parties => phones_of(world, parties))
       .filter(phones => phones.has(sender))
       .flat_map(phones => phones.filter(phone => phone != sender))
@@ -293,13 +295,13 @@ fn check_names(world: World, board: Switchboard, call: Call, own: [Given]) {
 }
 
 // Returns the talks that were given to a caller.
-fn check_owners(world: World) -> List<Given> {
+fn check_owners(world: World) -> List<Briefing> {
   (board, all) = calls_in(world.script)
   briefings = briefings_in(world)
-  for given in briefings { check_given(world, board, all, given) }
+  for briefing in briefings { check_briefing(world, board, all, briefing) }
   for caller, call in all {
-    check_waits(world, board, call, caller, briefings.filter(given => given.caller != caller))
-    check_names(world, board, call, briefings.filter(given => given.caller == caller))
+    check_waits(world, board, call, caller, briefings.filter(briefing => briefing.caller != caller))
+    check_names(world, board, call, briefings.filter(briefing => briefing.caller == caller))
   }
 
   briefings
@@ -311,10 +313,10 @@ test "each consultation is shown to the caller that the model gives it to" (plan
 
 test "each consultation in a busy log is shown to the caller that the model gives it to" {
   set_time_limit(120s)
-  given = mixed_worlds(busy: 1000, consulting: 3000, conference: 1000, ringing: 500)
+  briefings = mixed_worlds(busy: 1000, consulting: 3000, conference: 1000, ringing: 500)
     .flat_map(world => check_owners(world))
-  expect given.size > 300
-  expect given.any(talk => talk.end > talk.until)
-  expect given.any(talk => talk.rung.size > 1)
-  expect given.any(talk => not talk.called_back.is_empty())
+  expect briefings.size > 300
+  expect briefings.any(talk => talk.end > talk.until)
+  expect briefings.any(talk => talk.rung.size > 1)
+  expect briefings.any(talk => not talk.called_back.is_empty())
 }
