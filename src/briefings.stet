@@ -1,7 +1,7 @@
 // Gives a private talk to the caller whom one of its phones goes on to transfer. A log can't say
 // what a talk was about, so this goes by the rule in README.md. Such a talk is a briefing.
-import ./calls { Call }
 import ./consultations { Consultation, Exchange }
+import ./courses { Course }
 import ./handoffs { Handoff }
 import ./legs { LegId }
 import ./spans { Index, Second, Span, Timed }
@@ -36,11 +36,11 @@ pub fn Briefings.is_others_ring(self, caller: LegId, rung: LegId) -> Bool {
 }
 
 // Returns when a phone first answered a ring for the caller, or was in a conversation with them.
-fn picked_up_at(board: Switchboard, call: Call, phone: Str) -> Second? {
-  rung = board.with_forwards(board.rung_for(call.caller)) + call.rings.map(ring => ring.value)
+fn picked_up_at(board: Switchboard, course: Course, phone: Str) -> Second? {
+  rung = board.with_forwards(board.rung_for(course.caller)) + course.rings.map(ring => ring.value)
   answered =
     rung.filter(id => board.leg(id).phone == phone).filter_map(id => board.leg(id).picked_up)
-  (answered + board.meetings(call.caller, phone)).min()
+  (answered + board.meetings(course.caller, phone)).min()
 }
 
 // Returns the private talks that a phone began during `span`, as far as they fall in it.
@@ -72,7 +72,7 @@ fn whole_span(board: Switchboard, talk: Consultation) -> Span {
 // Returns the talks since the sender's last transfer, at `since`, that meet the rule's conditions.
 fn talks_before(
   board: Switchboard,
-  call: Call,
+  course: Course,
   handoff: Handoff,
   since: Second,
 ) -> List<Consultation> {
@@ -80,13 +80,14 @@ fn talks_before(
   if since >= handoff.made_at { return [] }
   span = Span { start: since, end: handoff.made_at }
 
-  reached: List<LegId> = call.roster.talk_after(handoff.at)?.company.staff else []
+  reached: List<LegId> = course.roster.talk_after(handoff.at)?.company.staff else []
   var talks = talks_begun(board, phone, span).filter(talk => talk.colleagues.any(id => {
     colleague = board.leg(id).phone
     handoff.target == colleague or reached.any(other => board.leg(other).phone == colleague)
   }))
 
-  if not talks.is_empty() and board.last_with_other_caller(phone, call.caller, span) is some(end) {
+  if not talks.is_empty()
+      and board.last_with_other_caller(phone, course.caller, span) is some(end) {
     talks.retain(talk => end <= talk.span.end)
   }
 
@@ -97,7 +98,7 @@ fn talks_before(
 // in which the phone wasn't talking with the caller as well. If there are none, it's shown anyway.
 fn parts_shown(
   board: Switchboard,
-  call: Call,
+  course: Course,
   had: Span,
   whole: Consultation,
 ) -> List<Consultation> {
@@ -105,7 +106,7 @@ fn parts_shown(
   var parts = List<Span>()
   if whole.span.overlaps(had) {
     var rest = whole.span.within(had)
-    for talker in call.roster.staff_during(rest) {
+    for talker in course.roster.staff_during(rest) {
       if board.leg(talker.value).phone != phone or not talker.span.overlaps(rest) { continue }
       shared = talker.span.within(rest)
       parts.push(Span { start: rest.start, end: shared.start })
@@ -116,7 +117,7 @@ fn parts_shown(
     parts.retain(part => part.seconds() > 0)
   }
 
-  so_far = Span { start: call.timeline.span.start, end: had.end }
+  so_far = Span { start: course.timeline.span.start, end: had.end }
   if parts.is_empty() and whole.span.overlaps(so_far) { parts.push(whole.span.within(so_far)) }
   parts.map(span => Consultation { ..whole, span })
 }
@@ -124,37 +125,37 @@ fn parts_shown(
 fn Briefings.give(
   edit self,
   board: Switchboard,
-  call: Call,
+  course: Course,
   transfer: Int,
   had: Span,
   talk: Consultation,
 ) {
   phone = board.leg(talk.by).phone
-  so_far = Span { start: call.timeline.span.start, end: talk.span.start }
+  so_far = Span { start: course.timeline.span.start, end: talk.span.start }
   var rung = List<LegId>(), wholes = List<Consultation>()
   for party in [talk.by] + talk.colleagues {
     (line, rings) = board.ringing_behind(party, so_far) else continue
     ringer = board.leg(line)
     if ringer.phone == phone {
-      own = rings.filter(ring => not @is_others_ring(call.caller, ring.value))
+      own = rings.filter(ring => not @is_others_ring(course.caller, ring.value))
       rung += own.map(ring => ring.value)
       wholes += consultations.ringing_from(line, own.filter(ring => ring.span.seconds() > 0))
     } else if talk.colleagues.any(id => board.leg(id).phone == ringer.phone) {
       // A call from the colleague isn't shown, but nor is it about a caller of theirs.
-      _ = @rings.get_or_insert(party, call.caller)
+      _ = @rings.get_or_insert(party, course.caller)
     }
   }
 
-  for id in rung { @rings[id] = call.caller }
+  for id in rung { @rings[id] = course.caller }
   wholes.push(talk)
-  shown = wholes.flat_map(whole => parts_shown(board, call, had, whole))
-  @by_caller.get_or_insert(call.caller, []).push(Briefing { transfer, talk, rung, shown })
+  shown = wholes.flat_map(whole => parts_shown(board, course, had, whole))
+  @by_caller.get_or_insert(course.caller, []).push(Briefing { transfer, talk, rung, shown })
 }
 
 // A transfer's turn to take the talks that led to it.
 data Turn {
-  call: Int,      // its call's place among the calls
-  transfer: Int,  // its own place in that call
+  course: Int,    // its caller's place among the courses
+  transfer: Int,  // its own place among that caller's handoffs
   made_at: Second,
   by: LegId,
   row: Int,  // its place among that leg's transfer rows of that second
@@ -162,14 +163,13 @@ data Turn {
 
 // Returns every call's transfers in the order that they were made. Those of one second go by their
 // legs, and one leg's by its rows, with any that has no row last.
-fn in_order(board: Switchboard, all: [Call]) -> List<Turn> {
+fn in_order(board: Switchboard, all: [Course]) -> List<Turn> {
   var turns = List<Turn>()
-  for at, call in all {
-    for nth, transfer in call.transfers {
-      handoff = transfer.handoff
+  for at, course in all {
+    for nth, handoff in course.custody.handoffs {
       rows = board.leg(handoff.by).transfers_at(handoff.made_at)
-      row = rows.find_where(row => row.moved == call.caller) else rows.size
-      turns.push(Turn { call: at, transfer: nth, made_at: handoff.made_at, by: handoff.by, row })
+      row = rows.find_where(row => row.moved == course.caller) else rows.size
+      turns.push(Turn { course: at, transfer: nth, made_at: handoff.made_at, by: handoff.by, row })
     }
   }
 
@@ -177,28 +177,34 @@ fn in_order(board: Switchboard, all: [Call]) -> List<Turn> {
   turns
 }
 
-pub fn find(board: Switchboard, all: [Call]) -> Briefings {
+pub fn find(board: Switchboard, all: [Course]) -> Briefings {
   var found = Briefings {}, last_transfers = Map<Text, Second>()
   var owners = Map<(Exchange, Second), Timed<LegId>>()  // by each talk and its start
   for turn in in_order(board, all) {
-    call = all[turn.call]
-    handoff = call.transfers[turn.transfer].handoff
+    course = all[turn.course]
+    handoff = course.custody.handoffs[turn.transfer]
     phone = board.leg(handoff.by).phone
     last: Second? = last_transfers.get(phone)
     last_transfers[phone] = handoff.made_at
 
-    picked_up = max(picked_up_at(board, call, phone) else continue, call.timeline.span.start)
+    picked_up = max(picked_up_at(board, course, phone) else continue, course.timeline.span.start)
     since = if last is some(second) { max(second, picked_up + 1) } else { picked_up + 1 }
-    for talk in talks_before(board, call, handoff, since) {
+    for talk in talks_before(board, course, handoff, since) {
       // If two of its phones each go on to transfer a caller, the first to do so takes it.
       owner = owners.get_or_insert_by((talk.exchange, talk.span.start), () => Timed {
         span: whole_span(board, talk),
-        value: call.caller,
+        value: course.caller,
       })
 
-      if owner.value != call.caller { continue }
+      if owner.value != course.caller { continue }
 
-      found.give(board, call, turn.transfer, Span { start: picked_up, end: handoff.made_at }, talk)
+      found.give(
+        board,
+        course,
+        turn.transfer,
+        Span { start: picked_up, end: handoff.made_at },
+        talk,
+      )
     }
   }
 

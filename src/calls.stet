@@ -2,7 +2,7 @@
 import ./asides { Asides }
 import ./briefings { Briefings }
 import ./consultations { Consultation }
-import ./custody { Custody }
+import ./courses { Course }
 import ./legs { Leg, LegId, Records }
 import ./rosters { Roster }
 import ./spans { Timed }
@@ -22,12 +22,9 @@ pub data Call {
   is_over: Bool,  // false if the log has no hangup for the caller
   rings: List<Timed<LegId>>,
   transfers: List<Transfer>,
-  custody: Custody,
-
-  // The staff's side, which is added once every caller's is known.
-  consultations: List<Consultation> = [],
-  legs: List<LegId> = [],    // every leg that took part, in the order in which they began
-  doubts: List<LegId> = [],  // legs that it counts on, but that may have gone already
+  consultations: List<Consultation>,
+  legs: List<LegId>,    // every leg that took part, in the order in which they began
+  doubts: List<LegId>,  // legs that it counts on, but that may have gone already
 
   is_short: Bool = false,  // under the limit for misdials, if one was given
 }
@@ -69,16 +66,6 @@ spec fn is_stranding_right(call: Call) -> Bool {
     == (call.is_over
       and call.transfers.last() is some(last)
       and not talks_after(call.timeline, last.handoff.at))
-}
-
-// Each second of the call is talk if its caller's leg and another were in one conversation, and
-// only then.
-spec fn is_talk_right(records: Records, call: Call) -> Bool {
-  every stretch in call.timeline.stretches {
-    every second in stretch.span.start..stretch.span.end {
-      (stretch.activity is :talk) == records.is_with_someone(call.caller, second)
-    }
-  }
 }
 
 // A call is answered if its caller was ever in a conversation with someone, and only then.
@@ -136,17 +123,17 @@ spec fn is_no_stranding_made_up(records: Records, call: Call) -> Bool {
 
 // Returns the caller, those who talked with them, about them or handed them on, and every leg that
 // was rung on their account, with the line that it was rung from.
-fn members(board: Switchboard, briefings: Briefings, call: Call, asides: Asides) -> List<LegId> {
-  var found = [call.caller] + asides.speakers + call.transfers.map(transfer => transfer.handoff.by)
-  var placed = asides.rung
-  for talker in call.roster.staff_during(call.timeline.span) {
+fn members(board: Switchboard, briefings: Briefings, course: Course, staff: Asides) -> List<LegId> {
+  var found = [course.caller] + staff.speakers + course.custody.handoffs.map(handoff => handoff.by)
+  var placed = staff.rung
+  for talker in course.roster.staff_during(course.timeline.span) {
     found.push(talker.value)
     placed += board.rung_by(board.leg(talker.value).phone, talker.span)
   }
 
   // What staff rang may be another caller's, but what rang for this caller is always theirs.
-  rung = board.with_forwards(placed).filter(id => not briefings.is_others_ring(call.caller, id))
-    + board.with_forwards(board.rung_for(call.caller) + call.rings.map(ring => ring.value))
+  rung = board.with_forwards(placed).filter(id => not briefings.is_others_ring(course.caller, id))
+    + board.with_forwards(board.rung_for(course.caller) + course.rings.map(ring => ring.value))
 
   // A phone that was forwarded to is traced back to the line that began the ringing.
   var to_trace = rung, traced = Set<LegId>()
@@ -166,87 +153,69 @@ fn members(board: Switchboard, briefings: Briefings, call: Call, asides: Asides)
 
 // Returns the legs that a finished call counts on, and the other callers in it, that have no hangup
 // and no row to show that they lasted until its end. Whether they're still on the line or their
-// hangups were lost, the log looks the same.
-fn doubts(board: Switchboard, call: Call) -> List<LegId> {
-  if not call.is_over { return [] }
+// hangups were lost, the log looks the same. `own` are the call's own legs.
+fn doubts(board: Switchboard, course: Course, own: [LegId]) -> List<LegId> {
+  if not course.is_over { return [] }
 
-  end = call.timeline.span.end
-  var found = call.legs + board.withheld_from(call.caller)
-  for talk in call.custody.called_away { found.extend([talk.line, talk.caller]) }
-  if call.roster.has_other_callers() { found += board.met_by(call.caller) }
+  end = course.timeline.span.end
+  var found = own + board.withheld_from(course.caller)
+  for talk in course.custody.called_away { found.extend([talk.line, talk.caller]) }
+  if course.roster.has_other_callers() { found += board.met_by(course.caller) }
   var unsure = found.filter(id => not board.leg(id).has_hung_up and board.leg(id).last_seen < end)
   unsure.sort()
   unsure.dedup()
   unsure
 }
 
-fn follow_caller(board: Switchboard, caller: LegId) -> Call {
-  claim is_talk_right(board.records, result)
-  claim is_answer_right(board.records, result)
-  claim is_waiting_never_talk(board.records.legs[caller], result)
-  claim is_stranding_right(result)
-  claim is_no_stranding_missed(board.records, result)
-  claim is_no_stranding_made_up(board.records, result)
-  claim result.caller == caller and result.is_over == board.records.legs[caller].has_hung_up
-  claim result.timeline.span == board.records.legs[caller].span
-
-  leg = board.leg(caller)
-  scene = board.scene(caller, leg.span)
-  heard = scene.timeline(leg.span)
-  roster = board.roster(caller, leg.span)
-  had = custody.follow(board, caller, heard, roster, scene.rings)
-
-  // A talk that goes on past a transfer has a last second, and the caller wasn't alone in it.
-  prove every stretch in heard.stretches {
-    stretch.activity is not :talk or board.records.is_with_someone(caller, stretch.span.end - 1)
-  }
-
-  Call {
-    caller,
-    timeline: heard,
-    roster,
-    is_over: leg.has_hung_up,
-    rings: scene.rings,
-    transfers: transfers.judge(heard, roster, leg.has_hung_up, had.handoffs),
-    custody: had,
-  }
-}
-
-// The caller heard the same in every second, and each of their transfers came to the same.
-spec fn is_same_for_caller(one: Call, other: Call) -> Bool {
-  one.caller == other.caller
-    and one.is_over == other.is_over
-    and identical(one.timeline, other.timeline)
-    and identical(one.roster, other.roster)
-    and one.transfers.size == other.transfers.size
-    and every at, transfer in one.transfers {
-      identical(transfer.handoff, other.transfers[at].handoff)
-        and identical(transfer.fate, other.transfers[at].fate)
+// The caller heard in every second what the course says, and each transfer came to what the course
+// alone decides.
+spec fn keeps_to(call: Call, course: Course) -> Bool {
+  call.caller == course.caller
+    and call.is_over == course.is_over
+    and identical(call.timeline, course.timeline)
+    and identical(call.roster, course.roster)
+    and call.transfers.size == course.custody.handoffs.size
+    and every nth, transfer in call.transfers {
+      identical(transfer.handoff, course.custody.handoffs[nth])
+        and identical(transfer.fate, transfers.fate_of(course, nth))
     }
 }
 
-fn Call.add_staff_side(edit self, board: Switchboard, briefings: Briefings) {
+// Joins the caller's side of a call with the staff's.
+fn Call.new(board: Switchboard, briefings: Briefings, take course: Course) -> Call {
+  proved require course.is_true_to(board.records)
+
   // Who gets a consultation never changes a caller's seconds, outcome or stranding.
-  claim is_same_for_caller(self, old self)
-  claim identical(@stranding()?.handoff, (old self).stranding()?.handoff)
-  claim identical(@transfers.last()?.handoff, (old self).transfers.last()?.handoff)
+  claim keeps_to(result, old course)
 
-  staff = asides.find(board, briefings, @caller, @custody.charges)
-  var since = @timeline.span.start
-  for edit transfer in @transfers {
-    transfer.consulted =
-      transfers.consulted_before(board, staff.consultations, since, transfer.handoff)
-    since = transfer.handoff.at
+  claim courses.is_talk_right(board.records, result.caller, result.timeline)
+  claim is_answer_right(board.records, result)
+  claim is_waiting_never_talk(board.records.legs[result.caller], result)
+  claim is_stranding_right(result)
+  claim is_no_stranding_missed(board.records, result)
+  claim is_no_stranding_made_up(board.records, result)
+
+  // A talk that goes on past a transfer has a last second, and the caller wasn't alone in it.
+  prove every stretch in course.timeline.stretches {
+    stretch.activity is not :talk
+      or board.records.is_with_someone(course.caller, stretch.span.end - 1)
   }
 
-  // A briefing is named even if someone else transferred the caller since it began.
-  for briefing in briefings.of(@caller) {
-    @transfers[briefing.transfer].consulted += briefing.talk.colleagues
+  staff = asides.find(board, briefings, course.caller, course.custody.charges)
+  sent = transfers.judge(board, course, staff.consultations, briefings.of(course.caller))
+  own = members(board, briefings, course, staff)
+  unsure = doubts(board, course, own)
+  Call {
+    caller: course.caller,
+    timeline: take course.timeline,
+    roster: take course.roster,
+    is_over: course.is_over,
+    rings: take course.rings,
+    transfers: sent,
+    consultations: take staff.consultations,
+    legs: own,
+    doubts: unsure,
   }
-
-  @legs = members(board, briefings, self, staff)
-  @doubts = doubts(board, self)
-  @consultations = staff.consultations
 }
 
 // Returns the calls in the order in which they began.
@@ -264,7 +233,10 @@ pub fn follow(board: Switchboard) -> List<Call> {
   // No call is a misdial until it's marked as one.
   claim every call in result { not call.is_short }
 
-  claim every call in result { is_talk_right(board.records, call) }
+  claim every call in result {
+    courses.is_talk_right(board.records, call.caller, call.timeline)
+  }
+
   claim every call in result { is_answer_right(board.records, call) }
   claim every call in result { is_waiting_never_talk(board.records.legs[call.caller], call) }
 
@@ -272,13 +244,11 @@ pub fn follow(board: Switchboard) -> List<Call> {
   claim every call in result { is_no_stranding_missed(board.records, call) }
   claim every call in result { is_no_stranding_made_up(board.records, call) }
 
+  all = courses.find(board)
+  briefed = briefings.find(board, all)
   var calls = List<Call>()
-  for id: LegId, leg in board.records.legs {
-    if leg.is_caller() { calls.push(follow_caller(board, id)) }
-  }
-
-  all_briefings = briefings.find(board, calls)
-  for edit call in calls { call.add_staff_side(board, all_briefings) }
+  calls.reserve(all.size)
+  for course in take all { calls.push(Call(board, briefed, course)) }
   calls
 }
 

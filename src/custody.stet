@@ -2,7 +2,7 @@
 // their leg hangs up, their phone talks with another caller, or the caller is handed on. Who has
 // the caller decides whether a wait shows a handoff, so the two are found together.
 import ./handoffs { Handoff }
-import ./legs { LegId }
+import ./legs { LegId, Records }
 import ./rosters { Roster }
 import ./spans { Second, Span, Timed }
 import ./switchboard { Encounter, Switchboard }
@@ -83,6 +83,35 @@ fn charges_in(board: Switchboard, wait: Span, holders: [LegId], sent: [Handoff])
   charges
 }
 
+// They're in order of time, and every transfer that the log has during the call is among them. One
+// with no row behind it is found only in a call with talk.
+pub spec fn are_handoffs_right(
+  records: Records,
+  caller: LegId,
+  heard: Timeline,
+  sent: [Handoff],
+) -> Bool {
+  (every later in 0..sent.size {
+    every earlier in 0..later { sent[earlier].at <= sent[later].at }
+  })
+    and (every leg in records.legs {
+      every row in leg.transfers {
+        if row.moved == caller and heard.span.start <= row.at <= heard.span.end {
+          any handoff in sent { handoff.is_from(row) }
+        }
+      }
+    })
+    and every handoff in sent {
+      if handoff.target is none {
+        any stretch in heard.stretches { stretch.activity is :talk }
+      } else {
+        any leg in records.legs {
+          any row in leg.transfers { row.moved == caller and handoff.is_from(row) }
+        }
+      }
+    }
+}
+
 // `rings` are the phones that rang for the caller.
 pub fn follow(
   board: Switchboard,
@@ -91,26 +120,7 @@ pub fn follow(
   roster: Roster,
   rings: [Timed<LegId>],
 ) -> Custody {
-  claim every later in 0..result.handoffs.size {
-    every earlier in 0..later { result.handoffs[earlier].at <= result.handoffs[later].at }
-  }
-
-  claim every leg in board.records.legs {
-    every row in leg.transfers {
-      if row.moved == caller and heard.span.start <= row.at <= heard.span.end {
-        any handoff in result.handoffs { handoff.is_from(row) }
-      }
-    }
-  }
-
-  // A handoff with no row behind it is found only in a call with talk.
-  claim every handoff in result.handoffs {
-    if handoff.target is none {
-      any stretch in heard.stretches { stretch.activity is :talk }
-    } else {
-      any row in board.transfers_of(caller) { handoff.is_from(row) }
-    }
-  }
+  claim are_handoffs_right(board.records, caller, heard, result.handoffs)
 
   var sent = handoffs.logged(board, caller, heard.span, roster)
   var charges = List<Charge>(), called_away = List<Encounter>()

@@ -1,8 +1,10 @@
 // Decides what each transfer came to for the caller.
+import ./briefings { Briefing }
 import ./consultations { Consultation }
+import ./courses { Course }
 import ./handoffs { Handoff }
 import ./legs { LegId }
-import ./rosters { Company, Roster }
+import ./rosters { Company }
 import ./spans { Second }
 import ./switchboard { Switchboard }
 import ./timeline { Timeline }
@@ -13,55 +15,83 @@ pub type Fate =
   | stranded
   | undecided  // still waiting when the log ends
 
-pub data Transfer { handoff: Handoff, fate: Fate, consulted: List<LegId> = [] }
+pub data Transfer { handoff: Handoff, fate: Fate, consulted: List<LegId> }
 
 pub spec fn talks_after(heard: Timeline, second: Int) -> Bool {
   any stretch in heard.stretches { stretch.activity is :talk and stretch.span.end > second }
 }
 
-// `next` is when the caller was next transferred. Only the last transfer can strand them.
-fn fate_of(heard: Timeline, roster: Roster, is_over: Bool, at: Second, next: Second?) -> Fate {
-  claim (result is :stranded) == (is_over and next is none and not talks_after(heard, at))
+// Returns what became of the caller after their `nth` handoff. Only the last can strand them.
+pub fn fate_of(course: Course, nth: Int) -> Fate {
+  claim (result is :stranded)
+    == (course.is_over
+      and nth == course.custody.handoffs.size - 1
+      and not talks_after(course.timeline, course.custody.handoffs[nth].at))
 
-  if heard.talk_after(at) is some(talk) {
+  at = course.custody.handoffs[nth].at
+  next = course.custody.handoffs.get(nth + 1)?.at
+  if course.timeline.talk_after(at) is some(talk) {
     began = max(talk.span.start, at)
     if not (next is some(again) and again <= began) {
-      return :reached(began, roster.talk_at(began)?.company else panic("a talk is with someone"))
+      company = course.roster.talk_at(began)?.company else panic("a talk is with someone")
+      return :reached(began, company)
     }
   }
 
-  if next is not none { :passed_on } else if is_over { :stranded } else { :undecided }
+  if next is not none { :passed_on } else if course.is_over { :stranded } else { :undecided }
 }
 
-// Returns those that the sender's phone spoke with in private, from `since` until the handoff.
-pub fn consulted_before(
+// Returns those whom the `nth` handoff's sender is shown speaking with since the handoff before it,
+// and those in its briefings, which may have begun before someone else's handoff.
+fn consulted_for(
   board: Switchboard,
-  asides: [Consultation],
-  since: Second,
-  handoff: Handoff,
+  course: Course,
+  nth: Int,
+  shown: [Consultation],
+  briefings: [Briefing],
 ) -> List<LegId> {
+  handoff = course.custody.handoffs[nth]
+  since = if nth == 0 { course.timeline.span.start } else { course.custody.handoffs[nth - 1].at }
   sender = board.leg(handoff.by).phone
-  asides
+  var consulted = shown
     .filter(aside => aside.is_talk() and since <= aside.span.start < handoff.at)
     .map(aside => [aside.by] + aside.colleagues)
     .filter(parties => parties.any(id => board.leg(id).phone == sender))
     .flat_map(parties => parties.filter(id => board.leg(id).phone != sender))
+  for briefing in briefings {
+    if briefing.transfer == nth { consulted += briefing.talk.colleagues }
+  }
+
+  consulted
 }
 
-pub fn judge(heard: Timeline, roster: Roster, is_over: Bool, sent: [Handoff]) -> List<Transfer> {
-  claim result.size == sent.size and every at, transfer in result { transfer.handoff == sent[at] }
+// Returns a transfer for each of the caller's handoffs. `shown` and `briefings` are their call's.
+pub fn judge(
+  board: Switchboard,
+  course: Course,
+  shown: [Consultation],
+  briefings: [Briefing],
+) -> List<Transfer> {
+  claim result.size == course.custody.handoffs.size
+  claim every nth, transfer in result {
+    identical(transfer.handoff, course.custody.handoffs[nth])
+      and identical(transfer.fate, fate_of(course, nth))
+  }
 
   // A caller who never talks again after their last transfer is stranded, and nobody else is.
-  claim every at, transfer in result {
+  claim every nth, transfer in result {
     (transfer.fate is :stranded)
-      == (is_over and at == sent.size - 1 and not talks_after(heard, transfer.handoff.at))
+      == (course.is_over
+        and nth == result.size - 1
+        and not talks_after(course.timeline, transfer.handoff.at))
   }
 
   var transfers = List<Transfer>()
-  for at, handoff in sent {
+  for nth, handoff in course.custody.handoffs {
     transfers.push(Transfer {
       handoff,
-      fate: fate_of(heard, roster, is_over, handoff.at, sent.get(at + 1)?.at),
+      fate: fate_of(course, nth),
+      consulted: consulted_for(board, course, nth, shown, briefings),
     })
   }
 
