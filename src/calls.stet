@@ -25,8 +25,7 @@ pub data Call {
   consultations: List<Consultation>,
   legs: List<LegId>,    // every leg that took part, in the order in which they began
   doubts: List<LegId>,  // legs that it counts on, but that may have gone already
-
-  is_short: Bool = false,  // under the limit for misdials, if one was given
+  is_short: Bool,       // under the limit for misdials, if one was given
 }
 
 pub fn Call.outcome(self) -> Outcome {
@@ -121,6 +120,15 @@ spec fn is_no_stranding_made_up(records: Records, call: Call) -> Bool {
   }
 }
 
+// With a limit, a call that ended in fewer seconds is a misdial unless it had talk or was stranded.
+spec fn is_misdial(call: Call, limit: MisdialLimit?) -> Bool {
+  limit is some(seconds)
+    and call.is_over
+    and call.timeline.span.end - call.timeline.span.start < seconds
+    and call.timeline.seconds(:talk) == 0
+    and call.stranding() is none
+}
+
 // Returns the caller, those who talked with them, about them or handed them on, and every leg that
 // was rung on their account, with the line that it was rung from.
 fn members(board: Switchboard, briefings: Briefings, course: Course, staff: Asides) -> List<LegId> {
@@ -182,7 +190,12 @@ spec fn keeps_to(call: Call, course: Course) -> Bool {
 }
 
 // Joins the caller's side of a call with the staff's.
-fn Call.new(board: Switchboard, briefings: Briefings, take course: Course) -> Call {
+fn Call.new(
+  board: Switchboard,
+  briefings: Briefings,
+  take course: Course,
+  limit: MisdialLimit?,
+) -> Call {
   proved require course.is_true_to(board.records)
 
   // Who gets a consultation never changes a caller's seconds, outcome or stranding.
@@ -194,6 +207,7 @@ fn Call.new(board: Switchboard, briefings: Briefings, take course: Course) -> Ca
   claim is_stranding_right(result)
   claim is_no_stranding_missed(board.records, result)
   claim is_no_stranding_made_up(board.records, result)
+  claim (result.outcome() == :misdial) == is_misdial(result, limit)
 
   // A talk that goes on past a transfer has a last second, and the caller wasn't alone in it.
   prove every stretch in course.timeline.stretches {
@@ -205,6 +219,7 @@ fn Call.new(board: Switchboard, briefings: Briefings, take course: Course) -> Ca
   sent = transfers.judge(board, course, staff.consultations, briefings.of(course.caller))
   own = members(board, briefings, course, staff)
   unsure = doubts(board, course, own)
+  is_short = limit is some(seconds) and course.timeline.span.seconds() < seconds
   Call {
     caller: course.caller,
     timeline: take course.timeline,
@@ -215,11 +230,34 @@ fn Call.new(board: Switchboard, briefings: Briefings, take course: Course) -> Ca
     consultations: take staff.consultations,
     legs: own,
     doubts: unsure,
+    is_short,
   }
 }
 
-// Returns the calls in the order in which they began.
-pub fn follow(board: Switchboard) -> List<Call> {
+// A limit makes misdials of the calls that the rule names, and changes nothing else.
+pub proof fn limit_only_makes_misdials(
+  board: Switchboard,
+  briefings: Briefings,
+  course: Course,
+  limit: MisdialLimit?,
+) {
+  require course.is_true_to(board.records)
+
+  spec plain = Call(board, briefings, course, none)
+  spec limited = Call(board, briefings, course, limit)
+
+  // Every other call keeps its outcome.
+  claim limited.outcome() == if is_misdial(limited, limit) { :misdial } else { plain.outcome() }
+
+  // However short it was, a caller who got to talk with someone is never written off.
+  claim (limited.outcome() == :answered) == (plain.outcome() == :answered)
+
+  // No call has its seconds, legs or stranding changed.
+  claim identical(limited, Call { ..plain, is_short: limited.is_short })
+}
+
+// Returns the calls in the order in which they began. Without a limit, none is a misdial.
+pub fn follow(board: Switchboard, limit: MisdialLimit?) -> List<Call> {
   // Each incoming leg makes one call, and no other leg makes any.
   claim result.size == board.records.legs.count(leg => leg.origin is :incoming)
   claim every call in result { Int(call.caller) < board.records.legs.size }
@@ -230,8 +268,7 @@ pub fn follow(board: Switchboard) -> List<Call> {
   claim every call in result { call.timeline.span == board.records.legs[call.caller].span }
   claim every call in result { call.is_over == board.records.legs[call.caller].has_hung_up }
 
-  // No call is a misdial until it's marked as one.
-  claim every call in result { not call.is_short }
+  claim every call in result { (call.outcome() == :misdial) == is_misdial(call, limit) }
 
   claim every call in result {
     courses.is_talk_right(board.records, call.caller, call.timeline)
@@ -248,38 +285,6 @@ pub fn follow(board: Switchboard) -> List<Call> {
   briefed = briefings.find(board, all)
   var calls = List<Call>()
   calls.reserve(all.size)
-  for course in take all { calls.push(Call(board, briefed, course)) }
+  for course in take all { calls.push(Call(board, briefed, course, limit)) }
   calls
-}
-
-spec fn is_misdial(call: Call, limit: MisdialLimit?) -> Bool {
-  limit is some(seconds)
-    and call.is_over
-    and call.timeline.span.end - call.timeline.span.start < seconds
-    and call.timeline.seconds(:talk) == 0
-    and call.stranding() is none
-}
-
-pub fn mark_misdials(edit all: List<Call>, limit: MisdialLimit?) {
-  proved require every call in all { not call.is_short }
-
-  // The misdials are just those that the rule names, and every other call keeps its outcome.
-  claim every at, call in all {
-    call.outcome() == if is_misdial(call, limit) { :misdial } else { (old all)[at].outcome() }
-  }
-
-  // However short it was, a caller who got to talk with someone is never written off.
-  claim every at, call in all {
-    (call.outcome() == :answered) == ((old all)[at].outcome() == :answered)
-  }
-
-  // No call is lost, and none has its seconds, legs or stranding changed.
-  claim all.size == (old all).size
-  claim every at, call in all {
-    identical(call, Call { ..(old all)[at], is_short: call.is_short })
-  }
-
-  for edit call in all {
-    call.is_short = limit is some(seconds) and call.timeline.span.seconds() < seconds
-  }
 }

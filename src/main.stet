@@ -24,6 +24,8 @@ data Options {
   misdial: MisdialLimit?,  // count a call with no talk that's under N seconds as a misdial
   format: Format = :full,  // what to print
 }
+  // Only the first rule that's broken is reported. `--only misdial --callbacks` breaks both, so the
+  // first message names both, and nobody adds --misdial only to be refused again.
   where only != :misdial or misdial is not none,
     "--only misdial needs --misdial, and can't be used with --callbacks",
     only is none or not callbacks, "--only can't be used with --callbacks"
@@ -45,28 +47,26 @@ fn is_shown(call: Call, only: Only?) -> Bool {
   }
 }
 
-fn print_report(board: Switchboard, options: Options) {
-  var found = calls.follow(board)
-  calls.mark_misdials(edit found, options.misdial)
+fn print_report(board: Switchboard, take all: List<Call>, options: Options) {
   io.with_stdout(add => {
     // The summary is of the whole log, whichever calls are listed.
     if options.format != :csv {
-      add(report.summary(board.records, found))
-      add(report.strandings(board.records, found))
+      add(report.summary(board.records, all))
+      add(report.strandings(board.records, all))
     }
 
-    found.retain(call => is_shown(call, options.only))
+    all.retain(call => is_shown(call, options.only))
     match options.format {
       :summary => {}
-      :full => for call in found { add("\n{report.story(board.records, call)}") }
-      :csv => add(sheet.write(board.records, found))
+      :full => for call in all { add("\n{report.story(board.records, call)}") }
+      :csv => add(sheet.write(board.records, all))
     }
   })
 }
 
-fn print_callbacks(board: Switchboard, options: Options) {
-  var all = calls.follow(board)
-  calls.mark_misdials(edit all, options.misdial)
+fn print_callbacks(board: Switchboard, all: [Call], options: Options) {
+  proved require every call in all { calls.is_answer_right(board.records, call) }
+
   letdowns = callbacks.find(board, all)
   io.with_stdout(add => {
     if options.format != :csv { add(ring_list.summary(board.records, all, letdowns)) }
@@ -90,8 +90,13 @@ fn main() -> u8 {
   }
 
   board = Switchboard(records)
+  all = calls.follow(board, options.misdial)
   {
-    if options.callbacks { print_callbacks(board, options) } else { print_report(board, options) }
+    if options.callbacks {
+      print_callbacks(board, all, options)
+    } else {
+      print_report(board, all, options)
+    }
   } catch e {
     return report_error(3, "the output is incomplete: {e}")
   }

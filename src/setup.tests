@@ -10,7 +10,7 @@ pub fn board_of(script: Str) -> Switchboard { Switchboard(legs.read(log_of(scrip
 
 pub fn calls_in(script: Str) -> (Switchboard, List<Call>) {
   board = board_of(script)
-  all = calls.follow(board)
+  all = calls.follow(board, none)
   (board, all)
 }
 
