@@ -2,6 +2,7 @@
 import ./briefings { Briefing, Briefings }
 import ./consultations { Consultation, Exchange }
 import ./custody { Charge }
+import ./encounters
 import ./legs { LegId }
 import ./spans { Span }
 import ./switchboard { Switchboard }
@@ -28,7 +29,7 @@ type Search {
 fn Search.add_charge(edit self, board: Switchboard, briefings: Briefings, charge: Charge) {
   phone = board.leg(charge.holder).phone
   span = charge.span
-  moved_on = board.first_with_other_caller(phone, @caller, span)?.at else span.end
+  moved_on = encounters.first(board, phone, @caller, span)?.at else span.end
   if moved_on == span.start { return }
 
   @rung += board.rung_by(phone, Span { start: span.start, end: moved_on })

@@ -2,6 +2,7 @@
 // what a talk was about, so this goes by the rule in README.md. Such a talk is a briefing.
 import ./consultations { Consultation, Exchange }
 import ./courses { Course }
+import ./encounters
 import ./handoffs { Handoff }
 import ./legs { LegId }
 import ./spans { Index, Second, Span, Timed }
@@ -86,8 +87,7 @@ fn talks_before(
     handoff.target == colleague or reached.any(other => board.leg(other).phone == colleague)
   }))
 
-  if not talks.is_empty()
-      and board.last_with_other_caller(phone, course.caller, span) is some(end) {
+  if not talks.is_empty() and encounters.last_end(board, phone, course.caller, span) is some(end) {
     talks.retain(talk => end <= talk.span.end)
   }
 

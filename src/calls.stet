@@ -168,7 +168,10 @@ fn doubts(board: Switchboard, course: Course, own: [LegId]) -> List<LegId> {
   end = course.timeline.span.end
   var found = own + board.withheld_from(course.caller)
   for talk in course.custody.called_away { found.extend([talk.line, talk.caller]) }
-  if course.roster.has_other_callers() { found += board.met_by(course.caller) }
+  if course.roster.has_other_callers() {
+    board.each_meeting(course.caller, course.timeline.span, meeting => found.push(meeting.value))
+  }
+
   var unsure = found.filter(id => not board.leg(id).has_hung_up and board.leg(id).last_seen < end)
   unsure.sort()
   unsure.dedup()

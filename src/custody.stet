@@ -1,11 +1,12 @@
 // Follows who has a caller, from one wait to the next. Staff who step out still have them, until
 // their leg hangs up, their phone talks with another caller, or the caller is handed on. Who has
 // the caller decides whether a wait shows a handoff, so the two are found together.
+import ./encounters { Encounter }
 import ./handoffs { Handoff }
 import ./legs { LegId, Records }
 import ./rosters { Roster }
 import ./spans { Second, Span, Timed }
-import ./switchboard { Encounter, Switchboard }
+import ./switchboard { Switchboard }
 import ./timeline { Timeline }
 import ./waits { Wait }
 
@@ -50,7 +51,7 @@ fn holders_of(
     if since == now or sent.any(handoff => since <= handoff.at <= now) { continue }
 
     away = Span { start: since, end: now + 1 }
-    match board.first_with_other_caller(board.leg(id).phone, caller, away) {
+    match encounters.first(board, board.leg(id).phone, caller, away) {
       some(encounter) => holders.called_away.push(encounter)
       none => holders.legs.push(id)
     }

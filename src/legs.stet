@@ -57,15 +57,18 @@ pub data Records { legs: List<Leg> }
 
 pub fn Leg.is_caller(self) -> Bool { @origin is :incoming }
 
-// Returns the stays that overlap `span`. It searches for them, since an agent's leg may have one
-// for each call in the log.
+// Returns the stays that end after `span` starts, and start before it ends. It searches for them,
+// since an agent's leg may have one for each call in the log.
+pub fn Leg.stays_around(self, span: Span) -> [Stay] {
+  rest = @stays[@stays.partition_point(stay => stay.span.end <= span.start)..]
+  rest[..rest.partition_point(stay => stay.span.start < span.end)]
+}
+
+// Returns the stays that overlap `span`, which is none if it's empty.
 pub fn Leg.stays_during(self, span: Span) -> List<Stay> {
   claim identical(result, @stays.filter(stay => stay.span.overlaps(span)))
 
-  rest = @stays[@stays.partition_point(stay => stay.span.end <= span.start)..]
-  rest[..rest.partition_point(stay => stay.span.start < span.end)].filter(
-    stay => stay.span.overlaps(span)
-  )
+  @stays_around(span).filter(stay => stay.span.overlaps(span))
 }
 
 // Returns the leg's stays in conversations during `span`. They include the second in which it was

@@ -172,57 +172,13 @@ pub fn Switchboard.meetings(self, caller: LegId, phone: Str) -> List<Second> {
     )
 }
 
-// One of a phone's lines was talking with a caller.
-pub data Encounter { at: Second, line: LegId, caller: LegId }
-
-// Returns a phone's first second of talk with a caller other than this one, during `span`.
-pub fn Switchboard.first_with_other_caller(
-  self,
-  phone: Str,
-  caller: LegId,
-  span: Span,
-) -> Encounter? {
-  var first: Encounter? = none
-  for line in @legs_of(phone, span) {
-    sooner = Span { start: span.start, end: first?.at else span.end }
-    for stay in @leg(line).stays_during(sooner) {
-      :conversation(name) = stay.place else continue
-      shared = stay.span.within(sooner)
-      visitors = @visitors_of(name, shared)
-      other = visitors.first_where(
-        visitor => visitor.value != caller and @leg(visitor.value).is_caller()
-      ) else continue
-      first = Encounter { at: max(shared.start, other.span.start), line, caller: other.value }
-      break
-    }
-  }
-
-  first
-}
-
-// Returns when a phone last stopped talking with a caller other than this one, during `span`.
-pub fn Switchboard.last_with_other_caller(self, phone: Str, caller: LegId, span: Span) -> Second? {
-  var ends = List<Second>()
-  for stay in @legs_of(phone, span).flat_map(line => @leg(line).stays_during(span)) {
-    :conversation(name) = stay.place else continue
-    shared = stay.span.within(span)
-    for visitor in @visitors_of(name, shared) {
-      if visitor.value != caller and @leg(visitor.value).is_caller() {
-        ends.push(min(visitor.span.end, shared.end))
-      }
-    }
-  }
-
-  ends.max()
-}
-
 // Whether a leg was with anyone from `start` up to `end`. It looks twice as far each time, so that
 // a leg with many talks is read only as far as its first.
 fn Switchboard.has_talked(self, id: LegId, start: Second, end: Second) -> Bool {
   var reached = start
   while reached < end {
     span = Span { start: reached, end: min(reached + 1 + (reached - start), end) }
-    if not @visits_during(@leg(id).stays_during(span), span, id).is_empty() { return true }
+    if @first_meeting(id, span, _ => true) is not none { return true }
     reached = span.end
   }
 

@@ -76,35 +76,42 @@ fn Switchboard.visitors_of(self, conversation: Str, span: Span) -> List<Timed<Le
   look_up(@visitors, conversation, span)
 }
 
-// Returns the legs that were ever in a conversation with this one, some of them more than once.
-pub fn Switchboard.met_by(self, id: LegId) -> List<LegId> {
-  var met = List<LegId>()
-  for stay in @leg(id).stays {
+// A meeting is a time in which another leg was in one conversation with this one. Returns the first
+// during `span` that's wanted, cut to that span, and asks about no later one.
+pub fn Switchboard.first_meeting(
+  self,
+  id: LegId,
+  span: Span,
+  is_wanted: fn(Timed<LegId>) -> Bool,
+) -> Timed<LegId>? {
+  for stay in @leg(id).stays_around(span) {
     :conversation(name) = stay.place else continue
-    for visitor in @visitors_of(name, stay.span) {
-      if visitor.value != id { met.push(visitor.value) }
+    if not stay.span.overlaps(span) { continue }
+
+    own = stay.span.within(span)
+    for visitor in @visitors_of(name, own) {
+      meeting = Timed { span: visitor.span.within(own), value: visitor.value }
+      if visitor.value != id and is_wanted(meeting) { return meeting }
     }
   }
 
-  met
+  none
+}
+
+// Passes on each of a leg's meetings during `span`, in order of their start.
+pub fn Switchboard.each_meeting(self, id: LegId, span: Span, handle: fn(Timed<LegId>)) {
+  _ = @first_meeting(id, span, meeting => {
+    handle(meeting)
+    false
+  })
 }
 
 // Returns who a leg was with during `span`.
 pub fn Switchboard.roster(self, id: LegId, span: Span) -> Roster {
   var staff = List<Timed<LegId>>(), callers = List<Span>()
-  for stay in @leg(id).stays_during(span) {
-    :conversation(name) = stay.place else continue
-    own = stay.span.within(span)
-    for visitor in @visitors_of(name, own) {
-      if visitor.value == id { continue }
-      shared = visitor.span.within(own)
-      if @leg(visitor.value).is_caller() {
-        callers.push(shared)
-      } else {
-        staff.push(Timed { span: shared, value: visitor.value })
-      }
-    }
-  }
+  @each_meeting(id, span, meeting => {
+    if @leg(meeting.value).is_caller() { callers.push(meeting.span) } else { staff.push(meeting) }
+  })
 
   Roster(staff, callers)
 }
