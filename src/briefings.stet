@@ -4,6 +4,7 @@ import ./consultations { Consultation, Exchange }
 import ./courses { Course }
 import ./encounters
 import ./handoffs { Handoff }
+import ./lead_up { LeadUp }
 import ./legs { LegId }
 import ./spans { Index, Second, Span, Timed }
 import ./switchboard { Switchboard }
@@ -36,12 +37,25 @@ pub fn Briefings.is_others_ring(self, caller: LegId, rung: LegId) -> Bool {
   @rings.get(rung) is some(owner) and owner != caller
 }
 
+// Returns the seconds at which a phone came to be in a conversation with a caller, even if either
+// was put on hold at once.
+fn times_joined(board: Switchboard, caller: LegId, phone: Str) -> List<Second> {
+  board.leg(caller)
+    .conversations_during(board.leg(caller).span)
+    .flat_map(
+      own => board.legs_touching(phone, own.span)
+        .flat_map(line => board.leg(line).conversations_during(own.span))
+        .filter(stay => stay.place == own.place)
+        .map(stay => max(stay.span.start, own.span.start))
+    )
+}
+
 // Returns when a phone first answered a ring for the caller, or was in a conversation with them.
 fn picked_up_at(board: Switchboard, course: Course, phone: Str) -> Second? {
   rung = board.with_forwards(board.rung_for(course.caller)) + course.rings.map(ring => ring.value)
   answered =
     rung.filter(id => board.leg(id).phone == phone).filter_map(id => board.leg(id).picked_up)
-  (answered + board.meetings(course.caller, phone)).min()
+  (answered + times_joined(board, course.caller, phone)).min()
 }
 
 // Returns the private talks that a phone began during `span`, as far as they fall in it.
@@ -134,7 +148,7 @@ fn Briefings.give(
   so_far = Span { start: course.timeline.span.start, end: talk.span.start }
   var rung = List<LegId>(), wholes = List<Consultation>()
   for party in [talk.by] + talk.colleagues {
-    (line, rings) = board.ringing_behind(party, so_far) else continue
+    LeadUp { line, rings } = lead_up.find(board, party, so_far) else continue
     ringer = board.leg(line)
     if ringer.phone == phone {
       own = rings.filter(ring => not @is_others_ring(course.caller, ring.value))

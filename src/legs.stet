@@ -57,6 +57,9 @@ pub data Records { legs: List<Leg> }
 
 pub fn Leg.is_caller(self) -> Bool { @origin is :incoming }
 
+// From its start until it was picked up or ended.
+pub fn Leg.ringing(self) -> Span { Span { start: @span.start, end: @picked_up else @span.end } }
+
 // Returns the stays that end after `span` starts, and start before it ends. It searches for them,
 // since an agent's leg may have one for each call in the log.
 pub fn Leg.stays_around(self, span: Span) -> [Stay] {

@@ -6,14 +6,23 @@ import ./rosters { Roster }
 import ./spans { Index, Second, Span, Timed }
 import ./timeline { Scene, Visit }
 
+// A leg is rung either directly, for a leg that's waiting, or as a forward of one that's ringing
+// itself, as when a group's number rings its phones (Leg.forwards_at).
 pub type Switchboard {
   pub readonly records: Records,
-  visitors: Map<Text, Index<LegId>>,  // by conversation
-  rings: Map<LegId, Index<LegId>>,  // by the leg that they rang for, until their forwards stop
-  forwards: Map<LegId, List<LegId>>,  // the rings that aren't in `rings`, by the leg that forwarded
-  placed: Map<Text, Index<LegId>>,  // the rings for staff's legs again, by the phone that waited
-  lines: Map<Text, Index<LegId>>,  // staff's legs, by phone
-  transfers: Map<LegId, List<TransferRow>>,  // by the leg that they moved
+  visitors: Map<Text, Index<LegId>>,  // who was in each conversation
+  lines: Map<Text, Index<LegId>>,     // the legs of each member of staff's phone
+
+  // The legs that were rung directly for each leg. An entry lasts until that leg and all of its
+  // forwards have stopped ringing.
+  rings_for_leg: Map<LegId, Index<LegId>>,
+
+  // The legs that were rung directly for any line of each member of staff's phone. An entry lasts
+  // while that leg itself rings.
+  rings_by_phone: Map<Text, Index<LegId>>,
+
+  forwards: Map<LegId, List<LegId>>,         // the legs that each leg forwarded to
+  transfers: Map<LegId, List<TransferRow>>,  // the transfers that moved each leg
   passing: Passing = Passing {},
 }
   claim lists_every_stay(@records, @visitors) and lists_only_stays(@records, @visitors)
@@ -57,10 +66,6 @@ fn look_up<K: Key>(indexes: Map<K, Index<LegId>>, key: K, span: Span) -> List<Ti
   if indexes.get(key) is some(index) { index.during(span) } else { [] }
 }
 
-fn ringing(leg: Leg) -> Span {
-  Span { start: leg.span.start, end: leg.picked_up else leg.span.end }
-}
-
 // Returns these legs and those that they forwarded to, however many times over, each once.
 fn follow_forwards(forwards: Map<LegId, List<LegId>>, take rung: List<LegId>) -> List<LegId> {
   if rung.size == 1 and not forwards.has(rung[0]) { return rung }
@@ -92,25 +97,25 @@ pub fn Switchboard.new(take records: Records) -> Switchboard {
     }
   }
 
-  var rings = Filing<LegId> {}, placed = Filing<Text> {}
+  var for_leg = Filing<LegId> {}, by_phone = Filing<Text> {}
   for (waiter_id, id) in direct {
-    own = ringing(records.legs[id])
-    end = follow_forwards(forwards, [id]).map(rung => ringing(records.legs[rung]).end).max()
+    own = records.legs[id].ringing()
+    end = follow_forwards(forwards, [id]).map(rung => records.legs[rung].ringing().end).max()
       else panic("the leg itself is among them")
-    rings.add(waiter_id, Span { start: own.start, end }, id)
+    for_leg.add(waiter_id, Span { start: own.start, end }, id)
 
     waiter = records.legs[waiter_id]
-    if not waiter.is_caller() { placed.add(waiter.phone, own, id) }
+    if not waiter.is_caller() { by_phone.add(waiter.phone, own, id) }
   }
 
   transfers = file_transfers(records)
   var board = Switchboard {
     records,
     visitors,
-    rings: rings.indexes(),
-    forwards,
-    placed: placed.indexes(),
     lines: lines.indexes(),
+    rings_for_leg: for_leg.indexes(),
+    rings_by_phone: by_phone.indexes(),
+    forwards,
     transfers,
   }
 
@@ -120,9 +125,13 @@ pub fn Switchboard.new(take records: Records) -> Switchboard {
 
 pub fn Switchboard.leg(self, id: LegId) -> read Leg { @records.legs[id] }
 
+// Returns the legs that were rung directly for this one, if any were, each until its forwards
+// stopped.
+pub fn Switchboard.direct_rings(self, id: LegId) -> read Index<LegId>? { @rings_for_leg.get(id) }
+
 // Returns every leg that was rung for this one, even a busy phone's that ended at once.
 pub fn Switchboard.rung_for(self, id: LegId) -> List<LegId> {
-  if @rings.get(id) is some(index) { index.entries.map(ring => ring.value) } else { [] }
+  if @rings_for_leg.get(id) is some(index) { index.entries.map(ring => ring.value) } else { [] }
 }
 
 // Returns these legs, and all that they forwarded to.
@@ -133,14 +142,14 @@ pub fn Switchboard.with_forwards(self, take rung: List<LegId>) -> List<LegId> {
 // Returns the phones that were being tried for a leg during `span`, and all that they forwarded to,
 // even before or after it. They're in the order in which they began.
 fn Switchboard.tried_for(self, id: LegId, span: Span) -> List<Timed<LegId>> {
-  @with_forwards(look_up(@rings, id, span).map(ring => ring.value))
+  @with_forwards(look_up(@rings_for_leg, id, span).map(ring => ring.value))
     .sorted()
-    .map(rung => Timed { span: ringing(@leg(rung)), value: rung })
+    .map(rung => Timed { span: @leg(rung).ringing(), value: rung })
 }
 
 // Returns the legs that a member of staff's phone began to ring during `span`, even busy ones.
 pub fn Switchboard.rung_by(self, phone: Str, span: Span) -> List<LegId> {
-  if @placed.get(phone) is some(index) {
+  if @rings_by_phone.get(phone) is some(index) {
     index.starting_in(span).map(ring => ring.value)
   } else {
     []
@@ -153,78 +162,10 @@ pub fn Switchboard.legs_of(self, phone: Str, span: Span) -> List<LegId> {
 }
 
 // Returns those, and the legs that hung up in its first second or that took no time.
-fn Switchboard.legs_touching(self, phone: Str, span: Span) -> List<LegId> {
+pub fn Switchboard.legs_touching(self, phone: Str, span: Span) -> List<LegId> {
   lines = @lines.get(phone) else return []
   older = lines.during(Span { start: span.start - 1, end: span.start })
   (older + lines.starting_in(span)).map(line => line.value)
-}
-
-// Returns the seconds at which a phone came to be in a conversation with a caller, even if either
-// was put on hold at once.
-pub fn Switchboard.meetings(self, caller: LegId, phone: Str) -> List<Second> {
-  @leg(caller)
-    .conversations_during(@leg(caller).span)
-    .flat_map(
-      own => @legs_touching(phone, own.span)
-        .flat_map(line => @leg(line).conversations_during(own.span))
-        .filter(stay => stay.place == own.place)
-        .map(stay => max(stay.span.start, own.span.start))
-    )
-}
-
-// Whether a leg was with anyone from `start` up to `end`. It looks twice as far each time, so that
-// a leg with many talks is read only as far as its first.
-fn Switchboard.has_talked(self, id: LegId, start: Second, end: Second) -> Bool {
-  var reached = start
-  while reached < end {
-    span = Span { start: reached, end: min(reached + 1 + (reached - start), end) }
-    if @first_meeting(id, span, _ => true) is not none { return true }
-    reached = span.end
-  }
-
-  false
-}
-
-// Returns the line that began the ringing of a leg, and the legs from that one to this, which each
-// forwarded to the next. There's none for legs that only ring for each other.
-fn Switchboard.chain_to(self, id: LegId) -> (LegId, List<LegId>)? {
-  var chain = Set<LegId>(), rung = id
-  while not chain.has(rung) {
-    chain.add(rung)
-    :rung(waiter) = @leg(rung).origin else return none
-    if not @leg(waiter).forwards_at(@leg(rung).span.start) {
-      return (waiter, chain.keys().reversed())
-    }
-
-    rung = waiter
-  }
-
-  none
-}
-
-// Returns the staff's line and the ringing that led to a leg's talk at the end of `before`: the
-// leg's own, that of those who forwarded to it, and that of the unanswered phones in the same
-// unbroken spell. There's none if it was picked up before that span, or has had a talk since.
-pub fn Switchboard.ringing_behind(self, id: LegId, before: Span) -> (LegId, List<Timed<LegId>>)? {
-  picked_up = try @leg(id).picked_up
-  if picked_up < before.start or @has_talked(id, picked_up, before.end) { return none }
-
-  (line, chain) = try @chain_to(id)
-  if @leg(line).is_caller() { return none }
-
-  placed = @rings.get(line) else panic("the line rang the chain's first leg")
-  start = @leg(chain[0]).span.start
-  var spell = Span { start, end: max(start + 1, picked_up) }
-  loop {
-    touching = placed.during(Span { start: spell.start - 1, end: spell.start })
-    earlier = touching.first_where(ring => ring.span.start >= before.start) else break
-    spell.start = earlier.span.start
-  }
-
-  unanswered = @with_forwards(placed.starting_in(spell).map(ring => ring.value))
-    .filter(rung => @leg(rung).picked_up is none)
-  all = Set.of(chain + unanswered).keys().sorted()
-  (line, all.map(rung => Timed { span: ringing(@leg(rung)), value: rung }))
 }
 
 // Returns the transfers that moved this leg, in order of time.
