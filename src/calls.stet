@@ -166,7 +166,11 @@ fn doubts(board: Switchboard, course: Course, own: [LegId]) -> List<LegId> {
   if not course.is_over { return [] }
 
   end = course.timeline.span.end
-  var found = own + board.withheld_from(course.caller)
+  var found = copy own
+  for ring in board.withheld_from(course.caller) {
+    found.extend([ring.rung, ring.line, ring.rival])
+  }
+
   for talk in course.custody.called_away { found.extend([talk.line, talk.caller]) }
   if course.roster.has_other_callers() {
     board.each_meeting(course.caller, course.timeline.span, meeting => found.push(meeting.value))

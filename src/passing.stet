@@ -28,21 +28,41 @@ fn Switchboard.offers_of(self, row: TransferRow) -> List<Offer> {
   offers
 }
 
+// A phone that would have rung on for a leg, but that another leg's transfer named. Only
+// calls.doubts reads these, since a lost hangup on any of the three legs can make one up.
+pub data Withheld {
+  rung: LegId,
+  line: LegId,   // the sender's line that it was rung from
+  rival: LegId,  // the oldest leg whose transfer names it
+}
+
+// What became of the offers, by the leg that their transfers moved.
 type Passing {
-  rows: Map<LegId, List<TransferRow>> = Map(),  // those with offers, by the leg that they moved
-  named_for: Map<LegId, LegId> = Map(),  // by rung leg, the oldest leg whose transfer names it
+  inherited: Map<LegId, List<Timed<LegId>>> = Map(),
+  withheld: Map<LegId, List<Withheld>> = Map(),
 }
 
 fn Switchboard.find_passing(self) -> Passing {
-  var found = Passing {}
+  var offered = Map<LegId, List<Offer>>()
+  var named_for = Map<LegId, LegId>()  // by rung leg, the oldest leg whose transfer names it
   for moved, rows in @transfers {
-    for row in rows {
-      if row.at > @leg(moved).span.end { continue }
-      offers = @offers_of(row)
-      if not offers.is_empty() { found.rows.get_or_insert(moved, []).push(row) }
-      for offer in offers.filter(offer => offer.is_named) {
-        edit oldest = found.named_for.get_or_insert(offer.ring.value, moved)
-        oldest = min(oldest, moved)
+    offers = rows.filter(row => row.at <= @leg(moved).span.end).flat_map(row => @offers_of(row))
+    for offer in offers.filter(offer => offer.is_named) {
+      edit oldest = named_for.get_or_insert(offer.ring.value, moved)
+      oldest = min(oldest, moved)
+    }
+
+    if not offers.is_empty() { offered[moved] = offers }
+  }
+
+  var found = Passing {}
+  for moved, offers in take offered {
+    for offer in offers {
+      rung = offer.ring.value
+      if not offer.is_named and named_for.get(rung) is some(rival) {
+        found.withheld.get_or_insert(moved, []).push(Withheld { rung, line: offer.line, rival })
+      } else {
+        found.inherited.get_or_insert(moved, []).push(offer.ring)
       }
     }
   }
@@ -50,29 +70,11 @@ fn Switchboard.find_passing(self) -> Passing {
   found
 }
 
-fn Switchboard.offers_to(self, id: LegId) -> List<Offer> {
-  rows = @passing.rows.get(id) else return []
-  rows.flat_map(row => @offers_of(row))
+// Returns the phones that rang on for a leg after it was transferred.
+fn Switchboard.inherited_rings(self, id: LegId) -> [Timed<LegId>] {
+  if @passing.inherited.get(id) is some(rings) { rings } else { [] }
 }
 
-// Returns the leg whose transfer takes this ringing instead, if one does.
-fn Passing.rival_for(self, offer: Offer) -> LegId? {
-  if offer.is_named { none } else { @named_for.get(offer.ring.value) }
-}
-
-fn Switchboard.inherited_rings(self, id: LegId) -> List<Timed<LegId>> {
-  @offers_to(id).filter(offer => @passing.rival_for(offer) is none).map(offer => offer.ring)
-}
-
-// Returns each phone that would have rung on for a leg but for another transfer, with the line that
-// rang it and the leg that took it.
-pub fn Switchboard.withheld_from(self, id: LegId) -> List<LegId> {
-  var found = List<LegId>()
-  for offer in @offers_to(id) {
-    if @passing.rival_for(offer) is some(rival) {
-      found.extend([offer.ring.value, offer.line, rival])
-    }
-  }
-
-  found
+pub fn Switchboard.withheld_from(self, id: LegId) -> [Withheld] {
+  if @passing.withheld.get(id) is some(withheld) { withheld } else { [] }
 }
