@@ -5,7 +5,7 @@ import ./consultations { Consultation }
 import ./courses { Course }
 import ./legs { Leg, LegId, Records }
 import ./rosters { Roster }
-import ./spans { Timed }
+import ./spans { Second, Timed }
 import ./switchboard { Switchboard }
 import ./timeline { Timeline }
 import ./transfers { Transfer, talks_after }
@@ -159,24 +159,29 @@ fn members(board: Switchboard, briefings: Briefings, course: Course, staff: Asid
   found
 }
 
-// Returns the legs that a finished call counts on, and the other callers in it, that have no hangup
-// and no row to show that they lasted until its end. Whether they're still on the line or their
-// hangups were lost, the log looks the same. `own` are the call's own legs.
+// Whether a leg has no hangup, and no row to show that it lasted until `end`. Whether it's still on
+// the line or its hangup was lost, the log looks the same.
+fn may_have_gone(leg: Leg, end: Second) -> Bool { not leg.has_hung_up and leg.last_seen < end }
+
+// Returns the legs that a finished call counts on, and the other callers in it, that may have gone
+// before its end. `own` are the call's own legs.
 fn doubts(board: Switchboard, course: Course, own: [LegId]) -> List<LegId> {
   if not course.is_over { return [] }
 
-  end = course.timeline.span.end
-  var found = copy own
+  var counted_on = copy own
+  for talk in course.custody.called_away { counted_on.extend([talk.line, talk.caller]) }
   for ring in board.withheld_from(course.caller) {
-    found.extend([ring.rung, ring.line, ring.rival])
+    counted_on.extend([ring.rung, ring.line, ring.rival])
   }
 
-  for talk in course.custody.called_away { found.extend([talk.line, talk.caller]) }
+  span = course.timeline.span
+  var unsure = counted_on.filter(id => may_have_gone(board.leg(id), span.end))
   if course.roster.has_other_callers() {
-    board.each_meeting(course.caller, course.timeline.span, meeting => found.push(meeting.value))
+    board.each_meeting(course.caller, span, meeting => {
+      if may_have_gone(board.leg(meeting.value), span.end) { unsure.push(meeting.value) }
+    })
   }
 
-  var unsure = found.filter(id => not board.leg(id).has_hung_up and board.leg(id).last_seen < end)
   unsure.sort()
   unsure.dedup()
   unsure

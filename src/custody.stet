@@ -2,7 +2,7 @@
 // their leg hangs up, their phone talks with another caller, or the caller is handed on. Who has
 // the caller decides whether a wait shows a handoff, so the two are found together.
 import ./encounters { Encounter }
-import ./handoffs { Handoff }
+import ./handoffs { Clues, Handoff }
 import ./legs { LegId, Records }
 import ./rosters { Roster }
 import ./spans { Second, Span, Timed }
@@ -128,8 +128,9 @@ pub fn follow(
   var holders = Holders { at: heard.span.start }
   for wait in waits.find(heard, roster) {
     holders = holders_of(board, caller, wait, holders, sent)
-    if not handoffs.is_explained(wait, sent)
-        and handoffs.unlogged(board, wait, holders.legs, rings, heard.span.end) is some(handoff) {
+    next_talk = roster.talk_at(wait.span.end)
+    clues = Clues { wait, holders: holders.legs, next_talk, rings, call_end: heard.span.end }
+    if not clues.are_explained_by(sent) and handoffs.unlogged(board, clues) is some(handoff) {
       sent.push(handoff)
     }
 

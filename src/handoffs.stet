@@ -62,11 +62,20 @@ pub fn logged(board: Switchboard, caller: LegId, call: Span, roster: Roster) -> 
   })
 }
 
-// Whether one of these handoffs already explains a wait. A transfer's row may come a little after
+// All that can show that a caller was let go in a wait.
+pub data Clues {
+  wait: read Wait,
+  holders: [LegId],  // who had the caller when it began
+  next_talk: Talk?,
+  rings: [Timed<LegId>],  // every phone that rang for the caller
+  call_end: Second,
+}
+
+// Whether one of these handoffs already explains the wait. A transfer's row may come a little after
 // the talk that it led to has begun.
-pub fn is_explained(wait: Wait, known: [Handoff]) -> Bool {
-  until = if wait.next_talk is some(talk) { talk.span.end - 1 } else { wait.span.end }
-  known.any(handoff => wait.span.start <= handoff.at <= until)
+pub fn Clues.are_explained_by(self, known: [Handoff]) -> Bool {
+  until = if @next_talk is some(talk) { talk.span.end - 1 } else { @wait.span.end }
+  known.any(handoff => @wait.span.start <= handoff.at <= until)
 }
 
 // How and when a caller was let go.
@@ -112,47 +121,41 @@ fn last_to_hang_up(board: Switchboard, staff: [LegId], call_end: Second) -> LegI
 
 // Returns those who could have sent a caller elsewhere at `sent_at`. Someone who stepped out is
 // among them only if those in the last talk had already hung up on the held caller.
-fn possible_senders(board: Switchboard, wait: Wait, holders: [LegId], sent_at: Second) -> [LegId] {
-  if wait.talkers.is_empty() { return [] }
+fn possible_senders(board: Switchboard, clues: Clues, sent_at: Second) -> [LegId] {
+  talkers = clues.wait.talkers[..]
+  if talkers.is_empty() { return [] }
 
-  was_left_on_hold = wait.stretches.any(
+  was_left_on_hold = clues.wait.stretches.any(
     stretch => stretch.activity is :held
       and stretch.span.start < sent_at
-      and wait.talkers.all(id => board.leg(id).span.end < stretch.span.end)
+      and talkers.all(id => board.leg(id).span.end < stretch.span.end)
   )
-  if was_left_on_hold { holders } else { wait.talkers }
+  if was_left_on_hold { clues.holders } else { talkers }
 }
 
 // Parking a call, or hanging up on a held one, hands a caller off with no transfer in the log.
-// `holders` had the caller when the wait began, and `rings` are the phones that rang for them.
-pub fn unlogged(
-  board: Switchboard,
-  wait: Wait,
-  holders: [LegId],
-  rings: [Timed<LegId>],
-  call_end: Second,
-) -> Handoff? {
+pub fn unlogged(board: Switchboard, clues: Clues) -> Handoff? {
   claim if result is some(handoff) { handoff.target is none }
 
   // A caller who only holds, and then gives up, wasn't let go if someone who had them stayed on.
-  claim if wait.next_talk is none
-      and (every stretch in wait.stretches {
-        stretch.activity is :held and stretch.span.end <= call_end
+  claim if clues.next_talk is none
+      and (every stretch in clues.wait.stretches {
+        stretch.activity is :held and stretch.span.end <= clues.call_end
       })
-      and any id in holders { board.leg(id).span.end >= call_end } {
+      and any id in clues.holders { board.leg(id).span.end >= clues.call_end } {
     result is none
   }
 
-  last = try last_to_hang_up(board, holders, call_end)
-  (at, by) = match release_in(wait, rings, board.leg(last).span.end) {
+  last = try last_to_hang_up(board, clues.holders, clues.call_end)
+  (at, by) = match release_in(clues.wait, clues.rings, board.leg(last).span.end) {
     some(:left_on_hold(second)) => (second, last)
     some(:sent_elsewhere(second)) => {
-      senders = possible_senders(board, wait, holders, second)
-      (second, try last_to_hang_up(board, senders, call_end))
+      senders = possible_senders(board, clues, second)
+      (second, try last_to_hang_up(board, senders, clues.call_end))
     }
     none => {
-      if not is_change_of_hands(board, holders, try wait.next_talk) { return none }
-      (wait.span.end, last)
+      if not is_change_of_hands(board, clues.holders, try clues.next_talk) { return none }
+      (clues.wait.span.end, last)
     }
   }
 

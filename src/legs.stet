@@ -78,7 +78,7 @@ pub fn Leg.stays_during(self, span: Span) -> List<Stay> {
 // put on hold from one, even if it had only just joined.
 pub fn Leg.conversations_during(self, span: Span) -> List<Stay> {
   rest = @held_from[@held_from.partition_point(held => held.span.start < span.start)..]
-  @stays_during(span).filter(stay => stay.place is :conversation(_))
+  @stays_around(span).filter(stay => stay.place is :conversation(_) and stay.span.overlaps(span))
     + rest[..rest.partition_point(held => held.span.start < span.end)]
 }
 

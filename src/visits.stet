@@ -90,8 +90,9 @@ pub fn Switchboard.first_meeting(
 
     own = stay.span.within(span)
     for visitor in @visitors_of(name, own) {
+      if visitor.value == id { continue }
       meeting = Timed { span: visitor.span.within(own), value: visitor.value }
-      if visitor.value != id and is_wanted(meeting) { return meeting }
+      if is_wanted(meeting) { return meeting }
     }
   }
 

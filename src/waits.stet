@@ -1,6 +1,6 @@
 // Finds the times at which a caller may have been let go.
 import ./legs { LegId }
-import ./rosters { Roster, Talk }
+import ./rosters { Roster }
 import ./spans { Second, Span, Timed }
 import ./timeline { Stretch, Timeline }
 
@@ -12,24 +12,22 @@ pub data Wait {
   talkers: List<LegId>,     // those who were in the talk just before it
   picked_up: Second,        // when staff last came on the line, other than back from a hold
   stretches: List<Stretch>,
-  next_talk: Talk?,
 }
 
 fn Wait.new(
-  roster: Roster,
   start: Second,
   stretches: [Stretch],
   take met: List<Timed<LegId>>,
   picked_up: Second,
 ) -> Wait {
-  end = stretches.last()?.span.end else start
+  var talkers = met.filter_map(time => if time.span.end == start { time.value } else { none })
+  talkers.sort()
   Wait {
-    span: Span { start, end },
-    talkers: met.filter(time => time.span.end == start).map(time => time.value).sorted(),
+    span: Span { start, end: stretches.last()?.span.end else start },
+    talkers,
     met,
     picked_up,
     stretches,
-    next_talk: roster.talk_at(end),
   }
 }
 
@@ -49,7 +47,7 @@ pub fn find(heard: Timeline, roster: Roster) -> List<Wait> {
     for time in roster.staff_during(stretch.span) {
       is_latecomer = time.span.start > stretch.span.start
       if is_latecomer and time.span.start >= all_gone {
-        waits.push(Wait(roster, time.span.start, [], replace(edit met, []), picked_up))
+        waits.push(Wait(time.span.start, [], replace(edit met, []), picked_up))
       }
 
       if is_latecomer or not held_by.has(time.value) { picked_up = time.span.start }
@@ -60,7 +58,7 @@ pub fn find(heard: Timeline, roster: Roster) -> List<Wait> {
     rest = heard.stretches[at + 1..]
     length = rest.find_where(later => later.is_talk()) else rest.size
     if length > 0 {
-      waits.push(Wait(roster, stretch.span.end, rest[..length], met, picked_up))
+      waits.push(Wait(stretch.span.end, rest[..length], met, picked_up))
     }
   }
 
