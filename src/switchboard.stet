@@ -68,6 +68,8 @@ fn look_up<K: Key>(indexes: Map<K, Index<LegId>>, key: K, span: Span) -> List<Ti
 
 // Returns these legs and those that they forwarded to, however many times over, each once.
 fn follow_forwards(forwards: Map<LegId, List<LegId>>, take rung: List<LegId>) -> List<LegId> {
+  // This is only for speed. It's called for every phone that rings, and few forward, so it pays to
+  // skip the Set.
   if rung.size == 1 and not forwards.has(rung[0]) { return rung }
 
   var found = Set<LegId>()

@@ -18,6 +18,7 @@ pub fn sum(total: Int, part: fn(Kind) -> Int) -> Text {
 
 // Names each phone once, however many legs it had.
 pub fn phones(records: Records, ids: [LegId]) -> Text {
+  // This is only for speed. Most rows of a report name one phone, which needs no Set.
   if ids is [only] { return records.legs[only].phone }
   Set.of(ids.map(id => records.legs[id].phone)).keys().join(", ")
 }
