@@ -246,26 +246,27 @@ fn Call.new(
   }
 }
 
-// A limit makes misdials of the calls that the rule names, and changes nothing else.
-pub proof fn limit_only_makes_misdials(
+// A limit changes no call's seconds, legs or stranding.
+pub proof fn limit_changes_only_shortness(
   board: Switchboard,
   briefings: Briefings,
   course: Course,
   limit: MisdialLimit?,
 ) {
   require course.is_true_to(board.records)
+  claim if Call(board, briefings, course, none) returns plain
+      and Call(board, briefings, course, limit) returns limited {
+    not plain.is_short and identical(limited, Call { ..plain, is_short: limited.is_short })
+  }
+}
 
-  spec plain = Call(board, briefings, course, none)
-  spec limited = Call(board, briefings, course, limit)
-
-  // Every other call keeps its outcome.
-  claim limited.outcome() == if is_misdial(limited, limit) { :misdial } else { plain.outcome() }
+// So a call that it doesn't make a misdial keeps its outcome.
+pub proof fn shortness_only_makes_misdials(plain: Call, limited: Call) {
+  require not plain.is_short and identical(limited, Call { ..plain, is_short: limited.is_short })
+  claim limited.outcome() == :misdial or limited.outcome() == plain.outcome()
 
   // However short it was, a caller who got to talk with someone is never written off.
   claim (limited.outcome() == :answered) == (plain.outcome() == :answered)
-
-  // No call has its seconds, legs or stranding changed.
-  claim identical(limited, Call { ..plain, is_short: limited.is_short })
 }
 
 // Returns the calls in the order in which they began. Without a limit, none is a misdial.

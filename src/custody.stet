@@ -127,6 +127,10 @@ pub fn follow(
   var charges = List<Charge>(), called_away = List<Encounter>()
   var holders = Holders { at: heard.span.start }
   for wait in waits.find(heard, roster) {
+    invariant every handoff in sent {
+      handoff.target is none or any row in board.transfers_of(caller) { handoff.is_from(row) }
+    }
+
     holders = holders_of(board, caller, wait, holders, sent)
     next_talk = roster.talk_at(wait.span.end)
     clues = Clues { wait, holders: holders.legs, next_talk, rings, call_end: heard.span.end }
