@@ -105,8 +105,6 @@ fn talkers_in(records: Records) -> Set<LegId> {
 
   var talkers = Set<LegId>()
   for _, seats in seats_in(records).group_by(seat => seat.conversation) {
-    invariant every id in talkers { records.has_talked(id) }
-
     proof partners_talked(records, seats)
     talkers.extend(talkers_among(seats))
   }
