@@ -24,6 +24,11 @@ type Search {
   speakers: List<LegId> = [],
 }
 
+fn Search.add_speakers(edit self, talk: Consultation) {
+  @speakers.push(talk.by)
+  @speakers.extend(talk.colleagues)
+}
+
 // Adds what the holder's phone did with colleagues, other than what belongs to another caller's
 // transfer. Once it talks with another caller, whatever follows is taken to be about that caller.
 fn Search.add_charge(edit self, board: Switchboard, briefings: Briefings, charge: Charge) {
@@ -47,7 +52,7 @@ fn Search.add_charge(edit self, board: Switchboard, briefings: Briefings, charge
     for heard in board.roster(line, span).talks() {
       talk = consultations.private_talk(board, line, heard) else continue
       if talk.span.start < moved_on and not briefings.is_others_talk(@caller, talk) {
-        @speakers += [line] + talk.colleagues
+        @add_speakers(talk)
         @sightings.push(Sighting { consultation: talk, is_in_wait: true })
       }
     }
@@ -56,7 +61,7 @@ fn Search.add_charge(edit self, board: Switchboard, briefings: Briefings, charge
 
 fn Search.add_briefing(edit self, briefing: Briefing) {
   @rung += briefing.rung
-  @speakers += [briefing.talk.by] + briefing.talk.colleagues
+  @add_speakers(briefing.talk)
   for consultation in briefing.shown {
     @sightings.push(Sighting { consultation, is_in_wait: false })
   }

@@ -1,5 +1,5 @@
 // Joins legs into calls: one for each caller, however many phones took part.
-import ./asides { Asides }
+import ./asides
 import ./briefings { Briefings }
 import ./consultations { Consultation }
 import ./courses { Course }
@@ -131,9 +131,18 @@ spec fn is_misdial(call: Call, limit: MisdialLimit?) -> Bool {
 
 // Returns the caller, those who talked with them, about them or handed them on, and every leg that
 // was rung on their account, with the line that it was rung from.
-fn members(board: Switchboard, briefings: Briefings, course: Course, staff: Asides) -> List<LegId> {
-  var found = [course.caller] + staff.speakers + course.custody.handoffs.map(handoff => handoff.by)
-  var placed = staff.rung
+// `speakers` and `placed` are those of the call's asides. They're taken and not copied, since a
+// large conference has millions.
+fn members(
+  board: Switchboard,
+  briefings: Briefings,
+  course: Course,
+  take speakers: List<LegId>,
+  take placed: List<LegId>,
+) -> List<LegId> {
+  var found = speakers
+  found.push(course.caller)
+  for handoff in course.custody.handoffs { found.push(handoff.by) }
   for talker in course.roster.staff_during(course.timeline.span) {
     found.push(talker.value)
     placed += board.rung_by(board.leg(talker.value).phone, talker.span)
@@ -229,7 +238,7 @@ fn Call.new(
 
   staff = asides.find(board, briefings, course.caller, course.custody.charges)
   sent = transfers.judge(board, course, staff.consultations, briefings.of(course.caller))
-  own = members(board, briefings, course, staff)
+  own = members(board, briefings, course, take staff.speakers, take staff.rung)
   unsure = doubts(board, course, own)
   is_short = limit is some(seconds) and course.timeline.span.seconds() < seconds
   Call {

@@ -7,7 +7,7 @@ import ./switchboard { Switchboard }
 pub data Encounter { at: Second, line: LegId, caller: LegId }
 
 fn is_other_caller(board: Switchboard, id: LegId, caller: LegId) -> Bool {
-  id != caller and board.leg(id).is_caller()
+  board.leg(id).is_caller() and id != caller
 }
 
 // Returns a phone's first second of talk with a caller other than this one, during `span`.
@@ -15,8 +15,8 @@ pub fn first(board: Switchboard, phone: Str, caller: LegId, span: Span) -> Encou
   var found: Encounter? = none
   for line in board.legs_of(phone, span) {
     sooner = Span { start: span.start, end: found?.at else span.end }
-    meeting = board.first_meeting(line, sooner, met => is_other_caller(board, met.value, caller))
-      else continue
+    meeting =
+      board.first_meeting(line, sooner, id => is_other_caller(board, id, caller)) else continue
     found = Encounter { at: meeting.span.start, line, caller: meeting.value }
   }
 

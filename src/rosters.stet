@@ -40,11 +40,16 @@ pub fn Roster.staff_during(self, span: Span) -> List<Timed<LegId>> {
 pub fn Roster.talk_at(self, second: Second) -> Talk? {
   here = @present.during(Span { start: second, end: second + 1 })
   first_gone = try here.min_by(time => time.span.end)?.span.end
-  var staff = here.filter_map(time => time.value)
+  var staff = List<LegId>()
+  staff.reserve(here.size)
+  for time in here {
+    if time.value is some(id) { staff.push(id) }
+  }
+
   staff.sort()
   Talk {
     span: Span { start: second, end: min(first_gone, @arrival_after(second) else first_gone) },
-    company: Company { staff, has_other_callers: here.any(time => time.value is none) },
+    company: Company { staff, has_other_callers: staff.size < here.size },
   }
 }
 

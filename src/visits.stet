@@ -76,13 +76,15 @@ fn Switchboard.visitors_of(self, conversation: Str, span: Span) -> List<Timed<Le
   look_up(@visitors, conversation, span)
 }
 
-// A meeting is a time in which another leg was in one conversation with this one. Returns the first
-// during `span` that's wanted, cut to that span, and asks about no later one.
-pub fn Switchboard.first_meeting(
+// A meeting is a time in which another leg was in one conversation with this one. Passes on those
+// during `span` with the legs that are wanted, in order of their start and cut to that span, until
+// `is_enough` returns true.
+fn Switchboard.walk_meetings(
   self,
   id: LegId,
   span: Span,
-  is_wanted: fn(Timed<LegId>) -> Bool,
+  is_wanted: fn(LegId) -> Bool,
+  is_enough: fn(Timed<LegId>) -> Bool,
 ) -> Timed<LegId>? {
   for stay in @leg(id).stays_around(span) {
     :conversation(name) = stay.place else continue
@@ -90,21 +92,36 @@ pub fn Switchboard.first_meeting(
 
     own = stay.span.within(span)
     for visitor in @visitors_of(name, own) {
-      if visitor.value == id { continue }
+      if not is_wanted(visitor.value) or visitor.value == id { continue }
       meeting = Timed { span: visitor.span.within(own), value: visitor.value }
-      if is_wanted(meeting) { return meeting }
+      if is_enough(meeting) { return meeting }
     }
   }
 
   none
 }
 
+// Returns a leg's first meeting during `span` with a leg that's wanted.
+pub fn Switchboard.first_meeting(
+  self,
+  id: LegId,
+  span: Span,
+  is_wanted: fn(LegId) -> Bool,
+) -> Timed<LegId>? {
+  @walk_meetings(id, span, is_wanted, _ => true)
+}
+
 // Passes on each of a leg's meetings during `span`, in order of their start.
 pub fn Switchboard.each_meeting(self, id: LegId, span: Span, handle: fn(Timed<LegId>)) {
-  _ = @first_meeting(id, span, meeting => {
-    handle(meeting)
-    false
-  })
+  _ = @walk_meetings(
+    id,
+    span,
+    _ => true,
+    meeting => {
+      handle(meeting)
+      false
+    },
+  )
 }
 
 // Returns who a leg was with during `span`.
