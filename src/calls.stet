@@ -130,9 +130,8 @@ spec fn is_misdial(call: Call, limit: MisdialLimit?) -> Bool {
 }
 
 // Returns the caller, those who talked with them, about them or handed them on, and every leg that
-// was rung on their account, with the line that it was rung from.
-// `speakers` and `placed` are those of the call's asides. They're taken and not copied, since a
-// large conference has millions.
+// was rung on their account, with the line that it was rung from. `speakers` and `placed` are from
+// the call's asides. They're taken and not copied, since a large conference has millions.
 fn members(
   board: Switchboard,
   briefings: Briefings,
