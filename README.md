@@ -1,13 +1,19 @@
 # One Call, Many Legs
 
-A phone system logs each *leg*, meaning one connection to one phone, as if it were a call, so a call
-that rings five phones looks like four missed ones. `legs` joins the legs into whole calls. It
-follows each caller through menus, group ringing, holds, consultations, transfers and conferences,
-prints what they experienced, and lists the transfers that left someone stranded. It can also list the
-callers who are still owed a call.
+A phone system logs each *leg*, meaning one connection to one phone, as if it were a call. So a call that
+rings five phones and is answered on one looks like four missed calls, and an office's report can show forty
+on a day when hardly anyone was missed.
+
+`legs` is a command that joins those legs into whole calls. It follows each caller through menus, group
+ringing, holds, consultations, transfers and conferences. It prints what they experienced, and lists the
+transfers that left someone stranded. It can also list the callers who are still owed a call.
+
+Before you rely on a report, read about its [limits](#limits) and
+[what's proved](#whats-proved-and-whats-only-tested).
 
 ## Running it
-Build it with `stet release -o out/legs`. Then:
+In this folder, build the command with `stet release -o out/legs`. Then give it a [log](#the-log), such as
+this sample of one morning:
 
     $ out/legs examples/morning.csv --format summary
     6 calls in 41 legs: 5 answered, 0 voicemail, 1 missed
@@ -21,7 +27,8 @@ Build it with `stet release -o out/legs`. Then:
       Call L35 from 555-0106 at 2027-01-05T09:44:00+01:00
         201 let go of the caller without consulting (no transfer was logged): 245s on hold, then the call ended
 
-Without `--format summary`, each call follows, like this one:
+The phone system would have counted 27 missed calls, but only one caller was missed. Without
+`--format summary`, the command goes on to tell each call from the caller's side. This is the second:
 
     Call L7 from 555-0102 at 2027-01-05T09:05:00+01:00: answered
       0:00  ringing    4s  201, 202, 203, 204, 205
@@ -34,22 +41,31 @@ Without `--format summary`, each call follows, like this one:
       Time: 240s = ringing 4s + menu 0s + hold 30s + talk 206s
       Legs: L7, L8, L9, L10, L11, L12, L13, L14
 
+To see who is still owed a call, add `--callbacks`. [Callbacks](#callbacks) explains who is on this list.
+
+    $ out/legs examples/callbacks.csv --callbacks
+    6 calls let down: 3 owed, 1 got through, 1 rung back, 1 with no number
+
+    Ring 555-0102
+      Call L2 from 555-0102 at 2027-01-05T09:01:00Z: stranded by 202
+      Call L15 from 555.0102 at 2027-01-05T09:15:00Z: missed
+      Tries: 2, the last by 204 at 2027-01-05T09:16:00Z
+
+    Ring 555-0104
+      Call L6 from 555-0104 at 2027-01-05T09:04:00Z: ended on hold
+
+    No number
+      Call L8 from anonymous at 2027-01-05T09:07:00Z: missed
+
+These are the other options:
 - `--only missed`, `--only voicemail`, `--only misdial` or `--only stranded` lists just those calls. The
-  summary is still of the whole log.
+  summary is still of the whole log. It can't be used with `--callbacks`.
 - `--misdial N` counts calls of under N seconds as [misdials](#misdials). `--only misdial` needs it.
 - `--format csv` prints a row for each call instead, for a spreadsheet.
-- `--callbacks` lists [who is still owed a call](#callbacks) instead. It can't be used with `--only`.
-- With no file, or `-`, it reads standard input.
-- It exits with 1 for a bad log, naming the line, with 2 for a wrong option or an unreadable file,
-  and with 3 if the report couldn't all be written.
 
-A log of a million rows takes a second or two, and about 400 MB. The summary of 50,000 plain calls that
-reuse 40 conversations, with one hangup in ten lost, takes about the same. These logs are slower:
-- A conference with hundreds of staff and held callers can take minutes. With 400 of each, it took 90 s.
-- So can one call with thousands of transfers. With 4,000 it took 6 s, and twice as many take four times
-  as long.
-- If those 50,000 calls each have a hold, they take 4 s and 700 MB, or 20 s if it's only the staff's
-  hangups that are lost.
+With no file, or with `-`, the command reads standard input. It exits with 1 for a bad log, and names the
+line. It exits with 2 for a wrong option or an unreadable file, and with 3 if the report couldn't all be
+written.
 
 ## The log
 The log is a CSV file with these five columns, in any order. Other columns are ignored. A phone system's
@@ -150,33 +166,27 @@ outcome `misdial`, even if it's in doubt or ended on hold. A call of exactly N s
 call with talk is like any answered call, however short it was. A call that was stranded isn't one either,
 and keeps its usual outcome.
 
-    5 calls in 9 legs: 1 answered, 1 voicemail, 1 missed, 2 misdial
+    $ out/legs examples/callbacks.csv --misdial 12 --format summary
+    7 calls in 17 legs: 3 answered, 1 voicemail, 2 missed, 1 misdial
+    Legs that rang unanswered: 3, of which 1 in answered calls
+    Callers' time: 395s = ringing 95s + menu 25s + hold 140s + talk 135s
+    Transfers: 1, of which 1 stranded the caller
 
-That count is left out if it's 0. Misdials still count in the totals of calls, legs and callers' time.
-With `--callbacks`, a misdial clears no call, and is never let down.
+    Stranded callers
+      Call L2 from 555-0102 at 2027-01-05T09:01:00Z
+        202 transferred to 410 without consulting: 30s ringing, then the call ended
+
+The count of misdials is left out if it's 0. They still count in the totals of calls, legs and callers'
+time. With `--callbacks`, a misdial clears no call, and is never let down.
 
 A real caller who gives up that quickly looks the same as a wrong number, and so is left off the list to
 ring back.
 
 ## Callbacks
-`--callbacks` lists the callers who were let down, and who haven't since got through or been rung back:
-
-    6 calls let down: 3 owed, 1 got through, 1 rung back, 1 with no number
-
-    Ring 555-0102
-      Call L2 from 555-0102 at 2027-01-05T09:01:00Z: stranded by 202
-      Call L15 from 555.0102 at 2027-01-05T09:15:00Z: missed
-      Tries: 2, the last by 204 at 2027-01-05T09:16:00Z
-
-    Ring 555-0104
-      Call L6 from 555-0104 at 2027-01-05T09:04:00Z: ended on hold
-
-    No number
-      Call L8 from anonymous at 2027-01-05T09:07:00Z: missed
-
-`--format summary` prints just the counts, and any notes. `--format csv` prints a row for every let-down
-call, even a cleared one, with the leg that cleared it and the seconds from the call's end to that
-leg's start.
+`--callbacks` lists the callers who were let down, and who haven't since got through or been rung back.
+With `--format summary` it prints just the counts, and any notes. With `--format csv` it prints a row for
+every let-down call, even a cleared one, with the leg that cleared it and the seconds from the call's end to
+that leg's start.
 
 A call with a hangup was **let down** for the first of these reasons that fits: `stranded`, `missed`,
 `voicemail`, or `on_hold`, if its last second was on hold or in a queue, and not mere silence. No misdial is
@@ -198,88 +208,93 @@ ended. Within a second, `got_through` wins, and then the leg that began first.
 Otherwise it's `owed`, or `no_number` if its caller has none. A call's own tries are those from the
 second in which it ended to the second before whatever cleared it.
 
-## Where the log can't say
-Times are cut to whole seconds, and so are the limits here and above.
-- A leg with no hangup lasts at most a day past its last row.
-- A sender's other line that takes over two seconds to clear counts as getting back to the sender. A
-  caller who is put with it isn't stranded by the silence that follows.
-- Two outside callers who are put together count as talking, so both calls are answered.
-- With no transfer row, a caller left in silence, or on hold while the staff's leg stays up, isn't
+## Limits
+### What can make a report wrong
+- A transfer row that's repeated counts as two transfers, with no warning.
+- A log that's newest first reverses one leg's rows that have the same time, which can turn hold into talk.
+  Put such a log's rows in their original order first.
+- A recorder's or a supervisor's leg that stays with the caller counts as someone to talk with, so it hides a
+  stranding.
+- Two outside callers who are put together count as talking, even by mistake, so both calls are answered.
+- With no transfer row, a caller who is left in silence, or on hold while the staff's leg stays up, isn't
   stranded.
 - Stepping out looks like leaving for good. So someone who has left a conference, but whose leg stays up,
   hides a stranding by a colleague who then hangs up on the held caller, or is named for it.
+- A sender's other line that takes over two seconds to clear counts as getting back to the sender. A
+  caller who is put with it isn't stranded by the silence that follows.
+- A leg with no hangup is taken to last at most a day past its last row.
+- Times are cut to whole seconds, and so is every limit on time in this file.
+
+### What can make the list of callbacks wrong
+- A stand-in number, such as 0000000000 for a withheld one, is taken for one person. When any such caller gets
+  through, all the earlier ones drop off the list.
 - A dialling prefix or a country code makes a different number, so ringing 1-555-0103 doesn't clear a
   call from 555-0103.
 - An answering machine that picks up a try counts as the caller.
+- A list that's made during the day keeps people who were rung back from a leg that has no hangup yet, such as
+  an agent's all-day line.
+- The CSV of callbacks has no warning of lost hangups, though one can keep a caller off the list. Look for
+  the notes in `--callbacks --format summary` as well.
+- Neither CSV marks phone numbers as text, so a spreadsheet may change them, for instance by dropping a
+  leading 0 or +. Import the `from` column as text.
 
-## What's proved, and what's tested
-The command reads rows, gathers them into legs, joins the legs into calls, and prints those. The
-proofs are mostly of the joining. They hold for any legs, on every run that doesn't panic.
+### Slow logs
+A log of a million rows takes a second or two, and about 400 MB. So does the summary of 50,000 plain calls
+that reuse 40 conversations, with one hangup in ten lost. These logs take longer:
+- A conference is slow, and needs much memory, if hundreds of staff hang up one by one while all its callers
+  hold. Each hangup begins a new private talk, which is shown in every held call. With 200 staff and 200
+  callers, that takes up to 20 s and 2.5 GB, which is over ten times what it takes with 100 of each.
+- Size alone costs much less. A meeting of 400 staff and 400 callers, who are each held until it starts,
+  takes under a second, and one with 1,000 of each takes 6 s.
+- One call with 4,000 transfers takes about 5 s, and twice as many take four times as long.
+- If those 50,000 calls each have a hold, they take 4 s and 550 MB, or about 15 s if it's only the staff's
+  hangups that are lost.
 
-What comes before and after is only tested: reading the options and the rows, working out when each
-leg began and ended, where it was and whom it transferred, picking calls for `--only`, and all printing.
+## What's proved, and what's only tested
+The command reads rows, gathers them into legs, joins the legs into calls, and prints those. The proofs are
+mostly of the joining, and hold for any legs, on every run that doesn't panic. They take the log at its word,
+so a call that's in doubt can meet them all and still be wrong.
 
-Proved:
-- **Each caller counts once.** A log that's accepted makes one call for each `incoming` row, and no
-  others. A call lasts as long as its caller's leg.
-- **The seconds add up.** Every second of a call is ringing, menu, hold or talk, and the four add up
-  to its length. Telling ringing, menu and hold apart is only tested.
-- **Talk is talk with the caller.** A second is talk exactly when the caller's leg and another leg are
-  in the same conversation. No time that the caller spends on hold, in a queue, in a menu or in
-  voicemail is talk, whatever the staff do meanwhile. The names of who talked are only tested.
-- **A call is answered** exactly when it has a second of talk. Telling missed, voicemail and unfinished
-  calls apart is only tested.
-- **A call is a misdial** exactly when `--misdial N` is given, and the call has a hangup, no talk, no
-  stranding and fewer than N seconds. No misdial is let down. The option changes no other call's outcome,
-  and no call's seconds, legs or stranding.
-- **Every call has one outcome,** and the counts of the five outcomes add up to the number of calls.
-- **No logged stranding is missed.** If the log has a transfer of the caller during the call, and they
-  hang up without talking with anyone again, the call is marked stranded. Here "anyone" includes
-  another caller, and the sender's own other line.
-- **Nobody who talks after their last transfer is stranded.** A call is marked stranded exactly when it
-  ended with no talk after the last transfer that was found. If that transfer is shown as logged, the log
-  has its row, at most two seconds before the time that's given. If it isn't, the caller had talked with
-  someone. Finding transfers that have no row, who still has a caller after stepping out, who is named,
-  and when the two seconds are allowed, are only tested.
-- **Who gets a consultation never changes a caller's seconds, outcome or stranding.** Which call gets a
-  consultation, and which legs belong to a call, are only tested.
-- **Every call that's marked missed, voicemail or stranded is let down.** So is a call that ended on hold
-  or in a queue, unless it's a misdial. No other call is. Each has one status, and the four counts add
-  up to the total. Which reason is given is only tested.
-- **Each let-down call that isn't cleared is listed exactly once,** and no cleared one is. The number
-  that it's listed under, and the order, are only tested.
-- **No call is cleared without a talk.** It takes a leg with the caller's number, which began no earlier
-  than the second in which the call ended, and spent a second in a conversation with another leg. The
-  rest of [Callbacks](#callbacks) is only tested: which names are the same number, that a try talked
-  with staff, the other conditions for clearing, that a misdial clears nothing, that a call is cleared
-  whenever it should be and by the earliest leg, and the counts of tries.
+### Proved
+- **Each caller counts once.** Each `incoming` row makes one call, which lasts as long as that leg, and
+  nothing else makes one. Every call has one outcome, so the counts of outcomes add up.
+- **The seconds add up.** A call's ringing, menu, hold and talk add up to its length.
+- **Talk is talk with the caller.** A second is talk exactly when the caller's leg and another are in one
+  conversation. Time on hold, in a queue, in a menu or in voicemail never is, whatever the staff do.
+- **A call is answered** exactly when it has a second of talk.
+- **No logged stranding is missed.** If the log transfers a caller during their call, and they hang up without
+  being in a conversation with any other leg again, they are marked as stranded.
+- **Nobody who talks after their last transfer is stranded.** A stranding that's shown as logged has its row,
+  at most two seconds earlier. One with no row is found only in a call that had talk.
+- **Consultations change nothing for the caller.** Who gets one never changes a call's seconds, outcome or
+  stranding.
+- **A call is a misdial** exactly when `--misdial N` is given, and it has a hangup, no talk, no stranding and
+  fewer than N seconds. The option changes nothing else about any call.
+- **The right calls are let down.** They are those marked as missed, voicemail or stranded, and those that
+  ended on hold or in a queue, but never a misdial.
+- **No let-down call gets lost.** Each has one status, so the four counts add up. It's listed exactly once
+  if it isn't cleared, and otherwise not at all.
+- **No call is cleared without a talk.** It takes a leg with the caller's number that began once the call had
+  ended, and spent a second in a conversation with another leg.
 
-That a leg's rows are followed in order of time is checked at run time, on every row. The proof that
-a leg is in one place at a time relies on that.
+These rely on a leg's rows being followed in order of time, which is checked on every row as the command runs.
 
-The proofs take the log at its word. So a call that's in doubt can meet every one of them and still
-be wrong.
+### Only tested
+No proof covers these jobs:
+- **Reading.** This is reading the options and the rows, and working out when each leg began and ended, where
+  it was and whom it transferred.
+- **The finer distinctions.** These are telling ringing, menu and hold apart, and telling missed, voicemail and
+  unfinished calls apart.
+- **Inferring transfers.** This is finding those that have no row, who still has a caller after stepping out,
+  who is named, and when a transfer is dated later than its row.
+- **The staff's side.** This is who talked with the caller, which call gets a consultation, which legs belong to
+  a call, and which calls are in doubt.
+- **The rest of [Callbacks](#callbacks).** This includes which names are the same number, that a try talked with
+  staff, that a call is cleared whenever it should be and by the earliest leg, and the reasons and tries.
+- **Printing.** This includes `--only`, the order of the list of callbacks, and which number a call is under.
 
-Only tested, besides what's named above:
-- Generated logs, with second lines, conferences, ringing that several transfers would pass on, and
-  unfinished calls, are compared with separate second-by-second models of what each caller heard, their
-  transfers, and which legs belong to their call.
-- Where a leg is in each second is compared with a model too, among places that share their names.
-- The summary, the list of stranded callers, each call's table and the CSV rows that the command
-  prints for such logs are compared with the same models, with and without `--misdial`.
-- Losing any one hangup from a generated log changes no caller's time or transfers without a warning
-  on that call. A leg with no hangup changes no call that begins a day after its last row.
-- Generated calls that are never handed off have no transfer. With no transfer row, nobody is stranded
-  on hold while staff still have them.
-- A log with one senseless row is refused with that row's line, and a damaged one is refused or
-  reported without a panic. A refusal is true of the lines that it names, in every order of up to five
-  starts, holds and hangups.
-- A model says which caller each private talk belongs to. One that belongs to a transfer is shown in
-  that call alone, with its ringing, and named in that transfer. Other consultations are shown in the
-  wait that they fall in, and never after a transfer in it. All are between legs that were together or
-  ringing throughout, and none is listed twice. The wording has only examples.
-- All that `--callbacks` prints for generated logs is compared with a slow model of its rules, with and
-  without `--misdial`.
-- A million rows, and other large logs, are run through the built program.
-
-The tests use no real phone system's records.
+Most of them are tested on thousands of generated logs, against slow models in src/models that work a second at
+a time. Other tests lose each hangup in turn, and damage logs or put a senseless row in them. The wording of
+consultations has only examples, and the commands in this file are among the examples in src/examples. The
+scripts in test/ run logs of up to a million rows through the built program. No test uses a real phone system's
+records.
